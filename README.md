@@ -1,0 +1,2 @@
+# fieldrows
+Lays out a record's fields to scale, in rows of fixed width under a numbered ruler.
