@@ -18,13 +18,21 @@ pub data Piece { owner: Owner, span: Span, hidden_rows: i128 = 0 } where span.st
 
 pub fn Piece.is_collapsed(self) -> Bool { @hidden_rows > 0 }
 
-// The pieces are in order, and together they make up the span.
+// Some of a record's fields, and the pieces that they and the gaps between them are drawn as.
 pub type Grid {
   pub readonly span: Span,
   pub readonly row_length: RowLength,
   pub readonly fields: List<Placed>,
   pub readonly pieces: List<Piece>,
 }
+  claim tiles(@pieces, @span)
+  claim every piece in @pieces { fills_its_rows(piece, @row_length) }
+  claim every piece in @pieces {
+    every field in @fields { agrees(piece, field) }
+  }
+  claim every piece in @pieces {
+    piece.owner is :gap or any field in @fields { owns(field, piece) }
+  }
 
 pub fn Grid.new(
   span: Span,
@@ -34,9 +42,23 @@ pub fn Grid.new(
 ) -> Grid {
   require every field in fields { span.contains(field.span) }
   require every i in 1..fields.size { fields[i - 1].span.end <= fields[i].span.start }
+  claim result.span == span and result.row_length == row_length and result.fields == old fields
 
   var pieces = List<Piece>(), done = span.start
-  for field in fields {
+  for at, field in fields {
+    invariant done == if at == 0 { span.start } else { fields[at - 1].span.end }
+    invariant span.start <= done <= span.end
+    invariant every earlier in fields[..at] { earlier.span.end <= done }
+    invariant tiles(pieces, Span { start: span.start, end: done })
+    invariant every piece in pieces { fills_its_rows(piece, row_length) }
+    invariant every piece in pieces {
+      every other in fields { agrees(piece, other) }
+    }
+
+    invariant every piece in pieces {
+      piece.owner is :gap or any other in fields { owns(other, piece) }
+    }
+
     pieces.append(cut(:gap, Span { start: done, end: field.span.start }, row_length, longest_run))
     pieces.append(cut(:field(field.field), field.span, row_length, longest_run))
     done = field.span.end
@@ -49,6 +71,12 @@ pub fn Grid.new(
 // Cuts a field or a gap into rows, and collapses the middle of a long one. A whole row stays on
 // each side of a collapsed run, which keeps the boundaries in view and leaves room for a name.
 fn cut(owner: Owner, span: Span, row_length: RowLength, longest_run: LongestRun) -> List<Piece> {
+  claim tiles(result, span)
+  claim every piece in result { piece.owner == owner and fills_its_rows(piece, row_length) }
+  claim every piece in result {
+    if piece.is_collapsed() { span.start < piece.span.start and piece.span.end < span.end }
+  }
+
   first_whole_row = (span.start + row_length - 1) / row_length
   whole_rows = span.end / row_length - first_whole_row
   if whole_rows <= longest_run { return wrap(owner, span, row_length) }
@@ -64,8 +92,21 @@ fn cut(owner: Owner, span: Span, row_length: RowLength, longest_run: LongestRun)
 
 // Cuts a span at the end of each row.
 fn wrap(owner: Owner, span: Span, row_length: RowLength) -> List<Piece> {
+  claim tiles(result, span)
+  claim every piece in result {
+    piece.owner == owner and not piece.is_collapsed() and fills_its_rows(piece, row_length)
+  }
+
   var pieces = List<Piece>(), start = span.start
   while start < span.end {
+    invariant span.start <= start <= span.end
+    invariant tiles(pieces, Span { start: span.start, end: start })
+    invariant every piece in pieces {
+      piece.owner == owner and not piece.is_collapsed() and fills_its_rows(piece, row_length)
+    }
+
+    decreases span.end - start
+
     end = min(row_start(start, row_length) + row_length, span.end)
     pieces.push(Piece { owner, span: Span { start, end } })
     start = end
@@ -77,4 +118,41 @@ fn wrap(owner: Owner, span: Span, row_length: RowLength) -> List<Piece> {
 // Returns the first position of the row that a position is in.
 pub fn row_start(position: Position, row_length: RowLength) -> Position {
   position - position % row_length
+}
+
+// The pieces follow each other from one end of the span to the other, with nothing between them.
+pub spec fn tiles(pieces: [Piece], span: Span) -> Bool {
+  if pieces.size == 0 { return span.start == span.end }
+  pieces[0].span.start == span.start
+    and pieces[pieces.size - 1].span.end == span.end
+    and (every i in 1..pieces.size { pieces[i - 1].span.end == pieces[i].span.start })
+    and every piece in pieces {
+      span.start <= piece.span.start and piece.span.end <= span.end
+    }
+}
+
+// A collapsed run is exactly the whole rows that it says it hides. Any other piece is in one row.
+pub spec fn fills_its_rows(piece: Piece, row_length: RowLength) -> Bool {
+  if piece.hidden_rows == 0 {
+    return piece.span.start / row_length == (piece.span.end - 1) / row_length
+  }
+
+  piece.span.start % row_length == 0
+    and piece.span.end - piece.span.start == piece.hidden_rows * row_length
+}
+
+// The piece is a part of the field, and if it's collapsed then it touches neither end.
+pub spec fn owns(field: Placed, piece: Piece) -> Bool {
+  margin = if piece.hidden_rows == 0 { 0 } else { 1 }
+  piece.owner == :field(field.field)
+    and field.span.start + margin <= piece.span.start
+    and piece.span.end + margin <= field.span.end
+}
+
+// The piece is either the field's own or clear of it, and if it's collapsed, it doesn't touch it.
+pub spec fn agrees(piece: Piece, field: Placed) -> Bool {
+  margin = if piece.hidden_rows == 0 { 0 } else { 1 }
+  owns(field, piece)
+    or piece.span.end + margin <= field.span.start
+    or field.span.end + margin <= piece.span.start
 }
