@@ -2,9 +2,56 @@
 
 pub module
 
-import ./src/field
+import ./src/check { place_fields }
+import ./src/diagram as output
+import ./src/field as input
+import ./src/geometry
+import ./src/grid as grids
+import ./src/options as choices
+import ./src/panel { lay_out_panel }
+import ./src/problem
+import ./src/span as spans
 
-pub type Field = field.Field
-pub type Name = field.Name
-pub type Problem = field.Problem
-pub type FieldId = field.FieldId
+pub type Position = spans.Position
+
+pub type LongestRun = grids.LongestRun
+
+pub type Placed = check.Placed
+
+pub type RowLength = grids.RowLength
+
+// What goes in.
+pub type Field = input.Field
+pub type Name = input.Name
+pub type Options = choices.Options
+pub type Direction = choices.Direction
+pub type Style = choices.Style
+
+// What comes out.
+pub type Diagram = output.Diagram
+pub type Panel = output.Panel
+pub type Shape = output.Shape
+pub type Grid = grids.Grid
+pub type Piece = grids.Piece
+pub type Owner = grids.Owner
+pub type Span = spans.Span
+pub type Point = geometry.Point
+pub type Edge = geometry.Edge
+pub type Box = geometry.Box
+pub type Problem = problem.Problem
+pub type FieldId = problem.FieldId
+
+// Lays out a record. Its fields may be in any order, and the result knows each by its index here.
+pub fn layout(fields: [Field], options: Options) -> Diagram fails Problem {
+  bounds = options.check()
+  placed = place_fields(fields, bounds)
+  end = options.end else placed.last()?.span.end else bounds.start
+  grid = Grid(Span { start: bounds.start, end }, placed, options.row_length, options.longest_run)
+
+  margin = options.style.padding
+  panel = lay_out_panel(grid, options, Point { x: margin, y: margin })
+  width = panel.bounds.right() + margin
+  height = panel.bounds.bottom() + margin
+  if not width.is_finite() or not height.is_finite() { fail :too_large }
+  Diagram { width, height, panels: [panel] }
+}

@@ -1,12 +1,12 @@
 // Refuses the fields that can't be drawn, and puts the rest in order.
 
-import ./field { Field, FieldId, Problem }
+import ./field { Field }
+import ./geometry { is_length }
+import ./problem { FieldId, Problem }
 import ./span { Span }
 
 // A field that has been checked. `field` is its index in the caller's list.
 pub data Placed { field: Size, span: Span } where span.start < span.end
-
-pub fn is_length(length: F64) -> Bool { length.is_finite() and length >= 0.0 }
 
 // Returns where each field is, in order of their offsets. They all have to lie within `bounds`.
 pub fn place_fields(fields: [Field], bounds: Span) -> List<Placed> fails Problem {

@@ -1,0 +1,62 @@
+// What the caller chooses about a diagram.
+
+import ./geometry { is_length }
+import ./problem { Problem }
+import ./span { Span, end_of_space }
+
+// The way that positions are numbered along a row. Rows always run down the page.
+pub type Direction = left_to_right | right_to_left
+
+// Returns how many columns are to the left of each side of the columns from `start` up to `end`.
+pub fn Direction.from_left(self, start: Int, end: Int, row_length: Int) -> (Int, Int) {
+  match self {
+    :left_to_right => (start, end)
+    :right_to_left => (row_length - end, row_length - start)
+  }
+}
+
+pub data Options {
+  // How many positions are in a row.
+  row_length: Int,
+  direction: Direction = :left_to_right,
+
+  // The record's first position, and the one after its last. By default it ends with its last
+  // field.
+  start: i128 = 0,
+  end: i128? = none,
+
+  // A field or a gap that fills more whole rows than this shows only the first and last of them.
+  longest_run: Int = 4,
+  style: Style = Style {},
+}
+
+// Lengths, in the unit that the names were measured in. The defaults suit pixels.
+pub data Style {
+  row_width: F64 = 640.0,
+  row_height: F64 = 32.0,
+
+  // The space that's kept on each side of any text.
+  padding: F64 = 3.0,
+}
+
+// Refuses options that make no sense, and returns the span that the fields have to be in.
+pub fn Options.check(self) -> Span fails Problem {
+  if @row_length < 1 { fail :bad_option("row_length", "at least 1") }
+  if @longest_run < 2 { fail :bad_option("longest_run", "at least 2") }
+  @style.check()
+
+  end = @end else end_of_space
+  if not (0 <= @start <= end_of_space) { fail :bad_option("start", "from 0 to 2^64") }
+  if not (@start <= end <= end_of_space) { fail :bad_option("end", "from start to 2^64") }
+  Span { start: @start, end }
+}
+
+fn Style.check(self) fails Problem {
+  check_positive("row_width", @row_width)
+  check_positive("row_height", @row_height)
+  if not is_length(@padding) { fail :bad_option("padding", "finite and not negative") }
+}
+
+fn check_positive(name: Str, length: F64) fails Problem {
+  if not is_length(length) or length == 0.0 { fail :bad_option(name, "finite and above 0") }
+}

@@ -1,0 +1,42 @@
+// Gives a grid's pieces their places on the page, in lines and columns, and joins those that touch.
+// A line is a row that's drawn, or a collapsed run.
+
+import ./grid { Grid, Owner, Piece, RowLength }
+import ./options { Direction }
+import ./span { Span }
+
+// Where a piece is. `left` and `right` count columns from the left, whatever the numbering.
+pub data Strip { line: Size, left: Int, right: Int, is_collapsed: Bool }
+
+// The pieces of a field or a gap that touch, one to a line. A field has two patches if it wraps
+// once and its two pieces have no column in common. Otherwise it has one.
+pub data Patch { owner: Owner, span: Span, strips: List<Strip> }
+
+pub fn join_pieces(grid: Grid, direction: Direction) -> List<Patch> {
+  var patches = List<Patch>(), line = 0
+  for at, piece in grid.pieces {
+    if at > 0 and piece.span.start % grid.row_length == 0 { line += 1 }
+    strip = strip_of(piece, line, grid.row_length, direction)
+
+    if edit patches.last() is some(patch) and patch.owner == piece.owner and patch.touches(strip) {
+      patch.span.end = piece.span.end
+      patch.strips.push(strip)
+    } else {
+      patches.push(Patch { owner: piece.owner, span: piece.span, strips: [strip] })
+    }
+  }
+
+  patches
+}
+
+fn strip_of(piece: Piece, line: Size, row_length: RowLength, direction: Direction) -> Strip {
+  start = Int(piece.span.start % row_length)
+  end = Int((piece.span.end - 1) % row_length) + 1
+  (left, right) = direction.from_left(start, end, row_length)
+  Strip { line, left, right, is_collapsed: piece.is_collapsed() }
+}
+
+// Pieces that only meet at a corner don't count, since their outline would cross itself.
+fn Patch.touches(self, below: Strip) -> Bool {
+  @strips.last() is some(above) and max(above.left, below.left) < min(above.right, below.right)
+}

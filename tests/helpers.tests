@@ -1,0 +1,17 @@
+import fieldrows { Field, Name, Options, Panel, Point, Style }
+
+// With these, a column is 10 wide and a row is 20 high.
+pub const bytes = Options {
+  row_length: 8,
+  style: Style { row_width: 80.0, row_height: 20.0, padding: 1.0 },
+}
+
+// Each letter of the name is 5 wide and 8 high.
+pub fn field(text: Str, offset: i128, size: i128) -> Field {
+  Field { name: Name { text, width: 5.0 * F64(text.size), height: 8.0 }, offset, size }
+}
+
+// Writes points as they're seen from the top left corner of a panel's rows.
+pub fn in_panel(panel: Panel, points: [Point]) -> Text {
+  points.map(point => "{point.x - panel.bounds.x},{point.y - panel.bounds.y}").join(" ")
+}
