@@ -7,6 +7,7 @@ import ./src/diagram as output
 import ./src/field as input
 import ./src/geometry
 import ./src/grid as grids
+import ./src/label
 import ./src/options as choices
 import ./src/panel { lay_out_panel }
 import ./src/problem
@@ -25,12 +26,19 @@ pub type Field = input.Field
 pub type Name = input.Name
 pub type Options = choices.Options
 pub type Direction = choices.Direction
+pub type Radix = choices.Radix
 pub type Style = choices.Style
 
 // What comes out.
 pub type Diagram = output.Diagram
 pub type Panel = output.Panel
 pub type Shape = output.Shape
+pub type Ruler = output.Ruler
+pub type RulerNumber = output.RulerNumber
+pub type Row = output.Row
+pub type CollapsedRun = output.CollapsedRun
+pub type Label = label.Label
+pub type Font = label.Font
 pub type Grid = grids.Grid
 pub type Piece = grids.Piece
 pub type Owner = grids.Owner
@@ -46,11 +54,12 @@ pub fn layout(fields: [Field], options: Options) -> Diagram fails Problem {
   bounds = options.check()
   placed = place_fields(fields, bounds)
   end = options.end else placed.last()?.span.end else bounds.start
-  grid = Grid(Span { start: bounds.start, end }, placed, options.row_length, options.longest_run)
+  record = Span { start: bounds.start, end }
+  grid = Grid(record, placed, options.row_length, options.longest_run)
 
   margin = options.style.padding
-  panel = lay_out_panel(grid, options, Point { x: margin, y: margin })
-  width = panel.bounds.right() + margin
+  panel = lay_out_panel(grid, record, options, margin)
+  width = panel.right() + margin
   height = panel.bounds.bottom() + margin
   if not width.is_finite() or not height.is_finite() { fail :too_large }
   Diagram { width, height, panels: [panel] }

@@ -2,7 +2,8 @@
 
 import ./geometry { Box, Edge, Point }
 import ./grid { Grid, Owner }
-import ./span { Span }
+import ./label { Label }
+import ./span { Position, Span }
 
 pub data Diagram { width: F64, height: F64, panels: List<Panel> }
 
@@ -13,10 +14,40 @@ pub data Panel {
 
   // The box around the rows.
   bounds: Box,
+  ruler: Ruler,
+  rows: List<Row>,
+  collapsed_runs: List<CollapsedRun>,
 
   // The fields and the gaps, in order of their positions.
   shapes: List<Shape>,
 }
+
+// Returns all of the panel's text.
+pub fn Panel.labels(self) -> List<Label> {
+  @ruler.numbers.map(number => number.label)
+    + @rows.map(row => row.label)
+    + @collapsed_runs.map(run => run.label)
+}
+
+// Returns how far the panel reaches to the right.
+pub fn Panel.right(self) -> F64 {
+  var right = @bounds.right()
+  for label in @labels() { right = max(right, label.box.right()) }
+  right
+}
+
+// There's a tick at each side of each numbered column.
+pub data Ruler { numbers: List<RulerNumber>, ticks: List<Edge> }
+
+pub data RulerNumber { column: Int, label: Label }
+
+// A row that's drawn. A position is its row's start plus its column. The label gives that start, at
+// the end of the row where the numbering begins.
+pub data Row { start: Position, box: Box, label: Label }
+
+// A band that stands for some whole rows of one field or gap, whose outline passes around it. The
+// label says how many.
+pub data CollapsedRun { owner: Owner, span: Span, hidden_rows: i128, box: Box, label: Label }
 
 // A field or a gap, with the pieces that it has in different rows joined. If two pieces don't
 // touch, each is a shape of its own.

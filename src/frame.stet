@@ -23,6 +23,10 @@ pub fn Frame.bounds(self) -> Box {
   Box { x: @left, y: @tops[0], width: @width, height: @tops[@tops.size - 1] - @tops[0] }
 }
 
+pub fn Frame.line_box(self, line: Size) -> Box {
+  Box { x: @left, y: @tops[line], width: @width, height: @tops[line + 1] - @tops[line] }
+}
+
 // Returns the corners of the outline around some strips that touch, clockwise from the top left.
 pub fn Frame.outline(self, strips: [Strip]) -> List<Point> {
   require strips.size > 0

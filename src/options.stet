@@ -15,10 +15,17 @@ pub fn Direction.from_left(self, start: Int, end: Int, row_length: Int) -> (Int,
   }
 }
 
+// How numbers are written.
+pub table Radix | base: Int {
+  decimal       | 10
+  hexadecimal   | 16
+}
+
 pub data Options {
   // How many positions are in a row.
   row_length: Int,
   direction: Direction = :left_to_right,
+  radix: Radix = :decimal,
 
   // The record's first position, and the one after its last. By default it ends with its last
   // field.
@@ -37,7 +44,14 @@ pub data Style {
 
   // The space that's kept on each side of any text.
   padding: F64 = 3.0,
+
+  // The size of a character in the small, fixed-width font that numbers are written in.
+  char_width: F64 = 6.0,
+  char_height: F64 = 12.0,
 }
+
+// Returns the room that a text of this width or height needs.
+pub fn Style.padded(self, length: F64) -> F64 { length + 2.0 * @padding }
 
 // Refuses options that make no sense, and returns the span that the fields have to be in.
 pub fn Options.check(self) -> Span fails Problem {
@@ -54,6 +68,8 @@ pub fn Options.check(self) -> Span fails Problem {
 fn Style.check(self) fails Problem {
   check_positive("row_width", @row_width)
   check_positive("row_height", @row_height)
+  check_positive("char_width", @char_width)
+  check_positive("char_height", @char_height)
   if not is_length(@padding) { fail :bad_option("padding", "finite and not negative") }
 }
 

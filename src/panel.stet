@@ -1,18 +1,35 @@
 // Lays out one panel.
 
-import ./diagram { Panel, Shape }
+import ./diagram { CollapsedRun, Panel, Row, Shape }
 import ./frame { Frame }
 import ./geometry { Edge, Point }
-import ./grid { Grid }
+import ./grid { Grid, row_start }
 import ./options { Direction, Options }
-import ./patch { Patch, join_pieces }
+import ./patch { Patch, first_pieces, join_pieces }
+import ./rows { RowNumbering, collapsed_run, line_height }
+import ./ruler { lay_out_ruler, ruler_height, ruler_overhang }
+import ./span { Span }
 
-// `corner` is the top left corner of the rows.
-pub fn lay_out_panel(take grid: Grid, options: Options, corner: Point) -> Panel {
+// `top` is where the panel begins on the page, and `record` is the span of the whole diagram.
+pub fn lay_out_panel(take grid: Grid, record: Span, options: Options, top: F64) -> Panel {
+  style = options.style
+  numbering = RowNumbering(record, options)
+  lines = first_pieces(grid)
   patches = join_pieces(grid, options.direction)
-  line_count = patches.last()?.strips.last().map(strip => strip.line + 1) else 0
-  heights = List.filled(line_count, options.style.row_height)
-  frame = Frame(corner, options.style.row_width, grid.row_length, heights)
+  heights = lines.map(piece => line_height(piece, style))
+
+  left = style.padding + max(numbering.room_on_left(), ruler_overhang(options))
+  corner = Point { x: left, y: top + ruler_height(style) }
+  frame = Frame(corner, style.row_width, grid.row_length, heights)
+
+  var rows = List<Row>(), collapsed_runs = List<CollapsedRun>()
+  for line, piece in lines {
+    if piece.is_collapsed() {
+      collapsed_runs.push(collapsed_run(piece, frame.line_box(line), style))
+    } else {
+      rows.push(numbering.row(row_start(piece.span.start, grid.row_length), frame.line_box(line)))
+    }
+  }
 
   shapes = List.filled_by(patches.size, at => Shape {
     owner: patches[at].owner,
@@ -21,7 +38,14 @@ pub fn lay_out_panel(take grid: Grid, options: Options, corner: Point) -> Panel 
     open_edge: open_edge(patches, at, options.direction, frame),
   })
 
-  Panel { grid, bounds: frame.bounds(), shapes }
+  Panel {
+    grid,
+    bounds: frame.bounds(),
+    ruler: lay_out_ruler(frame, options),
+    rows,
+    collapsed_runs,
+    shapes,
+  }
 }
 
 // Of a field's two patches, the first is open at the end of its row, and the second at the start.

@@ -12,10 +12,19 @@ pub data Strip { line: Size, left: Int, right: Int, is_collapsed: Bool }
 // once and its two pieces have no column in common. Otherwise it has one.
 pub data Patch { owner: Owner, span: Span, strips: List<Strip> }
 
+// Returns the first piece of each line.
+pub fn first_pieces(grid: Grid) -> List<Piece> {
+  grid.pieces.filter(piece => begins_line(piece, grid))
+}
+
+fn begins_line(piece: Piece, grid: Grid) -> Bool {
+  piece.span.start == grid.span.start or piece.span.start % grid.row_length == 0
+}
+
 pub fn join_pieces(grid: Grid, direction: Direction) -> List<Patch> {
   var patches = List<Patch>(), line = 0
   for at, piece in grid.pieces {
-    if at > 0 and piece.span.start % grid.row_length == 0 { line += 1 }
+    if at > 0 and begins_line(piece, grid) { line += 1 }
     strip = strip_of(piece, line, grid.row_length, direction)
 
     if edit patches.last() is some(patch) and patch.owner == piece.owner and patch.touches(strip) {

@@ -3,7 +3,13 @@ import fieldrows { Field, Name, Options, Panel, Point, Style }
 // With these, a column is 10 wide and a row is 20 high.
 pub const bytes = Options {
   row_length: 8,
-  style: Style { row_width: 80.0, row_height: 20.0, padding: 1.0 },
+  style: Style {
+    row_width: 80.0,
+    row_height: 20.0,
+    padding: 1.0,
+    char_width: 4.0,
+    char_height: 6.0,
+  },
 }
 
 // Each letter of the name is 5 wide and 8 high.

@@ -20,6 +20,8 @@ test "a length has to be a real one" {
   expect refused_style(Style { row_width: bad }) == "row_width"
   expect refused_style(Style { row_height: bad }) == "row_height"
   expect refused_style(Style { padding: bad }) == "padding"
+  expect refused_style(Style { char_width: bad }) == "char_width"
+  expect refused_style(Style { char_height: bad }) == "char_height"
 }
 
 test "padding may be 0, but a row's width may not" {

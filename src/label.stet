@@ -1,0 +1,38 @@
+// Text on a diagram, and how the package writes and measures its own.
+
+import unicode
+import ./geometry { Box, Point }
+import ./options { Radix, Style }
+import ./span { Position }
+
+// Names are in the font that the caller measured them in. What the package writes itself is in the
+// small font, whose characters all have the size that the Style gives.
+pub type Font = name | small
+
+// Text that fills a box.
+pub data Label { text: Text, font: Font, box: Box }
+
+// Returns a label in the small font, with its top left corner at the origin.
+pub fn small_label(text: Str, style: Style) -> Label {
+  width = F64(unicode.display_width(text)) * style.char_width
+  Label { text, font: :small, box: Box { x: 0.0, y: 0.0, width, height: style.char_height } }
+}
+
+pub fn Label.centered_on(take self, center: Point) -> Label {
+  @starting_at(center.x - @box.width / 2.0, center.y)
+}
+
+// Moves the label so that the middle of its left side is at x and y.
+pub fn Label.starting_at(take self, x: F64, y: F64) -> Label {
+  @box.x = x
+  @box.y = y - @box.height / 2.0
+  self
+}
+
+// Writes a position. In hexadecimal, it gets as many digits as `largest` has.
+pub fn position_text(position: Position, largest: Position, radix: Radix) -> Text {
+  match radix {
+    :decimal => "{position}"
+    :hexadecimal => "0x{u64(position).hex(u64(largest).hex(1).size)}"
+  }
+}

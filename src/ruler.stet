@@ -1,0 +1,59 @@
+// Numbers the columns, above the rows.
+
+import ./diagram { Ruler, RulerNumber }
+import ./frame { Frame }
+import ./geometry { Edge, Point }
+import ./label { Label, small_label }
+import ./options { Options, Style }
+
+pub fn ruler_height(style: Style) -> F64 { style.padded(style.char_height) }
+
+// How far a number may reach past either end of the rows, since it's centered on a narrow column.
+pub fn ruler_overhang(options: Options) -> F64 { widest_number(options) / 2.0 }
+
+pub fn lay_out_ruler(frame: Frame, options: Options) -> Ruler {
+  style = options.style
+  top = frame.bounds().y
+  var numbers = List<RulerNumber>(), sides = List<Int>()
+  for column in numbered_columns(options) {
+    (left, right) = options.direction.from_left(column, column + 1, options.row_length)
+    x = frame.point(left, 0).x / 2.0 + frame.point(right, 0).x / 2.0
+    center = Point { x, y: top - ruler_height(style) / 2.0 }
+    numbers.push(RulerNumber { column, label: number(column, options).centered_on(center) })
+    sides.extend([left, right])
+  }
+
+  sides.sort()
+  sides.dedup()
+  ticks = sides.map(side => {
+    foot = frame.point(side, 0)
+    Edge { from: Point { x: foot.x, y: top - style.padding }, to: foot }
+  })
+
+  Ruler { numbers, ticks }
+}
+
+// Every column has a number if there's room, or else every second, fourth, eighth and so on. So
+// does the last, if that fits too.
+fn numbered_columns(options: Options) -> List<Int> {
+  last = options.row_length - 1
+  room = options.style.padded(widest_number(options))
+  column_width = options.style.row_width / F64(options.row_length)
+
+  var step: i128 = 1
+  while step <= last and F64(step) * column_width < room {
+    decreases last - step
+
+    step *= 2
+  }
+
+  var columns = List.filled_by(Int(last / step) + 1, at => Int(step * at))
+  if F64(last % step) * column_width >= room { columns.push(last) }
+  columns
+}
+
+fn widest_number(options: Options) -> F64 { number(options.row_length - 1, options).box.width }
+
+fn number(column: Int, options: Options) -> Label {
+  small_label(column.to_radix(options.radix.base), options.style)
+}
