@@ -37,6 +37,7 @@ pub type Ruler = output.Ruler
 pub type RulerNumber = output.RulerNumber
 pub type Row = output.Row
 pub type CollapsedRun = output.CollapsedRun
+pub type KeyEntry = output.KeyEntry
 pub type Label = label.Label
 pub type Font = label.Font
 pub type Grid = grids.Grid
@@ -58,9 +59,10 @@ pub fn layout(fields: [Field], options: Options) -> Diagram fails Problem {
   grid = Grid(record, placed, options.row_length, options.longest_run)
 
   margin = options.style.padding
-  panel = lay_out_panel(grid, record, options, margin)
-  width = panel.right() + margin
-  height = panel.bounds.bottom() + margin
+  panel = lay_out_panel(grid, fields, record, options, margin)
+  corner = panel.far_corner()
+  width = corner.x + margin
+  height = corner.y + margin
   if not width.is_finite() or not height.is_finite() { fail :too_large }
   Diagram { width, height, panels: [panel] }
 }

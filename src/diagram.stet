@@ -20,20 +20,29 @@ pub data Panel {
 
   // The fields and the gaps, in order of their positions.
   shapes: List<Shape>,
+
+  // The names that didn't fit in their shapes, below the rows.
+  key: List<KeyEntry>,
 }
 
 // Returns all of the panel's text.
 pub fn Panel.labels(self) -> List<Label> {
   @ruler.numbers.map(number => number.label)
+    + @shapes.filter_map(shape => shape.label)
+    + @key.flat_map(entry => [entry.marker, entry.positions, entry.name])
+    + @rows.filter_map(row => row.margin_note)
     + @rows.map(row => row.label)
     + @collapsed_runs.map(run => run.label)
 }
 
-// Returns how far the panel reaches to the right.
-pub fn Panel.right(self) -> F64 {
-  var right = @bounds.right()
-  for label in @labels() { right = max(right, label.box.right()) }
-  right
+// Returns how far the panel reaches to the right and downward, with all of its text.
+pub fn Panel.far_corner(self) -> Point {
+  var corner = Point { x: @bounds.right(), y: @bounds.bottom() }
+  for label in @labels() {
+    corner = Point { x: max(corner.x, label.box.right()), y: max(corner.y, label.box.bottom()) }
+  }
+
+  corner
 }
 
 // There's a tick at each side of each numbered column.
@@ -43,7 +52,14 @@ pub data RulerNumber { column: Int, label: Label }
 
 // A row that's drawn. A position is its row's start plus its column. The label gives that start, at
 // the end of the row where the numbering begins.
-pub data Row { start: Position, box: Box, label: Label }
+pub data Row {
+  start: Position,
+  box: Box,
+  label: Label,
+
+  // Points to the key, if some shapes in this row are too small even for their markers.
+  margin_note: Label?,
+}
 
 // A band that stands for some whole rows of one field or gap, whose outline passes around it. The
 // label says how many.
@@ -60,4 +76,10 @@ pub data Shape {
 
   // The side of the outline at which the field carries on in another shape, if it does.
   open_edge: Edge?,
+
+  // The field's name, or else its marker in the key. It's none for a gap, for a field whose name is
+  // empty, and where the marker is in the margin.
+  label: Label?,
 }
+
+pub data KeyEntry { field: Size, marker: Label, positions: Label, name: Label }

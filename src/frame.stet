@@ -2,7 +2,7 @@
 
 import ./geometry { Box, Point }
 import ./grid { RowLength }
-import ./patch { Strip }
+import ./patch { Room, Strip }
 
 // `tops` has the top of each line, and then the bottom of the last.
 pub type Frame { left: F64, width: F64, row_length: RowLength, tops: List<F64> }
@@ -25,6 +25,12 @@ pub fn Frame.bounds(self) -> Box {
 
 pub fn Frame.line_box(self, line: Size) -> Box {
   Box { x: @left, y: @tops[line], width: @width, height: @tops[line + 1] - @tops[line] }
+}
+
+pub fn Frame.center(self, room: Room) -> Point {
+  from = @point(room.left, room.top)
+  to = @point(room.right, room.top + room.lines)
+  Point { x: from.x / 2.0 + to.x / 2.0, y: from.y / 2.0 + to.y / 2.0 }
 }
 
 // Returns the corners of the outline around some strips that touch, clockwise from the top left.

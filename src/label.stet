@@ -1,6 +1,7 @@
 // Text on a diagram, and how the package writes and measures its own.
 
 import unicode
+import ./field { Name }
 import ./geometry { Box, Point }
 import ./options { Radix, Style }
 import ./span { Position }
@@ -16,6 +17,15 @@ pub data Label { text: Text, font: Font, box: Box }
 pub fn small_label(text: Str, style: Style) -> Label {
   width = F64(unicode.display_width(text)) * style.char_width
   Label { text, font: :small, box: Box { x: 0.0, y: 0.0, width, height: style.char_height } }
+}
+
+// Returns a label for a name, with its top left corner at the origin.
+pub fn name_label(name: Name) -> Label {
+  Label {
+    text: name.text,
+    font: :name,
+    box: Box { x: 0.0, y: 0.0, width: name.width, height: name.height },
+  }
 }
 
 pub fn Label.centered_on(take self, center: Point) -> Label {

@@ -53,6 +53,11 @@ pub data Style {
 // Returns the room that a text of this width or height needs.
 pub fn Style.padded(self, length: F64) -> F64 { length + 2.0 * @padding }
 
+// A row is never too low for its number.
+pub fn Style.least_row_height(self) -> F64 { max(@row_height, @padded(@char_height)) }
+
+pub fn Options.column_width(self) -> F64 { @style.row_width / F64(@row_length) }
+
 // Refuses options that make no sense, and returns the span that the fields have to be in.
 pub fn Options.check(self) -> Span fails Problem {
   if @row_length < 1 { fail :bad_option("row_length", "at least 1") }

@@ -1,9 +1,12 @@
 // Lays out one panel.
 
 import ./diagram { CollapsedRun, Panel, Row, Shape }
+import ./field { Field }
 import ./frame { Frame }
 import ./geometry { Edge, Point }
 import ./grid { Grid, row_start }
+import ./key { lay_out_key }
+import ./naming { name_patches }
 import ./options { Direction, Options }
 import ./patch { Patch, first_pieces, join_pieces }
 import ./rows { RowNumbering, collapsed_run, line_height }
@@ -11,11 +14,18 @@ import ./ruler { lay_out_ruler, ruler_height, ruler_overhang }
 import ./span { Span }
 
 // `top` is where the panel begins on the page, and `record` is the span of the whole diagram.
-pub fn lay_out_panel(take grid: Grid, record: Span, options: Options, top: F64) -> Panel {
+pub fn lay_out_panel(
+  take grid: Grid,
+  fields: [Field],
+  record: Span,
+  options: Options,
+  top: F64,
+) -> Panel {
   style = options.style
   numbering = RowNumbering(record, options)
   lines = first_pieces(grid)
   patches = join_pieces(grid, options.direction)
+  naming = name_patches(patches, fields, options)
   heights = lines.map(piece => line_height(piece, style))
 
   left = style.padding + max(numbering.room_on_left(), ruler_overhang(options))
@@ -27,7 +37,8 @@ pub fn lay_out_panel(take grid: Grid, record: Span, options: Options, top: F64) 
     if piece.is_collapsed() {
       collapsed_runs.push(collapsed_run(piece, frame.line_box(line), style))
     } else {
-      rows.push(numbering.row(row_start(piece.span.start, grid.row_length), frame.line_box(line)))
+      start = row_start(piece.span.start, grid.row_length)
+      rows.push(numbering.row(start, frame.line_box(line), naming.crowded_out.get(line) else []))
     }
   }
 
@@ -36,7 +47,10 @@ pub fn lay_out_panel(take grid: Grid, record: Span, options: Options, top: F64) 
     span: patches[at].span,
     outline: frame.outline(patches[at].strips),
     open_edge: open_edge(patches, at, options.direction, frame),
+    label: naming.fits[at].map(fit => fit.label.centered_on(frame.center(fit.room))),
   })
+
+  key_corner = Point { x: left, y: frame.bounds().bottom() + style.padded(0.0) }
 
   Panel {
     grid,
@@ -45,6 +59,7 @@ pub fn lay_out_panel(take grid: Grid, record: Span, options: Options, top: F64) 
     rows,
     collapsed_runs,
     shapes,
+    key: lay_out_key(naming.keyed, fields, numbering, style, key_corner),
   }
 }
 

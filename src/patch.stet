@@ -49,3 +49,29 @@ fn strip_of(piece: Piece, line: Size, row_length: RowLength, direction: Directio
 fn Patch.touches(self, below: Strip) -> Bool {
   @strips.last() is some(above) and max(above.left, below.left) < min(above.right, below.right)
 }
+
+// A rectangle of lines and columns.
+pub data Room { top: Size, lines: Size, left: Int, right: Int }
+
+pub fn Room.columns(self) -> Int { @right - @left }
+
+pub fn Room.area(self) -> i128 { i128(@columns()) * @lines }
+
+// Returns rectangles inside the patch and clear of its collapsed run, among which are all of those
+// that can't be made larger. There are few, since only a patch's end rows can be partly filled.
+pub fn Patch.rooms(self) -> List<Room> {
+  blocks = @strips.chunks_by(strip => (strip.left, strip.right, strip.is_collapsed))
+  var rooms = List<Room>()
+  for first, top in blocks {
+    var room = Room { top: top[0].line, lines: 0, left: top[0].left, right: top[0].right }
+    for block in blocks[first..] {
+      room.lines += block.size
+      room.left = max(room.left, block[0].left)
+      room.right = min(room.right, block[0].right)
+      if block[0].is_collapsed or room.columns() <= 0 { break }
+      rooms.push(room)
+    }
+  }
+
+  rooms
+}

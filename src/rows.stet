@@ -7,13 +7,12 @@ import ./label { Label, position_text, small_label }
 import ./options { Options, Style }
 import ./span { Position, Span }
 
-// A row is never too low for its number. A collapsed run has twice the padding, to stand out.
+// A collapsed run has twice the padding, to stand out.
 pub fn line_height(first_piece: Piece, style: Style) -> F64 {
-  text_height = style.padded(style.char_height)
   if first_piece.is_collapsed() {
-    style.padded(text_height)
+    style.padded(style.padded(style.char_height))
   } else {
-    max(text_height, style.row_height)
+    style.least_row_height()
   }
 }
 
@@ -33,14 +32,28 @@ pub fn RowNumbering.room_on_left(self) -> F64 {
   if @options.direction is :left_to_right { @room() } else { 0.0 }
 }
 
-pub fn RowNumbering.row(self, start: Position, box: Box) -> Row {
+pub fn RowNumbering.row(self, start: Position, box: Box, crowded_out: [Text]) -> Row {
   number = @label(start)
   x = match @options.direction {
     :left_to_right => box.x - @options.style.padded(number.box.width)
     :right_to_left => box.right() + @options.style.padded(0.0)
   }
 
-  Row { start, box, label: number.starting_at(x, box.center().y) }
+  Row {
+    start,
+    box,
+    label: number.starting_at(x, box.center().y),
+    margin_note: @margin_note(crowded_out, box),
+  }
+}
+
+// Points out the markers, from first to last, that had no room in a row.
+fn RowNumbering.margin_note(self, markers: [Text], box: Box) -> Label? {
+  first = try markers.first()
+  last = try markers.last()
+  text = if first == last { "← {first}" } else { "← {first}–{last}" }
+  x = box.right() + @room() - @room_on_left() + @options.style.padded(0.0)
+  small_label(text, @options.style).starting_at(x, box.center().y)
 }
 
 fn RowNumbering.room(self) -> F64 { @options.style.padded(@label(@largest).box.width) }

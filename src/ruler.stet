@@ -38,7 +38,7 @@ pub fn lay_out_ruler(frame: Frame, options: Options) -> Ruler {
 fn numbered_columns(options: Options) -> List<Int> {
   last = options.row_length - 1
   room = options.style.padded(widest_number(options))
-  column_width = options.style.row_width / F64(options.row_length)
+  column_width = options.column_width()
 
   var step: i128 = 1
   while step <= last and F64(step) * column_width < room {

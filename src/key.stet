@@ -1,0 +1,47 @@
+// Lists the names that didn't fit in their fields.
+
+import ./diagram { KeyEntry }
+import ./field { Field }
+import ./geometry { Point }
+import ./label { name_label, small_label }
+import ./naming { marker }
+import ./options { Style }
+import ./rows { RowNumbering }
+
+// Lays the key out as a table, with a line for each field and its top left corner at `corner`.
+pub fn lay_out_key(
+  keyed: [Size],
+  fields: [Field],
+  numbering: RowNumbering,
+  style: Style,
+  corner: Point,
+) -> List<KeyEntry> {
+  var entries = List.filled_by(keyed.size, at => KeyEntry {
+    field: keyed[at],
+    marker: small_label(marker(at), style),
+    positions: small_label(positions_text(fields[keyed[at]], numbering), style),
+    name: name_label(fields[keyed[at]].name),
+  })
+
+  gutter = style.padded(style.char_width)
+  positions_x = corner.x + (entries.map(entry => entry.marker.box.width).max() else 0.0) + gutter
+  name_x = positions_x + (entries.map(entry => entry.positions.box.width).max() else 0.0) + gutter
+
+  var top = corner.y
+  for edit entry in entries {
+    height = max(entry.name.box.height, style.char_height) + style.padding
+    middle = top + height / 2.0
+    entry.marker = entry.marker.starting_at(corner.x, middle)
+    entry.positions = entry.positions.starting_at(positions_x, middle)
+    entry.name = entry.name.starting_at(name_x, middle)
+    top += height
+  }
+
+  entries
+}
+
+// Gives the first and the last position, which find a field even if it has no room for its marker.
+fn positions_text(field: Field, numbering: RowNumbering) -> Text {
+  first = numbering.text(field.offset)
+  if field.size == 1 { first } else { "{first}–{numbering.text(field.offset + field.size - 1)}" }
+}

@@ -1,0 +1,63 @@
+// Decides where each field's name goes: in its shape if there's room, and otherwise in the key.
+
+import ./field { Field }
+import ./label { name_label, small_label }
+import ./options { Options }
+import ./patch { Patch }
+import ./room { Fit, find_fit }
+
+pub data Naming {
+  // What's written in each patch, which is a name, a marker or nothing.
+  fits: List<Fit?> = [],
+
+  // The fields whose names are in the key. Each one's marker comes from its place in this list.
+  keyed: List<Size> = [],
+
+  // For each line, the markers of the patches that were too small even for those.
+  crowded_out: Map<Size, List<Text>> = Map(),
+}
+
+pub fn name_patches(patches: [Patch], fields: [Field], options: Options) -> Naming {
+  var naming = Naming {}
+  for patch in patches {
+    fit = match patch.owner {
+      :field(index) => naming.name(patch, index, fields[index], options)
+      :gap => none
+    }
+
+    naming.fits.push(fit)
+  }
+
+  naming
+}
+
+fn Naming.name(edit self, patch: Patch, index: Size, field: Field, options: Options) -> Fit? {
+  style = options.style
+  if field.name.text.is_empty() { return none }
+  if find_fit(name_label(field.name), style.padding, patch, options) is some(fit) { return fit }
+
+  // A field's two patches share one entry.
+  if @keyed.last() != index { @keyed.push(index) }
+  text = marker(@keyed.size - 1)
+
+  // A marker is the last thing that can go in the patch, so it makes do with less padding.
+  fit = find_fit(small_label(text, style), style.padding / 2.0, patch, options)
+  if fit is none {
+    @crowded_out.get_or_insert(patch.strips[0].line, []).push(text)
+  }
+
+  fit
+}
+
+// Markers run from a to z and then from aa, since digits could be mistaken for positions.
+pub fn marker(entry: Size) -> Text {
+  var text = "", rest = entry + 1
+  while rest > 0 {
+    decreases rest
+
+    text.insert(0, "{Char(u8('a' + (rest - 1) % 26))}")
+    rest = (rest - 1) / 26
+  }
+
+  text
+}

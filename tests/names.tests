@@ -1,0 +1,60 @@
+import fieldrows { Options, Panel, layout }
+import ./helpers { bytes, field, in_panel }
+
+// Gives the text in each shape, and where its center is.
+fn shape_labels(panel: Panel) -> List<Text> {
+  panel.shapes.filter_map(shape => {
+    label = try shape.label
+    "{label.text} at {in_panel(panel, [label.box.center()])}"
+  })
+}
+
+fn key_lines(panel: Panel) -> List<Text> {
+  panel.key.map(entry => "{entry.marker.text} {entry.positions.text} {entry.name.text}")
+}
+
+test "a name is centered in its field, and a gap has none" {
+  panel = layout([field("port", 2, 4)], bytes).panels[0]
+  expect shape_labels(panel) == ["port at 40,10"] and panel.key.is_empty()
+}
+
+test "a wrapped field is named once, in its largest part" {
+  expect shape_labels(layout([field("a", 6, 19)], bytes).panels[0]) == ["a at 40,40"]
+}
+
+test "a collapsed field is named above its hidden rows" {
+  expect shape_labels(layout([field("a", 0, 800)], bytes).panels[0]) == ["a at 40,10"]
+}
+
+test "pieces that don't touch are both named" {
+  expect shape_labels(layout([field("len", 6, 4)], bytes).panels[0])
+    == ["len at 70,10", "len at 10,30"]
+}
+
+test "a name with no room moves to the key, and leaves its marker" {
+  fields = [field("second long name", 7, 2), field("first long name", 0, 1)]
+  panel = layout(fields, bytes).panels[0]
+  expect shape_labels(panel) == ["a at 5,10", "b at 75,10", "b at 5,30"]
+  expect key_lines(panel) == ["a 0 first long name", "b 7–8 second long name"]
+  expect panel.key.map(entry => entry.field) == [1, 0]
+  expect panel.rows.all(row => row.margin_note is none)
+}
+
+test "markers with no room are pointed out in the margin" {
+  fields = [field("x", 0, 1), field("y", 1, 1), field("z", 9, 1), field("w", 70, 1)]
+  panel = layout(fields, Options { ..bytes, row_length: 64 }).panels[0]
+  expect shape_labels(panel).is_empty()
+  expect panel.rows.filter_map(row => row.margin_note?.text) == ["← a–c", "← d"]
+  expect key_lines(panel) == ["a 0 x", "b 1 y", "c 9 z", "d 70 w"]
+}
+
+test "an empty name needs no room" {
+  panel = layout([field("", 0, 1)], Options { ..bytes, row_length: 64 }).panels[0]
+  expect shape_labels(panel).is_empty() and panel.key.is_empty()
+}
+
+test "the diagram grows to hold its key" {
+  diagram = layout([field("x".repeat(100), 0, 1)], bytes)
+  box = diagram.panels[0].key[0].name.box
+  expect box.width == 500.0 and box.right() < diagram.width and box.bottom() < diagram.height
+}
