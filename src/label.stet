@@ -10,8 +10,9 @@ import ./span { Position }
 // small font, whose characters all have the size that the Style gives.
 pub type Font = name | small
 
-// Text that fills a box.
-pub data Label { text: Text, font: Font, box: Box }
+// Text that fills a box. Upright text is turned a quarter turn about the box's center, to read from
+// bottom to top, and the box is the one that it fills once it's turned.
+pub data Label { text: Text, font: Font, box: Box, is_upright: Bool = false }
 
 // Returns a label in the small font, with its top left corner at the origin.
 pub fn small_label(text: Str, style: Style) -> Label {
@@ -26,6 +27,11 @@ pub fn name_label(name: Name) -> Label {
     font: :name,
     box: Box { x: 0.0, y: 0.0, width: name.width, height: name.height },
   }
+}
+
+// Turns a level label that hasn't been placed yet.
+pub fn Label.upright(take self) -> Label {
+  Label { ..self, box: Box { ..@box, width: @box.height, height: @box.width }, is_upright: true }
 }
 
 pub fn Label.centered_on(take self, center: Point) -> Label {

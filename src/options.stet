@@ -42,6 +42,10 @@ pub data Style {
   row_width: F64 = 640.0,
   row_height: F64 = 32.0,
 
+  // A row may grow this high to keep a name out of the key. If this is below `row_height`, none
+  // grows.
+  max_row_height: F64 = 80.0,
+
   // The space that's kept on each side of any text.
   padding: F64 = 3.0,
 
@@ -73,6 +77,7 @@ pub fn Options.check(self) -> Span fails Problem {
 fn Style.check(self) fails Problem {
   check_positive("row_width", @row_width)
   check_positive("row_height", @row_height)
+  check_positive("max_row_height", @max_row_height)
   check_positive("char_width", @char_width)
   check_positive("char_height", @char_height)
   if not is_length(@padding) { fail :bad_option("padding", "finite and not negative") }

@@ -26,7 +26,10 @@ pub fn lay_out_panel(
   lines = first_pieces(grid)
   patches = join_pieces(grid, options.direction)
   naming = name_patches(patches, fields, options)
-  heights = lines.map(piece => line_height(piece, style))
+  var heights = lines.map(piece => line_height(piece, style))
+  for found in naming.fits {
+    if found is some(fit) { fit.grow(edit heights) }
+  }
 
   left = style.padding + max(numbering.room_on_left(), ruler_overhang(options))
   corner = Point { x: left, y: top + ruler_height(style) }

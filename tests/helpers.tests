@@ -1,11 +1,12 @@
 import fieldrows { Field, Name, Options, Panel, Point, Style }
 
-// With these, a column is 10 wide and a row is 20 high.
+// With these, a column is 10 wide and a row is from 20 to 40 high.
 pub const bytes = Options {
   row_length: 8,
   style: Style {
     row_width: 80.0,
     row_height: 20.0,
+    max_row_height: 40.0,
     padding: 1.0,
     char_width: 4.0,
     char_height: 6.0,

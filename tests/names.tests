@@ -1,11 +1,12 @@
-import fieldrows { Options, Panel, layout }
+import fieldrows { Field, Name, Options, Panel, layout }
 import ./helpers { bytes, field, in_panel }
 
 // Gives the text in each shape, and where its center is.
 fn shape_labels(panel: Panel) -> List<Text> {
   panel.shapes.filter_map(shape => {
     label = try shape.label
-    "{label.text} at {in_panel(panel, [label.box.center()])}"
+    turn = if label.is_upright { " upright" } else { "" }
+    "{label.text}{turn} at {in_panel(panel, [label.box.center()])}"
   })
 }
 
@@ -57,4 +58,27 @@ test "the diagram grows to hold its key" {
   diagram = layout([field("x".repeat(100), 0, 1)], bytes)
   box = diagram.panels[0].key[0].name.box
   expect box.width == 500.0 and box.right() < diagram.width and box.bottom() < diagram.height
+}
+
+test "a narrow field's name is turned upright" {
+  panel = layout([field("SYN", 0, 1)], bytes).panels[0]
+  expect shape_labels(panel) == ["SYN upright at 5,10"] and panel.key.is_empty()
+  expect panel.shapes[0].label.map(label => (label.box.width, label.box.height)) == (8.0, 15.0)
+}
+
+test "only the row with a long upright name grows, and only up to the limit" {
+  panel = layout([field("overrun", 0, 1), field("overflow", 8, 1)], bytes).panels[0]
+  expect panel.rows.map(row => row.box.height) == [37.0, 20.0]
+  expect shape_labels(panel) == ["overrun upright at 5,18.5", "a at 5,47"]
+}
+
+test "an upright name can use two rows of a field that wraps" {
+  panel = layout([field("fifteen letters", 3, 9)], bytes).panels[0]
+  expect shape_labels(panel) == ["fifteen letters upright at 35,38.5"]
+}
+
+test "a name of several lines stays level, in a higher row" {
+  name = Name { text: "two lines", width: 20.0, height: 30.0 }
+  panel = layout([Field { name, offset: 0, size: 8 }], bytes).panels[0]
+  expect shape_labels(panel) == ["two lines at 40,16"]
 }

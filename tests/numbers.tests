@@ -63,5 +63,5 @@ test "the top of a 64-bit address space is numbered, and a long count goes besid
 
 test "a row is never too low for its number" {
   options = Options { ..bytes, style: Style { ..bytes.style, row_height: 1.0 } }
-  expect layout([field("a", 0, 8)], options).panels[0].bounds.height == 8.0
+  expect layout([field("", 0, 8)], options).panels[0].bounds.height == 8.0
 }

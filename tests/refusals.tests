@@ -19,6 +19,7 @@ test "a length has to be a real one" {
   bad = each(-1.0, F64.nan(), F64.infinity())
   expect refused_style(Style { row_width: bad }) == "row_width"
   expect refused_style(Style { row_height: bad }) == "row_height"
+  expect refused_style(Style { max_row_height: bad }) == "max_row_height"
   expect refused_style(Style { padding: bad }) == "padding"
   expect refused_style(Style { char_width: bad }) == "char_width"
   expect refused_style(Style { char_height: bad }) == "char_height"
