@@ -12,6 +12,7 @@ import ./src/options as choices
 import ./src/panel { lay_out_panel }
 import ./src/problem
 import ./src/span as spans
+import ./src/svg
 
 pub type Position = spans.Position
 
@@ -28,6 +29,7 @@ pub type Options = choices.Options
 pub type Direction = choices.Direction
 pub type Radix = choices.Radix
 pub type Style = choices.Style
+pub type Fonts = svg.Fonts
 
 // What comes out.
 pub type Diagram = output.Diagram
@@ -66,3 +68,6 @@ pub fn layout(fields: [Field], options: Options) -> Diagram fails Problem {
   if not width.is_finite() or not height.is_finite() { fail :too_large }
   Diagram { width, height, panels: [panel] }
 }
+
+// Draws a diagram as an SVG picture. For another look or format, draw from the Diagram yourself.
+pub fn to_svg(diagram: Diagram, fonts: Fonts = Fonts {}) -> Text { svg.to_svg(diagram, fonts) }

@@ -1,0 +1,31 @@
+import fieldrows { Field, Fonts, Name, Options, layout, to_svg }
+import ./helpers { bytes, field }
+
+test "a picture has the diagram's outlines, with its gaps hatched" {
+  svg = to_svg(layout([field("a", 2, 2)], bytes))
+  expect svg.starts_with("<svg xmlns=") and svg.contains(`viewBox="0 0 88 30"`)
+  expect svg.contains("points='7,9 27,9 27,29 7,29' fill='url(#fieldrows-gap)'")
+  expect svg.contains("points='27,9 47,9 47,29 27,29' fill='#eef3fa'")
+}
+
+test "an upright name is turned about its center, in the caller's font" {
+  svg = to_svg(layout([field("SYN", 0, 1)], bytes), Fonts { name_family: "serif", name_size: 7.0 })
+  expect svg.contains("transform='translate(12 19) rotate(-90)' font-family='serif' font-size='7'")
+}
+
+test "a name can't be taken for markup" {
+  svg = to_svg(layout([field("<b>&", 0, 8)], bytes))
+  expect svg.contains("&lt;b&gt;&amp;") and not svg.contains("<b>")
+}
+
+test "a name is measured and drawn line by line" {
+  name = Name.monospace("one\n日本語", 20.0)
+  expect name.width == 72.0 and name.height == 46.0
+
+  svg = to_svg(layout([Field { name, offset: 0, size: 8 }], Options { row_length: 8 }))
+  expect svg.contains("y='-11.5' dy='0.35em'>one<") and svg.contains("y='11.5' dy='0.35em'>日本語<")
+}
+
+test "a collapsed run is drawn with its count" {
+  expect to_svg(layout([field("a", 0, 800)], bytes)).contains(">98 rows hidden<")
+}
