@@ -13,6 +13,7 @@ import ./src/panel { lay_out_panel }
 import ./src/problem
 import ./src/span as spans
 import ./src/svg
+import ./src/views { split_into_views }
 
 pub type Position = spans.Position
 
@@ -25,6 +26,7 @@ pub type RowLength = grids.RowLength
 // What goes in.
 pub type Field = input.Field
 pub type Name = input.Name
+pub type Alternative = input.Alternative
 pub type Options = choices.Options
 pub type Direction = choices.Direction
 pub type Radix = choices.Radix
@@ -56,17 +58,27 @@ pub type FieldId = problem.FieldId
 pub fn layout(fields: [Field], options: Options) -> Diagram fails Problem {
   bounds = options.check()
   placed = place_fields(fields, bounds)
-  end = options.end else placed.last()?.span.end else bounds.start
+  end = options.end else placed.map(each => each.span.end).max() else bounds.start
   record = Span { start: bounds.start, end }
-  grid = Grid(record, placed, options.row_length, options.longest_run)
 
   margin = options.style.padding
-  panel = lay_out_panel(grid, fields, record, options, margin)
-  corner = panel.far_corner()
-  width = corner.x + margin
-  height = corner.y + margin
-  if not width.is_finite() or not height.is_finite() { fail :too_large }
-  Diagram { width, height, panels: [panel] }
+  var diagram = Diagram { width: 0.0, height: 0.0, panels: [] }
+  for view in split_into_views(fields, placed, record) {
+    space_above = if diagram.panels.is_empty() {
+      margin
+    } else {
+      options.style.padded(options.style.char_height)
+    }
+
+    panel = lay_out_panel(view, fields, record, options, diagram.height + space_above)
+    corner = panel.far_corner()
+    diagram.width = max(diagram.width, corner.x + margin)
+    diagram.height = corner.y + margin
+    diagram.panels.push(panel)
+  }
+
+  if not diagram.width.is_finite() or not diagram.height.is_finite() { fail :too_large }
+  diagram
 }
 
 // Draws a diagram as an SVG picture. For another look or format, draw from the Diagram yourself.

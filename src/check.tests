@@ -21,7 +21,7 @@ test "an overlap is refused, with both names" {
     "{e}"
   }
 
-  expect message == "field 1 (a) overlaps field 0 (b)"
+  expect message == "field 1 (a) overlaps field 0 (b), and they aren't alternatives"
 }
 
 test "a field needs a size" {

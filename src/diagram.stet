@@ -1,14 +1,23 @@
 // What a layout returns.
 
+import ./field { Alternative }
 import ./geometry { Box, Edge, Point }
 import ./grid { Grid, Owner }
 import ./label { Label }
 import ./span { Position, Span }
 
+// The first panel shows the whole record, with the first alternative of each group. Below it, each
+// of the other alternatives has a panel of its own.
 pub data Diagram { width: F64, height: F64, panels: List<Panel> }
 
 // Some rows under a ruler.
 pub data Panel {
+  // The alternative that this panel is here to show. It's none for the first panel.
+  alternative: Alternative?,
+
+  // Above the ruler, a line for each alternative that's drawn in this panel.
+  captions: List<Label>,
+
   // What each position belongs to, in exact numbers.
   grid: Grid,
 
@@ -27,7 +36,8 @@ pub data Panel {
 
 // Returns all of the panel's text.
 pub fn Panel.labels(self) -> List<Label> {
-  @ruler.numbers.map(number => number.label)
+  @captions
+    + @ruler.numbers.map(number => number.label)
     + @shapes.filter_map(shape => shape.label)
     + @key.flat_map(entry => [entry.marker, entry.positions, entry.name])
     + @rows.filter_map(row => row.margin_note)

@@ -13,5 +13,9 @@ pub fn Name.monospace(text: Str, font_size: F64 = 12.0) -> Name {
   Name { text, width: 0.6 * font_size * F64(columns), height: 1.15 * font_size * F64(lines.size) }
 }
 
+// One way to read some positions, such as a member of a C union. It may have several fields. Two
+// fields may overlap only if they're in different alternatives of the same group.
+pub data Alternative { group: Text, name: Text }
+
 // A field takes up `size` positions, from `offset` on.
-pub data Field { name: Name, offset: i128, size: i128 }
+pub data Field { name: Name, offset: i128, size: i128, alternative: Alternative? = none }

@@ -1,27 +1,30 @@
 // Lays out one panel.
 
 import ./diagram { CollapsedRun, Panel, Row, Shape }
-import ./field { Field }
+import ./field { Alternative, Field }
 import ./frame { Frame }
 import ./geometry { Edge, Point }
 import ./grid { Grid, row_start }
 import ./key { lay_out_key }
+import ./label { Label, small_label }
 import ./naming { name_patches }
-import ./options { Direction, Options }
+import ./options { Direction, Options, Style }
 import ./patch { Patch, first_pieces, join_pieces }
 import ./rows { RowNumbering, collapsed_run, line_height }
 import ./ruler { lay_out_ruler, ruler_height, ruler_overhang }
 import ./span { Span }
+import ./views { View }
 
 // `top` is where the panel begins on the page, and `record` is the span of the whole diagram.
 pub fn lay_out_panel(
-  take grid: Grid,
+  view: View,
   fields: [Field],
   record: Span,
   options: Options,
   top: F64,
 ) -> Panel {
   style = options.style
+  grid = Grid(view.span, view.fields, options.row_length, options.longest_run)
   numbering = RowNumbering(record, options)
   lines = first_pieces(grid)
   patches = join_pieces(grid, options.direction)
@@ -32,7 +35,8 @@ pub fn lay_out_panel(
   }
 
   left = style.padding + max(numbering.room_on_left(), ruler_overhang(options))
-  corner = Point { x: left, y: top + ruler_height(style) }
+  captions = lay_out_captions(view.alternatives(fields), style, Point { x: left, y: top })
+  corner = Point { x: left, y: (captions.last()?.box.bottom() else top) + ruler_height(style) }
   frame = Frame(corner, style.row_width, grid.row_length, heights)
 
   var rows = List<Row>(), collapsed_runs = List<CollapsedRun>()
@@ -56,6 +60,8 @@ pub fn lay_out_panel(
   key_corner = Point { x: left, y: frame.bounds().bottom() + style.padded(0.0) }
 
   Panel {
+    alternative: view.alternative,
+    captions,
     grid,
     bounds: frame.bounds(),
     ruler: lay_out_ruler(frame, options),
@@ -64,6 +70,14 @@ pub fn lay_out_panel(
     shapes,
     key: lay_out_key(naming.keyed, fields, numbering, style, key_corner),
   }
+}
+
+fn lay_out_captions(alternatives: [Alternative], style: Style, corner: Point) -> List<Label> {
+  List.filled_by(alternatives.size, at => {
+    middle = corner.y + (F64(at) + 0.5) * (style.char_height + style.padding)
+    small_label("{alternatives[at].group}: {alternatives[at].name}", style)
+      .starting_at(corner.x, middle)
+  })
 }
 
 // Of a field's two patches, the first is open at the end of its row, and the second at the start.

@@ -22,7 +22,7 @@ Problem is Shown {
       :no_size(field) => "{field} needs a size of at least 1"
       :outside(field) => "{field} reaches outside the record"
       :bad_name(field) => "{field} needs a name whose width and height are finite and not negative"
-      :overlap(first, second) => "{first} overlaps {second}"
+      :overlap(first, second) => "{first} overlaps {second}, and they aren't alternatives"
       :bad_option(name, expected) => "the option {name} has to be {expected}"
       :too_large => "the diagram's width or height is too large for an F64"
     }

@@ -1,0 +1,79 @@
+import fieldrows { Alternative, Field, Panel, Problem, layout }
+import ./helpers { bytes, field }
+
+fn member(group: Str, name: Str, offset: i128, size: i128) -> Field {
+  Field { ..field(name, offset, size), alternative: Alternative { group, name } }
+}
+
+fn describe(panel: Panel) -> Text {
+  shapes = panel.shapes.map(shape => {
+    owner = match shape.owner {
+      :field(index) => "f{index}"
+      :gap => "gap"
+    }
+
+    "{owner} {shape.span.start}-{shape.span.end}"
+  })
+
+  "[{panel.captions.map(caption => caption.text).join(", ")}] {shapes.join(", ")}"
+}
+
+fn panels(fields: [Field]) -> List<Text> fails Problem {
+  layout(fields, bytes).panels.map(panel => describe(panel))
+}
+
+test "the first alternative is drawn in place, and the others below" {
+  fields = [
+    field("tag", 0, 2),
+    member("u", "short", 4, 2),
+    member("u", "long", 2, 6),
+    member("u", "byte", 2, 1),
+  ]
+  expect panels(fields) == [
+    "[u: short] f0 0-2, gap 2-4, f1 4-6, gap 6-8",
+    "[u: long] f2 2-8",
+    "[u: byte] f3 2-3, gap 3-8",
+  ]
+
+  diagram = layout(fields, bytes)
+  expect diagram.panels.map(panel => panel.alternative?.name) == [none, "long", "byte"]
+  expect diagram.panels.all(panel => panel.bounds.x == diagram.panels[0].bounds.x)
+}
+
+test "a field between an alternative's own isn't shown as a gap" {
+  fields = [
+    member("imm", "i", 0, 2),
+    member("imm", "s", 0, 1),
+    field("rs", 2, 2),
+    member("mode", "x", 4, 1),
+    member("mode", "y", 4, 1),
+    member("imm", "s", 6, 2),
+  ]
+
+  expect panels(fields) == [
+    "[imm: i, mode: x] f0 0-2, f2 2-4, f3 4-5, gap 5-8",
+    "[imm: s, mode: x] f1 0-1, gap 1-2, f2 2-4, f3 4-5, gap 5-6, f5 6-8",
+    "[mode: y] f4 4-5",
+  ]
+}
+
+test "a huge alternative is collapsed in its own panel, and the other's boundaries are shown in theirs" {
+  diagram = layout([member("u", "raw", 0, 800), member("u", "word", 400, 4)], bytes)
+  expect diagram.panels[0].collapsed_runs.map(run => run.hidden_rows) == [98]
+  expect diagram.panels[1].rows.map(row => row.start) == [0, 392, 400, 408, 792]
+}
+
+test "only different alternatives of one group may overlap" {
+  other = each(field("plain", 3, 2), member("u", "a", 3, 2), member("v", "b", 3, 2))
+  expect panels([member("u", "a", 0, 4), other]) fails :overlap(_, _)
+}
+
+test "an overlap within an alternative is found under a longer alternative" {
+  fields = [
+    member("u", "long", 0, 8),
+    member("u", "a", 1, 3),
+    member("u", "b", 2, 1),
+    member("u", "a", 3, 2),
+  ]
+  expect panels(fields) fails :overlap(first, second) and (first.index, second.index) == (1, 3)
+}
