@@ -56,6 +56,9 @@ pub type FieldId = problem.FieldId
 
 // Lays out a record. Its fields may be in any order, and the result knows each by its index here.
 pub fn layout(fields: [Field], options: Options) -> Diagram fails Problem {
+  claim if succeeds { input.none_clash(fields) }
+  claim if fails Problem(refusal) { problem.blames_fairly(refusal, fields) }
+
   bounds = options.check()
   placed = place_fields(fields, bounds)
   end = options.end else placed.map(each => each.span.end).max() else bounds.start

@@ -1,8 +1,8 @@
 // Refuses the fields that can't be drawn, and puts the rest in order.
 
-import ./field { Alternative, Field }
+import ./field { Alternative, Field, clash, none_clash }
 import ./geometry { is_length }
-import ./problem { FieldId, Problem }
+import ./problem { FieldId, Problem, blames_fairly }
 import ./span { Span }
 
 // A field that has been checked. `field` is its index in the caller's list.
@@ -10,9 +10,28 @@ pub data Placed { field: Size, span: Span } where span.start < span.end
 
 // Returns where each field is, in order of their offsets. They all have to lie within `bounds`.
 pub fn place_fields(fields: [Field], bounds: Span) -> List<Placed> fails Problem {
+  claim succeeds == (none_clash(fields) and every field in fields { is_drawable(field, bounds) })
+  claim if fails Problem(problem) { blames_fairly(problem, fields) }
+  claim if succeeds {
+    every each in result { is_from(each, fields) }
+  }
+
   var placed = List<Placed>()
-  for index, field in fields { placed.push(place(index, field, bounds)) }
+  for index, field in fields {
+    invariant placed.size == index
+    invariant every i in 0..index {
+      placed[i].field == i and is_from(placed[i], fields) and is_drawable(fields[i], bounds)
+    }
+
+    placed.push(place(index, field, bounds))
+  }
+
+  spec unsorted = placed
   placed.sort_by(each => each.span.start)
+  prove every i in 0..fields.size { placed.has(unsorted[i]) }
+  prove every i in 0..placed.size {
+    every j in 0..i { placed[i].field != placed[j].field }
+  }
 
   if find_clash(fields, placed) is some((earlier, later)) {
     fail :overlap(id_of(earlier, fields[earlier]), id_of(later, fields[later]))
@@ -26,8 +45,41 @@ pub fn place_fields(fields: [Field], bounds: Span) -> List<Placed> fails Problem
 // alternative. It's enough to look at the one that reaches furthest, and at the last of the field's
 // own alternative.
 fn find_clash(fields: [Field], placed: [Placed]) -> (Size, Size)? {
+  proved require every each in placed { is_from(each, fields) }
+  proved require every i in 0..placed.size {
+    every j in 0..i {
+      placed[j].span.start <= placed[i].span.start and placed[j].field != placed[i].field
+    }
+  }
+
+  claim if result is some((a, b)) {
+    a < fields.size and b < fields.size and a != b and clash(fields[a], fields[b])
+  }
+
+  claim if result is none {
+    every i in 0..placed.size {
+      every j in 0..i { not clash(fields[placed[j].field], fields[placed[i].field]) }
+    }
+  }
+
   var furthest = 0, latest = Map<Alternative, Size>()
   for at, each in placed {
+    invariant 0 <= furthest and (furthest < at or furthest == 0)
+    invariant every i in 0..at { placed[i].span.end <= placed[furthest].span.end }
+    invariant every key, last in latest {
+      last < at and fields[placed[last].field].alternative == key
+    }
+
+    invariant every i in 0..at {
+      if fields[placed[i].field].alternative is some(key) {
+        latest.get(key) is some(last) and placed[i].span.end <= placed[last].span.end
+      }
+    }
+
+    invariant every i in 0..at {
+      every j in 0..i { not clash(fields[placed[j].field], fields[placed[i].field]) }
+    }
+
     alternative = fields[each.field].alternative
     if at > 0 and placed[furthest].span.end > each.span.start {
       other = placed[furthest].field
@@ -66,3 +118,18 @@ fn place(index: Size, field: Field, bounds: Span) -> Placed fails Problem {
 }
 
 fn id_of(index: Size, field: Field) -> FieldId { FieldId { index, name: field.name.text } }
+
+spec fn is_drawable(field: Field, bounds: Span) -> Bool {
+  field.size >= 1
+    and bounds.start <= field.offset
+    and field.offset + field.size <= bounds.end
+    and is_length(field.name.width)
+    and is_length(field.name.height)
+}
+
+// The field is just where the caller said that it is.
+pub spec fn is_from(placed: Placed, fields: [Field]) -> Bool {
+  placed.field < fields.size
+    and placed.span.start == fields[placed.field].offset
+    and placed.span.end == fields[placed.field].offset + fields[placed.field].size
+}

@@ -19,3 +19,18 @@ pub data Alternative { group: Text, name: Text }
 
 // A field takes up `size` positions, from `offset` on.
 pub data Field { name: Name, offset: i128, size: i128, alternative: Alternative? = none }
+
+// Two fields share a position, and weren't declared as alternatives of each other.
+pub spec fn clash(first: Field, second: Field) -> Bool {
+  max(first.offset, second.offset) < min(first.offset + first.size, second.offset + second.size)
+    and not (first.alternative is some(a)
+      and second.alternative is some(b)
+      and a.group == b.group
+      and a.name != b.name)
+}
+
+pub spec fn none_clash(fields: [Field]) -> Bool {
+  every i in 0..fields.size {
+    every j in 0..fields.size { i == j or not clash(fields[i], fields[j]) }
+  }
+}

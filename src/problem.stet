@@ -1,5 +1,7 @@
 // The ways in which a layout is refused.
 
+import ./field { Field, clash }
+
 // Says which field a problem is about. The index is its place in the caller's list.
 pub data FieldId { index: Int, name: Text }
 
@@ -27,4 +29,13 @@ Problem is Shown {
       :too_large => "the diagram's width or height is too large for an F64"
     }
   }
+}
+
+// If the problem is an overlap, it names two different fields that really clash.
+pub spec fn blames_fairly(problem: Problem, fields: [Field]) -> Bool {
+  :overlap(a, b) = problem else return true
+  0 <= a.index < fields.size
+    and 0 <= b.index < fields.size
+    and a.index != b.index
+    and clash(fields[a.index], fields[b.index])
 }
