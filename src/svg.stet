@@ -1,4 +1,7 @@
 // Draws a diagram as an SVG picture, in black on white with a tint for the fields.
+//
+// The picture is built as Text, since a package that makes SVG tags as Html can only be added as a
+// trusted one. So whatever comes from the caller has to go through `escaped`.
 
 import markup
 import ./diagram { CollapsedRun, Diagram, Panel, Shape }
@@ -17,18 +20,17 @@ pub data Fonts {
 pub fn to_svg(diagram: Diagram, fonts: Fonts) -> Text {
   width = number(diagram.width)
   height = number(diagram.height)
-  panels = diagram.panels.flat_map(panel => panel_elements(panel, fonts))
-  picture: Html = """
+  panels = diagram.panels.flat_map(panel => panel_elements(panel, fonts)).join("")
+  """
     <svg xmlns="http://www.w3.org/2000/svg" width="{width}" height="{height}" viewBox="0 0 {width} {height}" text-anchor="middle">
     <defs><pattern id="fieldrows-gap" width="6" height="6" patternUnits="userSpaceOnUse"><path d="M-1 1l2-2M0 6l6-6M5 7l2-2" stroke="#bbb"/></pattern></defs>
     <rect width="{width}" height="{height}" fill="white"/>
     {panels}</svg>
     """
-  picture.xml()
 }
 
 // Later elements are drawn over earlier ones.
-fn panel_elements(panel: Panel, fonts: Fonts) -> List<Html> {
+fn panel_elements(panel: Panel, fonts: Fonts) -> List<Text> {
   panel.shapes.map(shape => outline(shape))
     + panel.shapes.filter_map(shape => shape.open_edge.map(edge => dashes(edge)))
     + panel.collapsed_runs.map(run => band(run))
@@ -36,7 +38,7 @@ fn panel_elements(panel: Panel, fonts: Fonts) -> List<Html> {
     + panel.labels().map(label => text(label, fonts))
 }
 
-fn outline(shape: Shape) -> Html {
+fn outline(shape: Shape) -> Text {
   points = shape.outline.map(point => "{number(point.x)},{number(point.y)}").join(" ")
   match shape.owner {
     :field(_) => "<polygon points='{points}' fill='#eef3fa' stroke='black'/>\n"
@@ -45,25 +47,25 @@ fn outline(shape: Shape) -> Html {
 }
 
 // Breaks up a line that's already drawn.
-fn dashes(edge: Edge) -> Html {
+fn dashes(edge: Edge) -> Text {
   "<path d='{path(edge)}' stroke='white' stroke-width='2' stroke-dasharray='3'/>\n"
 }
 
 // The white border wipes out the outline on both sides, and the dashes take its place.
-fn band(run: CollapsedRun) -> Html {
+fn band(run: CollapsedRun) -> Text {
   Box { x, y, width, height } = run.box
   sides = "M{number(x)} {number(y)}h{number(width)}v{number(height)}h-{number(width)}z"
   "<path d='{sides}' fill='white' stroke='white' stroke-width='2'/><path d='{sides}' fill='none' stroke='#777' stroke-dasharray='3'/>\n"
 }
 
-fn tick(edge: Edge) -> Html { "<path d='{path(edge)}' stroke='black'/>\n" }
+fn tick(edge: Edge) -> Text { "<path d='{path(edge)}' stroke='black'/>\n" }
 
 fn path(edge: Edge) -> Text {
   "M{number(edge.from.x)} {number(edge.from.y)}L{number(edge.to.x)} {number(edge.to.y)}"
 }
 
 // A name with several lines shares its box out among them.
-fn text(label: Label, fonts: Fonts) -> Html {
+fn text(label: Label, fonts: Fonts) -> Text {
   (family, size, color) = match label.font {
     :name => (fonts.name_family[..], fonts.name_size, "black")
     :small => (fonts.small_family[..], fonts.small_size, "#555")
@@ -75,13 +77,18 @@ fn text(label: Label, fonts: Fonts) -> Html {
   lines = label.text.lines()
   height = if label.is_upright { label.box.width } else { label.box.height }
 
-  var spans = List<Html>()
+  var spans = ""
   for at, line in lines {
     middle = height * ((F64(at) + 0.5) / F64(lines.size) - 0.5)
-    spans.push("<tspan x='0' y='{number(middle)}' dy='0.35em'>{line}</tspan>")
+    spans.add("<tspan x='0' y='{number(middle)}' dy='0.35em'>{escaped(line)}</tspan>")
   }
 
-  "<text transform='{place}' font-family='{family}' font-size='{number(size)}' fill='{color}'>{spans}</text>\n"
+  "<text transform='{place}' font-family='{escaped(family)}' font-size='{number(size)}' fill='{color}'>{spans}</text>\n"
 }
 
 fn number(length: F64) -> Text { "{length.round_to(3)}" }
+
+fn escaped(text: Str) -> Text {
+  html: Html = "{text}"
+  html.xml()
+}

@@ -18,6 +18,11 @@ test "a name can't be taken for markup" {
   expect svg.contains("&lt;b&gt;&amp;") and not svg.contains("<b>")
 }
 
+test "a font's name can't leave its attribute, and a control character can't spoil the file" {
+  svg = to_svg(layout([field("a\u{1}", 0, 8)], bytes), Fonts { name_family: "x' onload='y" })
+  expect not svg.contains("onload='") and svg.contains(">a\u{fffd}<")
+}
+
 test "a name is measured and drawn line by line" {
   name = Name.monospace("one\n日本語", 20.0)
   expect name.width == 72.0 and name.height == 46.0
