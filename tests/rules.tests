@@ -1,0 +1,320 @@
+// Checks the rules in NOTES.md on generated records, one position at a time. It reads only what a
+// reader of the picture would see, and shares no helper with the package.
+
+import fieldrows {
+  Alternative, Box, Diagram, Direction, Field, Label, Name, Options, Owner, Panel, Point, Radix,
+  Shape, Style, layout,
+}
+
+// Allows for the rounding of floats, and nothing that could be seen.
+const hair = 0.000001
+
+type Offset = Int where 0 <= it <= 120
+type Extent = Int where 1 <= it <= 70
+type Pick = Int where 0 <= it <= 2
+type Length = Int where 0 <= it <= 90
+type Columns = Int where 1 <= it <= 40
+
+// Group 0 stands for a field that isn't in an alternative.
+data Draft {
+  offset: Offset,
+  size: Extent,
+  group: Pick,
+  member: Pick,
+  width: Length,
+  height: Length,
+}
+
+data Setup {
+  row_length: Columns,
+  direction: Direction,
+  radix: Radix,
+  longest_run: Pick,
+  base: Pick,
+  spare_positions: Extent?,
+  row_width: Pick,
+  row_height: Length,
+  max_row_height: Length,
+  padding: Pick,
+}
+
+// The last of these leaves just enough room below the top of a 64-bit address space.
+fn Setup.start(self) -> i128 { [i128(0), 13, 0x1_0000_0000_0000_0000 - 260][@base] }
+
+fn Setup.options(self, fields: [Field]) -> Options {
+  Options {
+    row_length: @row_length,
+    direction: @direction,
+    radix: @radix,
+    start: @start(),
+    end: @spare_positions.map(spare => last_end(fields, @start()) + spare),
+    longest_run: 2 + @longest_run,
+    style: Style {
+      row_width: [640.0, 200.0, 30.0][@row_width],
+      row_height: F64(@row_height + 1),
+      max_row_height: F64(@max_row_height + 1),
+      padding: [3.0, 0.0, 0.7][@padding],
+    },
+  }
+}
+
+fn last_end(fields: [Field], start: i128) -> i128 {
+  fields.map(field => field.offset + field.size).max() else start
+}
+
+fn Draft.field(self, index: Int, start: i128) -> Field {
+  Field {
+    name: Name { text: "name {index}", width: F64(@width), height: F64(@height) / 3.0 },
+    offset: start + @offset,
+    size: @size,
+    alternative: if @group == 0 {
+      none
+    } else {
+      Alternative { group: "{@group}", name: "{@member}" }
+    },
+  }
+}
+
+fn covers(field: Field, position: i128) -> Bool {
+  field.offset <= position < field.offset + field.size
+}
+
+fn must_be_refused(first: Field, second: Field) -> Bool {
+  if not covers(first, second.offset) and not covers(second, first.offset) { return false }
+  a = first.alternative else return true
+  b = second.alternative else return true
+  a.group != b.group or a.name == b.name
+}
+
+test "a generated record keeps every rule" (drafts: List<Draft>, setup: Setup) {
+  var fields = List<Field>()
+  for draft in drafts {
+    field = draft.field(fields.size, setup.start())
+    if fields.any(other => must_be_refused(other, field)) {
+      expect layout(fields + [field], setup.options(fields + [field])) fails :overlap(_, _)
+    } else {
+      fields.push(field)
+    }
+  }
+
+  check_diagram(fields, setup.options(fields))
+}
+
+// Random offsets leave few fields standing, so this packs them side by side.
+test "a crowded record keeps every rule" (drafts: List<Draft>, setup: Setup) {
+  var fields = List<Field>(), offset = 0
+  for index, draft in drafts.first_items(20) {
+    packed = Draft { ..draft, offset, size: 1 + draft.size % 6 }
+    fields.push(packed.field(index, setup.start()))
+    offset += packed.size
+  }
+
+  check_diagram(fields, setup.options(fields))
+}
+
+fn check_diagram(fields: [Field], options: Options) {
+  diagram = layout(fields, options) catch problem { panic("refused: {problem}") }
+  for panel in diagram.panels {
+    check_positions(panel, fields, options)
+    check_collapsed_runs(panel, fields, options)
+    check_ruler(panel, options)
+    check_names(panel, fields)
+  }
+
+  for index in 0..fields.size {
+    expect diagram.panels.any(panel => panel.shapes.any(shape => shape.owner == :field(index)))
+  }
+
+  check_text_is_clear(diagram)
+}
+
+// A panel shows its own alternative, the first of each other group, and the ordinary fields.
+fn is_shown(field: Field, panel: Panel, fields: [Field]) -> Bool {
+  own = field.alternative else return true
+  if panel.alternative?.group == own.group { return panel.alternative == own }
+  fields.first_where(other => other.alternative?.group == own.group)?.alternative == own
+}
+
+fn true_owner(position: i128, panel: Panel, fields: [Field]) -> Owner {
+  index = fields.find_where(field => is_shown(field, panel, fields) and covers(field, position))
+  if index is some(found) { :field(found) } else { :gap }
+}
+
+// Returns the first position that a panel should show, and the one after its last.
+fn true_span(panel: Panel, fields: [Field], options: Options) -> (i128, i128) {
+  own = panel.alternative
+    else return (options.start, options.end else last_end(fields, options.start))
+  members = fields.filter(field => field.alternative?.group == own.group)
+  (members.map(field => field.offset).min() else panic("an empty group"), last_end(members, 0))
+}
+
+fn column_middle(column: Int, panel: Panel, options: Options) -> F64 {
+  along = (F64(column) + 0.5) * options.style.row_width / F64(options.row_length)
+  if options.direction is :left_to_right {
+    panel.bounds.x + along
+  } else {
+    panel.bounds.right() - along
+  }
+}
+
+// Counts the sides that a ray to the left crosses.
+fn encloses(shape: Shape, point: Point) -> Bool {
+  var is_inside = false
+  for at, from in shape.outline {
+    to = shape.outline[(at + 1) % shape.outline.size]
+    if from.x < point.x and (from.y < point.y) != (to.y < point.y) { is_inside = not is_inside }
+  }
+
+  is_inside
+}
+
+fn area(shape: Shape) -> F64 {
+  var total = 0.0
+  for at, from in shape.outline {
+    to = shape.outline[(at + 1) % shape.outline.size]
+    expect (from.x == to.x) != (from.y == to.y)
+    total += from.x * (to.y - from.y)
+  }
+
+  total
+}
+
+fn check_positions(panel: Panel, fields: [Field], options: Options) {
+  (start, end) = true_span(panel, fields, options)
+  var cell_area = 0.0
+  for step in 0..Int(end - start) {
+    position = start + step
+    column = Int(position % options.row_length)
+    rows = panel.rows.filter(row => row.start == position - column)
+    runs = panel.collapsed_runs.filter(run => run.span.start <= position < run.span.end)
+    expect rows.size + runs.size == 1
+
+    owner = true_owner(position, panel, fields)
+    expect runs.all(run => run.owner == owner)
+
+    box = rows.first()?.box else runs[0].box
+    point = Point { x: column_middle(column, panel, options), y: box.center().y }
+    expect panel.shapes.filter(shape => encloses(shape, point)).map(shape => shape.owner) == [owner]
+    cell_area += box.height / F64(runs.first()?.hidden_rows else 1) * box.width
+      / F64(options.row_length)
+  }
+
+  // So the outlines enclose nothing else.
+  expect panel.shapes.sum(shape => area(shape)).is_near(cell_area, 0.001)
+
+  lines = (
+    panel.rows.map(row => (row.start, row.box))
+      + panel.collapsed_runs.map(run => (run.span.start, run.box))
+  ).sorted_by(line => line.0)
+  for at in 1..lines.size { expect lines[at].1.y.is_near(lines[at - 1].1.bottom(), hair) }
+}
+
+fn check_collapsed_runs(panel: Panel, fields: [Field], options: Options) {
+  for run in panel.collapsed_runs {
+    above = panel.rows.last_where(row => row.box.y < run.box.y)?.start else panic("no row above")
+    below = panel.rows.first_where(row => row.box.y > run.box.y)?.start else panic("no row below")
+    expect run.hidden_rows == (below - above) / options.row_length - 1
+    expect run.hidden_rows + 2 > options.longest_run
+    expect run.label.text.starts_with("{run.hidden_rows} row")
+    for field in fields.filter(field => is_shown(field, panel, fields)) {
+      expect [field.offset, field.offset + field.size].all(edge => edge <= above or edge > below)
+    }
+  }
+}
+
+// The library's parsers stop at 63 bits.
+fn read_number(digits: Str, base: Int) -> i128 {
+  var number: i128 = 0
+  for digit in digits.bytes {
+    number = number * base + (digit.to_digit(base) else panic("not a digit"))
+  }
+
+  number
+}
+
+fn check_ruler(panel: Panel, options: Options) {
+  base = if options.radix is :decimal { 10 } else { 16 }
+  for number in panel.ruler.numbers {
+    expect read_number(number.label.text, base) == i128(number.column)
+    expect number.label.box.center().x.is_near(column_middle(number.column, panel, options), hair)
+  }
+
+  for row in panel.rows {
+    expect read_number(row.label.text.trim_prefix("0x"), base) == row.start
+    expect row.label.box.center().y.is_near(row.box.center().y, hair)
+  }
+}
+
+fn check_names(panel: Panel, fields: [Field]) {
+  for shape in panel.shapes {
+    :field(index) = shape.owner else {
+      expect shape.label is none
+      continue
+    }
+
+    name = fields[index].name
+    if shape.label is some(label) {
+      expect is_inside(label.box, shape)
+      expect not panel.collapsed_runs.any(run => overlap(run.box, label.box))
+      if label.font is :name {
+        expect shows(label, name)
+        continue
+      }
+    }
+
+    entries = panel.key.filter(entry => entry.field == index)
+    expect entries.size == 1 and shows(entries[0].name, name)
+    expect panel.key.count(entry => entry.marker.text == entries[0].marker.text) == 1
+    if shape.label is some(marker) {
+      expect marker.text == entries[0].marker.text
+    } else {
+      expect panel.rows.last_where(row => row.start <= shape.span.start)?.margin_note is not none
+    }
+  }
+}
+
+fn shows(label: Label, name: Name) -> Bool {
+  size = if label.is_upright { (name.height, name.width) } else { (name.width, name.height) }
+  label.text == name.text and (label.box.width, label.box.height) == size
+}
+
+// A box is inside an outline if its center is, and no side passes through it.
+fn is_inside(box: Box, shape: Shape) -> Bool {
+  for at, from in shape.outline {
+    to = shape.outline[(at + 1) % shape.outline.size]
+    side = Box {
+      x: min(from.x, to.x),
+      y: min(from.y, to.y),
+      width: (from.x - to.x).abs(),
+      height: (from.y - to.y).abs(),
+    }
+
+    if overlap(side, box) { return false }
+  }
+
+  encloses(shape, box.center())
+}
+
+fn overlap(a: Box, b: Box) -> Bool {
+  a.x + hair < b.right()
+    and b.x + hair < a.right()
+    and a.y + hair < b.bottom()
+    and b.y + hair < a.bottom()
+}
+
+fn check_text_is_clear(diagram: Diagram) {
+  // Text that isn't a shape's or a collapsed run's has to keep off the rows too.
+  var boxes = diagram.panels.flat_map(panel => panel.labels().map(label => label.box))
+  for at, box in boxes { expect not boxes[..at].any(other => overlap(box, other)) }
+  for panel in diagram.panels {
+    inside = panel.shapes.filter_map(shape => shape.label?.box)
+      + panel.collapsed_runs.map(run => run.label.box)
+    expect boxes.all(box => inside.has(box) or not overlap(box, panel.bounds))
+  }
+
+  boxes.extend(diagram.panels.map(panel => panel.bounds))
+  for box in boxes {
+    expect box.x > -hair and box.right() < diagram.width + hair
+    expect box.y > -hair and box.bottom() < diagram.height + hair
+  }
+}
