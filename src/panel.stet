@@ -75,8 +75,8 @@ pub fn lay_out_panel(
 fn lay_out_captions(alternatives: [Alternative], style: Style, corner: Point) -> List<Label> {
   List.filled_by(alternatives.size, at => {
     middle = corner.y + (F64(at) + 0.5) * (style.char_height + style.padding)
-    small_label("{alternatives[at].group}: {alternatives[at].name}", style)
-      .starting_at(corner.x, middle)
+    text = "{alternatives[at].group}: {alternatives[at].name}".lines().join(" ")
+    small_label(text, style).starting_at(corner.x, middle)
   })
 }
 

@@ -77,3 +77,7 @@ test "an overlap within an alternative is found under a longer alternative" {
   ]
   expect panels(fields) fails :overlap(first, second) and (first.index, second.index) == (1, 3)
 }
+
+test "a caption is one line, as it was measured" {
+  expect panels([member("u", "two\nlines", 0, 1)]) == ["[u: two lines] f0 0-1"]
+}
