@@ -59,6 +59,15 @@ pub fn layout(fields: [Field], options: Options) -> Diagram fails Problem {
   claim if succeeds { input.none_clash(fields) }
   claim if fails Problem(refusal) { problem.blames_fairly(refusal, fields) }
 
+  // Each Grid has claims of its own. These say that it's a grid of the caller's record.
+  claim if succeeds {
+    every panel in result.panels { is_true_to(panel.grid, fields, options) }
+  }
+
+  claim if succeeds {
+    result.panels.size > 0 and has_ordinary_fields(result.panels[0].grid, fields)
+  }
+
   bounds = options.check()
   placed = place_fields(fields, bounds)
   end = options.end else placed.map(each => each.span.end).max() else bounds.start
@@ -66,7 +75,12 @@ pub fn layout(fields: [Field], options: Options) -> Diagram fails Problem {
 
   margin = options.style.padding
   var diagram = Diagram { width: 0.0, height: 0.0, panels: [] }
-  for view in split_into_views(fields, placed, record) {
+  views = split_into_views(fields, placed, record)
+  for at, view in views {
+    invariant diagram.panels.size == at
+    invariant every i in 0..at { diagram.panels[i].grid.fields == views[i].fields }
+    invariant every done in diagram.panels { is_true_to(done.grid, fields, options) }
+
     space_above = if diagram.panels.is_empty() {
       margin
     } else {
@@ -86,3 +100,14 @@ pub fn layout(fields: [Field], options: Options) -> Diagram fails Problem {
 
 // Draws a diagram as an SVG picture. For another look or format, draw from the Diagram yourself.
 pub fn to_svg(diagram: Diagram, fonts: Fonts = Fonts {}) -> Text { svg.to_svg(diagram, fonts) }
+
+spec fn is_true_to(grid: Grid, fields: [Field], options: Options) -> Bool {
+  grid.row_length == options.row_length
+    and every each in grid.fields { check.is_from(each, fields) }
+}
+
+spec fn has_ordinary_fields(grid: Grid, fields: [Field]) -> Bool {
+  every index, field in fields {
+    field.alternative is not none or any each in grid.fields { each.field == index }
+  }
+}

@@ -16,6 +16,12 @@ pub fn place_fields(fields: [Field], bounds: Span) -> List<Placed> fails Problem
     every each in result { is_from(each, fields) }
   }
 
+  claim if succeeds {
+    every index in 0..fields.size {
+      any each in result { each.field == index }
+    }
+  }
+
   var placed = List<Placed>()
   for index, field in fields {
     invariant placed.size == index

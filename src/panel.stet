@@ -23,6 +23,9 @@ pub fn lay_out_panel(
   options: Options,
   top: F64,
 ) -> Panel {
+  claim result.grid.fields == view.fields and result.grid.span == view.span
+  claim result.grid.row_length == options.row_length
+
   style = options.style
   grid = Grid(view.span, view.fields, options.row_length, options.longest_run)
   numbering = RowNumbering(record, options)

@@ -1,6 +1,6 @@
 // Shares a record's fields out among panels, so that no panel has two that overlap.
 
-import ./check { Placed }
+import ./check { Placed, is_from }
 import ./field { Alternative, Field }
 import ./span { Span }
 
@@ -13,17 +13,35 @@ type Group = Map<Text, List<Placed>>
 // The first view is the whole record, with the first alternative of each group. Each of the other
 // alternatives gets a view of its group's span, in which it takes the first one's place.
 pub fn split_into_views(fields: [Field], placed: [Placed], record: Span) -> List<View> {
+  proved require every each in placed { is_from(each, fields) }
+  claim every view in result {
+    every each in view.fields { is_from(each, fields) }
+  }
+
+  claim result.size > 0 and result[0].span == record
+  claim every each in placed {
+    fields[each.field].alternative is not none or result[0].fields.has(each)
+  }
+
   // The caller's order says which alternative is first, so they're all entered before they're
   // filled.
   var groups = Map<Text, Group>(), first_names = Map<Text, Text>()
   for field in fields {
+    invariant every _, group in groups { is_true_to(group, fields) }
+
     alternative = field.alternative else continue
     _ = groups.get_or_insert(alternative.group, Map()).get_or_insert(alternative.name, [])
     _ = first_names.get_or_insert(alternative.group, alternative.name)
   }
 
   var main = List<Placed>()
-  for each in placed {
+  for at, each in placed {
+    invariant every _, group in groups { is_true_to(group, fields) }
+    invariant every other in main { is_from(other, fields) }
+    invariant every other in placed[..at] {
+      fields[other.field].alternative is not none or main.has(other)
+    }
+
     alternative = fields[each.field].alternative else {
       main.push(each)
       continue
@@ -34,11 +52,24 @@ pub fn split_into_views(fields: [Field], placed: [Placed], record: Span) -> List
   }
 
   var views: List<View> = [View { alternative: none, span: record, fields: main }]
-  for name, group in groups { views.append(later_views(name, group, main, fields)) }
+  for name, group in groups {
+    invariant views.size > 0 and views[0].span == record and views[0].fields == main
+    invariant every view in views {
+      every each in view.fields { is_from(each, fields) }
+    }
+
+    views.append(later_views(name, group, main, fields))
+  }
+
   views
 }
 
 fn later_views(group_name: Str, group: Group, main: [Placed], fields: [Field]) -> List<View> {
+  proved require is_true_to(group, fields) and every each in main { is_from(each, fields) }
+  claim every view in result {
+    every each in view.fields { is_from(each, fields) }
+  }
+
   if group.size < 2 { return [] }
 
   // A group's fields may have others between them, which mustn't be shown as gaps. None of those
@@ -68,4 +99,10 @@ pub fn View.alternatives(self, fields: [Field]) -> List<Alternative> {
   if @alternative is some(own) { shown.add(own) }
   shown.extend(@fields.filter_map(each => fields[each.field].alternative))
   shown.keys()
+}
+
+spec fn is_true_to(group: Group, fields: [Field]) -> Bool {
+  every _, members in group {
+    every each in members { is_from(each, fields) }
+  }
 }
