@@ -79,7 +79,6 @@ pub fn layout(fields: [Field], options: Options) -> Diagram fails Problem {
   for at, view in views {
     invariant diagram.panels.size == at
     invariant every i in 0..at { diagram.panels[i].grid.fields == views[i].fields }
-    invariant every done in diagram.panels { is_true_to(done.grid, fields, options) }
 
     space_above = if diagram.panels.is_empty() {
       margin

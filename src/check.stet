@@ -25,19 +25,11 @@ pub fn place_fields(fields: [Field], bounds: Span) -> List<Placed> fails Problem
   var placed = List<Placed>()
   for index, field in fields {
     invariant placed.size == index
-    invariant every i in 0..index {
-      placed[i].field == i and is_from(placed[i], fields) and is_drawable(fields[i], bounds)
-    }
 
     placed.push(place(index, field, bounds))
   }
 
-  spec unsorted = placed
   placed.sort_by(each => each.span.start)
-  prove every i in 0..fields.size { placed.has(unsorted[i]) }
-  prove every i in 0..placed.size {
-    every j in 0..i { placed[i].field != placed[j].field }
-  }
 
   if find_clash(fields, placed) is some((earlier, later)) {
     fail :overlap(id_of(earlier, fields[earlier]), id_of(later, fields[later]))

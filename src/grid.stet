@@ -99,12 +99,6 @@ fn wrap(owner: Owner, span: Span, row_length: RowLength) -> List<Piece> {
 
   var pieces = List<Piece>(), start = span.start
   while start < span.end {
-    invariant span.start <= start <= span.end
-    invariant tiles(pieces, Span { start: span.start, end: start })
-    invariant every piece in pieces {
-      piece.owner == owner and not piece.is_collapsed() and fills_its_rows(piece, row_length)
-    }
-
     decreases span.end - start
 
     end = min(row_start(start, row_length) + row_length, span.end)

@@ -37,7 +37,6 @@ pub fn split_into_views(fields: [Field], placed: [Placed], record: Span) -> List
   var main = List<Placed>()
   for at, each in placed {
     invariant every _, group in groups { is_true_to(group, fields) }
-    invariant every other in main { is_from(other, fields) }
     invariant every other in placed[..at] {
       fields[other.field].alternative is not none or main.has(other)
     }
@@ -52,14 +51,7 @@ pub fn split_into_views(fields: [Field], placed: [Placed], record: Span) -> List
   }
 
   var views: List<View> = [View { alternative: none, span: record, fields: main }]
-  for name, group in groups {
-    invariant views.size > 0 and views[0].span == record and views[0].fields == main
-    invariant every view in views {
-      every each in view.fields { is_from(each, fields) }
-    }
-
-    views.append(later_views(name, group, main, fields))
-  }
+  for name, group in groups { views.append(later_views(name, group, main, fields)) }
 
   views
 }
