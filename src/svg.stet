@@ -1,9 +1,8 @@
 // Draws a diagram as an SVG picture, in black on white with a tint for the fields.
 //
-// The picture is built as Text, since a package that makes SVG tags as Html can only be added as a
-// trusted one. So whatever comes from the caller has to go through `escaped`.
+// The picture is built as Text, since users would have to grant Html to the package. So whatever
+// comes from the caller has to go through `escaped`.
 
-import markup
 import ./diagram { CollapsedRun, Diagram, Panel, Shape }
 import ./geometry { Box, Edge }
 import ./label { Label }
@@ -88,7 +87,15 @@ fn text(label: Label, fonts: Fonts) -> Text {
 
 fn number(length: F64) -> Text { "{length.round_to(3)}" }
 
+// A viewer refuses the whole picture for one character that XML forbids, so those are replaced.
 fn escaped(text: Str) -> Text {
-  html: Html = "{text}"
-  html.xml()
+  var allowed = ""
+  for char in text.chars {
+    is_forbidden = (char < ' ' and char != '\t') or char is '\u{fffe}' | '\u{ffff}'
+    allowed.push_char(if is_forbidden { '\u{fffd}' } else { char })
+  }
+
+  var markup = ""
+  markup.add_html_escaped(allowed)
+  markup
 }
