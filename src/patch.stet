@@ -57,10 +57,12 @@ pub fn Room.columns(self) -> Int { @right - @left }
 
 pub fn Room.area(self) -> i128 { i128(@columns()) * @lines }
 
-// Returns rectangles inside the patch and clear of its collapsed run, among which are all of those
-// that can't be made larger. There are few, since only a patch's end rows can be partly filled.
+// Returns rectangles inside the patch and above any collapsed run, where a reader looks first.
+// Among them are all of those that can't be made larger. There are few, since only a patch's end
+// rows can be partly filled.
 pub fn Patch.rooms(self) -> List<Room> {
-  blocks = @strips.chunks_by(strip => (strip.left, strip.right, strip.is_collapsed))
+  shown = @strips.find_where(strip => strip.is_collapsed) else @strips.size
+  blocks = @strips[..shown].chunks_by(strip => (strip.left, strip.right))
   var rooms = List<Room>()
   for first, top in blocks {
     var room = Room { top: top[0].line, lines: 0, left: top[0].left, right: top[0].right }
@@ -68,7 +70,7 @@ pub fn Patch.rooms(self) -> List<Room> {
       room.lines += block.size
       room.left = max(room.left, block[0].left)
       room.right = min(room.right, block[0].right)
-      if block[0].is_collapsed or room.columns() <= 0 { break }
+      if room.columns() <= 0 { break }
       rooms.push(room)
     }
   }

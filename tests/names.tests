@@ -25,6 +25,7 @@ test "a wrapped field is named once, in its largest part" {
 
 test "a collapsed field is named above its hidden rows" {
   expect shape_labels(layout([field("a", 0, 800)], bytes).panels[0]) == ["a at 40,10"]
+  expect shape_labels(layout([field("a", 0, 807)], bytes).panels[0]) == ["a at 40,10"]
 }
 
 test "pieces that don't touch are both named" {
