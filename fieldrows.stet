@@ -15,14 +15,6 @@ import ./src/span as spans
 import ./src/svg
 import ./src/views { split_into_views }
 
-pub type Position = spans.Position
-
-pub type LongestRun = grids.LongestRun
-
-pub type Placed = check.Placed
-
-pub type RowLength = grids.RowLength
-
 // What goes in.
 pub type Field = input.Field
 pub type Name = input.Name
@@ -47,7 +39,11 @@ pub type Font = label.Font
 pub type Grid = grids.Grid
 pub type Piece = grids.Piece
 pub type Owner = grids.Owner
+pub type Placed = check.Placed
+pub type RowLength = grids.RowLength
+pub type LongestRun = grids.LongestRun
 pub type Span = spans.Span
+pub type Position = spans.Position
 pub type Point = geometry.Point
 pub type Edge = geometry.Edge
 pub type Box = geometry.Box
