@@ -18,3 +18,19 @@
 4. A field's outline encloses its own positions, to scale, under the right ruler numbers.
 5. Every field is drawn, and its whole name is either inside its outline or in the key.
 6. No text covers other text, or falls outside the diagram.
+
+## Other rules
+- A field of size 0 is refused, since it can't be drawn to scale. So is a negative offset.
+- A name is level if it can be, then upright, and only then in the key. Its row grows up to
+  `max_row_height` to hold it, so rows may differ in height.
+- A field with an empty name gets no label and no entry in the key.
+- A name goes in the largest rectangle of its shape that holds it, of those that need the least growth.
+  It's above the collapsed run, if there is one.
+- If a field's two pieces don't touch, each gets the name, or the marker if the name doesn't fit.
+- Each panel has its own key. Its markers are a to z and then aa, in order of position.
+- A marker with no room in its shape is noted to the right of its row, as in "← c–f".
+- A crowded ruler numbers every 2nd, 4th, 8th (and so on) column, and the last if it fits.
+- A row's first position is written at the end where its numbering begins.
+- Long gaps are collapsed just as long fields are.
+- An alternative's panel spans its whole group. It repeats the first panel's other fields that lie in
+  that span, and marks what's left as gaps, even where another alternative has a field.

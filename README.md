@@ -1,2 +1,78 @@
 # fieldrows
-Lays out a record's fields to scale, in rows of fixed width under a numbered ruler.
+A Stet package that draws a record's fields to scale, in rows of fixed width under a numbered ruler,
+as in the documentation of a packet header, a register or a memory map. It joins the pieces of fields
+that wrap, collapses long runs of rows, marks gaps, and turns narrow names upright or moves them to a
+key. You get outlines, label positions and ruler numbers to draw as you like, or a finished SVG.
+
+Add it to your project with `stet add PATH_TO_THIS_FOLDER docs/fieldrows`. It needs no grants.
+
+```stet
+import docs/fieldrows { Field, Name, Options, layout, to_svg }
+
+fn main() {
+  fields = [
+    Field { name: Name.monospace("Version"), offset: 0, size: 4 },
+    Field { name: Name.monospace("ACK"), offset: 7, size: 1 },
+    Field { name: Name.monospace("Session"), offset: 8, size: 48 },
+    Field { name: Name.monospace("Payload"), offset: 56, size: 8192 },
+  ]
+
+  diagram = layout(fields, Options { row_length: 32 })
+  Console.print(to_svg(diagram))
+}
+```
+
+That prints a picture in which bits 4 to 6 are hatched as a gap, ACK is upright, Session has one
+outline over two rows, and the middle of Payload says "253 rows hidden". demo/main.stet has four more:
+build it with `stet build demo/main.stet -o tmp/demo`, and run `tmp/demo tcp > tmp/tcp.svg`, or the
+same with `register`, `memory` or `icmp`.
+
+## What goes in
+Positions may count bits, bytes or anything else, over a whole 64-bit address space. Fields may be in
+any order. `Name.monospace` estimates a name's size in a fixed-width font. For another font, measure
+it yourself, write `Name { text, width, height }`, and give `to_svg` the same font in `Fonts`.
+
+| Option | Default | Meaning |
+|-|-|-|
+| `row_length` | | The positions in a row. Rows begin at multiples of it. |
+| `direction` | `:left_to_right` | Or `:right_to_left`, with 0 on the right. Rows always run downward. |
+| `radix` | `:decimal` | Or `:hexadecimal`. |
+| `start`, `end` | 0, and the last field's end | The record's first position, and the one after its last. |
+| `longest_run` | 4 | A field or a gap with more whole rows than this shows only the first and last of them. Every other row is drawn, so a huge value can make a huge diagram. |
+| `style` | `Style {}` | Lengths, in the names' unit: `row_width` (640), `row_height` (32), `max_row_height` (80), `padding` (3), and the `char_width` (6) and `char_height` (12) of the small font for numbers. |
+
+To let fields overlap, as in a C union, give each an `alternative`, such as
+`Alternative { group: "message", name: "echo" }`. Two fields may overlap only if they're in different
+alternatives of the same group. The first alternative that you list in a group is drawn in place, and
+each of the others gets a panel below.
+
+`layout` fails with a `Problem`, which prints as a sentence: `:overlap`, `:no_size`, `:outside`,
+`:bad_name`, `:bad_option`, or `:too_large` if the picture's size overflows an F64.
+
+## What comes out
+A `Diagram` has a `width`, a `height` and `panels`, with y growing downward. src/diagram.stet
+describes every part, and src/svg.stet is a short renderer to start your own from.
+
+| In a panel | What it is |
+|-|-|
+| `shapes` | Each field and gap, with its `owner` (`:field(index)` or `:gap`), `outline` and `label`. Wrapped pieces that don't touch are two shapes, each with an `open_edge`. |
+| `ruler`, `rows` | The columns' numbers and ticks, and each row's box and first position. |
+| `collapsed_runs` | Each band that stands for hidden rows, with its `span` and `hidden_rows`. |
+| `key` | The names that had no room, each with its marker and positions. |
+| `captions` | The alternatives that the panel shows. |
+| `labels()` | All of the text above, each with its `box`, its `font` and whether it `is_upright`. |
+| `grid` | What each position belongs to, in exact numbers, with no geometry. |
+
+## What's proved
+- In each panel's `grid`, every position is in exactly one piece of a field, piece of a gap or
+  collapsed run. Each of that panel's fields has exactly the positions that you gave it.
+- A collapsed run in a grid is exactly as many whole rows as it says, and none of that panel's fields
+  begins or ends in it.
+- Fields that overlap are always refused unless they're alternatives, and a refusal for an overlap
+  names two fields that really do clash.
+- Every field that isn't in an alternative is in the first panel's grid.
+
+That a panel's fields lie within it and don't overlap is checked on every call. The rest is only
+tested, on examples and on generated records that are checked position by position: each panel's
+extent and which alternatives it shows, when a run is collapsed, and everything that's drawn from a
+grid, which is the outlines, bands, names, key and ruler. The SVG is tested on examples.
