@@ -1,90 +1,11 @@
 // Checks the rules in NOTES.md on generated records, one position at a time. It reads only what a
 // reader of the picture would see, and shares no helper with the package.
 
-import fieldrows {
-  Alternative, Box, Diagram, Direction, Field, Label, Name, Options, Owner, Panel, Point, Radix,
-  Shape, Style, layout,
-}
+import fieldrows { Box, Diagram, Field, Label, Name, Options, Owner, Panel, Point, Shape, layout }
+import ./records { Draft, Setup, covers, crowded_fields, last_end, must_be_refused }
 
 // Allows for the rounding of floats, and nothing that could be seen.
 const hair = 0.000001
-
-type Offset = Int where 0 <= it <= 120
-type Extent = Int where 1 <= it <= 70
-type Pick = Int where 0 <= it <= 2
-type Length = Int where 0 <= it <= 90
-type Columns = Int where 1 <= it <= 40
-
-// Group 0 stands for a field that isn't in an alternative.
-data Draft {
-  offset: Offset,
-  size: Extent,
-  group: Pick,
-  member: Pick,
-  width: Length,
-  height: Length,
-}
-
-data Setup {
-  row_length: Columns,
-  direction: Direction,
-  radix: Radix,
-  longest_run: Pick,
-  base: Pick,
-  spare_positions: Extent?,
-  row_width: Pick,
-  row_height: Length,
-  max_row_height: Length,
-  padding: Pick,
-}
-
-// The last of these leaves just enough room below the top of a 64-bit address space.
-fn Setup.start(self) -> i128 { [i128(0), 13, 0x1_0000_0000_0000_0000 - 260][@base] }
-
-fn Setup.options(self, fields: [Field]) -> Options {
-  Options {
-    row_length: @row_length,
-    direction: @direction,
-    radix: @radix,
-    start: @start(),
-    end: @spare_positions.map(spare => last_end(fields, @start()) + spare),
-    longest_run: 2 + @longest_run,
-    style: Style {
-      row_width: [640.0, 200.0, 30.0][@row_width],
-      row_height: F64(@row_height + 1),
-      max_row_height: F64(@max_row_height + 1),
-      padding: [3.0, 0.0, 0.7][@padding],
-    },
-  }
-}
-
-fn last_end(fields: [Field], start: i128) -> i128 {
-  fields.map(field => field.offset + field.size).max() else start
-}
-
-fn Draft.field(self, index: Int, start: i128) -> Field {
-  Field {
-    name: Name { text: "name {index}", width: F64(@width), height: F64(@height) / 3.0 },
-    offset: start + @offset,
-    size: @size,
-    alternative: if @group == 0 {
-      none
-    } else {
-      Alternative { group: "{@group}", name: "{@member}" }
-    },
-  }
-}
-
-fn covers(field: Field, position: i128) -> Bool {
-  field.offset <= position < field.offset + field.size
-}
-
-fn must_be_refused(first: Field, second: Field) -> Bool {
-  if not covers(first, second.offset) and not covers(second, first.offset) { return false }
-  a = first.alternative else return true
-  b = second.alternative else return true
-  a.group != b.group or a.name == b.name
-}
 
 test "a generated record keeps every rule" (drafts: List<Draft>, setup: Setup) {
   var fields = List<Field>()
@@ -100,15 +21,8 @@ test "a generated record keeps every rule" (drafts: List<Draft>, setup: Setup) {
   check_diagram(fields, setup.options(fields))
 }
 
-// Random offsets leave few fields standing, so this packs them side by side.
 test "a crowded record keeps every rule" (drafts: List<Draft>, setup: Setup) {
-  var fields = List<Field>(), offset = 0
-  for index, draft in drafts.first_items(20) {
-    packed = Draft { ..draft, offset, size: 1 + draft.size % 6 }
-    fields.push(packed.field(index, setup.start()))
-    offset += packed.size
-  }
-
+  fields = crowded_fields(drafts, setup)
   check_diagram(fields, setup.options(fields))
 }
 
@@ -253,6 +167,11 @@ fn check_names(panel: Panel, fields: [Field]) {
     }
 
     name = fields[index].name
+    if name.text.is_empty() {
+      expect shape.label is none and not panel.key.any(entry => entry.field == index)
+      continue
+    }
+
     if shape.label is some(label) {
       expect is_inside(label.box, shape)
       expect not panel.collapsed_runs.any(run => overlap(run.box, label.box))
