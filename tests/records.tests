@@ -1,6 +1,6 @@
 // Makes records out of generated values, for the tests that check a rule on any record.
 
-import fieldrows { Alternative, Direction, Field, Name, Options, Radix, Style }
+import fieldrows { Alternative, Diagram, Direction, Field, Name, Options, Radix, Style, layout }
 
 type Offset = Int where 0 <= it <= 120
 type Extent = Int where 1 <= it <= 70
@@ -93,6 +93,17 @@ pub fn must_be_refused(first: Field, second: Field) -> Bool {
   a.group != b.group or a.name == b.name
 }
 
+// Puts each field at its own offset, and leaves out those that would have to be refused.
+pub fn scattered_fields(drafts: [Draft], setup: Setup) -> List<Field> {
+  var fields = List<Field>()
+  for draft in drafts {
+    field = draft.field(fields.size, setup.start())
+    if not fields.any(other => must_be_refused(other, field)) { fields.push(field) }
+  }
+
+  fields
+}
+
 // Random offsets leave few fields standing, so this packs them side by side.
 pub fn crowded_fields(drafts: [Draft], setup: Setup) -> List<Field> {
   var fields = List<Field>(), offset = 0
@@ -103,4 +114,17 @@ pub fn crowded_fields(drafts: [Draft], setup: Setup) -> List<Field> {
   }
 
   fields
+}
+
+// Either kind of record, with its options.
+pub data Sample { drafts: List<Draft>, setup: Setup, is_crowded: Bool }
+
+pub fn Sample.fields(self) -> List<Field> {
+  if @is_crowded { crowded_fields(@drafts, @setup) } else { scattered_fields(@drafts, @setup) }
+}
+
+pub fn Sample.options(self) -> Options { @setup.options(@fields()) }
+
+pub fn Sample.diagram(self) -> Diagram {
+  layout(@fields(), @options()) catch problem { panic("refused: {problem}") }
 }

@@ -2,10 +2,8 @@
 // reader of the picture would see, and shares no helper with the package.
 
 import fieldrows { Box, Diagram, Field, Label, Name, Options, Owner, Panel, Point, Shape, layout }
-import ./records { Draft, Setup, covers, crowded_fields, last_end, must_be_refused }
-
-// Allows for the rounding of floats, and nothing that could be seen.
-const hair = 0.000001
+import ./reader { every_label, hair, overlap }
+import ./records { Draft, Sample, Setup, covers, crowded_fields, last_end, must_be_refused }
 
 test "a generated record keeps every rule" (drafts: List<Draft>, setup: Setup) {
   var fields = List<Field>()
@@ -24,6 +22,15 @@ test "a generated record keeps every rule" (drafts: List<Draft>, setup: Setup) {
 test "a crowded record keeps every rule" (drafts: List<Draft>, setup: Setup) {
   fields = crowded_fields(drafts, setup)
   check_diagram(fields, setup.options(fields))
+}
+
+test "labels() gives all of a panel's text, once" (sample: Sample) {
+  for panel in sample.diagram().panels {
+    given = panel.labels()
+    expected = every_label(panel)
+    expect given.size == expected.size
+    expect expected.all(label => given.count(other => other == label) == 1)
+  }
 }
 
 fn check_diagram(fields: [Field], options: Options) {
@@ -214,16 +221,9 @@ fn is_inside(box: Box, shape: Shape) -> Bool {
   encloses(shape, box.center())
 }
 
-fn overlap(a: Box, b: Box) -> Bool {
-  a.x + hair < b.right()
-    and b.x + hair < a.right()
-    and a.y + hair < b.bottom()
-    and b.y + hair < a.bottom()
-}
-
 fn check_text_is_clear(diagram: Diagram) {
   // Text that isn't a shape's or a collapsed run's has to keep off the rows too.
-  var boxes = diagram.panels.flat_map(panel => panel.labels().map(label => label.box))
+  var boxes = diagram.panels.flat_map(panel => every_label(panel).map(label => label.box))
   for at, box in boxes { expect not boxes[..at].any(other => overlap(box, other)) }
   for panel in diagram.panels {
     inside = panel.shapes.filter_map(shape => shape.label?.box)

@@ -1,0 +1,31 @@
+// Looks at a diagram as its reader would. This shares no helper with the package.
+
+import fieldrows { Box, Label, Panel }
+
+// Allows for the rounding of floats, and nothing that could be seen.
+pub const hair = 0.000001
+
+// Finds a panel's text without `labels()`, which could leave some out.
+pub fn every_label(panel: Panel) -> List<Label> {
+  var found = copy panel.captions
+  for number in panel.ruler.numbers { found.push(number.label) }
+  for run in panel.collapsed_runs { found.push(run.label) }
+  for entry in panel.key { found.extend([entry.marker, entry.positions, entry.name]) }
+  for row in panel.rows {
+    found.push(row.label)
+    if row.margin_note is some(note) { found.push(note) }
+  }
+
+  for shape in panel.shapes {
+    if shape.label is some(label) { found.push(label) }
+  }
+
+  found
+}
+
+pub fn overlap(a: Box, b: Box) -> Bool {
+  a.x + hair < b.right()
+    and b.x + hair < a.right()
+    and a.y + hair < b.bottom()
+    and b.y + hair < a.bottom()
+}
