@@ -1,0 +1,190 @@
+// Reads the SVG of a generated record back, and compares what's on it with the Diagram.
+
+import fieldrows { Edge, Font, Fonts, Label, Panel, to_svg }
+import ./reader { every_label }
+import ./records { Sample }
+
+// Lengths are written to three places, and a line of text is placed by the sum of two.
+const rounding = 0.0011
+
+const fonts = Fonts { name_family: "serif", name_size: 9.5, small_family: "mono", small_size: 7.0 }
+
+type Look =
+  | field
+  | gap
+  | open_edge
+  | band
+  | band_border
+  | tick
+  | line(text: Text, font: Font, is_upright: Bool)
+
+// Something that's drawn, with the numbers that say where.
+data Mark { look: Look, place: List<F64> }
+
+test "the picture has everything in the diagram, and nothing else" (sample: Sample) {
+  diagram = sample.diagram()
+  tags = read_tags(to_svg(diagram, fonts))
+  size = [diagram.width, diagram.height]
+  expect tags[0].name == "svg" and tags[tags.size - 1].name == "/svg"
+  expect are_near(numbers("{tags[0].value("width")} {tags[0].value("height")}"), size)
+  expect are_near(numbers(tags[0].value("viewBox")), [0.0, 0.0] + size)
+  expect tags[0].value("text-anchor") == "middle"
+
+  // What's on the paper comes after it.
+  paper = tags.find_where(tag => tag.name == "rect") else panic("no paper")
+  expect are_near(numbers("{tags[paper].value("width")} {tags[paper].value("height")}"), size)
+  pattern = tags[..paper].first_where(tag => tag.name == "pattern") else panic("no hatching")
+  var drawn = read_marks(tags[paper + 1..], pattern.value("id"))
+
+  for panel in diagram.panels {
+    expected = marks(panel)
+    expect drawn.size >= expected.size
+    later = drawn.split_off(expected.size)
+    expect drawn.map(mark => layer(mark.look)).is_sorted()
+    for mark in expected {
+      at = drawn.find_where(other => are_near(other.place, mark.place) and other.look == mark.look)
+      drawn.remove(at else panic("not drawn: {mark}"))
+    }
+
+    drawn = later
+  }
+
+  expect drawn.is_empty()
+}
+
+// A mark would wipe out those of a later layer, if it were drawn over them.
+table layer(look: Look) -> Int {
+  :field or :gap                               => 0
+  :open_edge or :band or :band_border or :tick => 1
+  :line(_, _, _)                               => 2
+}
+
+fn are_near(a: [F64], b: [F64]) -> Bool {
+  if a.size != b.size { return false }
+  for at, each in a {
+    if not each.is_near(b[at], rounding) { return false }
+  }
+
+  true
+}
+
+// Returns what should be drawn for a panel, in no particular order.
+fn marks(panel: Panel) -> List<Mark> {
+  var all = every_label(panel).flat_map(label => lines(label))
+  for shape in panel.shapes {
+    look: Look = if shape.owner is :gap { :gap } else { :field }
+    all.push(Mark { look, place: shape.outline.flat_map(point => [point.x, point.y]) })
+    if shape.open_edge is some(edge) { all.push(Mark { look: :open_edge, place: ends(edge) }) }
+  }
+
+  for run in panel.collapsed_runs {
+    place: List<F64> = [run.box.x, run.box.y, run.box.width, run.box.height, -run.box.width]
+    all.extend([Mark { look: :band, place }, Mark { look: :band_border, place }])
+  }
+
+  all + panel.ruler.ticks.map(edge => Mark { look: :tick, place: ends(edge) })
+}
+
+fn ends(edge: Edge) -> List<F64> { [edge.from.x, edge.from.y, edge.to.x, edge.to.y] }
+
+// Each line of a label is in the middle of its share of the box. Upright, the first is leftmost.
+fn lines(label: Label) -> List<Mark> {
+  texts = label.text.lines()
+  List.filled_by(texts.size, at => {
+    share = (F64(at) + 0.5) / F64(texts.size)
+    (across, down) = if label.is_upright { (share, 0.5) } else { (0.5, share) }
+    Mark {
+      look: :line(texts[at], label.font, label.is_upright),
+      place: [label.box.x + across * label.box.width, label.box.y + down * label.box.height],
+    }
+  })
+}
+
+// An opening or a closing tag, with the text that follows it.
+data Tag { name: Text, attributes: Map<Text, Text>, text: Text }
+
+fn Tag.value(self, name: Str) -> Text { @attributes.get(name) else "" }
+
+fn read_tags(svg: Str) -> List<Tag> {
+  svg.trim_prefix("<").split('<').map(source => {
+    (inside, text) = source.cut('>')
+    (name, listed) = inside.trim_suffix("/").cut(' ')
+    var attributes = Map<Text, Text>(), rest = listed else ""
+    while rest.cut('=') is (key, some(quoted)) {
+      (value, after) = if quoted[0] == '"' { quoted[1..].cut('"') } else { quoted[1..].cut('\'') }
+      attributes[key.trim()] = value
+      rest = after else panic("an open quote")
+    }
+
+    Tag { name, attributes, text: unescaped(text else panic("an open tag")) }
+  })
+}
+
+fn unescaped(markup: Str) -> Text {
+  var text = "{markup}"
+  entities = [("&lt;", "<"), ("&gt;", ">"), ("&quot;", "\""), ("&#39;", "'"), ("&amp;", "&")]
+  expect markup.count("&") == entities.sum(entity => markup.count(entity.0))
+  for (entity, char) in entities { text = text.replace(entity, char) }
+  text
+}
+
+// Returns the numbers in an attribute, and skips whatever is between them.
+fn numbers(value: Str) -> List<F64> {
+  value.bytes
+    .split_where(byte => not byte.is_digit() and byte != '.' and byte != '-')
+    .filter(digits => not digits.is_empty())
+    .map(digits => digits.to_float() else panic("not a number"))
+}
+
+fn read_marks(tags: [Tag], hatching: Str) -> List<Mark> {
+  var found = List<Mark>(), text_at = 0
+  for at, tag in tags {
+    match tag.name {
+      "polygon" => found.push(read_outline(tag, hatching))
+      "path" => found.push(Mark { look: look_of_path(tag), place: numbers(tag.value("d")) })
+      "text" => text_at = at
+      "tspan" => found.push(read_line(tags[text_at], tag))
+      else => expect tag.name is "/tspan" | "/text" | "/svg"
+    }
+  }
+
+  expect tags.count(tag => tag.name == "text") == tags.count(tag => tag.name == "/text")
+  expect tags.count(tag => tag.name == "tspan") == tags.count(tag => tag.name == "/tspan")
+  found
+}
+
+fn read_outline(tag: Tag, hatching: Str) -> Mark {
+  is_hatched = tag.value("fill") == "url(#{hatching})"
+  expect tag.value("stroke") == "black" and (is_hatched or tag.value("fill") == "#eef3fa")
+  Mark { look: if is_hatched { :gap } else { :field }, place: numbers(tag.value("points")) }
+}
+
+fn look_of_path(tag: Tag) -> Look {
+  commands = tag.value("d").bytes.filter(byte => byte.is_letter()).utf8_lossy()
+  dashes = if tag.attributes.has("stroke-dasharray") { "dashed" } else { "solid" }
+  match "{commands} {dashes} {tag.value("stroke")} {tag.value("fill")}".trim() {
+    "ML solid black" => :tick
+    "ML dashed white" => :open_edge
+    "Mhvhz solid white white" => :band
+    "Mhvhz dashed #777 none" => :band_border
+    else => panic("an unknown path: {tag.attributes}")
+  }
+}
+
+fn read_line(text: Tag, span: Tag) -> Mark {
+  font: Font = match "{text.value("font-family")} {text.value("font-size")} {text.value("fill")}" {
+    "serif 9.5 black" => :name
+    "mono 7 #555" => :small
+    else => panic("an unknown font: {text.attributes}")
+  }
+
+  transform = text.value("transform")
+  is_upright = transform.ends_with(") rotate(-90)")
+  expect transform.starts_with("translate(") and span.value("x") == "0"
+  [x, y] = numbers(transform.trim_suffix(" rotate(-90)")) else panic("an unknown transform")
+  [down] = numbers(span.value("y")) else panic("a line with no place")
+  Mark {
+    look: :line(span.text, font, is_upright),
+    place: if is_upright { [x + down, y] } else { [x, y + down] },
+  }
+}
