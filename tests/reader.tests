@@ -1,6 +1,6 @@
 // Looks at a diagram as its reader would. This shares no helper with the package.
 
-import fieldrows { Box, Label, Panel }
+import fieldrows { Box, Label, Options, Panel }
 
 // Allows for the rounding of floats, and nothing that could be seen.
 pub const hair = 0.000001
@@ -21,6 +21,16 @@ pub fn every_label(panel: Panel) -> List<Label> {
   }
 
   found
+}
+
+// Returns the x that's this many columns from the side where the numbering begins.
+pub fn x_at(columns: F64, panel: Panel, options: Options) -> F64 {
+  along = columns * options.style.row_width / F64(options.row_length)
+  if options.direction is :left_to_right {
+    panel.bounds.x + along
+  } else {
+    panel.bounds.right() - along
+  }
 }
 
 pub fn overlap(a: Box, b: Box) -> Bool {

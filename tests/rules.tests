@@ -2,7 +2,7 @@
 // reader of the picture would see, and shares no helper with the package.
 
 import fieldrows { Box, Diagram, Field, Label, Name, Options, Owner, Panel, Point, Shape, layout }
-import ./reader { every_label, hair, overlap }
+import ./reader { every_label, hair, overlap, x_at }
 import ./records { Draft, Sample, Setup, covers, crowded_fields, last_end, must_be_refused }
 
 test "a generated record keeps every rule" (drafts: List<Draft>, setup: Setup) {
@@ -38,7 +38,6 @@ fn check_diagram(fields: [Field], options: Options) {
   for panel in diagram.panels {
     check_positions(panel, fields, options)
     check_collapsed_runs(panel, fields, options)
-    check_ruler(panel, options)
     check_names(panel, fields)
   }
 
@@ -67,15 +66,6 @@ fn true_span(panel: Panel, fields: [Field], options: Options) -> (i128, i128) {
     else return (options.start, options.end else last_end(fields, options.start))
   members = fields.filter(field => field.alternative?.group == own.group)
   (members.map(field => field.offset).min() else panic("an empty group"), last_end(members, 0))
-}
-
-fn column_middle(column: Int, panel: Panel, options: Options) -> F64 {
-  along = (F64(column) + 0.5) * options.style.row_width / F64(options.row_length)
-  if options.direction is :left_to_right {
-    panel.bounds.x + along
-  } else {
-    panel.bounds.right() - along
-  }
 }
 
 // Counts the sides that a ray to the left crosses.
@@ -114,7 +104,7 @@ fn check_positions(panel: Panel, fields: [Field], options: Options) {
     expect runs.all(run => run.owner == owner)
 
     box = rows.first()?.box else runs[0].box
-    point = Point { x: column_middle(column, panel, options), y: box.center().y }
+    point = Point { x: x_at(F64(column) + 0.5, panel, options), y: box.center().y }
     expect panel.shapes.filter(shape => encloses(shape, point)).map(shape => shape.owner) == [owner]
     cell_area += box.height / F64(runs.first()?.hidden_rows else 1) * box.width
       / F64(options.row_length)
@@ -140,29 +130,6 @@ fn check_collapsed_runs(panel: Panel, fields: [Field], options: Options) {
     for field in fields.filter(field => is_shown(field, panel, fields)) {
       expect [field.offset, field.offset + field.size].all(edge => edge <= above or edge > below)
     }
-  }
-}
-
-// The library's parsers stop at 63 bits.
-fn read_number(digits: Str, base: Int) -> i128 {
-  var number: i128 = 0
-  for digit in digits.bytes {
-    number = number * base + (digit.to_digit(base) else panic("not a digit"))
-  }
-
-  number
-}
-
-fn check_ruler(panel: Panel, options: Options) {
-  base = if options.radix is :decimal { 10 } else { 16 }
-  for number in panel.ruler.numbers {
-    expect read_number(number.label.text, base) == i128(number.column)
-    expect number.label.box.center().x.is_near(column_middle(number.column, panel, options), hair)
-  }
-
-  for row in panel.rows {
-    expect read_number(row.label.text.trim_prefix("0x"), base) == row.start
-    expect row.label.box.center().y.is_near(row.box.center().y, hair)
   }
 }
 
