@@ -1,0 +1,182 @@
+// Checks where the names of generated records go, by trying every rectangle of each shape.
+
+import fieldrows { Field, Label, Options, Panel, Point, Shape, Style, layout }
+import ./helpers { bytes, field }
+import ./reader { hair, x_at }
+import ./records { Sample }
+
+test "a name is turned or moved to the key only when it has to be" (sample: Sample) {
+  for panel in sample.diagram().panels { check_places(panel, sample.fields(), sample.options()) }
+}
+
+test "the key and the margin notes give the right markers" (sample: Sample) {
+  for panel in sample.diagram().panels {
+    check_key(panel, sample.fields())
+    check_margin_notes(panel)
+  }
+}
+
+// A generated record is too short for these.
+test "markers of two letters are kept in order" {
+  fields = List.filled_by(60, at => field("a name that's too long", 2 * at, 1 + at % 2))
+  options = Options { ..bytes, row_length: each(11, 21, 64) }
+  panel = layout(fields, options).panels[0]
+  expect panel.key.last()?.marker.text == "bh"
+  check_places(panel, fields, options)
+  check_key(panel, fields)
+  check_margin_notes(panel)
+}
+
+// The rows from `top` to `bottom` and the columns from `first` to `last`, with both ends included.
+data Rectangle { top: Int, bottom: Int, first: Int, last: Int }
+
+fn Rectangle.rows(self) -> Int { @bottom - @top + 1 }
+
+fn Rectangle.columns(self) -> Int { @last - @first + 1 }
+
+fn Rectangle.center(self, panel: Panel, options: Options) -> Point {
+  Point {
+    x: x_at(F64(@first + @last + 1) / 2.0, panel, options),
+    y: (panel.rows[@top].box.y + panel.rows[@bottom].box.bottom()) / 2.0,
+  }
+}
+
+// Returns the widest rectangle between each two of a shape's rows, above its collapsed run.
+fn rectangles(shape: Shape, panel: Panel, row_length: Int) -> List<Rectangle> {
+  run = panel.collapsed_runs.first_where(each => shape.span.has(each.span.start))
+  end = run?.span.start else shape.span.end
+
+  var found = List<Rectangle>()
+  for top, upper in panel.rows {
+    first = max(shape.span.start - upper.start, 0)
+    for bottom in top..panel.rows.size {
+      last = min(end - panel.rows[bottom].start, row_length) - 1
+      if first > last { break }
+      found.push(Rectangle { top, bottom, first: Int(first), last: Int(last) })
+    }
+  }
+
+  found
+}
+
+// A way to write a name or a marker, and the room that it takes with its padding.
+data Way { is_name: Bool, is_upright: Bool, width: F64, height: F64 }
+
+// Returns the ways to label a field, with the best first. A marker has half the padding.
+fn ways(given: Field, marker: Str, style: Style) -> List<Way> {
+  name = (true, given.name.width + 2.0 * style.padding, given.name.height + 2.0 * style.padding)
+  marker_width = F64(marker.size) * style.char_width
+  small = (false, marker_width + style.padding, style.char_height + style.padding)
+  [name, small].flat_map(((is_name, width, height)) => [
+    Way { is_name, is_upright: false, width, height },
+    Way { is_name, is_upright: true, width: height, height: width },
+  ])
+}
+
+fn lowest_row(style: Style) -> F64 {
+  max(style.row_height, style.char_height + 2.0 * style.padding)
+}
+
+fn Way.row_height(self, rectangle: Rectangle, style: Style) -> F64 {
+  max(lowest_row(style), @height / F64(rectangle.rows()))
+}
+
+fn Way.fits(self, rectangle: Rectangle, options: Options) -> Bool {
+  style = options.style
+  @width <= style.row_width / F64(options.row_length) * F64(rectangle.columns())
+    and @row_height(rectangle, style) <= max(lowest_row(style), style.max_row_height)
+}
+
+// Of the rectangles that need the least growth, the largest is best.
+fn Way.cost(self, rectangle: Rectangle, style: Style) -> (F64, Int) {
+  (@row_height(rectangle, style), -rectangle.rows() * rectangle.columns())
+}
+
+fn check_places(panel: Panel, fields: [Field], options: Options) {
+  style = options.style
+  var heights = List.filled(panel.rows.size, lowest_row(style))
+  for shape in panel.shapes {
+    :field(index) = shape.owner else continue
+    if fields[index].name.text.is_empty() { continue }
+
+    all = rectangles(shape, panel, options.row_length)
+    way = ways(fields[index], marker_of(index, panel) else "", style)
+        .first_where(each => all.any(rectangle => each.fits(rectangle, options))) else {
+      expect shape.label is none
+      continue
+    }
+
+    label = shape.label else panic("field {index} has room for a label")
+    expect (label.font is :name, label.is_upright) == (way.is_name, way.is_upright)
+
+    fitting = all.filter(rectangle => way.fits(rectangle, options))
+    chosen = fitting
+        .filter(rectangle => is_centered(label, rectangle.center(panel, options)))
+        .min_by(rectangle => way.cost(rectangle, style))
+      else panic("field {index} isn't labeled in the middle of a rectangle")
+    expect fitting.all(other => way.cost(chosen, style) <= way.cost(other, style))
+    for row in chosen.top..=chosen.bottom {
+      heights[row] = max(heights[row], way.row_height(chosen, style))
+    }
+  }
+
+  // So a row grows only as far as its labels need.
+  for at, row in panel.rows { expect row.box.height.is_near(heights[at], hair) }
+}
+
+fn is_centered(label: Label, center: Point) -> Bool {
+  label.box.center().x.is_near(center.x, hair) and label.box.center().y.is_near(center.y, hair)
+}
+
+fn marker_of(index: Size, panel: Panel) -> Text? {
+  panel.key.first_where(entry => entry.field == index)?.marker.text
+}
+
+fn check_key(panel: Panel, fields: [Field]) {
+  var unnamed = List<Size>()
+  for shape in panel.shapes {
+    :field(index) = shape.owner else continue
+    is_named = fields[index].name.text.is_empty() or shape.label?.font == :name
+    if not is_named { unnamed.push_unique(index) }
+  }
+
+  expect panel.key.map(entry => entry.field) == unnamed.sorted_by(index => fields[index].offset)
+
+  letters = "abcdefghijklmnopqrstuvwxyz"
+  var top = panel.bounds.bottom()
+  for at, entry in panel.key {
+    first_letter = if at < 26 { "" } else { letters[at / 26 - 1..at / 26] }
+    expect entry.marker.text == first_letter + letters[at % 26..at % 26 + 1]
+
+    // Each entry reads across one line, below the one before it.
+    boxes = [entry.marker.box, entry.positions.box, entry.name.box]
+    expect boxes.all(
+      box => box.center().y.is_near(boxes[0].center().y, hair) and box.y > top - hair
+    )
+    expect boxes[0].right() < boxes[1].x and boxes[1].right() < boxes[2].x
+    top = max(boxes[0].bottom(), boxes[2].bottom())
+  }
+}
+
+// A shape with no room for its marker is noted in the row where it begins.
+fn check_margin_notes(panel: Panel) {
+  for row in panel.rows {
+    markers = panel.shapes.filter_map(shape => {
+      :field(index) = shape.owner else return none
+      is_here = row.start <= shape.span.start < row.start + panel.grid.row_length
+      if is_here and shape.label is none { marker_of(index, panel) } else { none }
+    })
+
+    expected: Text? = match markers.size {
+      0 => none
+      1 => "← {markers[0]}"
+      else => "← {markers[0]}–{markers[markers.size - 1]}"
+    }
+
+    expect row.margin_note?.text == expected
+    if row.margin_note is some(note) {
+      expect note.box.x > row.box.right() - hair
+      expect note.box.center().y.is_near(row.box.center().y, hair)
+    }
+  }
+}
