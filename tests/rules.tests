@@ -1,7 +1,9 @@
 // Checks the rules in NOTES.md on generated records, one position at a time. It reads only what a
 // reader of the picture would see, and shares no helper with the package.
 
-import fieldrows { Box, Diagram, Field, Label, Name, Options, Owner, Panel, Point, Shape, layout }
+import fieldrows {
+  Box, Diagram, Field, Label, Name, Options, Owner, Panel, Point, Shape, Span, layout,
+}
 import ./reader { every_label, hair, overlap, x_at }
 import ./records { Draft, Sample, Setup, covers, crowded_fields, last_end, must_be_refused }
 
@@ -38,6 +40,8 @@ fn check_diagram(fields: [Field], options: Options) {
   for panel in diagram.panels {
     check_positions(panel, fields, options)
     check_collapsed_runs(panel, fields, options)
+    check_stretches(panel, fields, options)
+    check_captions(panel, fields, options)
     check_names(panel, fields)
   }
 
@@ -45,6 +49,7 @@ fn check_diagram(fields: [Field], options: Options) {
     expect diagram.panels.any(panel => panel.shapes.any(shape => shape.owner == :field(index)))
   }
 
+  check_panels(diagram, fields)
   check_text_is_clear(diagram)
 }
 
@@ -117,7 +122,15 @@ fn check_positions(panel: Panel, fields: [Field], options: Options) {
     panel.rows.map(row => (row.start, row.box))
       + panel.collapsed_runs.map(run => (run.span.start, run.box))
   ).sorted_by(line => line.0)
-  for at in 1..lines.size { expect lines[at].1.y.is_near(lines[at - 1].1.bottom(), hair) }
+  var bottom = panel.bounds.y
+  for (first, box) in lines {
+    expect first < end and first + options.row_length > start
+    expect box.x == panel.bounds.x and box.width == options.style.row_width
+    expect box.y.is_near(bottom, hair)
+    bottom = box.bottom()
+  }
+
+  expect bottom.is_near(panel.bounds.bottom(), hair)
 }
 
 fn check_collapsed_runs(panel: Panel, fields: [Field], options: Options) {
@@ -126,11 +139,82 @@ fn check_collapsed_runs(panel: Panel, fields: [Field], options: Options) {
     below = panel.rows.first_where(row => row.box.y > run.box.y)?.start else panic("no row below")
     expect run.hidden_rows == (below - above) / options.row_length - 1
     expect run.hidden_rows + 2 > options.longest_run
-    expect run.label.text.starts_with("{run.hidden_rows} row")
+    expect run.label.text == "{Int(run.hidden_rows).with_noun("row", "rows")} hidden"
+    expect run.label.box.center().y.is_near(run.box.center().y, hair)
     for field in fields.filter(field => is_shown(field, panel, fields)) {
       expect [field.offset, field.offset + field.size].all(edge => edge <= above or edge > below)
     }
   }
+}
+
+// Finds each field and gap of a panel afresh, and checks how it's collapsed and joined.
+fn check_stretches(panel: Panel, fields: [Field], options: Options) {
+  (start, end) = true_span(panel, fields, options)
+  positions = List.filled_by(Int(end - start), step => start + step)
+  for stretch in positions.chunks_by(position => true_owner(position, panel, fields)) {
+    span = Span { start: stretch[0], end: stretch[stretch.size - 1] + 1 }
+    rows = stretch.chunks_by(position => position / options.row_length)
+    whole = rows.filter(row => row.size == options.row_length)
+    runs = panel.collapsed_runs.filter(run => span.has(run.span.start)).map(run => run.span)
+    if whole.size > options.longest_run {
+      expect runs == [Span { start: whole[1][0], end: whole[whole.size - 1][0] }]
+    } else {
+      expect runs.is_empty()
+    }
+
+    shapes = panel.shapes.filter(shape => span.has(shape.span.start))
+    expect shapes.all(shape => shape.owner == true_owner(span.start, panel, fields))
+
+    // Two pieces have a column in common only if together they're longer than a row.
+    if rows.size == 2 and stretch.size <= options.row_length {
+      wrap = rows[1][0]
+      expect shapes.map(shape => shape.span)
+        == [Span { start: span.start, end: wrap }, Span { start: wrap, end: span.end }]
+      check_open_edge(shapes[0], x_at(F64(options.row_length), panel, options))
+      check_open_edge(shapes[1], x_at(0.0, panel, options))
+    } else {
+      expect shapes.map(shape => shape.span) == [span] and shapes[0].open_edge is none
+    }
+  }
+}
+
+fn check_open_edge(shape: Shape, x: F64) {
+  edge = shape.open_edge else panic("no open edge")
+  expect shape.outline.has(edge.from) and shape.outline.has(edge.to) and edge.from != edge.to
+  expect edge.from.x.is_near(x, hair) and edge.to.x.is_near(x, hair)
+}
+
+// Each alternative but the first of its group has one panel, and they go down the page in line.
+fn check_panels(diagram: Diagram, fields: [Field]) {
+  first = diagram.panels[0]
+  expect first.alternative is none
+
+  later = Set.of(
+    fields.filter(field => not is_shown(field, first, fields)).map(field => field.alternative)
+  )
+  expect diagram.panels.size == 1 + later.size
+  expect Set.of(diagram.panels[1..].map(panel => panel.alternative)) == later
+  for at in 1..diagram.panels.size {
+    above = diagram.panels[at - 1]
+    panel = diagram.panels[at]
+    bottom = above.key.last()?.name.box.bottom() else above.bounds.bottom()
+    expect panel.bounds.x == first.bounds.x
+      and every_label(panel).all(label => label.box.y > bottom)
+  }
+}
+
+// A panel's captions name the alternatives that it draws, beginning with its own.
+fn check_captions(panel: Panel, fields: [Field], options: Options) {
+  (start, end) = true_span(panel, fields, options)
+  drawn = fields.filter(field => is_shown(field, panel, fields) and start <= field.offset < end)
+  var expected = List<Text>()
+  if panel.alternative is some(own) { expected.push("{own.group}: {own.name}") }
+  for field in drawn.sorted_by(field => field.offset) {
+    if field.alternative is some(other) { expected.push_unique("{other.group}: {other.name}") }
+  }
+
+  expect panel.captions.map(caption => caption.text) == expected
+  expect panel.captions.all(caption => caption.box.bottom() < panel.bounds.y)
 }
 
 fn check_names(panel: Panel, fields: [Field]) {
