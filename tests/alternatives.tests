@@ -81,3 +81,7 @@ test "an overlap within an alternative is found under a longer alternative" {
 test "a caption is one line, as it was measured" {
   expect panels([member("u", "two\nlines", 0, 1)]) == ["[u: two lines] f0 0-1"]
 }
+
+test "a caption has room for wide characters" {
+  expect layout([member("u", "日本", 0, 1)], bytes).panels[0].captions[0].box.width == 28.0
+}

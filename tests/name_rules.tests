@@ -19,7 +19,8 @@ test "the key and the margin notes give the right markers" (sample: Sample) {
 // A generated record is too short for these.
 test "markers of two letters are kept in order" {
   fields = List.filled_by(60, at => field("a name that's too long", 2 * at, 1 + at % 2))
-  options = Options { ..bytes, row_length: each(11, 21, 64) }
+  style = Style { ..bytes.style, padding: each(0.0, 1.0) }
+  options = Options { ..bytes, row_length: each(11, 21, 64), style }
   panel = layout(fields, options).panels[0]
   expect panel.key.last()?.marker.text == "bh"
   check_places(panel, fields, options)
@@ -154,6 +155,7 @@ fn check_key(panel: Panel, fields: [Field]) {
       box => box.center().y.is_near(boxes[0].center().y, hair) and box.y > top - hair
     )
     expect boxes[0].right() < boxes[1].x and boxes[1].right() < boxes[2].x
+    expect boxes[1].x == panel.key[0].positions.box.x and boxes[2].x == panel.key[0].name.box.x
     top = max(boxes[0].bottom(), boxes[2].bottom())
   }
 }

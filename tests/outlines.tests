@@ -1,4 +1,4 @@
-import fieldrows { Options, Panel, layout }
+import fieldrows { Options, Panel, Span, layout }
 import ./helpers { bytes, field, in_panel }
 
 fn outlines(panel: Panel) -> List<Text> {
@@ -47,4 +47,12 @@ test "a record ends with its last field, unless it's said to go on" {
 
 test "a record with nothing in it has no shapes" {
   expect layout([], bytes).panels[0].shapes.is_empty()
+}
+
+test "a span's end isn't in it, so spans that only touch don't overlap" {
+  span = Span { start: 2, end: 5 }
+  expect [1, 2, 4, 5].map(position => span.has(position)) == [false, true, true, false]
+  expect span.overlaps(Span { start: 4, end: 9 }) and not span.overlaps(Span { start: 5, end: 9 })
+  expect span.contains(span)
+    and not span.contains(each(Span { start: 1, end: 5 }, Span { start: 2, end: 6 }))
 }

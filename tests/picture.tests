@@ -33,8 +33,10 @@ test "the picture has everything in the diagram, and nothing else" (sample: Samp
   // What's on the paper comes after it.
   paper = tags.find_where(tag => tag.name == "rect") else panic("no paper")
   expect are_near(numbers("{tags[paper].value("width")} {tags[paper].value("height")}"), size)
-  pattern = tags[..paper].first_where(tag => tag.name == "pattern") else panic("no hatching")
-  var drawn = read_marks(tags[paper + 1..], pattern.value("id"))
+  expect tags[paper].value("fill") == "white"
+  pattern = tags[..paper].find_where(tag => tag.name == "pattern") else panic("no hatching")
+  expect tags[pattern + 1].value("stroke") == "#bbb"
+  var drawn = read_marks(tags[paper + 1..], tags[pattern].value("id"))
 
   for panel in diagram.panels {
     expected = marks(panel)
@@ -162,6 +164,9 @@ fn read_outline(tag: Tag, hatching: Str) -> Mark {
 fn look_of_path(tag: Tag) -> Look {
   commands = tag.value("d").bytes.filter(byte => byte.is_letter()).utf8_lossy()
   dashes = if tag.attributes.has("stroke-dasharray") { "dashed" } else { "solid" }
+
+  // A white line is there to hide a black one, so it has to be wider.
+  expect tag.value("stroke-width") == if tag.value("stroke") == "white" { "2" } else { "" }
   match "{commands} {dashes} {tag.value("stroke")} {tag.value("fill")}".trim() {
     "ML solid black" => :tick
     "ML dashed white" => :open_edge

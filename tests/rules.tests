@@ -140,7 +140,14 @@ fn check_collapsed_runs(panel: Panel, fields: [Field], options: Options) {
     expect run.hidden_rows == (below - above) / options.row_length - 1
     expect run.hidden_rows + 2 > options.longest_run
     expect run.label.text == "{Int(run.hidden_rows).with_noun("row", "rows")} hidden"
-    expect run.label.box.center().y.is_near(run.box.center().y, hair)
+    count = run.label.box
+    expect count.center().y.is_near(run.box.center().y, hair)
+    if count.width + 2.0 * options.style.padding <= run.box.width {
+      expect count.center().x.is_near(run.box.center().x, hair)
+    } else {
+      expect count.x > run.box.right() - hair
+    }
+
     for field in fields.filter(field => is_shown(field, panel, fields)) {
       expect [field.offset, field.offset + field.size].all(edge => edge <= above or edge > below)
     }

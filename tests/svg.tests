@@ -34,3 +34,8 @@ test "a name is measured and drawn line by line" {
 test "a collapsed run is drawn with its count" {
   expect to_svg(layout([field("a", 0, 800)], bytes)).contains(">98 rows hidden<")
 }
+
+test "the other characters that XML forbids are replaced too" {
+  svg = to_svg(layout([field(each("\u{0}", "\u{fffe}", "\u{ffff}"), 0, 8)], bytes))
+  expect svg.contains(">\u{fffd}<")
+}
