@@ -8,7 +8,11 @@ test "any numbers at all are drawn in full or refused, with no panic" (
   radix: Radix,
 ) {
   fields = spans.first_items(3).map(((offset, size)) => field("name", offset, size))
-  diagram = layout(fields, Options { ..bytes, row_length, direction, radix }) catch _ { return }
+  diagram = layout(fields, Options { ..bytes, row_length, direction, radix }) catch problem {
+    expect problem is not :too_large
+    return
+  }
+
   for index, given in fields {
     shapes = diagram.panels[0].shapes.filter(shape => shape.owner == :field(index))
     expect shapes.sum(shape => shape.span.size()) == given.size

@@ -1,4 +1,4 @@
-import fieldrows { Options, Style, layout }
+import fieldrows { Field, Name, Options, Style, layout, to_svg }
 import ./helpers { bytes, field }
 
 fn refused_option(options: Options) -> Text? {
@@ -33,8 +33,35 @@ test "padding may be 0, but a row's width may not" {
 test "a diagram that's too large to measure is refused" {
   options = Options { ..bytes, style: Style { row_height: F64.max_value() } }
   expect layout([field("a", 0, 16)], options) fails :too_large
+
+  wide = Options { ..bytes, style: Style { char_width: F64.max_value() } }
+  expect layout([field("a", 0, 16)], wide) fails :too_large
+}
+
+test "a huge diagram is accepted as long as it can be measured" {
+  name = Name { text: "a", width: 1e300, height: 1e300 }
+  options = Options { ..bytes, style: Style { row_width: 1e300, row_height: 1e300 } }
+  diagram = layout([Field { name, offset: 0, size: 16 }], options)
+  expect diagram.width >= 1e300 and diagram.height >= 2e300
+  expect not to_svg(diagram).contains("inf")
 }
 
 test "a field past the record's end is refused" {
   expect layout([field("a", 0, 9)], Options { ..bytes, end: 8 }) fails :outside(_)
+}
+
+fn message(second: Field, options: Options) -> Text {
+  _ = layout([field("a", 0, 8), second], options) catch problem { return "{problem}" }
+  "accepted"
+}
+
+test "a problem prints as a sentence that says what to mend" {
+  good = field("b", 8, 8)
+  expect message(field("b", 8, 0), bytes) == "field 1 (b) needs a size of at least 1"
+  expect message(field("b", -1, 1), bytes) == "field 1 (b) reaches outside the record"
+  expect message(Field { ..good, name: Name { ..good.name, width: -0.1 } }, bytes)
+    == "field 1 (b) needs a name whose width and height are finite and not negative"
+  expect message(good, Options { row_length: 0 }) == "the option row_length has to be at least 1"
+  expect message(good, Options { ..bytes, style: Style { row_height: F64.max_value() } })
+    == "the diagram's width or height is too large for an F64"
 }
