@@ -52,8 +52,13 @@ pub type FieldId = problem.FieldId
 
 // Lays out a record. Its fields may be in any order, and the result knows each by its index here.
 pub fn layout(fields: [Field], options: Options) -> Diagram fails Problem {
+  spec limit = options.end else (1 << 64)
+
+  // A valid record is refused only if its picture is too large, and any other is always refused.
+  claim (succeeds or fails Problem(:too_large)) == is_valid(fields, options)
   claim if succeeds { input.none_clash(fields) }
-  claim if fails Problem(refusal) { problem.blames_fairly(refusal, fields) }
+  claim if fails Problem(refusal) { problem.blames_fairly(refusal, fields, options.start, limit) }
+  claim (fails Problem(:bad_option(_, _))) == not choices.are_valid(options)
 
   // Each Grid has claims of its own. These say that it's a grid of the caller's record.
   claim if succeeds {
@@ -95,6 +100,12 @@ pub fn layout(fields: [Field], options: Options) -> Diagram fails Problem {
 
 // Draws a diagram as an SVG picture. For another look or format, draw from the Diagram yourself.
 pub fn to_svg(diagram: Diagram, fonts: Fonts = Fonts {}) -> Text { svg.to_svg(diagram, fonts) }
+
+spec fn is_valid(fields: [Field], options: Options) -> Bool {
+  choices.are_valid(options) and input.none_clash(fields) and every field in fields {
+    input.is_drawable(field, options.start, options.end else (1 << 64))
+  }
+}
 
 spec fn is_true_to(grid: Grid, fields: [Field], options: Options) -> Bool {
   grid.row_length == options.row_length

@@ -1,6 +1,6 @@
 // Refuses the fields that can't be drawn, and puts the rest in order.
 
-import ./field { Alternative, Field, clash, none_clash }
+import ./field { Alternative, Field, clash, is_drawable, none_clash }
 import ./geometry { is_length }
 import ./problem { FieldId, Problem, blames_fairly }
 import ./span { Span }
@@ -10,8 +10,14 @@ pub data Placed { field: Size, span: Span } where span.start < span.end
 
 // Returns where each field is, in order of their offsets. They all have to lie within `bounds`.
 pub fn place_fields(fields: [Field], bounds: Span) -> List<Placed> fails Problem {
-  claim succeeds == (none_clash(fields) and every field in fields { is_drawable(field, bounds) })
-  claim if fails Problem(problem) { blames_fairly(problem, fields) }
+  claim succeeds
+    == (none_clash(fields)
+      and every field in fields { is_drawable(field, bounds.start, bounds.end) })
+  claim if fails Problem(problem) {
+    problem is not :too_large | :bad_option(_, _)
+      and blames_fairly(problem, fields, bounds.start, bounds.end)
+  }
+
   claim if succeeds {
     every each in result { is_from(each, fields) }
   }
@@ -116,14 +122,6 @@ fn place(index: Size, field: Field, bounds: Span) -> Placed fails Problem {
 }
 
 fn id_of(index: Size, field: Field) -> FieldId { FieldId { index, name: field.name.text } }
-
-spec fn is_drawable(field: Field, bounds: Span) -> Bool {
-  field.size >= 1
-    and bounds.start <= field.offset
-    and field.offset + field.size <= bounds.end
-    and is_length(field.name.width)
-    and is_length(field.name.height)
-}
 
 // The field is just where the caller said that it is.
 pub spec fn is_from(placed: Placed, fields: [Field]) -> Bool {

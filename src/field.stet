@@ -34,3 +34,16 @@ pub spec fn none_clash(fields: [Field]) -> Bool {
     every j in 0..fields.size { i == j or not clash(fields[i], fields[j]) }
   }
 }
+
+// The field has a size and a measured name, and lies in the positions from `start` up to `end`.
+pub spec fn is_drawable(field: Field, start: i128, end: i128) -> Bool {
+  field.size >= 1 and lies_in(field, start, end) and is_measured(field.name)
+}
+
+pub spec fn lies_in(field: Field, start: i128, end: i128) -> Bool {
+  start <= field.offset and field.offset + field.size <= end
+}
+
+pub spec fn is_measured(name: Name) -> Bool {
+  0.0 <= name.width < F64.infinity() and 0.0 <= name.height < F64.infinity()
+}

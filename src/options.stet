@@ -64,6 +64,13 @@ pub fn Options.column_width(self) -> F64 { @style.row_width / F64(@row_length) }
 
 // Refuses options that make no sense, and returns the span that the fields have to be in.
 pub fn Options.check(self) -> Span fails Problem {
+  claim succeeds == are_valid(self)
+  claim if succeeds {
+    result.start == @start and result.end == (@end else end_of_space)
+  }
+
+  claim if fails Problem(problem) { problem is :bad_option(_, _) }
+
   if @row_length < 1 { fail :bad_option("row_length", "at least 1") }
   if @longest_run < 2 { fail :bad_option("longest_run", "at least 2") }
   @style.check()
@@ -86,3 +93,18 @@ fn Style.check(self) fails Problem {
 fn check_positive(name: Str, length: F64) fails Problem {
   if not is_length(length) or length == 0.0 { fail :bad_option(name, "finite and above 0") }
 }
+
+pub spec fn are_valid(options: Options) -> Bool {
+  style = options.style
+  options.row_length >= 1
+    and options.longest_run >= 2
+    and 0 <= options.start <= (options.end else (1 << 64)) <= 1 << 64
+    and is_positive(style.row_width)
+    and is_positive(style.row_height)
+    and is_positive(style.max_row_height)
+    and is_positive(style.char_width)
+    and is_positive(style.char_height)
+    and (is_positive(style.padding) or style.padding == 0.0)
+}
+
+spec fn is_positive(length: F64) -> Bool { 0.0 < length < F64.infinity() }

@@ -1,6 +1,6 @@
 // The ways in which a layout is refused.
 
-import ./field { Field, clash }
+import ./field { Field, clash, is_measured, lies_in }
 
 // Says which field a problem is about. The index is its place in the caller's list.
 pub data FieldId { index: Int, name: Text }
@@ -31,11 +31,20 @@ Problem is Shown {
   }
 }
 
-// If the problem is an overlap, it names two different fields that really clash.
-pub spec fn blames_fairly(problem: Problem, fields: [Field]) -> Bool {
-  :overlap(a, b) = problem else return true
-  0 <= a.index < fields.size
-    and 0 <= b.index < fields.size
-    and a.index != b.index
-    and clash(fields[a.index], fields[b.index])
+// The fields that the problem names really have that fault, in a record from `start` up to `end`.
+pub spec fn blames_fairly(problem: Problem, fields: [Field], start: i128, end: i128) -> Bool {
+  match problem {
+    :no_size(id) => is_id(id, fields) and fields[id.index].size < 1
+    :outside(id) => is_id(id, fields) and not lies_in(fields[id.index], start, end)
+    :bad_name(id) => is_id(id, fields) and not is_measured(fields[id.index].name)
+    :overlap(a, b) => is_id(a, fields)
+      and is_id(b, fields)
+      and a.index != b.index
+      and clash(fields[a.index], fields[b.index])
+    :bad_option(_, _) | :too_large => true
+  }
+}
+
+spec fn is_id(id: FieldId, fields: [Field]) -> Bool {
+  0 <= id.index < fields.size and id.name == fields[id.index].name.text
 }
