@@ -69,6 +69,8 @@ pub fn layout(fields: [Field], options: Options) -> Diagram fails Problem {
     result.panels.size > 0 and has_ordinary_fields(result.panels[0].grid, fields)
   }
 
+  claim if succeeds { is_whole_record(result.panels[0].grid.span, fields, options) }
+
   bounds = options.check()
   placed = place_fields(fields, bounds)
   end = options.end else placed.map(each => each.span.end).max() else bounds.start
@@ -79,7 +81,10 @@ pub fn layout(fields: [Field], options: Options) -> Diagram fails Problem {
   views = split_into_views(fields, placed, record)
   for at, view in views {
     invariant diagram.panels.size == at
-    invariant every i in 0..at { diagram.panels[i].grid.fields == views[i].fields }
+    invariant every i in 0..at {
+      diagram.panels[i].grid.fields == views[i].fields
+        and diagram.panels[i].grid.span == views[i].span
+    }
 
     space_above = if diagram.panels.is_empty() {
       margin
@@ -105,6 +110,17 @@ spec fn is_valid(fields: [Field], options: Options) -> Bool {
   choices.are_valid(options) and input.none_clash(fields) and every field in fields {
     input.is_drawable(field, options.start, options.end else (1 << 64))
   }
+}
+
+// The span holds every field. It ends where the caller said, or else with the last field.
+spec fn is_whole_record(span: Span, fields: [Field], options: Options) -> Bool {
+  span.start == options.start
+    and (every field in fields { input.lies_in(field, span.start, span.end) })
+    and if options.end is some(end) {
+      span.end == end
+    } else {
+      span.end == span.start or any field in fields { field.offset + field.size == span.end }
+    }
 }
 
 spec fn is_true_to(grid: Grid, fields: [Field], options: Options) -> Bool {
