@@ -11,6 +11,7 @@ import ./src/label
 import ./src/options as choices
 import ./src/panel { lay_out_panel }
 import ./src/problem
+import ./src/shown
 import ./src/span as spans
 import ./src/svg
 import ./src/views { split_into_views }
@@ -62,14 +63,28 @@ pub fn layout(fields: [Field], options: Options) -> Diagram fails Problem {
 
   // Each Grid has claims of its own. These say that it's a grid of the caller's record.
   claim if succeeds {
-    every panel in result.panels { is_true_to(panel.grid, fields, options) }
+    every panel in result.panels { is_true_to(panel, fields, options) }
+  }
+
+  // The first panel is the whole record, and each of the others is a group's part of it.
+  claim if succeeds {
+    result.panels.size > 0
+      and result.panels[0].alternative is none
+      and is_whole_record(result.panels[0].grid.span, fields, options)
   }
 
   claim if succeeds {
-    result.panels.size > 0 and has_ordinary_fields(result.panels[0].grid, fields)
+    every panel in result.panels[1..] {
+      panel.alternative is some(own) and shown.is_span_of(panel.grid.span, own.group, fields)
+    }
   }
 
-  claim if succeeds { is_whole_record(result.panels[0].grid.span, fields, options) }
+  // No field is lost, even if it's in an alternative.
+  claim if succeeds {
+    every index in 0..fields.size {
+      any panel in result.panels { check.has_field(panel.grid.fields, index) }
+    }
+  }
 
   bounds = options.check()
   placed = place_fields(fields, bounds)
@@ -84,6 +99,7 @@ pub fn layout(fields: [Field], options: Options) -> Diagram fails Problem {
     invariant every i in 0..at {
       diagram.panels[i].grid.fields == views[i].fields
         and diagram.panels[i].grid.span == views[i].span
+        and diagram.panels[i].alternative == views[i].alternative
     }
 
     space_above = if diagram.panels.is_empty() {
@@ -123,13 +139,7 @@ spec fn is_whole_record(span: Span, fields: [Field], options: Options) -> Bool {
     }
 }
 
-spec fn is_true_to(grid: Grid, fields: [Field], options: Options) -> Bool {
-  grid.row_length == options.row_length
-    and every each in grid.fields { check.is_from(each, fields) }
-}
-
-spec fn has_ordinary_fields(grid: Grid, fields: [Field]) -> Bool {
-  every index, field in fields {
-    field.alternative is not none or any each in grid.fields { each.field == index }
-  }
+spec fn is_true_to(panel: Panel, fields: [Field], options: Options) -> Bool {
+  panel.grid.row_length == options.row_length
+    and shown.shows_exactly(panel.grid.fields, panel.grid.span, panel.alternative, fields)
 }

@@ -18,15 +18,7 @@ pub fn place_fields(fields: [Field], bounds: Span) -> List<Placed> fails Problem
       and blames_fairly(problem, fields, bounds.start, bounds.end)
   }
 
-  claim if succeeds {
-    every each in result { is_from(each, fields) }
-  }
-
-  claim if succeeds {
-    every index in 0..fields.size {
-      any each in result { each.field == index }
-    }
-  }
+  claim if succeeds { is_placement(result, fields) }
 
   var placed = List<Placed>()
   for index, field in fields {
@@ -122,6 +114,28 @@ fn place(index: Size, field: Field, bounds: Span) -> Placed fails Problem {
 }
 
 fn id_of(index: Size, field: Field) -> FieldId { FieldId { index, name: field.name.text } }
+
+// Every field is there once, in order of their offsets.
+pub spec fn is_placement(placed: [Placed], fields: [Field]) -> Bool {
+  (every each in placed { is_from(each, fields) })
+    and (every index in 0..fields.size { has_field(placed, index) })
+    and every i in 0..placed.size {
+      every j in 0..i {
+        placed[j].span.start <= placed[i].span.start and placed[j].field != placed[i].field
+      }
+    }
+}
+
+pub spec fn has_field(placed: [Placed], index: Int) -> Bool {
+  any each in placed { each.field == index }
+}
+
+// Each field ends before the next begins.
+pub spec fn are_apart(placed: [Placed]) -> Bool {
+  every i in 0..placed.size {
+    every j in 0..i { placed[j].span.end <= placed[i].span.start }
+  }
+}
 
 // The field is just where the caller said that it is.
 pub spec fn is_from(placed: Placed, fields: [Field]) -> Bool {

@@ -24,7 +24,7 @@ pub fn lay_out_panel(
   top: F64,
 ) -> Panel {
   claim result.grid.fields == view.fields and result.grid.span == view.span
-  claim result.grid.row_length == options.row_length
+  claim result.grid.row_length == options.row_length and result.alternative == view.alternative
 
   style = options.style
   grid = Grid(view.span, view.fields, options.row_length, options.longest_run)
