@@ -1,6 +1,6 @@
 // Cuts a record into the pieces that are drawn. This is all exact, and knows nothing of lengths.
 
-import ./check { Placed }
+import ./check { Placed, are_apart }
 import ./span { Position, Span }
 
 // How many positions are in a row. Rows begin at the multiples of it.
@@ -25,6 +25,7 @@ pub type Grid {
   pub readonly fields: List<Placed>,
   pub readonly pieces: List<Piece>,
 }
+  claim are_apart(@fields) and every field in @fields { @span.contains(field.span) }
   claim tiles(@pieces, @span)
   claim every piece in @pieces { fills_its_rows(piece, @row_length) }
   claim every piece in @pieces {

@@ -1,5 +1,6 @@
 // Lays out one panel.
 
+import ./check { are_apart }
 import ./diagram { CollapsedRun, Panel, Row, Shape }
 import ./field { Alternative, Field }
 import ./frame { Frame }
@@ -23,6 +24,10 @@ pub fn lay_out_panel(
   options: Options,
   top: F64,
 ) -> Panel {
+  // So a Grid's own test of its fields never fails here.
+  proved require are_apart(view.fields)
+  proved require every each in view.fields { view.span.contains(each.span) }
+
   claim result.grid.fields == view.fields and result.grid.span == view.span
   claim result.grid.row_length == options.row_length and result.alternative == view.alternative
 
