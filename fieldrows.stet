@@ -66,6 +66,11 @@ pub fn layout(fields: [Field], options: Options) -> Diagram fails Problem {
     every panel in result.panels { is_true_to(panel, fields, options) }
   }
 
+  // What's drawn is what the grid says.
+  claim if succeeds {
+    every panel in result.panels { is_drawn_from_its_grid(panel) }
+  }
+
   // The first panel is the whole record, and each of the others is a group's part of it.
   claim if succeeds {
     result.panels.size > 0
@@ -96,6 +101,7 @@ pub fn layout(fields: [Field], options: Options) -> Diagram fails Problem {
   views = split_into_views(fields, placed, record)
   for at, view in views {
     invariant diagram.panels.size == at
+    invariant every panel in diagram.panels { is_drawn_from_its_grid(panel) }
     invariant every i in 0..at {
       diagram.panels[i].grid.fields == views[i].fields
         and diagram.panels[i].grid.span == views[i].span
@@ -142,4 +148,9 @@ spec fn is_whole_record(span: Span, fields: [Field], options: Options) -> Bool {
 spec fn is_true_to(panel: Panel, fields: [Field], options: Options) -> Bool {
   panel.grid.row_length == options.row_length
     and shown.shows_exactly(panel.grid.fields, panel.grid.span, panel.alternative, fields)
+}
+
+spec fn is_drawn_from_its_grid(panel: Panel) -> Bool {
+  output.has_the_runs(panel.collapsed_runs, panel.grid)
+    and output.has_the_pieces(panel.shapes, panel.grid)
 }

@@ -2,7 +2,7 @@
 
 import ./field { Alternative }
 import ./geometry { Box, Edge, Point }
-import ./grid { Grid, Owner }
+import ./grid { Grid, Owner, Piece }
 import ./label { Label }
 import ./span { Position, Span }
 
@@ -93,3 +93,33 @@ pub data Shape {
 }
 
 pub data KeyEntry { field: Size, marker: Label, positions: Label, name: Label }
+
+// The collapsed runs are just those of the grid, with the same counts.
+pub spec fn has_the_runs(runs: [CollapsedRun], grid: Grid) -> Bool {
+  (every run in runs {
+    any piece in grid.pieces { stands_for(run, piece) }
+  })
+    and every piece in grid.pieces {
+      piece.hidden_rows == 0 or any run in runs { stands_for(run, piece) }
+    }
+}
+
+pub spec fn stands_for(run: CollapsedRun, piece: Piece) -> Bool {
+  run.hidden_rows > 0
+    and run.hidden_rows == piece.hidden_rows
+    and run.span == piece.span
+    and run.owner == piece.owner
+}
+
+// The shapes follow each other through the grid's span, and each piece is in one with its owner.
+pub spec fn has_the_pieces(shapes: [Shape], grid: Grid) -> Bool {
+  (every shape in shapes { grid.span.contains(shape.span) })
+    and (every i in 0..shapes.size {
+      every j in 0..i { shapes[j].span.end <= shapes[i].span.start }
+    })
+    and every piece in grid.pieces {
+      any shape in shapes {
+        shape.owner == piece.owner and shape.span.contains(piece.span)
+      }
+    }
+}

@@ -1,7 +1,7 @@
 // Lays out one panel.
 
 import ./check { are_apart }
-import ./diagram { CollapsedRun, Panel, Row, Shape }
+import ./diagram { CollapsedRun, Panel, Row, Shape, has_the_pieces, has_the_runs, stands_for }
 import ./field { Alternative, Field }
 import ./frame { Frame }
 import ./geometry { Edge, Point }
@@ -30,6 +30,8 @@ pub fn lay_out_panel(
 
   claim result.grid.fields == view.fields and result.grid.span == view.span
   claim result.grid.row_length == options.row_length and result.alternative == view.alternative
+  claim has_the_runs(result.collapsed_runs, result.grid)
+    and has_the_pieces(result.shapes, result.grid)
 
   style = options.style
   grid = Grid(view.span, view.fields, options.row_length, options.longest_run)
@@ -49,6 +51,14 @@ pub fn lay_out_panel(
 
   var rows = List<Row>(), collapsed_runs = List<CollapsedRun>()
   for line, piece in lines {
+    invariant every run in collapsed_runs {
+      any other in grid.pieces { stands_for(run, other) }
+    }
+
+    invariant every other in lines[..line] {
+      other.hidden_rows == 0 or any run in collapsed_runs { stands_for(run, other) }
+    }
+
     if piece.is_collapsed() {
       collapsed_runs.push(collapsed_run(piece, frame.line_box(line), style))
     } else {

@@ -22,8 +22,34 @@ fn begins_line(piece: Piece, grid: Grid) -> Bool {
 }
 
 pub fn join_pieces(grid: Grid, direction: Direction) -> List<Patch> {
+  claim every patch in result { grid.span.contains(patch.span) }
+  claim every i in 0..result.size {
+    every j in 0..i { result[j].span.end <= result[i].span.start }
+  }
+
+  claim every piece in grid.pieces {
+    any patch in result {
+      patch.owner == piece.owner and patch.span.contains(piece.span)
+    }
+  }
+
   var patches = List<Patch>(), line = 0
   for at, piece in grid.pieces {
+    invariant (patches.size == 0) == (at == 0)
+    invariant every patch in patches {
+      grid.span.start <= patch.span.start and patch.span.end <= grid.pieces[at - 1].span.end
+    }
+
+    invariant every i in 0..patches.size {
+      every j in 0..i { patches[j].span.end <= patches[i].span.start }
+    }
+
+    invariant every earlier in grid.pieces[..at] {
+      any patch in patches {
+        patch.owner == earlier.owner and patch.span.contains(earlier.span)
+      }
+    }
+
     if at > 0 and begins_line(piece, grid) { line += 1 }
     strip = strip_of(piece, line, grid.row_length, direction)
 
