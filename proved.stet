@@ -1,7 +1,10 @@
-// What follows from a Grid's claims, in the words of the spec. This file is only here for its
-// proofs.
+// What follows from the claims on `layout` and Grid, in the words of the spec. This file is only
+// here for its proofs.
 
+import ./fieldrows { Field, Options, Panel, layout }
+import ./src/diagram { has_the_pieces }
 import ./src/grid { Grid, Piece, tiles }
+import ./src/shown { is_shown, shows_exactly }
 import ./src/span { Position, Span }
 
 // Every position belongs to exactly one drawn field, marked gap or collapsed run, and nothing is
@@ -48,5 +51,67 @@ pub proof fn no_boundary_is_hidden(grid: Grid, run: Piece) {
   claim every field in grid.fields {
     not (run.span.start <= field.span.start <= run.span.end)
       and not (run.span.start <= field.span.end <= run.span.end)
+  }
+}
+
+// The same, from the caller's fields to the shapes that it gets back. A position of a field is in
+// that field's shape, and so never in a gap's or another field's.
+pub proof fn each_shape_has_its_owner(fields: [Field], options: Options, position: Position) {
+  claim if layout(fields, options) returns diagram {
+    every panel in diagram.panels { has_right_owner(panel, fields, position) }
+  }
+
+  if layout(fields, options) returns diagram {
+    prove every panel in diagram.panels { has_right_owner(panel, fields, position) } by {
+      owner_in_panel(panel, fields, position)
+    }
+  }
+}
+
+proof fn owner_in_panel(panel: Panel, fields: [Field], position: Position) {
+  require has_the_pieces(panel.shapes, panel.grid)
+  require shows_exactly(panel.grid.fields, panel.grid.span, panel.alternative, fields)
+  claim has_right_owner(panel, fields, position)
+
+  each_position_is_in_one_piece(panel.grid, position)
+  if panel.grid.pieces.first_where(each => each.span.start <= position < each.span.end)
+      is some(piece) {
+    each_position_has_its_owner(panel.grid, piece, position)
+    prove every shape in panel.shapes {
+      if shape.span.has(position) { shape.owner == piece.owner }
+    }
+  }
+}
+
+spec fn has_right_owner(panel: Panel, fields: [Field], position: Position) -> Bool {
+  (any shape in panel.shapes { shape.span.has(position) }) == panel.grid.span.has(position)
+    and every shape in panel.shapes {
+      if shape.span.has(position) {
+        (shape.owner is :gap or (shape.owner is :field(index) and index < fields.size))
+          and every index, field in fields {
+            (shape.owner == :field(index))
+              == (is_shown(field, panel.alternative, fields)
+                and field.offset <= position < field.offset + field.size)
+          }
+      }
+    }
+}
+
+// A collapsed run that the caller gets back hides just as many rows as it says, and no field that
+// its panel shows begins or ends in it.
+pub proof fn each_run_is_truthful(fields: [Field], options: Options) {
+  claim if layout(fields, options) returns diagram {
+    every panel in diagram.panels {
+      every run in panel.collapsed_runs {
+        run.span.start % options.row_length == 0
+          and run.span.end - run.span.start == run.hidden_rows * options.row_length
+          and every field in fields {
+            if is_shown(field, panel.alternative, fields) {
+              not (run.span.start < field.offset < run.span.end)
+                and not (run.span.start < field.offset + field.size < run.span.end)
+            }
+          }
+      }
+    }
   }
 }
