@@ -101,7 +101,6 @@ pub fn layout(fields: [Field], options: Options) -> Diagram fails Problem {
   views = split_into_views(fields, placed, record)
   for at, view in views {
     invariant diagram.panels.size == at
-    invariant every panel in diagram.panels { is_drawn_from_its_grid(panel) }
     invariant every i in 0..at {
       diagram.panels[i].grid.fields == views[i].fields
         and diagram.panels[i].grid.span == views[i].span

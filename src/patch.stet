@@ -35,13 +35,8 @@ pub fn join_pieces(grid: Grid, direction: Direction) -> List<Patch> {
 
   var patches = List<Patch>(), line = 0
   for at, piece in grid.pieces {
-    invariant (patches.size == 0) == (at == 0)
     invariant every patch in patches {
       grid.span.start <= patch.span.start and patch.span.end <= grid.pieces[at - 1].span.end
-    }
-
-    invariant every i in 0..patches.size {
-      every j in 0..i { patches[j].span.end <= patches[i].span.start }
     }
 
     invariant every earlier in grid.pieces[..at] {

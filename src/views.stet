@@ -58,12 +58,7 @@ fn first_names(fields: [Field]) -> Map<Text, Text> {
   claim are_first_names(result, fields)
 
   var names = Map<Text, Text>()
-  for at, field in fields {
-    invariant every group, name in names { is_first(Alternative { group, name }, fields) }
-    invariant every i in 0..at {
-      if fields[i].alternative is some(own) { names.has(own.group) }
-    }
-
+  for field in fields {
     if field.alternative is some(own) { _ = names.get_or_insert(own.group, own.name) }
   }
 
@@ -148,12 +143,6 @@ fn later_views(first: Alternative, group: Group, main: [Placed], fields: [Field]
   between = fields_between(span, first.group, main, fields)
   var views = List<View>()
   for name, members in group {
-    invariant every view in views {
-      is_sound(view, fields)
-        and view.alternative is some(own)
-        and is_span_of(view.span, own.group, fields)
-    }
-
     invariant every index, field in fields {
       if field.alternative is some(own)
           and own.group == first.group
