@@ -32,5 +32,7 @@
 - A crowded ruler numbers every 2nd, 4th, 8th (and so on) column, and the last if it fits.
 - A row's first position is written at the end where its numbering begins.
 - Long gaps are collapsed just as long fields are.
+- The later panels go group by group, in the order in which the caller first lists each group and
+  each alternative.
 - An alternative's panel spans its whole group. It repeats the first panel's other fields that lie in
   that span, and marks what's left as gaps, even where another alternative has a field.

@@ -2,7 +2,7 @@
 // reader of the picture would see, and shares no helper with the package.
 
 import fieldrows {
-  Box, Diagram, Field, Label, Name, Options, Owner, Panel, Point, Shape, Span, layout,
+  Alternative, Box, Diagram, Field, Label, Name, Options, Owner, Panel, Point, Shape, Span, layout,
 }
 import ./reader { every_label, hair, overlap, x_at }
 import ./records { Draft, Sample, Setup, covers, crowded_fields, last_end, must_be_refused }
@@ -191,16 +191,17 @@ fn check_open_edge(shape: Shape, x: F64) {
   expect edge.from.x.is_near(x, hair) and edge.to.x.is_near(x, hair)
 }
 
-// Each alternative but the first of its group has one panel, and they go down the page in line.
+// Each alternative but the first of its group has one panel. They go down the page in line,
+// group by group, in the caller's order.
 fn check_panels(diagram: Diagram, fields: [Field]) {
   first = diagram.panels[0]
   expect first.alternative is none
 
-  later = Set.of(
-    fields.filter(field => not is_shown(field, first, fields)).map(field => field.alternative)
-  )
+  var listed = List<Alternative>()
+  for own in fields.filter_map(field => field.alternative) { listed.push_unique(own) }
+  later = listed.group_by(own => own.group).values().flat_map(group => copy group[1..])
   expect diagram.panels.size == 1 + later.size
-  expect Set.of(diagram.panels[1..].map(panel => panel.alternative)) == later
+  expect diagram.panels.filter_map(panel => panel.alternative) == later
   for at in 1..diagram.panels.size {
     above = diagram.panels[at - 1]
     panel = diagram.panels[at]
