@@ -78,15 +78,18 @@ proof fn owner_in_panel(panel: Panel, fields: [Field], position: Position) {
       is some(piece) {
     each_position_has_its_owner(panel.grid, piece, position)
     prove every shape in panel.shapes {
-      if shape.span.has(position) { shape.owner == piece.owner }
+      if covers(shape.span, position) { shape.owner == piece.owner }
     }
   }
 }
 
+// The code uses `Span.has`, so the claims don't.
+spec fn covers(span: Span, position: Position) -> Bool { span.start <= position < span.end }
+
 spec fn has_right_owner(panel: Panel, fields: [Field], position: Position) -> Bool {
-  (any shape in panel.shapes { shape.span.has(position) }) == panel.grid.span.has(position)
+  (any shape in panel.shapes { covers(shape.span, position) }) == covers(panel.grid.span, position)
     and every shape in panel.shapes {
-      if shape.span.has(position) {
+      if covers(shape.span, position) {
         (shape.owner is :gap or (shape.owner is :field(index) and index < fields.size))
           and every index, field in fields {
             (shape.owner == :field(index))

@@ -216,6 +216,7 @@ pub fn View.alternatives(self, fields: [Field]) -> List<Alternative> {
   shown.keys()
 }
 
+// The view has just the fields that it should, and a Grid can be made of them.
 pub spec fn is_sound(view: View, fields: [Field]) -> Bool {
   are_apart(view.fields)
     and (every each in view.fields { view.span.contains(each.span) })
@@ -229,6 +230,7 @@ spec fn are_first_names(names: Map<Text, Text>, fields: [Field]) -> Bool {
     }
 }
 
+// These are the first view's fields, in order.
 spec fn is_main(main: [Placed], fields: [Field]) -> Bool {
   are_apart(main)
     and (every each in main {
@@ -239,6 +241,7 @@ spec fn is_main(main: [Placed], fields: [Field]) -> Bool {
     }
 }
 
+// These are the first view's fields in a group's span, apart from the group's own.
 spec fn are_between(between: [Placed], span: Span, group: Str, fields: [Field]) -> Bool {
   are_apart(between)
     and (every each in between {
@@ -266,6 +269,8 @@ spec fn has_only_its_own(group: Group, group_name: Str, fields: [Field]) -> Bool
   }
 }
 
+// Each of the group's fields is under its alternative's name, in order, and no other field is
+// there.
 spec fn is_group(group: Group, name: Str, fields: [Field]) -> Bool {
   has_only_its_own(group, name, fields) and every index, field in fields {
     if field.alternative is some(own) and own.group == name {
