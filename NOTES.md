@@ -28,7 +28,9 @@
   It's above the collapsed run, if there is one.
 - If a field's two pieces don't touch, each gets the name, or the marker if the name doesn't fit.
 - Each panel has its own key. Its markers are a to z and then aa, in order of position.
-- A marker with no room in its shape is noted to the right of its row, as in "← c–f".
+- A marker with no room in its shape is noted to the right of the row where the shape begins, as in
+  "← c–f". The note gives the row's first and last such marker, even if some between them had room.
+- A collapsed run's count is in the middle of its band, or to its right if it doesn't fit.
 - A crowded ruler numbers every 2nd, 4th, 8th (and so on) column, and the last if it fits.
 - A row's first position is written at the end where its numbering begins.
 - Long gaps are collapsed just as long fields are.

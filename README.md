@@ -64,15 +64,33 @@ describes every part, and src/svg.stet is a short renderer to start your own fro
 | `grid` | What each position belongs to, in exact numbers, with no geometry. |
 
 ## What's proved
-- In each panel's `grid`, every position is in exactly one piece of a field, piece of a gap or
-  collapsed run. Each of that panel's fields has exactly the positions that you gave it.
-- A collapsed run in a grid is exactly as many whole rows as it says, and none of that panel's fields
-  begins or ends in it.
-- Fields that overlap are always refused unless they're alternatives, and a refusal for an overlap
-  names two fields that really do clash.
-- Every field that isn't in an alternative is in the first panel's grid.
+These hold for every call of `layout` that returns or fails.
+- A record is refused if an option or a field is invalid, or if fields overlap that aren't
+  alternatives of each other. Any other record is accepted, unless it's refused as `:too_large`. The
+  fields that a refusal names really have the fault that it gives.
+- The first panel spans the whole record, and each of the others spans its alternative's group.
+- Within its span, a panel has the ordinary fields, its own alternative's, those of each other
+  group's first alternative, and no others. They lie within it and don't overlap, and each has
+  exactly the positions that you gave it. Every field is in some panel.
+- Every position of a panel is in exactly one piece of its `grid`, and in the `span` of exactly one of
+  its `shapes`. Both belong to the panel's field at that position, or are a gap if it has none.
+- Each of a panel's `collapsed_runs` is exactly as many whole rows as its `hidden_rows` says, and none
+  of that panel's fields begins or ends in it. Every run that the grid collapses is among them.
 
-That a panel's fields lie within it and don't overlap is checked on every call. The rest is only
-tested, on examples and on generated records that are checked position by position: each panel's
-extent and which alternatives it shows, when a run is collapsed, and everything that's drawn from a
-grid, which is the outlines, bands, names, key and ruler. The SVG is tested on examples.
+The proofs stop at these exact numbers. They say nothing of lengths, text or the SVG.
+
+## What's only tested
+Besides examples, generated records vary the alternatives, names, direction, radix and every length
+of the `Style`. They have up to 260 positions and 40 columns, so larger ones have less testing.
+- Position by position: the outlines, open edges, rows and bands, and which runs are collapsed.
+- Against every rectangle of its shape: where each name or marker goes, and how far its rows grow.
+- The text and place of the ruler's numbers and ticks, the rows' numbers, the counts of hidden rows,
+  the captions, the key and the margin notes.
+- That no text covers other text or leaves the diagram, and that `labels()` has all of it.
+- That each later alternative has just one panel, and the panels' order.
+- That the SVG, when it's read back, has everything in the Diagram and nothing else. No test renders
+  it, so whether a real font fills the box that was measured isn't checked.
+
+That `layout` doesn't panic is only tested, and so is that `:too_large` is kept for a size that
+overflows. Which option a `:bad_option` names, and `Name.monospace`, are tested on examples. If you
+make a `Grid` yourself, it checks at run time that your fields are in order and within its span.
