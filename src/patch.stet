@@ -39,6 +39,7 @@ pub fn join_pieces(grid: Grid, direction: Direction) -> List<Patch> {
       grid.span.start <= patch.span.start and patch.span.end <= grid.pieces[at - 1].span.end
     }
 
+    // A patch only grows, so a piece stays in the one that it joined.
     invariant every earlier in grid.pieces[..at] {
       any patch in patches {
         patch.owner == earlier.owner and patch.span.contains(earlier.span)
