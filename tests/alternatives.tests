@@ -85,3 +85,8 @@ test "a caption is one line, as it was measured" {
 test "a caption has room for wide characters" {
   expect layout([member("u", "日本", 0, 1)], bytes).panels[0].captions[0].box.width == 28.0
 }
+
+test "a caption has room for a tab or a control character" {
+  caption = layout([member("u", each("a\tb", "a\u{1}b"), 0, 1)], bytes).panels[0].captions[0]
+  expect caption.box.width == 24.0
+}

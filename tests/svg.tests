@@ -39,3 +39,14 @@ test "the other characters that XML forbids are replaced too" {
   svg = to_svg(layout([field(each("\u{0}", "\u{fffe}", "\u{ffff}"), 0, 8)], bytes))
   expect svg.contains(">\u{fffd}<")
 }
+
+test "a tab or a control character in a name has room for what's drawn in its place" {
+  expect Name.monospace("0\toff", 10.0).width == 30.0
+  expect Name.monospace("\u{7f}ELF", 10.0).width == 24.0
+
+  // Four letters would fit level in these two columns, but eight don't.
+  magic = Field { name: Name.monospace("RIFF\u{0}\u{0}\u{0}\u{0}"), offset: 0, size: 2 }
+  diagram = layout([magic], Options { row_length: 32 })
+  expect to_svg(diagram).contains(">RIFF\u{fffd}\u{fffd}\u{fffd}\u{fffd}<")
+  expect diagram.panels[0].shapes[0].label?.is_upright == true
+}
