@@ -1,6 +1,9 @@
 // Reads the SVG of a generated record back, and compares what's on it with the Diagram.
 
-import fieldrows { Edge, Font, Fonts, Label, Panel, to_svg }
+import fieldrows {
+  Alternative, Edge, Field, Font, Fonts, Label, Name, Options, Panel, layout, to_svg,
+}
+import unicode
 import ./reader { every_label }
 import ./records { Sample }
 
@@ -52,6 +55,78 @@ test "the picture has everything in the diagram, and nothing else" (sample: Samp
   }
 
   expect drawn.is_empty()
+}
+
+// Any character may be in a name, but the awkward ones come up more often.
+type Letter = other(Char) | latin(u8) | spacing(Spacing)
+
+table Spacing         | char: Char {
+  space               | ' '
+  tab                 | '\t'
+  line_feed           | '\n'
+  carriage_return     | '\r'
+  line_separator      | '\u{2028}'
+  paragraph_separator | '\u{2029}'
+  byte_order_mark     | '\u{feff}'
+}
+
+fn spell(letters: [Letter]) -> Text {
+  var text = ""
+  for letter in letters {
+    text.push_char(match letter {
+      :other(char) => char
+      :latin(code) => Char(code)
+      :spacing(spacing) => spacing.char
+    })
+  }
+
+  text
+}
+
+// The other tests keep the boxes apart, which is no use if the text that's drawn doesn't fit them.
+test "whatever is in a name or a caption, it's drawn at the size of its box" (
+  name: List<Letter>,
+  group: List<Letter>,
+) {
+  // At this size, a name's characters are 6 wide, as the small font's are.
+  field = Field {
+    name: Name.monospace(spell(name), 10.0),
+    offset: 0,
+    size: 2,
+    alternative: Alternative { group: spell(group), name: spell(name) },
+  }
+
+  diagram = layout([field], Options { row_length: 32 })
+  tags = read_tags(to_svg(diagram))
+  for label in every_label(diagram.panels[0]) {
+    box = label.box
+    (width, height) = if label.is_upright {
+      (box.height, box.width)
+    } else {
+      (box.width, box.height)
+    }
+
+    seen = lines_seen(tags, label)
+    columns = seen.map(line => unicode.display_width(line)).max() else 0
+    expect width.is_near(6.0 * F64(columns), rounding)
+    expect height.is_near(F64(seen.size) * if label.font is :name { 11.5 } else { 12.0 }, rounding)
+
+    // Viewers give each of these a size of their own choosing, or refuse the picture.
+    for char in seen.join("").chars {
+      expect unicode.category(char) is not :control | :line_separator | :paragraph_separator
+    }
+  }
+}
+
+// Returns the lines that a viewer shows in a label's place.
+fn lines_seen(tags: [Tag], label: Label) -> List<Text> {
+  center = [label.box.center().x, label.box.center().y]
+  start = tags.find_where(tag => {
+    are_near(numbers(tag.value("transform").trim_suffix(" rotate(-90)")), center)
+  }) else panic("not drawn: {label}")
+
+  size = tags[start..].find_where(tag => tag.name == "/text") else panic("an open text")
+  tags[start..start + size].filter(tag => tag.name == "tspan").map(tag => tag.text)
 }
 
 // A mark would wipe out those of a later layer, if it were drawn over them.
