@@ -23,6 +23,9 @@
 - A field of size 0 is refused, since it can't be drawn to scale. So is a negative offset.
 - A name is level if it can be, then upright, and only then in the key. Its row grows up to
   `max_row_height` to hold it, so rows may differ in height.
+- `Name.monospace`, the captions and the SVG take a tab as one space. They take any other control
+  character that doesn't end a line as "�", and so too U+2028, U+2029, U+FFFE and U+FFFF. A name's
+  `Label` keeps the text that the caller gave.
 - A field with an empty name gets no label and no entry in the key.
 - A name goes in the largest rectangle of its shape that holds it, of those that need the least growth.
   It's above the collapsed run, if there is one.

@@ -1,6 +1,7 @@
 // What the caller says about a record's fields.
 
 import unicode
+import ./lettering { printable_lines }
 
 // A name, and the size of the box that it takes up when it's written level in the caller's font.
 pub data Name { text: Text, width: F64, height: F64 }
@@ -8,7 +9,7 @@ pub data Name { text: Text, width: F64, height: F64 }
 // Measures a name in an ordinary fixed-width font of this size, for a caller that has no font to
 // ask.
 pub fn Name.monospace(text: Str, font_size: F64 = 12.0) -> Name {
-  lines = text.lines()
+  lines = printable_lines(text)
   columns = lines.map(line => unicode.display_width(line)).max() else 0
   Name { text, width: 0.6 * font_size * F64(columns), height: 1.15 * font_size * F64(lines.size) }
 }

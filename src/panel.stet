@@ -8,6 +8,7 @@ import ./geometry { Edge, Point }
 import ./grid { Grid, row_start }
 import ./key { lay_out_key }
 import ./label { Label, small_label }
+import ./lettering { printable_lines }
 import ./naming { name_patches }
 import ./options { Direction, Options, Style }
 import ./patch { Patch, first_pieces, join_pieces }
@@ -93,7 +94,7 @@ pub fn lay_out_panel(
 fn lay_out_captions(alternatives: [Alternative], style: Style, corner: Point) -> List<Label> {
   List.filled_by(alternatives.size, at => {
     middle = corner.y + (F64(at) + 0.5) * (style.char_height + style.padding)
-    text = "{alternatives[at].group}: {alternatives[at].name}".lines().join(" ")
+    text = printable_lines("{alternatives[at].group}: {alternatives[at].name}").join(" ")
     small_label(text, style).starting_at(corner.x, middle)
   })
 }

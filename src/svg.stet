@@ -6,6 +6,7 @@
 import ./diagram { CollapsedRun, Diagram, Panel, Shape }
 import ./geometry { Box, Edge }
 import ./label { Label }
+import ./lettering { printable }
 
 // The fonts that the names and the Style's characters were measured in. The defaults match
 // `Name.monospace` and the default Style.
@@ -87,15 +88,8 @@ fn text(label: Label, fonts: Fonts) -> Text {
 
 fn number(length: F64) -> Text { "{length.round_to(3)}" }
 
-// A viewer refuses the whole picture for one character that XML forbids, so those are replaced.
 fn escaped(text: Str) -> Text {
-  var allowed = ""
-  for char in text.chars {
-    is_forbidden = (char < ' ' and char != '\t') or char is '\u{fffe}' | '\u{ffff}'
-    allowed.push_char(if is_forbidden { '\u{fffd}' } else { char })
-  }
-
   var markup = ""
-  markup.add_html_escaped(allowed)
+  markup.add_html_escaped(printable(text))
   markup
 }
