@@ -50,3 +50,10 @@ test "a tab or a control character in a name has room for what's drawn in its pl
   expect to_svg(diagram).contains(">RIFF\u{fffd}\u{fffd}\u{fffd}\u{fffd}<")
   expect diagram.panels[0].shapes[0].label?.is_upright == true
 }
+
+// Unless it's told to keep them, a viewer trims the spaces in a text and joins each run into one.
+test "a name keeps its spaces" {
+  svg = to_svg(layout([field(" 1  = on", 0, 8)], bytes))
+  element = svg.lines().first_where(line => line.contains("> 1  = on<")) else panic("not drawn")
+  expect element.contains("xml:space='preserve'")
+}
