@@ -118,7 +118,7 @@ test "whatever is in a name or a caption, it's drawn at the size of its box" (
   }
 }
 
-// Returns the lines that a viewer shows in a label's place.
+// Returns the lines that a viewer shows in a label's place. It drops spare spaces by default.
 fn lines_seen(tags: [Tag], label: Label) -> List<Text> {
   center = [label.box.center().x, label.box.center().y]
   start = tags.find_where(tag => {
@@ -126,7 +126,9 @@ fn lines_seen(tags: [Tag], label: Label) -> List<Text> {
   }) else panic("not drawn: {label}")
 
   size = tags[start..].find_where(tag => tag.name == "/text") else panic("an open text")
-  tags[start..start + size].filter(tag => tag.name == "tspan").map(tag => tag.text)
+  written = tags[start..start + size].filter(tag => tag.name == "tspan").map(tag => tag.text)
+  if tags[start].value("xml:space") == "preserve" { return written }
+  written.map(line => line.words().list().join(" "))
 }
 
 // A mark would wipe out those of a later layer, if it were drawn over them.
