@@ -83,7 +83,8 @@ fn text(label: Label, fonts: Fonts) -> Text {
     spans.add("<tspan x='0' y='{number(middle)}' dy='0.35em'>{escaped(line)}</tspan>")
   }
 
-  "<text transform='{place}' font-family='{escaped(family)}' font-size='{number(size)}' fill='{color}'>{spans}</text>\n"
+  // Without xml:space, a viewer would drop spaces that were measured.
+  "<text transform='{place}' font-family='{escaped(family)}' font-size='{number(size)}' fill='{color}' xml:space='preserve'>{spans}</text>\n"
 }
 
 fn number(length: F64) -> Text { "{length.round_to(3)}" }
