@@ -1,5 +1,6 @@
-import fieldrows { Alternative, Direction, Field, Options, Radix, layout }
+import fieldrows { Alternative, Direction, Field, Name, Options, Radix, Style, layout, to_svg }
 import ./helpers { bytes, field }
+import ./reader { every_label }
 
 test "any numbers at all are drawn in full or refused, with no panic" (
   spans: List<(u64, u64)>,
@@ -17,6 +18,51 @@ test "any numbers at all are drawn in full or refused, with no panic" (
     shapes = diagram.panels[0].shapes.filter(shape => shape.owner == :field(index))
     expect shapes.sum(shape => shape.span.size()) == given.size
   }
+}
+
+table Length | value: F64 {
+  least      | 5e-324
+  small      | 0.001
+  usual      | 30.0
+  huge       | 1e300
+  near_limit | 6e307
+  greatest   | 1.7976931348623157e308
+}
+
+// The claims would let `layout` call any record too large, or return one with no real size.
+test "any lengths at all give a picture that can be measured, unless they overflow" (
+  lengths: [Length; 8],
+  size: u8,
+  direction: Direction,
+) {
+  style = Style {
+    row_width: lengths[0].value,
+    row_height: lengths[1].value,
+    max_row_height: lengths[2].value,
+    padding: lengths[3].value,
+    char_width: lengths[4].value,
+    char_height: lengths[5].value,
+  }
+
+  name = Name { text: "name", width: lengths[6].value, height: lengths[7].value }
+  fields = ["first", "second"].map(member => Field {
+    name,
+    offset: 1,
+    size: 1 + i128(size),
+    alternative: Alternative { group: "group", name: member },
+  })
+
+  diagram = layout(fields, Options { row_length: 8, direction, style }) catch problem {
+    expect problem is :too_large and lengths.any(length => length is :near_limit | :greatest)
+    return
+  }
+
+  for label in diagram.panels.flat_map(panel => every_label(panel)) {
+    expect label.box.right().is_finite() and label.box.bottom().is_finite()
+  }
+
+  svg = to_svg(diagram)
+  expect not svg.contains("inf") and not svg.contains("NaN")
 }
 
 test "a map of 20,000 huge regions takes a few rows for each" {
