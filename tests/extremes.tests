@@ -1,6 +1,6 @@
 import fieldrows { Alternative, Direction, Field, Name, Options, Radix, Style, layout, to_svg }
 import ./helpers { bytes, field }
-import ./reader { every_label }
+import ./reader { every_label, hair, overlap, x_at }
 
 test "any numbers at all are drawn in full or refused, with no panic" (
   spans: List<(u64, u64)>,
@@ -17,6 +17,46 @@ test "any numbers at all are drawn in full or refused, with no panic" (
   for index, given in fields {
     shapes = diagram.panels[0].shapes.filter(shape => shape.owner == :field(index))
     expect shapes.sum(shape => shape.span.size()) == given.size
+  }
+}
+
+type Shift = Int where 0 <= it <= 44
+
+// A number of any magnitude up to 2^60.
+data Scaled { digits: u16, shift: Shift }
+
+fn Scaled.value(self) -> Int { Int(@digits) << @shift }
+
+// These have too many positions to check one at a time, as rules.tests does.
+test "with rows of any length, each shape begins in its place and no text is covered" (
+  regions: List<(Scaled, Scaled)>,
+  columns: Scaled,
+  direction: Direction,
+  radix: Radix,
+) {
+  var fields = List<Field>(), end: i128 = 0
+  for (gap, size) in regions.first_items(8) {
+    fields.push(field("region", end + gap.value(), 1 + size.value()))
+    end += gap.value() + 1 + size.value()
+  }
+
+  options = Options { row_length: 1 + columns.value(), direction, radix }
+  diagram = layout(fields, options)
+  panel = diagram.panels[0]
+  hidden_rows = panel.collapsed_runs.sum(run => run.hidden_rows)
+  expect hidden_rows + panel.rows.size == (end + options.row_length - 1) / options.row_length
+
+  for shape in panel.shapes {
+    row = panel.rows.last_where(each => each.start <= shape.span.start) else panic("no row")
+    x = x_at(F64(shape.span.start - row.start), panel, options)
+    expect shape.outline.any(corner => corner.y == row.box.y and corner.x.is_near(x, hair))
+  }
+
+  boxes = every_label(panel).map(label => label.box)
+  for at, box in boxes {
+    expect not boxes[..at].any(other => overlap(box, other))
+    expect box.x >= 0.0 and box.right() <= diagram.width
+    expect box.y >= 0.0 and box.bottom() <= diagram.height
   }
 }
 
