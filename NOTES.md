@@ -9,6 +9,17 @@
   shortened if it had a detailed alternative.
 - **Is the rest of the last row a gap?** We say no, unless the caller says that the record ends
   there. Marking it would show padding that the record may not have.
+- **Is a position "unassigned" if only another alternative has a field there?** We say yes, so it's
+  hatched as a gap, even in the first panel. A reader could take the rest of a union for free space.
+  It could have a mark of its own instead.
+- **May one union be inside another?** We say no: fields of different groups may not overlap, so the
+  caller has to list each combination as an alternative of one group. An alternative could name its
+  parent instead.
+- **Should a marker avoid the fields' own names?** It doesn't, so a field named "a" may be beside the
+  marker "a". Only the font and the key's positions tell them apart. Those letters could be skipped.
+- **Should a diagram that's too large for memory be refused?** It isn't, since the spec gives no
+  limit. A huge `longest_run` with a huge field, or a huge `row_width` with a huge `row_length`, ends
+  the program. A limit on rows and ruler numbers could be an option.
 
 ## Rules that must always hold
 1. Every position of a panel is in exactly one drawn field, marked gap or collapsed run, and it's
@@ -37,6 +48,8 @@
 - A crowded ruler numbers every 2nd, 4th, 8th (and so on) column, and the last if it fits.
 - A row's first position is written at the end where its numbering begins.
 - Long gaps are collapsed just as long fields are.
+- Nothing is widened to be seen. A gap or an unnamed field that's thinner than the SVG's lines is
+  hidden by them, and gets no note.
 - The later panels go group by group, in the order in which the caller first lists each group and
   each alternative.
 - An alternative's panel spans its whole group. It repeats the first panel's other fields that lie in

@@ -30,7 +30,10 @@ same with `register`, `memory` or `icmp`.
 ## What goes in
 Positions may count bits, bytes or anything else, over a whole 64-bit address space. Fields may be in
 any order. `Name.monospace` estimates a name's size in a fixed-width font. For another font, measure
-it yourself, write `Name { text, width, height }`, and give `to_svg` the same font in `Fonts`.
+it yourself, and write `Name { text, width, height }`.
+
+`to_svg` takes lengths to be pixels, and doesn't fit text to its box. So if you change the names' font
+or size, or the Style's `char_width` or `char_height`, give it `Fonts` that match.
 
 | Option | Default | Meaning |
 |-|-|-|
@@ -81,16 +84,18 @@ The proofs stop at these exact numbers. They say nothing of lengths, text or the
 
 ## What's only tested
 Besides examples, generated records vary the alternatives, names, direction, radix and every length
-of the `Style`. They have up to 260 positions and 40 columns, so larger ones have less testing.
+of the `Style`. They have up to 260 positions and 40 columns. Larger ones are checked only for where
+each shape begins, the count of rows, and text that covers other text or leaves the diagram.
 - Position by position: the outlines, open edges, rows and bands, and which runs are collapsed.
 - Against every rectangle of its shape: where each name or marker goes, and how far its rows grow.
 - The text and place of the ruler's numbers and ticks, the rows' numbers, the counts of hidden rows,
   the captions, the key and the margin notes.
 - That no text covers other text or leaves the diagram, and that `labels()` has all of it.
 - That each later alternative has just one panel, and the panels' order.
-- That the SVG, when it's read back, has everything in the Diagram and nothing else. No test renders
-  it, so whether a real font fills the box that was measured isn't checked.
+- That the SVG, when it's read back, has everything in the Diagram and nothing else.
+- That a caption or a `Name.monospace`, whatever its characters, has as many columns and lines in the
+  SVG as were measured. No test renders it, so whether a real font fills that box isn't checked.
 
 That `layout` doesn't panic is only tested, and so is that `:too_large` is kept for a size that
-overflows. Which option a `:bad_option` names, and `Name.monospace`, are tested on examples. If you
+overflows. Nothing limits its memory. Which option a `:bad_option` names is tested on examples. If you
 make a `Grid` yourself, it checks at run time that your fields are in order and within its span.
