@@ -1,20 +1,9 @@
 # Notes
 
 ## Open questions about the spec
-- **How can a position belong to exactly one field when alternatives overlap?** We take the rule to
-  hold in each panel. The first panel shows the whole record with the first alternative of each
-  group, and every other alternative gets a panel of its own.
-- **May a collapsed run pass over a boundary of an alternative that's drawn elsewhere?** We say yes,
-  since that boundary is in plain view in its own panel. Otherwise a raw buffer couldn't be
-  shortened if it had a detailed alternative.
-- **Is the rest of the last row a gap?** We say no, unless the caller says that the record ends
-  there. Marking it would show padding that the record may not have.
 - **Is a position "unassigned" if only another alternative has a field there?** We say yes, so it's
   hatched as a gap, even in the first panel. A reader could take the rest of a union for free space.
   It could have a mark of its own instead.
-- **May one union be inside another?** We say no: fields of different groups may not overlap, so the
-  caller has to list each combination as an alternative of one group. An alternative could name its
-  parent instead.
 - **Should a marker avoid the fields' own names?** It doesn't, so a field named "a" may be beside the
   marker "a". Only the font and the key's positions tell them apart. Those letters could be skipped.
 - **Should a diagram that's too large for memory be refused?** It isn't, since the spec gives no
@@ -22,15 +11,22 @@
   the program. A limit on rows and ruler numbers could be an option.
 
 ## Rules that must always hold
+The rules about positions hold in each panel.
+
 1. Every position of a panel is in exactly one drawn field, marked gap or collapsed run, and it's
-   the right one: no field is shown as a gap, or where it isn't.
-2. A collapsed run says exactly how many rows it hides, and no field begins or ends in it.
+   the right one: none of the panel's fields is shown as a gap, or where it isn't.
+2. A collapsed run says exactly how many rows it hides, and none of its panel's fields begins or
+   ends in it.
 3. Overlapping fields are refused, unless I declared them as alternatives of each other.
 4. A field's outline encloses its own positions, to scale, under the right ruler numbers.
 5. Every field is drawn, and its whole name is either inside its outline or in the key.
 6. No text covers other text, or falls outside the diagram.
 
 ## Other rules
+- A collapsed run may pass over the boundary of a field that its panel doesn't show.
+- The rest of the last row is a gap only if `end` says so.
+- Fields of different groups may not overlap, so one union can't be inside another. The caller has
+  to list each combination as an alternative of one group.
 - A field of size 0 is refused, since it can't be drawn to scale. So is a negative offset.
 - A name is level if it can be, then upright, and only then in the key. Its row grows up to
   `max_row_height` to hold it, so rows may differ in height.
