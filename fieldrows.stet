@@ -66,6 +66,13 @@ pub fn layout(fields: [Field], options: Options) -> Diagram fails Problem {
     every panel in result.panels { is_true_to(panel, fields, options) }
   }
 
+  // A position looks free only if no field is there, even one that its panel doesn't show.
+  claim if succeeds {
+    every panel in result.panels {
+      every piece in panel.grid.pieces { is_free_just_if_unused(piece, fields) }
+    }
+  }
+
   // What's drawn is what the grid says.
   claim if succeeds {
     every panel in result.panels { is_drawn_from_its_grid(panel) }
@@ -147,6 +154,12 @@ spec fn is_whole_record(span: Span, fields: [Field], options: Options) -> Bool {
 spec fn is_true_to(panel: Panel, fields: [Field], options: Options) -> Bool {
   panel.grid.row_length == options.row_length
     and shown.shows_exactly(panel.grid.fields, panel.grid.span, panel.alternative, fields)
+}
+
+spec fn is_free_just_if_unused(piece: Piece, fields: [Field]) -> Bool {
+  every position in piece.span.start..piece.span.end {
+    (piece.owner is :gap) == not input.is_used(position, fields)
+  }
 }
 
 spec fn is_drawn_from_its_grid(panel: Panel) -> Bool {

@@ -36,6 +36,11 @@ pub spec fn none_clash(fields: [Field]) -> Bool {
   }
 }
 
+// Some field is at this position, in any alternative.
+pub spec fn is_used(position: i128, fields: [Field]) -> Bool {
+  any field in fields { field.offset <= position < field.offset + field.size }
+}
+
 // The field has a size and a measured name, and lies in the positions from `start` up to `end`.
 pub spec fn is_drawable(field: Field, start: i128, end: i128) -> Bool {
   field.size >= 1 and lies_in(field, start, end) and is_measured(field.name)
