@@ -1,9 +1,6 @@
 # Notes
 
 ## Open questions about the spec
-- **Is a position "unassigned" if only another alternative has a field there?** We say yes, so it's
-  hatched as a gap, even in the first panel. A reader could take the rest of a union for free space.
-  It could have a mark of its own instead.
 - **Should a marker avoid the fields' own names?** It doesn't, so a field named "a" may be beside the
   marker "a". Only the font and the key's positions tell them apart. Those letters could be skipped.
 - **Should a diagram that's too large for memory be refused?** It isn't, since the spec gives no
@@ -21,9 +18,11 @@ The rules about positions hold in each panel.
 4. A field's outline encloses its own positions, to scale, under the right ruler numbers.
 5. Every field is drawn, and its whole name is either inside its outline or in the key.
 6. No text covers other text, or falls outside the diagram.
+7. A position is marked free only if no field of the record covers it, and held only if one does.
 
 ## Other rules
-- A collapsed run may pass over the boundary of a field that its panel doesn't show.
+- A collapsed run may pass over the boundary of a field that its panel doesn't show, but never
+  over a change between held and free.
 - The rest of the last row is a gap only if `end` says so.
 - Fields of different groups may not overlap, so one union can't be inside another. The caller has
   to list each combination as an alternative of one group.
@@ -43,10 +42,11 @@ The rules about positions hold in each panel.
 - A collapsed run's count is in the middle of its band, or to its right if it doesn't fit.
 - A crowded ruler numbers every 2nd, 4th, 8th (and so on) column, and the last if it fits.
 - A row's first position is written at the end where its numbering begins.
-- Long gaps are collapsed just as long fields are.
+- Consecutive held positions are one gap, however many fields cover them. Each gap, held or free, is
+  joined, split and collapsed by itself, just as a field is.
 - Nothing is widened to be seen. A gap or an unnamed field that's thinner than the SVG's lines is
   hidden by them, and gets no note.
 - The later panels go group by group, in the order in which the caller first lists each group and
   each alternative.
 - An alternative's panel spans its whole group. It repeats the first panel's other fields that lie in
-  that span, and marks what's left as gaps, even where another alternative has a field.
+  that span, and marks what's left as gaps.

@@ -47,7 +47,8 @@ or size, or the Style's `char_width` or `char_height`, give it `Fonts` that matc
 To let fields overlap, as in a C union, give each an `alternative`, such as
 `Alternative { group: "message", name: "echo" }`. Two fields may overlap only if they're in different
 alternatives of the same group. The first alternative that you list in a group is drawn in place, and
-each of the others gets a panel below.
+each of the others gets a panel below. Where a panel shows no field, its gap is *held* if any field of
+the record is there, and otherwise it's *free*. The SVG dots a held gap, and hatches a free one.
 
 `layout` fails with a `Problem`, which prints as a sentence: `:overlap`, `:no_size`, `:outside`,
 `:bad_name`, `:bad_option`, or `:too_large` if the picture's size overflows an F64.
@@ -58,9 +59,9 @@ describes every part, and src/svg.stet is a short renderer to start your own fro
 
 | In a panel | What it is |
 |-|-|
-| `shapes` | Each field and gap, with its `owner` (`:field(index)` or `:gap`), `outline` and `label`. Wrapped pieces that don't touch are two shapes, each with an `open_edge`. |
+| `shapes` | Each field and gap, with its `owner` (`:field(index)`, `:held`, or `:gap` if it's free), `outline` and `label`. Wrapped pieces that don't touch are two shapes, each with an `open_edge`. |
 | `ruler`, `rows` | The columns' numbers and ticks, and each row's box and first position. |
-| `collapsed_runs` | Each band that stands for hidden rows, with its `span` and `hidden_rows`. |
+| `collapsed_runs` | Each band that stands for hidden rows, with its `owner`, `span` and `hidden_rows`. |
 | `key` | The names that had no room, each with its marker and positions. |
 | `captions` | The alternatives that the panel shows. |
 | `labels()` | All of the text above, each with its `box`, its `font` and whether it `is_upright`. |

@@ -3,6 +3,7 @@
 pub module
 
 import ./src/check { place_fields }
+import ./src/coverage as covered
 import ./src/diagram as output
 import ./src/field as input
 import ./src/geometry
@@ -41,6 +42,7 @@ pub type Grid = grids.Grid
 pub type Piece = grids.Piece
 pub type Owner = grids.Owner
 pub type Placed = check.Placed
+pub type Coverage = covered.Coverage
 pub type RowLength = grids.RowLength
 pub type LongestRun = grids.LongestRun
 pub type Span = spans.Span
@@ -102,6 +104,7 @@ pub fn layout(fields: [Field], options: Options) -> Diagram fails Problem {
   placed = place_fields(fields, bounds)
   end = options.end else placed.map(each => each.span.end).max() else bounds.start
   record = Span { start: bounds.start, end }
+  coverage = Coverage(placed)
 
   margin = options.style.padding
   var diagram = Diagram { width: 0.0, height: 0.0, panels: [] }
@@ -120,7 +123,7 @@ pub fn layout(fields: [Field], options: Options) -> Diagram fails Problem {
       options.style.padded(options.style.char_height)
     }
 
-    panel = lay_out_panel(view, fields, record, options, diagram.height + space_above)
+    panel = lay_out_panel(view, fields, record, coverage, options, diagram.height + space_above)
     corner = panel.far_corner()
     diagram.width = max(diagram.width, corner.x + margin)
     diagram.height = corner.y + margin

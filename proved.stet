@@ -90,7 +90,7 @@ spec fn has_right_owner(panel: Panel, fields: [Field], position: Position) -> Bo
   (any shape in panel.shapes { covers(shape.span, position) }) == covers(panel.grid.span, position)
     and every shape in panel.shapes {
       if covers(shape.span, position) {
-        (shape.owner is :gap or (shape.owner is :field(index) and index < fields.size))
+        (shape.owner is :held | :gap or (shape.owner is :field(index) and index < fields.size))
           and every index, field in fields {
             (shape.owner == :field(index))
               == (is_shown(field, panel.alternative, fields)

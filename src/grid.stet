@@ -1,6 +1,7 @@
 // Cuts a record into the pieces that are drawn. This is all exact, and knows nothing of lengths.
 
 import ./check { Placed, are_apart }
+import ./coverage { Coverage }
 import ./span { Position, Span }
 
 // How many positions are in a row. Rows begin at the multiples of it.
@@ -10,8 +11,9 @@ pub type RowLength = Int where it >= 1
 // last row, so there's nothing to hide in a run of two.
 pub type LongestRun = Int where it >= 2
 
-// What some positions belong to. A field is known by its index in the caller's list.
-pub type Owner = field(Size) | gap
+// What some positions belong to. A field is known by its index in the caller's list. Where a panel
+// shows no field, a gap is `:held` if the record has one there, and `:gap` if it's free.
+pub type Owner = field(Size) | held | gap
 
 // The part of a field or a gap that's in one row, or else a collapsed run of its rows.
 pub data Piece { owner: Owner, span: Span, hidden_rows: i128 = 0 } where span.start < span.end
@@ -32,41 +34,54 @@ pub type Grid {
     every field in @fields { agrees(piece, field) }
   }
   claim every piece in @pieces {
-    piece.owner is :gap or any field in @fields { owns(field, piece) }
+    piece.owner is :held | :gap or any field in @fields { owns(field, piece) }
   }
 
+// `coverage` says which gaps are held. Without it, they're all free.
 pub fn Grid.new(
   span: Span,
   take fields: List<Placed>,
   row_length: RowLength,
   longest_run: LongestRun,
+  coverage: Coverage = Coverage([]),
 ) -> Grid {
   require every field in fields { span.contains(field.span) }
   require every i in 1..fields.size { fields[i - 1].span.end <= fields[i].span.start }
   claim result.span == span and result.row_length == row_length and result.fields == old fields
 
+  var pieces = List<Piece>()
+  for whole in uncut_pieces(span, fields, coverage) {
+    pieces.append(cut(whole.owner, whole.span, row_length, longest_run))
+  }
+
+  Grid { span, row_length, fields, pieces }
+}
+
+// Returns each field and each gap as one piece, however many rows it's in.
+fn uncut_pieces(span: Span, fields: [Placed], coverage: Coverage) -> List<Piece> {
   var pieces = List<Piece>(), done = span.start
-  for at, field in fields {
-    invariant done == if at == 0 { span.start } else { fields[at - 1].span.end }
-    invariant span.start <= done <= span.end
-    invariant every earlier in fields[..at] { earlier.span.end <= done }
-    invariant tiles(pieces, Span { start: span.start, end: done })
-    invariant every piece in pieces { fills_its_rows(piece, row_length) }
-    invariant every piece in pieces {
-      every other in fields { agrees(piece, other) }
-    }
-
-    invariant every piece in pieces {
-      piece.owner is :gap or any other in fields { owns(other, piece) }
-    }
-
-    pieces.append(cut(:gap, Span { start: done, end: field.span.start }, row_length, longest_run))
-    pieces.append(cut(:field(field.field), field.span, row_length, longest_run))
+  for field in fields {
+    pieces.append(gaps(Span { start: done, end: field.span.start }, coverage))
+    pieces.push(Piece { owner: :field(field.field), span: field.span })
     done = field.span.end
   }
 
-  pieces.append(cut(:gap, Span { start: done, end: span.end }, row_length, longest_run))
-  Grid { span, row_length, fields, pieces }
+  pieces.append(gaps(Span { start: done, end: span.end }, coverage))
+  pieces
+}
+
+// Divides a span in which no field is shown into held gaps and free ones.
+fn gaps(span: Span, coverage: Coverage) -> List<Piece> {
+  var pieces = List<Piece>(), start = span.start
+  while start < span.end {
+    decreases span.end - start
+
+    (part, is_held) = coverage.first_part(Span { start, end: span.end })
+    pieces.push(Piece { owner: if is_held { :held } else { :gap }, span: part })
+    start = part.end
+  }
+
+  pieces
 }
 
 // Cuts a field or a gap into rows, and collapses the middle of a long one. A whole row stays on

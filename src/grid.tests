@@ -9,6 +9,7 @@ fn Grid.describe(self) -> Text {
     .map(piece => {
       owner = match piece.owner {
         :field(index) => "f{index}"
+        :held => "held"
         :gap => "gap"
       }
 

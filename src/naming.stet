@@ -22,7 +22,7 @@ pub fn name_patches(patches: [Patch], fields: [Field], options: Options) -> Nami
   for patch in patches {
     fit = match patch.owner {
       :field(index) => naming.name(patch, index, fields[index], options)
-      :gap => none
+      :held | :gap => none
     }
 
     naming.fits.push(fit)

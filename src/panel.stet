@@ -1,6 +1,7 @@
 // Lays out one panel.
 
 import ./check { are_apart }
+import ./coverage { Coverage }
 import ./diagram { CollapsedRun, Panel, Row, Shape, has_the_pieces, has_the_runs, stands_for }
 import ./field { Alternative, Field }
 import ./frame { Frame }
@@ -22,6 +23,7 @@ pub fn lay_out_panel(
   view: View,
   fields: [Field],
   record: Span,
+  coverage: Coverage,
   options: Options,
   top: F64,
 ) -> Panel {
@@ -35,7 +37,7 @@ pub fn lay_out_panel(
     and has_the_pieces(result.shapes, result.grid)
 
   style = options.style
-  grid = Grid(view.span, view.fields, options.row_length, options.longest_run)
+  grid = Grid(view.span, view.fields, options.row_length, options.longest_run, coverage)
   numbering = RowNumbering(record, options)
   lines = first_pieces(grid)
   patches = join_pieces(grid, options.direction)

@@ -17,13 +17,20 @@ pub data Fonts {
   small_size: F64 = 10.0,
 }
 
+// A free gap is hatched and a held one is dotted, so that they differ from each other and from the
+// fields even without color.
+const hatching = `<pattern id="fieldrows-gap" width="6" height="6" patternUnits="userSpaceOnUse"><path d="M-1 1l2-2M0 6l6-6M5 7l2-2" stroke="#bbb"/></pattern>`
+const dots = `<pattern id="fieldrows-held" width="6" height="6" patternUnits="userSpaceOnUse"><path d="M1 1h1v1h-1zM4 4h1v1h-1z" fill="#777"/></pattern>`
+
 pub fn to_svg(diagram: Diagram, fonts: Fonts) -> Text {
   width = number(diagram.width)
   height = number(diagram.height)
+  has_held_gap = diagram.panels.any(panel => panel.shapes.any(shape => shape.owner is :held))
+  patterns = if has_held_gap { hatching + dots } else { hatching }
   panels = diagram.panels.flat_map(panel => panel_elements(panel, fonts)).join("")
   """
     <svg xmlns="http://www.w3.org/2000/svg" width="{width}" height="{height}" viewBox="0 0 {width} {height}" text-anchor="middle">
-    <defs><pattern id="fieldrows-gap" width="6" height="6" patternUnits="userSpaceOnUse"><path d="M-1 1l2-2M0 6l6-6M5 7l2-2" stroke="#bbb"/></pattern></defs>
+    <defs>{patterns}</defs>
     <rect width="{width}" height="{height}" fill="white"/>
     {panels}</svg>
     """
@@ -42,6 +49,7 @@ fn outline(shape: Shape) -> Text {
   points = shape.outline.map(point => "{number(point.x)},{number(point.y)}").join(" ")
   match shape.owner {
     :field(_) => "<polygon points='{points}' fill='#eef3fa' stroke='black'/>\n"
+    :held => "<polygon points='{points}' fill='url(#fieldrows-held)' stroke='black'/>\n"
     :gap => "<polygon points='{points}' fill='url(#fieldrows-gap)' stroke='black'/>\n"
   }
 }

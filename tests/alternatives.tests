@@ -9,6 +9,7 @@ fn describe(panel: Panel) -> Text {
   shapes = panel.shapes.map(shape => {
     owner = match shape.owner {
       :field(index) => "f{index}"
+      :held => "held"
       :gap => "gap"
     }
 
@@ -30,9 +31,9 @@ test "the first alternative is drawn in place, and the others below" {
     member("u", "byte", 2, 1),
   ]
   expect panels(fields) == [
-    "[u: short] f0 0-2, gap 2-4, f1 4-6, gap 6-8",
+    "[u: short] f0 0-2, held 2-4, f1 4-6, held 6-8",
     "[u: long] f2 2-8",
-    "[u: byte] f3 2-3, gap 3-8",
+    "[u: byte] f3 2-3, held 3-8",
   ]
 
   diagram = layout(fields, bytes)
@@ -51,8 +52,8 @@ test "a field between an alternative's own isn't shown as a gap" {
   ]
 
   expect panels(fields) == [
-    "[imm: i, mode: x] f0 0-2, f2 2-4, f3 4-5, gap 5-8",
-    "[imm: s, mode: x] f1 0-1, gap 1-2, f2 2-4, f3 4-5, gap 5-6, f5 6-8",
+    "[imm: i, mode: x] f0 0-2, f2 2-4, f3 4-5, gap 5-6, held 6-8",
+    "[imm: s, mode: x] f1 0-1, held 1-2, f2 2-4, f3 4-5, gap 5-6, f5 6-8",
     "[mode: y] f4 4-5",
   ]
 }

@@ -1,4 +1,4 @@
-import fieldrows { Alternative, Field, Name, Options, Span, layout, to_svg }
+import fieldrows { Alternative, Field, Name, Options, Owner, Panel, Span, layout, to_svg }
 
 fn field(name: Str, offset: i128, size: i128, take alternative: Alternative? = none) -> Field {
   Field { name: Name.monospace(name), offset, size, alternative }
@@ -23,4 +23,68 @@ test "only the positions that no alternative uses are hatched" {
   free = diagram.panels[0].shapes.filter(shape => shape.owner is :gap)
   expect free.map(shape => shape.span) == [Span { start: 28, end: 32 }]
   expect to_svg(diagram).count("url(#fieldrows-gap)") == 1
+}
+
+fn describe(owner: Owner, span: Span) -> Text {
+  kind = match owner {
+    :field(index) => "f{index}"
+    :held => "held"
+    :gap => "free"
+  }
+
+  "{kind} {span.start}–{span.end - 1}"
+}
+
+fn shapes(panel: Panel) -> Text {
+  panel.shapes.map(shape => describe(shape.owner, shape.span)).join(", ")
+}
+
+fn runs(panel: Panel) -> Text {
+  panel.collapsed_runs
+    .map(run => "{describe(run.owner, run.span)} hides {run.hidden_rows}")
+    .join(", ")
+}
+
+test "consecutive held positions are one gap, however many fields cover them" {
+  diagram = layout(socket_address(), Options { row_length: 8 })
+  expect diagram.panels.map(panel => shapes(panel))
+    == ["f0 0–1, f1 2–3, f3 4–7, held 8–27, free 28–31, f2 32–35", "f4 4–7, f5 8–23, f6 24–27"]
+
+  expect to_svg(diagram).count("url(#fieldrows-held)") == 1
+}
+
+const first = Alternative { group: "union", name: "first" }
+const second = Alternative { group: "union", name: "second" }
+
+test "held and free gaps are collapsed apart" {
+  fields = [
+    field("x", 0, 8, first),
+    field("y", 0, 48, second),
+    field("z", 48, 40, second),
+    field("w", 160, 8, second),
+  ]
+
+  panels = layout(fields, Options { row_length: 8 }).panels
+  expect shapes(panels[0]) == "f0 0–7, held 8–87, free 88–159, held 160–167"
+  expect runs(panels[0]) == "held 16–79 hides 8, free 96–151 hides 7"
+  expect shapes(panels[1]) == "f1 0–47, f2 48–87, free 88–159, f3 160–167"
+  expect runs(panels[1]) == "f1 8–39 hides 4, f2 56–79 hides 3, free 96–151 hides 7"
+}
+
+test "a later panel's gap is held by the first alternative" {
+  fields = [field("p", 0, 4, first), field("q", 0, 2, second)]
+  panels = layout(fields, Options { row_length: 32 }).panels
+  expect panels.map(panel => shapes(panel)) == ["f0 0–3", "f1 0–1, held 2–3"]
+}
+
+test "a gap is held by another group's alternative too" {
+  fields = [
+    field("p", 0, 1, first),
+    field("q", 7, 1, second),
+    field("r", 2, 1, Alternative { group: "other", name: "short" }),
+    field("s", 2, 3, Alternative { group: "other", name: "long" }),
+  ]
+
+  expect shapes(layout(fields, Options { row_length: 8 }).panels[1])
+    == "held 0–0, free 1–1, f2 2–2, held 3–4, free 5–6, f1 7–7"
 }

@@ -14,6 +14,7 @@ const fonts = Fonts { name_family: "serif", name_size: 9.5, small_family: "mono"
 
 type Look =
   | field
+  | held
   | gap
   | open_edge
   | band
@@ -37,9 +38,9 @@ test "the picture has everything in the diagram, and nothing else" (sample: Samp
   paper = tags.find_where(tag => tag.name == "rect") else panic("no paper")
   expect are_near(numbers("{tags[paper].value("width")} {tags[paper].value("height")}"), size)
   expect tags[paper].value("fill") == "white"
-  pattern = tags[..paper].find_where(tag => tag.name == "pattern") else panic("no hatching")
-  expect tags[pattern + 1].value("stroke") == "#bbb"
-  var drawn = read_marks(tags[paper + 1..], tags[pattern].value("id"))
+  fills = read_fills(tags[..paper])
+  var drawn = read_marks(tags[paper + 1..], fills)
+  expect fills.values().has(:held) == drawn.any(mark => mark.look is :held)
 
   for panel in diagram.panels {
     expected = marks(panel)
@@ -133,7 +134,7 @@ fn lines_seen(tags: [Tag], label: Label) -> List<Text> {
 
 // A mark would wipe out those of a later layer, if it were drawn over them.
 table layer(look: Look) -> Int {
-  :field or :gap                               => 0
+  :field or :held or :gap                      => 0
   :open_edge or :band or :band_border or :tick => 1
   :line(_, _, _)                               => 2
 }
@@ -151,7 +152,12 @@ fn are_near(a: [F64], b: [F64]) -> Bool {
 fn marks(panel: Panel) -> List<Mark> {
   var all = every_label(panel).flat_map(label => lines(label))
   for shape in panel.shapes {
-    look: Look = if shape.owner is :gap { :gap } else { :field }
+    look: Look = match shape.owner {
+      :field(_) => :field
+      :held => :held
+      :gap => :gap
+    }
+
     all.push(Mark { look, place: shape.outline.flat_map(point => [point.x, point.y]) })
     if shape.open_edge is some(edge) { all.push(Mark { look: :open_edge, place: ends(edge) }) }
   }
@@ -215,11 +221,32 @@ fn numbers(value: Str) -> List<F64> {
     .map(digits => digits.to_float() else panic("not a number"))
 }
 
-fn read_marks(tags: [Tag], hatching: Str) -> List<Mark> {
+// Says what each fill stands for. Diagonal lines are a free gap, and square dots are a held one.
+fn read_fills(tags: [Tag]) -> Map<Text, Look> {
+  var fills = Map<Text, Look>()
+  fills["#eef3fa"] = :field
+  for at, tag in tags {
+    if tag.name != "pattern" { continue }
+    ink = tags[at + 1]
+    fills["url(#{tag.value("id")})"] = match "{commands(ink)} {ink.value("stroke")}{ink.value("fill")}" {
+      "MlMlMl #bbb" => :gap
+      "MhvhzMhvhz #777" => :held
+      else => panic("an unknown pattern: {ink.attributes}")
+    }
+  }
+
+  fills
+}
+
+fn commands(path: Tag) -> Text {
+  path.value("d").bytes.filter(byte => byte.is_letter()).utf8_lossy()
+}
+
+fn read_marks(tags: [Tag], fills: Map<Text, Look>) -> List<Mark> {
   var found = List<Mark>(), text_at = 0
   for at, tag in tags {
     match tag.name {
-      "polygon" => found.push(read_outline(tag, hatching))
+      "polygon" => found.push(read_outline(tag, fills))
       "path" => found.push(Mark { look: look_of_path(tag), place: numbers(tag.value("d")) })
       "text" => text_at = at
       "tspan" => found.push(read_line(tags[text_at], tag))
@@ -232,19 +259,18 @@ fn read_marks(tags: [Tag], hatching: Str) -> List<Mark> {
   found
 }
 
-fn read_outline(tag: Tag, hatching: Str) -> Mark {
-  is_hatched = tag.value("fill") == "url(#{hatching})"
-  expect tag.value("stroke") == "black" and (is_hatched or tag.value("fill") == "#eef3fa")
-  Mark { look: if is_hatched { :gap } else { :field }, place: numbers(tag.value("points")) }
+fn read_outline(tag: Tag, fills: Map<Text, Look>) -> Mark {
+  expect tag.value("stroke") == "black"
+  look = fills.get(tag.value("fill")) else panic("an unknown fill: {tag.attributes}")
+  Mark { look, place: numbers(tag.value("points")) }
 }
 
 fn look_of_path(tag: Tag) -> Look {
-  commands = tag.value("d").bytes.filter(byte => byte.is_letter()).utf8_lossy()
   dashes = if tag.attributes.has("stroke-dasharray") { "dashed" } else { "solid" }
 
   // A white line is there to hide a black one, so it has to be wider.
   expect tag.value("stroke-width") == if tag.value("stroke") == "white" { "2" } else { "" }
-  match "{commands} {dashes} {tag.value("stroke")} {tag.value("fill")}".trim() {
+  match "{commands(tag)} {dashes} {tag.value("stroke")} {tag.value("fill")}".trim() {
     "ML solid black" => :tick
     "ML dashed white" => :open_edge
     "Mhvhz solid white white" => :band

@@ -62,7 +62,8 @@ fn is_shown(field: Field, panel: Panel, fields: [Field]) -> Bool {
 
 fn true_owner(position: i128, panel: Panel, fields: [Field]) -> Owner {
   index = fields.find_where(field => is_shown(field, panel, fields) and covers(field, position))
-  if index is some(found) { :field(found) } else { :gap }
+  if index is some(found) { return :field(found) }
+  if fields.any(field => covers(field, position)) { :held } else { :gap }
 }
 
 // Returns the first position that a panel should show, and the one after its last.

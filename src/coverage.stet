@@ -1,0 +1,40 @@
+// Finds the positions that a record's fields cover, whichever panels they're shown in.
+
+import ./check { Placed }
+import ./span { Span }
+
+// The spans are in order and don't touch, so each is as long as it can be.
+pub type Coverage { pub readonly spans: List<Span> }
+  claim are_separate(@spans)
+
+// The fields may overlap.
+pub fn Coverage.new(placed: [Placed]) -> Coverage {
+  require every i in 1..placed.size { placed[i - 1].span.start <= placed[i].span.start }
+
+  var spans = List<Span>()
+  for each in placed {
+    if edit spans.last() is some(last) and each.span.start <= last.end {
+      last.end = max(last.end, each.span.end)
+    } else {
+      spans.push(each.span)
+    }
+  }
+
+  Coverage { spans }
+}
+
+// Returns the part of a span that's from its start up to the next change between covered and not,
+// and whether that part is covered.
+internal fn Coverage.first_part(self, span: Span) -> (Span, Bool) {
+  next =
+    @spans.get(@spans.partition_point(each => each.end <= span.start)) else return (span, false)
+  is_covered = next.start <= span.start
+  change = if is_covered { next.end } else { next.start }
+  (Span { start: span.start, end: min(change, span.end) }, is_covered)
+}
+
+spec fn are_separate(spans: [Span]) -> Bool {
+  (every span in spans { span.start < span.end }) and every i in 0..spans.size {
+    every j in 0..i { spans[j].end < spans[i].start }
+  }
+}
