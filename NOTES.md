@@ -44,6 +44,8 @@ The rules about positions hold in each panel.
 - A row's first position is written at the end where its numbering begins.
 - Consecutive held positions are one gap, however many fields cover them. Each gap, held or free, is
   joined, split and collapsed by itself, just as a field is.
+- A held gap's shape says "other alternatives" in the small font, placed as a name would be. If that
+  doesn't fit, it gets no label, marker or entry in the key.
 - Nothing is widened to be seen. A gap or an unnamed field that's thinner than the SVG's lines is
   hidden by them, and gets no note.
 - The later panels go group by group, in the order in which the caller first lists each group and

@@ -48,7 +48,8 @@ To let fields overlap, as in a C union, give each an `alternative`, such as
 `Alternative { group: "message", name: "echo" }`. Two fields may overlap only if they're in different
 alternatives of the same group. The first alternative that you list in a group is drawn in place, and
 each of the others gets a panel below. Where a panel shows no field, its gap is *held* if any field of
-the record is there, and otherwise it's *free*. The SVG dots a held gap, and hatches a free one.
+the record is there, and otherwise it's *free*. A held gap is labeled "other alternatives" if that
+fits. The SVG dots a held gap, and hatches a free one.
 
 `layout` fails with a `Problem`, which prints as a sentence: `:overlap`, `:no_size`, `:outside`,
 `:bad_name`, `:bad_option`, or `:too_large` if the picture's size overflows an F64.
@@ -88,7 +89,7 @@ Besides examples, generated records vary the alternatives, names, direction, rad
 of the `Style`. They have up to 260 positions and 40 columns. Larger ones are checked only for where
 each shape begins, the count of rows, and text that covers other text or leaves the diagram.
 - Position by position: the outlines, open edges, rows and bands, and which runs are collapsed.
-- Against every rectangle of its shape: where each name or marker goes, and how far its rows grow.
+- Against every rectangle of its shape: where each name, marker or held gap's label goes, and how far its rows grow.
 - The text and place of the ruler's numbers and ticks, the rows' numbers, the counts of hidden rows,
   the captions, the key and the margin notes.
 - That no text covers other text or leaves the diagram, and that `labels()` has all of it.

@@ -87,8 +87,9 @@ pub data Shape {
   // The side of the outline at which the field carries on in another shape, if it does.
   open_edge: Edge?,
 
-  // The field's name, or else its marker in the key. It's none for a gap, for a field whose name is
-  // empty, and where the marker is in the margin.
+  // The field's name, or else its marker in the key. A held gap says "other alternatives" if that
+  // fits. It's none for any other gap, for a field whose name is empty, and where the marker is in
+  // the margin.
   label: Label?,
 }
 

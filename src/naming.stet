@@ -6,8 +6,11 @@ import ./options { Options }
 import ./patch { Patch }
 import ./room { Fit, find_fit }
 
+// A held gap says this if it has room. It never goes in the key.
+const held_text = "other alternatives"
+
 pub data Naming {
-  // What's written in each patch, which is a name, a marker or nothing.
+  // What's written in each patch, which is a name, a marker, `held_text` or nothing.
   fits: List<Fit?> = [],
 
   // The fields whose names are in the key. Each one's marker comes from its place in this list.
@@ -22,7 +25,9 @@ pub fn name_patches(patches: [Patch], fields: [Field], options: Options) -> Nami
   for patch in patches {
     fit = match patch.owner {
       :field(index) => naming.name(patch, index, fields[index], options)
-      :held | :gap => none
+      :held =>
+        find_fit(small_label(held_text, options.style), options.style.padding, patch, options)
+      :gap => none
     }
 
     naming.fits.push(fit)

@@ -20,7 +20,7 @@ pub data Fonts {
 // A free gap is hatched and a held one is dotted, so that they differ from each other and from the
 // fields even without color.
 const hatching = `<pattern id="fieldrows-gap" width="6" height="6" patternUnits="userSpaceOnUse"><path d="M-1 1l2-2M0 6l6-6M5 7l2-2" stroke="#bbb"/></pattern>`
-const dots = `<pattern id="fieldrows-held" width="6" height="6" patternUnits="userSpaceOnUse"><path d="M1 1h1v1h-1zM4 4h1v1h-1z" fill="#777"/></pattern>`
+const dots = `<pattern id="fieldrows-held" width="8" height="8" patternUnits="userSpaceOnUse"><path d="M1 1h1v1h-1zM5 5h1v1h-1z" fill="#777"/></pattern>`
 
 pub fn to_svg(diagram: Diagram, fonts: Fonts) -> Text {
   width = number(diagram.width)

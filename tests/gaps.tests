@@ -1,4 +1,4 @@
-import fieldrows { Alternative, Field, Name, Options, Owner, Panel, Span, layout, to_svg }
+import fieldrows { Alternative, Field, Name, Options, Owner, Panel, Span, Style, layout, to_svg }
 
 fn field(name: Str, offset: i128, size: i128, take alternative: Alternative? = none) -> Field {
   Field { name: Name.monospace(name), offset, size, alternative }
@@ -87,4 +87,32 @@ test "a gap is held by another group's alternative too" {
 
   expect shapes(layout(fields, Options { row_length: 8 }).panels[1])
     == "held 0–0, free 1–1, f2 2–2, held 3–4, free 5–6, f1 7–7"
+}
+
+test "a held gap is labeled in the small font, and a free one isn't" {
+  panel = layout(socket_address(), Options { row_length: 8 }).panels[0]
+  expect panel.shapes[3].label.map(label => (label.text, label.font, label.is_upright))
+    == ("other alternatives", :small, false)
+  expect panel.shapes[4].label is none
+}
+
+test "a held gap with no room for its label gets no marker, note or entry in the key" {
+  fields = [field("p", 0, 4, first), field("q", 0, 2, second)]
+  panel = layout(fields, Options { row_length: 32 }).panels[1]
+  expect panel.shapes[1].owner is :held and panel.shapes[1].label is none
+  expect panel.key.is_empty() and panel.rows.all(row => row.margin_note is none)
+}
+
+test "a narrow held gap's label is turned upright, if its row may grow that far" {
+  fields = [field("p", 0, 4, first), field("q", 0, 2, second)]
+  style = Style { max_row_height: 114.0 }
+  panel = layout(fields, Options { row_length: 32, style }).panels[1]
+  expect panel.shapes[1].label?.is_upright == true and panel.rows[0].box.height == 114.0
+}
+
+test "a held gap's pieces that don't touch are both labeled" {
+  fields = [field("p", 0, 6, first), field("q", 0, 10, second)]
+  panel = layout(fields, Options { row_length: 8 }).panels[0]
+  expect shapes(panel) == "f0 0–5, held 6–7, held 8–9"
+  expect panel.shapes[1..].all(shape => shape.label is not none and shape.open_edge is not none)
 }

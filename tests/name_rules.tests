@@ -60,18 +60,32 @@ fn rectangles(shape: Shape, panel: Panel, row_length: Int) -> List<Rectangle> {
   found
 }
 
-// A way to write a name or a marker, and the room that it takes with its padding.
+// A way to write a label, and the room that it takes with its padding.
 data Way { is_name: Bool, is_upright: Bool, width: F64, height: F64 }
 
-// Returns the ways to label a field, with the best first. A marker has half the padding.
-fn ways(given: Field, marker: Str, style: Style) -> List<Way> {
-  name = (true, given.name.width + 2.0 * style.padding, given.name.height + 2.0 * style.padding)
-  marker_width = F64(marker.size) * style.char_width
-  small = (false, marker_width + style.padding, style.char_height + style.padding)
-  [name, small].flat_map(((is_name, width, height)) => [
-    Way { is_name, is_upright: false, width, height },
-    Way { is_name, is_upright: true, width: height, height: width },
-  ])
+// Returns the ways to label a shape, with the best first. A marker has half the padding.
+fn ways(shape: Shape, panel: Panel, fields: [Field], style: Style) -> List<Way> {
+  match shape.owner {
+    :field(index) => {
+      name = fields[index].name
+      if name.text.is_empty() { return [] }
+      both_ways(true, name.width, name.height, 2.0 * style.padding)
+        + small_ways(marker_of(index, panel) else "", style.padding, style)
+    }
+    :held => small_ways("other alternatives", 2.0 * style.padding, style)
+    :gap => []
+  }
+}
+
+fn small_ways(text: Str, space: F64, style: Style) -> List<Way> {
+  both_ways(false, F64(text.size) * style.char_width, style.char_height, space)
+}
+
+fn both_ways(is_name: Bool, width: F64, height: F64, space: F64) -> List<Way> {
+  [
+    Way { is_name, is_upright: false, width: width + space, height: height + space },
+    Way { is_name, is_upright: true, width: height + space, height: width + space },
+  ]
 }
 
 fn lowest_row(style: Style) -> F64 {
@@ -97,24 +111,21 @@ fn check_places(panel: Panel, fields: [Field], options: Options) {
   style = options.style
   var heights = List.filled(panel.rows.size, lowest_row(style))
   for shape in panel.shapes {
-    :field(index) = shape.owner else continue
-    if fields[index].name.text.is_empty() { continue }
-
     all = rectangles(shape, panel, options.row_length)
-    way = ways(fields[index], marker_of(index, panel) else "", style)
+    way = ways(shape, panel, fields, style)
         .first_where(each => all.any(rectangle => each.fits(rectangle, options))) else {
       expect shape.label is none
       continue
     }
 
-    label = shape.label else panic("field {index} has room for a label")
+    label = shape.label else panic("{shape.owner} has room for a label")
     expect (label.font is :name, label.is_upright) == (way.is_name, way.is_upright)
 
     fitting = all.filter(rectangle => way.fits(rectangle, options))
     chosen = fitting
         .filter(rectangle => is_centered(label, rectangle.center(panel, options)))
         .min_by(rectangle => way.cost(rectangle, style))
-      else panic("field {index} isn't labeled in the middle of a rectangle")
+      else panic("{shape.owner} isn't labeled in the middle of a rectangle")
     expect fitting.all(other => way.cost(chosen, style) <= way.cost(other, style))
     for row in chosen.top..=chosen.bottom {
       heights[row] = max(heights[row], way.row_height(chosen, style))

@@ -228,8 +228,13 @@ fn check_captions(panel: Panel, fields: [Field], options: Options) {
 
 fn check_names(panel: Panel, fields: [Field]) {
   for shape in panel.shapes {
+    if shape.label is some(label) {
+      expect shape.owner is not :gap and is_inside(label.box, shape)
+      expect not panel.collapsed_runs.any(run => overlap(run.box, label.box))
+    }
+
     :field(index) = shape.owner else {
-      expect shape.label is none
+      expect shape.label.map(label => label.text == "other alternatives") else true
       continue
     }
 
@@ -239,13 +244,9 @@ fn check_names(panel: Panel, fields: [Field]) {
       continue
     }
 
-    if shape.label is some(label) {
-      expect is_inside(label.box, shape)
-      expect not panel.collapsed_runs.any(run => overlap(run.box, label.box))
-      if label.font is :name {
-        expect shows(label, name)
-        continue
-      }
+    if shape.label is some(label) and label.font is :name {
+      expect shows(label, name)
+      continue
     }
 
     entries = panel.key.filter(entry => entry.field == index)
