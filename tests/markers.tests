@@ -1,0 +1,29 @@
+import fieldrows { Field, Name, Options, Panel, layout }
+
+fn field(name: Str, offset: i128, size: i128) -> Field {
+  Field { name: Name.monospace(name), offset, size }
+}
+
+fn key_markers(panel: Panel) -> List<Text> { panel.key.map(entry => entry.marker.text) }
+
+// Returns the markers in a pixel's two narrow fields, if its alpha bit has this name.
+fn pixel_markers(alpha: Str) -> List<Text> {
+  fields = [
+    field("r", 0, 5),
+    field("g", 5, 5),
+    field("b", 10, 5),
+    field(alpha, 15, 1),
+    field("premultiplied alpha", 16, 1),
+    field("transparent colour", 17, 1),
+    field("palette index", 18, 14),
+  ]
+
+  panel = layout(fields, Options { row_length: 32 }).panels[0]
+  expect panel.shapes[4..6].filter_map(shape => shape.label?.text) == key_markers(panel)
+  key_markers(panel)
+}
+
+test "a marker that's a field's whole name is skipped, in either case" {
+  expect pixel_markers(each("a", "A")) == ["c", "d"]
+  expect pixel_markers("al") == ["a", "c"]
+}
