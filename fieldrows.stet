@@ -100,6 +100,13 @@ pub fn layout(fields: [Field], options: Options) -> Diagram fails Problem {
     }
   }
 
+  // No marker is the name of a field, in any panel.
+  claim if succeeds {
+    every panel in result.panels {
+      every entry in panel.key { not input.is_a_name(entry.marker.text, fields) }
+    }
+  }
+
   bounds = options.check()
   placed = place_fields(fields, bounds)
   end = options.end else placed.map(each => each.span.end).max() else bounds.start

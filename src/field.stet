@@ -41,6 +41,11 @@ pub spec fn is_used(position: i128, fields: [Field]) -> Bool {
   any field in fields { field.offset <= position < field.offset + field.size }
 }
 
+// The text is some field's whole name, counting A–Z in the name as a–z.
+pub spec fn is_a_name(text: Str, fields: [Field]) -> Bool {
+  any field in fields { field.name.text.lower_ascii() == text }
+}
+
 // The field has a size and a measured name, and lies in the positions from `start` up to `end`.
 pub spec fn is_drawable(field: Field, start: i128, end: i128) -> Bool {
   field.size >= 1 and lies_in(field, start, end) and is_measured(field.name)

@@ -144,6 +144,14 @@ fn marker_of(index: Size, panel: Panel) -> Text? {
   panel.key.first_where(entry => entry.field == index)?.marker.text
 }
 
+// Returns the markers from a to cz, in order, apart from those that a reader could take for a
+// field.
+fn allowed_markers(fields: [Field]) -> List<Text> {
+  ["", "a", "b", "c"]
+    .flat_map(first => "abcdefghijklmnopqrstuvwxyz".char_list().map(last => "{first}{last}"))
+    .filter(marker => not fields.any(each => each.name.text.equals_no_case_ascii(marker)))
+}
+
 fn check_key(panel: Panel, fields: [Field]) {
   var unnamed = List<Size>()
   for shape in panel.shapes {
@@ -154,11 +162,10 @@ fn check_key(panel: Panel, fields: [Field]) {
 
   expect panel.key.map(entry => entry.field) == unnamed.sorted_by(index => fields[index].offset)
 
-  letters = "abcdefghijklmnopqrstuvwxyz"
+  markers = allowed_markers(fields)
   var top = panel.bounds.bottom()
   for at, entry in panel.key {
-    first_letter = if at < 26 { "" } else { letters[at / 26 - 1..at / 26] }
-    expect entry.marker.text == first_letter + letters[at % 26..at % 26 + 1]
+    expect entry.marker.text == markers[at]
 
     // Each entry reads across one line, below the one before it.
     boxes = [entry.marker.box, entry.positions.box, entry.name.box]

@@ -8,7 +8,7 @@ type Pick = Int where 0 <= it <= 2
 type Length = Int where 0 <= it <= 90
 type Columns = Int where 1 <= it <= 40
 
-type Spelling = plain | two_lines | markup | empty
+type Spelling = plain | two_lines | markup | empty | like_a_marker
 
 // Group 0 stands for a field that isn't in an alternative.
 pub data Draft {
@@ -68,6 +68,7 @@ pub fn Draft.field(self, index: Int, start: i128) -> Field {
     :two_lines => "name\n{index}"
     :markup => "<name n='{index}'> & \"more\""
     :empty => ""
+    :like_a_marker => ["a", "A", "b", "C", "d", "e", "ab", "a b"][@width % 8]
   }
 
   Field {
