@@ -1,8 +1,6 @@
 # Notes
 
 ## Open questions about the spec
-- **Should a marker avoid the fields' own names?** It doesn't, so a field named "a" may be beside the
-  marker "a". Only the font and the key's positions tell them apart. Those letters could be skipped.
 - **Should a diagram that's too large for memory be refused?** It isn't, since the spec gives no
   limit. A huge `longest_run` with a huge field, or a huge `row_width` with a huge `row_length`, ends
   the program. A limit on rows and ruler numbers could be an option.
@@ -19,6 +17,7 @@ The rules about positions hold in each panel.
 5. Every field is drawn, and its whole name is either inside its outline or in the key.
 6. No text covers other text, or falls outside the diagram.
 7. A position is marked free only if no field of the record covers it, and held only if one does.
+8. No marker is the name of a field.
 
 ## Other rules
 - A collapsed run may pass over the boundary of a field that its panel doesn't show, but never
@@ -36,7 +35,8 @@ The rules about positions hold in each panel.
 - A name goes in the largest rectangle of its shape that holds it, of those that need the least growth.
   It's above the collapsed run, if there is one.
 - If a field's two pieces don't touch, each gets the name, or the marker if the name doesn't fit.
-- Each panel has its own key. Its markers are a to z and then aa, in order of position.
+- Each panel has its own key. Its markers are a to z and then aa, in order of position. A marker is
+  skipped if it's the whole name of any field in the record, in any panel, counting A–Z as a–z.
 - A marker with no room in its shape is noted to the right of the row where the shape begins, as in
   "← c–f". The note gives the row's first and last such marker, even if some between them had room.
 - A collapsed run's count is in the middle of its band, or to its right if it doesn't fit.

@@ -63,7 +63,7 @@ describes every part, and src/svg.stet is a short renderer to start your own fro
 | `shapes` | Each field and gap, with its `owner` (`:field(index)`, `:held`, or `:gap` if it's free), `outline` and `label`. Wrapped pieces that don't touch are two shapes, each with an `open_edge`. |
 | `ruler`, `rows` | The columns' numbers and ticks, and each row's box and first position. |
 | `collapsed_runs` | Each band that stands for hidden rows, with its `owner`, `span` and `hidden_rows`. |
-| `key` | The names that had no room, each with its marker and positions. |
+| `key` | The names that had no room, each with its marker and positions. No marker is a field's name. |
 | `captions` | The alternatives that the panel shows. |
 | `labels()` | All of the text above, each with its `box`, its `font` and whether it `is_upright`. |
 | `grid` | What each position belongs to, in exact numbers, with no geometry. |

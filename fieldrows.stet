@@ -9,6 +9,7 @@ import ./src/field as input
 import ./src/geometry
 import ./src/grid as grids
 import ./src/label
+import ./src/markers { choose_markers }
 import ./src/options as choices
 import ./src/panel { lay_out_panel }
 import ./src/problem
@@ -112,6 +113,7 @@ pub fn layout(fields: [Field], options: Options) -> Diagram fails Problem {
   end = options.end else placed.map(each => each.span.end).max() else bounds.start
   record = Span { start: bounds.start, end }
   coverage = Coverage(placed)
+  markers = choose_markers(fields)
 
   margin = options.style.padding
   var diagram = Diagram { width: 0.0, height: 0.0, panels: [] }
@@ -130,7 +132,8 @@ pub fn layout(fields: [Field], options: Options) -> Diagram fails Problem {
       options.style.padded(options.style.char_height)
     }
 
-    panel = lay_out_panel(view, fields, record, coverage, options, diagram.height + space_above)
+    top = diagram.height + space_above
+    panel = lay_out_panel(view, fields, record, coverage, markers, options, top)
     corner = panel.far_corner()
     diagram.width = max(diagram.width, corner.x + margin)
     diagram.height = corner.y + margin

@@ -4,7 +4,6 @@ import ./diagram { KeyEntry }
 import ./field { Field }
 import ./geometry { Point }
 import ./label { name_label, small_label }
-import ./naming { marker }
 import ./options { Style }
 import ./rows { RowNumbering }
 
@@ -12,13 +11,14 @@ import ./rows { RowNumbering }
 pub fn lay_out_key(
   keyed: [Size],
   fields: [Field],
+  markers: [Text],
   numbering: RowNumbering,
   style: Style,
   corner: Point,
 ) -> List<KeyEntry> {
   var entries = List.filled_by(keyed.size, at => KeyEntry {
     field: keyed[at],
-    marker: small_label(marker(at), style),
+    marker: small_label(markers[at], style),
     positions: small_label(positions_text(fields[keyed[at]], numbering), style),
     name: name_label(fields[keyed[at]].name),
   })

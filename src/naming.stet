@@ -20,11 +20,16 @@ pub data Naming {
   crowded_out: Map<Size, List<Text>> = Map(),
 }
 
-pub fn name_patches(patches: [Patch], fields: [Field], options: Options) -> Naming {
+pub fn name_patches(
+  patches: [Patch],
+  fields: [Field],
+  markers: [Text],
+  options: Options,
+) -> Naming {
   var naming = Naming {}
   for patch in patches {
     fit = match patch.owner {
-      :field(index) => naming.name(patch, index, fields[index], options)
+      :field(index) => naming.name(patch, index, fields[index], markers, options)
       :held =>
         find_fit(small_label(held_text, options.style), options.style.padding, patch, options)
       :gap => none
@@ -36,14 +41,21 @@ pub fn name_patches(patches: [Patch], fields: [Field], options: Options) -> Nami
   naming
 }
 
-fn Naming.name(edit self, patch: Patch, index: Size, field: Field, options: Options) -> Fit? {
+fn Naming.name(
+  edit self,
+  patch: Patch,
+  index: Size,
+  field: Field,
+  markers: [Text],
+  options: Options,
+) -> Fit? {
   style = options.style
   if field.name.text.is_empty() { return none }
   if find_fit(name_label(field.name), style.padding, patch, options) is some(fit) { return fit }
 
   // A field's two patches share one entry.
   if @keyed.last() != index { @keyed.push(index) }
-  text = marker(@keyed.size - 1)
+  text = markers[@keyed.size - 1]
 
   // A marker is the last thing that can go in the patch, so it makes do with less padding.
   fit = find_fit(small_label(text, style), style.padding / 2.0, patch, options)
@@ -52,17 +64,4 @@ fn Naming.name(edit self, patch: Patch, index: Size, field: Field, options: Opti
   }
 
   fit
-}
-
-// Markers run from a to z and then from aa, since digits could be mistaken for positions.
-pub fn marker(entry: Size) -> Text {
-  var text = "", rest = entry + 1
-  while rest > 0 {
-    decreases rest
-
-    text.insert(0, "{Char(u8('a' + (rest - 1) % 26))}")
-    rest = (rest - 1) / 26
-  }
-
-  text
 }

@@ -24,6 +24,7 @@ pub fn lay_out_panel(
   fields: [Field],
   record: Span,
   coverage: Coverage,
+  markers: [Text],
   options: Options,
   top: F64,
 ) -> Panel {
@@ -41,7 +42,7 @@ pub fn lay_out_panel(
   numbering = RowNumbering(record, options)
   lines = first_pieces(grid)
   patches = join_pieces(grid, options.direction)
-  naming = name_patches(patches, fields, options)
+  naming = name_patches(patches, fields, markers, options)
   var heights = lines.map(piece => line_height(piece, style))
   for found in naming.fits {
     if found is some(fit) { fit.grow(edit heights) }
@@ -89,7 +90,7 @@ pub fn lay_out_panel(
     rows,
     collapsed_runs,
     shapes,
-    key: lay_out_key(naming.keyed, fields, numbering, style, key_corner),
+    key: lay_out_key(naming.keyed, fields, markers, numbering, style, key_corner),
   }
 }
 

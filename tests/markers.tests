@@ -1,4 +1,4 @@
-import fieldrows { Field, Name, Options, Panel, layout }
+import fieldrows { Alternative, Field, Name, Options, Panel, layout }
 
 fn field(name: Str, offset: i128, size: i128) -> Field {
   Field { name: Name.monospace(name), offset, size }
@@ -26,4 +26,29 @@ fn pixel_markers(alpha: Str) -> List<Text> {
 test "a marker that's a field's whole name is skipped, in either case" {
   expect pixel_markers(each("a", "A")) == ["c", "d"]
   expect pixel_markers("al") == ["a", "c"]
+}
+
+test "only A–Z are counted as a–z" {
+  fields = List.filled_by(11, at => field("a name that's too long", at, 1))
+  kelvin_sign = field("\u{212a}", 11, 1)
+  panel = layout(fields + [kelvin_sign], Options { row_length: 32 }).panels[0]
+  expect key_markers(panel).last() == "k"
+}
+
+test "a name in one panel is skipped in the others" {
+  fields = ["a name that's too long", "A", "another that's too long"].map(name => Field {
+    ..field(name, 0, 1),
+    alternative: Alternative { group: "group", name },
+  })
+
+  panels = layout(fields, Options { row_length: 32 }).panels
+  expect panels.map(panel => key_markers(panel).join(" ")) == ["b", "", "b"]
+}
+
+test "margin notes skip them too, even if every letter is a name" {
+  names = "abcdefghijklmnopqrstuvwxyz".char_list().map(letter => "{letter}") + ["aB"]
+  fields = List.filled_by(names.size, at => field(names[at], at, 1))
+  panel = layout(fields, Options { row_length: 4096 }).panels[0]
+  expect key_markers(panel)[..3] == ["aa", "ac", "ad"]
+  expect panel.rows[0].margin_note?.text == "← aa–bb"
 }
