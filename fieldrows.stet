@@ -108,6 +108,12 @@ pub fn layout(fields: [Field], options: Options) -> Diagram fails Problem {
     }
   }
 
+  // A diagram is never over the limits.
+  claim if succeeds {
+    result.panels.sum(panel => panel.grid.pieces.size) <= 1_000_000
+      and result.panels.sum(panel => panel.ruler.numbers.size) <= 1_000_000
+  }
+
   bounds = options.check()
   placed = place_fields(fields, bounds)
   end = options.end else placed.map(each => each.span.end).max() else bounds.start
