@@ -1,9 +1,7 @@
 # Notes
 
 ## Open questions about the spec
-- **Should a diagram that's too large for memory be refused?** It isn't, since the spec gives no
-  limit. A huge `longest_run` with a huge field, or a huge `row_width` with a huge `row_length`, ends
-  the program. A limit on rows and ruler numbers could be an option.
+None.
 
 ## Rules that must always hold
 The rules about positions hold in each panel.
@@ -18,6 +16,8 @@ The rules about positions hold in each panel.
 6. No text covers other text, or falls outside the diagram.
 7. A position is marked free only if no field of the record covers it, and held only if one does.
 8. No marker is the name of a field.
+9. A diagram over the limits in README.md is refused, and one within them is never refused for its
+   count of pieces or ruler numbers.
 
 ## Other rules
 - A collapsed run may pass over the boundary of a field that its panel doesn't show, but never
@@ -26,6 +26,8 @@ The rules about positions hold in each panel.
 - Fields of different groups may not overlap, so one union can't be inside another. The caller has
   to list each combination as an alternative of one group.
 - A field of size 0 is refused, since it can't be drawn to scale. So is a negative offset.
+- A record with any other problem is refused for that, and not as `:too_large`. A diagram over the
+  limits is refused within a few seconds. The sentence for `:too_large` lists all three of its causes.
 - A name is level if it can be, then upright, and only then in the key. Its row grows up to
   `max_row_height` to hold it, so rows may differ in height.
 - `Name.monospace`, the captions and the SVG take a tab as one space. They take any other control

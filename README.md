@@ -41,7 +41,7 @@ or size, or the Style's `char_width` or `char_height`, give it `Fonts` that matc
 | `direction` | `:left_to_right` | Or `:right_to_left`, with 0 on the right. Rows always run downward. |
 | `radix` | `:decimal` | Or `:hexadecimal`. |
 | `start`, `end` | 0, and the last field's end | The record's first position, and the one after its last. |
-| `longest_run` | 4 | A field or a gap with more whole rows than this shows only the first and last of them. Every other row is drawn, so a huge value can make a huge diagram. |
+| `longest_run` | 4 | A field or a gap with more whole rows than this shows only the first and last of them. Every other row is drawn, so a huge value can make a diagram `:too_large`. |
 | `style` | `Style {}` | Lengths, in the names' unit: `row_width` (640), `row_height` (32), `max_row_height` (80), `padding` (3), and the `char_width` (6) and `char_height` (12) of the small font for numbers. |
 
 To let fields overlap, as in a C union, give each an `alternative`, such as
@@ -52,7 +52,10 @@ the record is there, and otherwise it's *free*. A held gap is labeled "other alt
 fits. The SVG dots a held gap, and hatches a free one.
 
 `layout` fails with a `Problem`, which prints as a sentence: `:overlap`, `:no_size`, `:outside`,
-`:bad_name`, `:bad_option`, or `:too_large` if the picture's size overflows an F64.
+`:bad_name`, `:bad_option` or `:too_large`. A diagram is too large if, counting all of its panels, it
+would have more than 1,000,000 pieces in its grids or more than 1,000,000 ruler numbers, or if its
+width or height overflows an F64. A piece is the part of a field or a gap that's in one row, or a
+collapsed run.
 
 ## What comes out
 A `Diagram` has a `width`, a `height` and `panels`, with y growing downward. src/diagram.stet

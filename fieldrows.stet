@@ -9,6 +9,7 @@ import ./src/field as input
 import ./src/geometry
 import ./src/grid as grids
 import ./src/label
+import ./src/limits { Limits }
 import ./src/markers { choose_markers }
 import ./src/options as choices
 import ./src/panel { lay_out_panel }
@@ -119,11 +120,13 @@ pub fn layout(fields: [Field], options: Options) -> Diagram fails Problem {
   end = options.end else placed.map(each => each.span.end).max() else bounds.start
   record = Span { start: bounds.start, end }
   coverage = Coverage(placed)
-  markers = choose_markers(fields)
+  limits = Limits {}
+  views = split_into_views(fields, placed, record, limits.pieces)
+  limits.check(views, coverage, options)
 
+  markers = choose_markers(fields)
   margin = options.style.padding
   var diagram = Diagram { width: 0.0, height: 0.0, panels: [] }
-  views = split_into_views(fields, placed, record)
   for at, view in views {
     invariant diagram.panels.size == at
     invariant every i in 0..at {

@@ -57,6 +57,17 @@ pub fn Grid.new(
   Grid { span, row_length, fields, pieces }
 }
 
+// Says how many pieces a Grid would have, without making them.
+pub fn count_pieces(
+  span: Span,
+  fields: [Placed],
+  row_length: RowLength,
+  longest_run: LongestRun,
+  coverage: Coverage,
+) -> i128 {
+  uncut_pieces(span, fields, coverage).sum(whole => count_cut(whole.span, row_length, longest_run))
+}
+
 // Returns each field and each gap as one piece, however many rows it's in.
 fn uncut_pieces(span: Span, fields: [Placed], coverage: Coverage) -> List<Piece> {
   var pieces = List<Piece>(), done = span.start
@@ -93,17 +104,31 @@ fn cut(owner: Owner, span: Span, row_length: RowLength, longest_run: LongestRun)
     if piece.is_collapsed() { span.start < piece.span.start and piece.span.end < span.end }
   }
 
-  first_whole_row = (span.start + row_length - 1) / row_length
-  whole_rows = span.end / row_length - first_whole_row
-  if whole_rows <= longest_run { return wrap(owner, span, row_length) }
+  hidden_rows = count_hidden_rows(span, row_length, longest_run)
+  if hidden_rows == 0 { return wrap(owner, span, row_length) }
 
-  hidden_rows = whole_rows - 2
-  start = (first_whole_row + 1) * row_length
+  start = (first_whole_row(span, row_length) + 1) * row_length
   end = start + hidden_rows * row_length
   var pieces = wrap(owner, Span { start: span.start, end: start }, row_length)
   pieces.push(Piece { owner, span: Span { start, end }, hidden_rows })
   pieces.append(wrap(owner, Span { start: end, end: span.end }, row_length))
   pieces
+}
+
+// Says how many pieces `cut` would return, for a span that isn't empty.
+fn count_cut(span: Span, row_length: RowLength, longest_run: LongestRun) -> i128 {
+  rows = (span.end - 1) / row_length - span.start / row_length + 1
+  hidden_rows = count_hidden_rows(span, row_length, longest_run)
+  if hidden_rows == 0 { rows } else { rows - hidden_rows + 1 }
+}
+
+fn count_hidden_rows(span: Span, row_length: RowLength, longest_run: LongestRun) -> i128 {
+  whole_rows = span.end / row_length - first_whole_row(span, row_length)
+  if whole_rows <= longest_run { 0 } else { whole_rows - 2 }
+}
+
+fn first_whole_row(span: Span, row_length: RowLength) -> i128 {
+  (span.start + row_length - 1) / row_length
 }
 
 // Cuts a span at the end of each row.

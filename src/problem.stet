@@ -1,6 +1,7 @@
 // The ways in which a layout is refused.
 
 import ./field { Field, clash, is_measured, lies_in }
+import ./limits { Limits }
 
 // Says which field a problem is about. The index is its place in the caller's list.
 pub data FieldId { index: Int, name: Text }
@@ -26,7 +27,12 @@ Problem is Shown {
       :bad_name(field) => "{field} needs a name whose width and height are finite and not negative"
       :overlap(first, second) => "{first} overlaps {second}, and they aren't alternatives"
       :bad_option(name, expected) => "the option {name} has to be {expected}"
-      :too_large => "the diagram's width or height is too large for an F64"
+      :too_large => {
+        limits = Limits {}
+        pieces = "more than {limits.pieces.with_commas()} pieces"
+        numbers = "more than {limits.ruler_numbers.with_commas()} ruler numbers"
+        "the diagram would have {pieces}, {numbers}, or a width or height too large for an F64"
+      }
     }
   }
 }

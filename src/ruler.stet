@@ -33,9 +33,23 @@ pub fn lay_out_ruler(frame: Frame, options: Options) -> Ruler {
   Ruler { numbers, ticks }
 }
 
-// Every column has a number if there's room, or else every second, fourth, eighth and so on. So
-// does the last, if that fits too.
+// Every panel's ruler has this many numbers.
+pub fn count_numbers(options: Options) -> i128 {
+  (step, has_extra) = spacing(options)
+  (options.row_length - 1) / step + if has_extra { 2 } else { 1 }
+}
+
 fn numbered_columns(options: Options) -> List<Int> {
+  last = options.row_length - 1
+  (step, has_extra) = spacing(options)
+  var columns = List.filled_by(Int(last / step) + 1, at => Int(step * at))
+  if has_extra { columns.push(last) }
+  columns
+}
+
+// Every column has a number if there's room, or else every second, fourth, eighth and so on.
+// Returns that step, and whether there's room for one more number over the last column.
+fn spacing(options: Options) -> (i128, Bool) {
   last = options.row_length - 1
   room = options.style.padded(widest_number(options))
   column_width = options.column_width()
@@ -47,9 +61,7 @@ fn numbered_columns(options: Options) -> List<Int> {
     step *= 2
   }
 
-  var columns = List.filled_by(Int(last / step) + 1, at => Int(step * at))
-  if F64(last % step) * column_width >= room { columns.push(last) }
-  columns
+  (step, F64(last % step) * column_width >= room)
 }
 
 fn widest_number(options: Options) -> F64 { number(options.row_length - 1, options).box.width }

@@ -2,6 +2,7 @@
 
 import ./check { Placed, are_apart, has_field, is_from, is_placement }
 import ./field { Alternative, Field, none_clash }
+import ./problem { Problem }
 import ./shown { is_first, is_in, is_shown, is_span_of, reaches, shows_exactly }
 import ./span { Span }
 
@@ -13,22 +14,42 @@ type Group = Map<Text, List<Placed>>
 
 // The first view is the whole record, with the first alternative of each group. Each of the other
 // alternatives gets a view of its group's span, in which it takes the first one's place.
-pub fn split_into_views(fields: [Field], placed: [Placed], record: Span) -> List<View> {
+//
+// The views could fill memory before their pieces were counted, since each repeats the fields that
+// lie in its span. Every repeat is at least one piece, so this fails if they exceed `most_pieces`.
+pub fn split_into_views(
+  fields: [Field],
+  placed: [Placed],
+  record: Span,
+  most_pieces: Size,
+) -> List<View> fails Problem {
   proved require is_placement(placed, fields) and none_clash(fields)
   proved require every each in placed { record.contains(each.span) }
-  claim result.size > 0 and result[0].span == record and result[0].alternative is none
-  claim every view in result { is_sound(view, fields) }
-  claim every view in result[1..] {
-    view.alternative is some(own) and is_span_of(view.span, own.group, fields)
+  claim succeeds or fails Problem(:too_large)
+  claim if succeeds {
+    result.size > 0 and result[0].span == record and result[0].alternative is none
   }
 
-  claim every index in 0..fields.size {
-    any view in result { has_field(view.fields, index) }
+  claim if succeeds {
+    every view in result { is_sound(view, fields) }
+  }
+
+  claim if succeeds {
+    every view in result[1..] {
+      view.alternative is some(own) and is_span_of(view.span, own.group, fields)
+    }
+  }
+
+  claim if succeeds {
+    every index in 0..fields.size {
+      any view in result { has_field(view.fields, index) }
+    }
   }
 
   firsts = first_names(fields)
   main = fields_in_place(fields, placed, firsts)
   var views: List<View> = [View { alternative: none, span: record, fields: main }]
+  var repeats_left: Size = most_pieces
   groups = group_fields(fields, placed)
   for name, group in groups {
     invariant views.size > 0
@@ -46,8 +67,8 @@ pub fn split_into_views(fields: [Field], placed: [Placed], record: Span) -> List
       }
     }
 
-    first = firsts.get(name) else panic("a group has a field")
-    views.append(later_views(Alternative { group: name, name: first }, group, main, fields))
+    first = Alternative { group: name, name: firsts.get(name) else panic("a group has a field") }
+    views.append(later_views(first, group, main, fields, edit repeats_left))
   }
 
   views
@@ -122,18 +143,29 @@ fn group_fields(fields: [Field], placed: [Placed]) -> Map<Text, Group> {
   groups
 }
 
-fn later_views(first: Alternative, group: Group, main: [Placed], fields: [Field]) -> List<View> {
+fn later_views(
+  first: Alternative,
+  group: Group,
+  main: [Placed],
+  fields: [Field],
+  edit repeats_left: Size,
+) -> List<View> fails Problem {
   proved require is_first(first, fields) and is_group(group, first.group, fields)
   proved require is_main(main, fields) and none_clash(fields)
-  claim every view in result {
-    is_sound(view, fields)
-      and view.alternative is some(own)
-      and is_span_of(view.span, own.group, fields)
+  claim succeeds or fails Problem(:too_large)
+  claim if succeeds {
+    every view in result {
+      is_sound(view, fields)
+        and view.alternative is some(own)
+        and is_span_of(view.span, own.group, fields)
+    }
   }
 
-  claim every index, field in fields {
-    if field.alternative is some(own) and own.group == first.group and own != first {
-      any view in result { has_field(view.fields, index) }
+  claim if succeeds {
+    every index, field in fields {
+      if field.alternative is some(own) and own.group == first.group and own != first {
+        any view in result { has_field(view.fields, index) }
+      }
     }
   }
 
@@ -141,6 +173,10 @@ fn later_views(first: Alternative, group: Group, main: [Placed], fields: [Field]
 
   span = span_of(group)
   between = fields_between(span, first.group, main, fields)
+  repeats = i128(group.size - 1) * between.size
+  if repeats > repeats_left { fail :too_large }
+  repeats_left -= Int(repeats)
+
   var views = List<View>()
   for name, members in group {
     invariant every index, field in fields {

@@ -63,5 +63,5 @@ test "a problem prints as a sentence that says what to mend" {
     == "field 1 (b) needs a name whose width and height are finite and not negative"
   expect message(good, Options { row_length: 0 }) == "the option row_length has to be at least 1"
   expect message(good, Options { ..bytes, style: Style { row_height: F64.max_value() } })
-    == "the diagram's width or height is too large for an F64"
+    == "the diagram would have more than 1,000,000 pieces, more than 1,000,000 ruler numbers, or a width or height too large for an F64"
 }
