@@ -49,9 +49,16 @@ pub fn Grid.new(
   require every i in 1..fields.size { fields[i - 1].span.end <= fields[i].span.start }
   claim result.span == span and result.row_length == row_length and result.fields == old fields
 
+  wholes = uncut_pieces(span, fields, coverage)
   var pieces = List<Piece>()
-  for whole in uncut_pieces(span, fields, coverage) {
-    pieces.append(cut(whole.owner, whole.span, row_length, longest_run))
+  pieces.reserve(wholes.size)
+  for whole in wholes {
+    // Most need no cutting, and this saves making a list for each.
+    if count_rows(whole.span, row_length) == 1 {
+      pieces.push(whole)
+    } else {
+      pieces.append(cut(whole.owner, whole.span, row_length, longest_run))
+    }
   }
 
   Grid { span, row_length, fields, pieces }
@@ -71,19 +78,20 @@ pub fn count_pieces(
 // Returns each field and each gap as one piece, however many rows it's in.
 fn uncut_pieces(span: Span, fields: [Placed], coverage: Coverage) -> List<Piece> {
   var pieces = List<Piece>(), done = span.start
+  pieces.reserve(2 * fields.size + 1)
   for field in fields {
-    pieces.append(gaps(Span { start: done, end: field.span.start }, coverage))
+    add_gaps(edit pieces, Span { start: done, end: field.span.start }, coverage)
     pieces.push(Piece { owner: :field(field.field), span: field.span })
     done = field.span.end
   }
 
-  pieces.append(gaps(Span { start: done, end: span.end }, coverage))
+  add_gaps(edit pieces, Span { start: done, end: span.end }, coverage)
   pieces
 }
 
 // Divides a span in which no field is shown into held gaps and free ones.
-fn gaps(span: Span, coverage: Coverage) -> List<Piece> {
-  var pieces = List<Piece>(), start = span.start
+fn add_gaps(edit pieces: List<Piece>, span: Span, coverage: Coverage) {
+  var start = span.start
   while start < span.end {
     decreases span.end - start
 
@@ -91,8 +99,6 @@ fn gaps(span: Span, coverage: Coverage) -> List<Piece> {
     pieces.push(Piece { owner: if is_held { :held } else { :gap }, span: part })
     start = part.end
   }
-
-  pieces
 }
 
 // Cuts a field or a gap into rows, and collapses the middle of a long one. A whole row stays on
@@ -117,9 +123,14 @@ fn cut(owner: Owner, span: Span, row_length: RowLength, longest_run: LongestRun)
 
 // Says how many pieces `cut` would return, for a span that isn't empty.
 fn count_cut(span: Span, row_length: RowLength, longest_run: LongestRun) -> i128 {
-  rows = (span.end - 1) / row_length - span.start / row_length + 1
+  rows = count_rows(span, row_length)
+  if rows == 1 { return 1 }
   hidden_rows = count_hidden_rows(span, row_length, longest_run)
   if hidden_rows == 0 { rows } else { rows - hidden_rows + 1 }
+}
+
+fn count_rows(span: Span, row_length: RowLength) -> i128 {
+  (span.end - 1) / row_length - span.start / row_length + 1
 }
 
 fn count_hidden_rows(span: Span, row_length: RowLength, longest_run: LongestRun) -> i128 {
