@@ -9,11 +9,12 @@ import ./src/field as input
 import ./src/geometry
 import ./src/grid as grids
 import ./src/label
-import ./src/limits { Limits }
+import ./src/limits { Limits, pieces_of }
 import ./src/markers { choose_markers }
 import ./src/options as choices
 import ./src/panel { lay_out_panel }
 import ./src/problem
+import ./src/ruler { count_numbers }
 import ./src/shown
 import ./src/span as spans
 import ./src/svg
@@ -120,10 +121,12 @@ pub fn layout(fields: [Field], options: Options) -> Diagram fails Problem {
   end = options.end else placed.map(each => each.span.end).max() else bounds.start
   record = Span { start: bounds.start, end }
   coverage = Coverage(placed)
+  prove every position: Position { coverage.has(position) == input.is_used(position, fields) }
   limits = Limits {}
   views = split_into_views(fields, placed, record, limits.pieces)
   limits.check(views, coverage, options)
 
+  spec numbers = count_numbers(options)
   markers = choose_markers(fields)
   margin = options.style.padding
   var diagram = Diagram { width: 0.0, height: 0.0, panels: [] }
@@ -135,6 +138,18 @@ pub fn layout(fields: [Field], options: Options) -> Diagram fails Problem {
         and diagram.panels[i].alternative == views[i].alternative
     }
 
+    invariant every panel in diagram.panels {
+      every piece in panel.grid.pieces { is_free_just_if_unused(piece, fields) }
+    }
+
+    invariant every panel in diagram.panels {
+      every entry in panel.key { not input.is_a_name(entry.marker.text, fields) }
+    }
+
+    invariant diagram.panels.sum(panel => panel.grid.pieces.size)
+      == views[..at].sum(each => pieces_of(each, coverage, options))
+    invariant diagram.panels.sum(panel => panel.ruler.numbers.size) == at * numbers
+
     space_above = if diagram.panels.is_empty() {
       margin
     } else {
@@ -143,6 +158,11 @@ pub fn layout(fields: [Field], options: Options) -> Diagram fails Problem {
 
     top = diagram.height + space_above
     panel = lay_out_panel(view, fields, record, coverage, markers, options, top)
+    prove every piece in panel.grid.pieces { is_free_just_if_unused(piece, fields) } by {
+      gap_is_true(piece, panel.grid, coverage, fields)
+    }
+
+    prove panel.ruler.numbers.size == numbers
     corner = panel.far_corner()
     diagram.width = max(diagram.width, corner.x + margin)
     diagram.height = corner.y + margin
@@ -182,6 +202,13 @@ spec fn is_free_just_if_unused(piece: Piece, fields: [Field]) -> Bool {
   every position in piece.span.start..piece.span.end {
     (piece.owner is :gap) == not input.is_used(position, fields)
   }
+}
+
+proof fn gap_is_true(piece: Piece, grid: Grid, coverage: Coverage, fields: [Field]) {
+  require grid.pieces.has(piece) and grids.is_true_gap(piece, coverage)
+  require every each in grid.fields { check.is_from(each, fields) }
+  require every position: Position { coverage.has(position) == input.is_used(position, fields) }
+  claim is_free_just_if_unused(piece, fields)
 }
 
 spec fn is_drawn_from_its_grid(panel: Panel) -> Bool {

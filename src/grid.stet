@@ -48,11 +48,23 @@ pub fn Grid.new(
   require every field in fields { span.contains(field.span) }
   require every i in 1..fields.size { fields[i - 1].span.end <= fields[i].span.start }
   claim result.span == span and result.row_length == row_length and result.fields == old fields
+  claim every piece in result.pieces { is_true_gap(piece, coverage) }
+  claim result.pieces.size == count_pieces(span, old fields, row_length, longest_run, coverage)
 
   wholes = uncut_pieces(span, fields, coverage)
   var pieces = List<Piece>()
   pieces.reserve(wholes.size)
-  for whole in wholes {
+  for at, whole in wholes {
+    invariant tiles(pieces, Span {
+      start: span.start,
+      end: if at == 0 { span.start } else { wholes[at - 1].span.end },
+    })
+
+    invariant pieces.size == wholes[..at].sum(each => count_cut(each.span, row_length, longest_run))
+    invariant every piece in pieces { fills_its_rows(piece, row_length) }
+    invariant every piece in pieces { is_true_gap(piece, coverage) }
+    invariant every piece in pieces { suits(piece, fields) }
+
     // Most need no cutting, and this saves making a list for each.
     if count_rows(whole.span, row_length) == 1 {
       pieces.push(whole)
@@ -72,14 +84,29 @@ pub fn count_pieces(
   longest_run: LongestRun,
   coverage: Coverage,
 ) -> i128 {
+  proved require are_apart(fields) and every field in fields { span.contains(field.span) }
+  claim result >= 0
+
   uncut_pieces(span, fields, coverage).sum(whole => count_cut(whole.span, row_length, longest_run))
 }
 
 // Returns each field and each gap as one piece, however many rows it's in.
 fn uncut_pieces(span: Span, fields: [Placed], coverage: Coverage) -> List<Piece> {
+  proved require are_apart(fields) and every field in fields { span.contains(field.span) }
+  claim tiles(result, span)
+  claim every piece in result { piece.hidden_rows == 0 and is_true_gap(piece, coverage) }
+  claim every piece in result { suits(piece, fields) }
+
   var pieces = List<Piece>(), done = span.start
   pieces.reserve(2 * fields.size + 1)
-  for field in fields {
+  for at, field in fields {
+    invariant done == if at == 0 { span.start } else { fields[at - 1].span.end }
+    invariant span.start <= done <= span.end
+    invariant every earlier in fields[..at] { earlier.span.end <= done }
+    invariant tiles(pieces, Span { start: span.start, end: done })
+    invariant every piece in pieces { piece.hidden_rows == 0 and is_true_gap(piece, coverage) }
+    invariant every piece in pieces { suits(piece, fields) }
+
     add_gaps(edit pieces, Span { start: done, end: field.span.start }, coverage)
     pieces.push(Piece { owner: :field(field.field), span: field.span })
     done = field.span.end
@@ -91,8 +118,22 @@ fn uncut_pieces(span: Span, fields: [Placed], coverage: Coverage) -> List<Piece>
 
 // Divides a span in which no field is shown into held gaps and free ones.
 fn add_gaps(edit pieces: List<Piece>, span: Span, coverage: Coverage) {
+  spec before = old pieces
+  claim pieces.size >= before.size and pieces[..before.size] == before
+  claim tiles(pieces[before.size..], span)
+  claim every piece in pieces[before.size..] {
+    piece.owner is :held | :gap and piece.hidden_rows == 0 and is_true_gap(piece, coverage)
+  }
+
   var start = span.start
   while start < span.end {
+    invariant span.start <= start <= span.end
+    invariant pieces.size >= before.size and pieces[..before.size] == before
+    invariant tiles(pieces[before.size..], Span { start: span.start, end: start })
+    invariant every piece in pieces[before.size..] {
+      piece.owner is :held | :gap and piece.hidden_rows == 0 and is_true_gap(piece, coverage)
+    }
+
     decreases span.end - start
 
     (part, is_held) = coverage.first_part(Span { start, end: span.end })
@@ -105,6 +146,7 @@ fn add_gaps(edit pieces: List<Piece>, span: Span, coverage: Coverage) {
 // each side of a collapsed run, which keeps the boundaries in view and leaves room for a name.
 fn cut(owner: Owner, span: Span, row_length: RowLength, longest_run: LongestRun) -> List<Piece> {
   claim tiles(result, span)
+  claim if span.start < span.end { result.size == count_cut(span, row_length, longest_run) }
   claim every piece in result { piece.owner == owner and fills_its_rows(piece, row_length) }
   claim every piece in result {
     if piece.is_collapsed() { span.start < piece.span.start and piece.span.end < span.end }
@@ -145,12 +187,21 @@ fn first_whole_row(span: Span, row_length: RowLength) -> i128 {
 // Cuts a span at the end of each row.
 fn wrap(owner: Owner, span: Span, row_length: RowLength) -> List<Piece> {
   claim tiles(result, span)
+  claim if span.start < span.end { result.size == count_rows(span, row_length) }
   claim every piece in result {
     piece.owner == owner and not piece.is_collapsed() and fills_its_rows(piece, row_length)
   }
 
   var pieces = List<Piece>(), start = span.start
   while start < span.end {
+    invariant pieces.size
+      == if start == span.start {
+        0
+      } else {
+        (start - 1) / row_length - span.start / row_length + 1
+      }
+
+    invariant start == span.start or start == span.end or start % row_length == 0
     decreases span.end - start
 
     end = min(row_start(start, row_length) + row_length, span.end)
@@ -201,4 +252,17 @@ pub spec fn agrees(piece: Piece, field: Placed) -> Bool {
   owns(field, piece)
     or piece.span.end + margin <= field.span.start
     or field.span.end + margin <= piece.span.start
+}
+
+// The piece agrees with every field, and if it isn't a gap then it's a part of one of them.
+spec fn suits(piece: Piece, fields: [Placed]) -> Bool {
+  (every field in fields { agrees(piece, field) })
+    and (piece.owner is :held | :gap or any field in fields { owns(field, piece) })
+}
+
+// If the piece is a gap, then it's covered all through if it's held, and nowhere if it's free.
+pub spec fn is_true_gap(piece: Piece, coverage: Coverage) -> Bool {
+  piece.owner is :field(_) or every position in piece.span.start..piece.span.end {
+    coverage.has(position) == (piece.owner is :held)
+  }
 }

@@ -16,6 +16,8 @@ pub fn lay_out_key(
   style: Style,
   corner: Point,
 ) -> List<KeyEntry> {
+  claim every entry in result { markers.has(entry.marker.text) }
+
   var entries = List.filled_by(keyed.size, at => KeyEntry {
     field: keyed[at],
     marker: small_label(markers[at], style),

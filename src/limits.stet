@@ -1,5 +1,6 @@
 // Refuses a diagram that's too large, before any of it is laid out.
 
+import ./check { are_apart }
 import ./coverage { Coverage }
 import ./grid { count_pieces }
 import ./options { Options }
@@ -11,14 +12,32 @@ import ./views { View }
 pub data Limits { pieces: Size = 1_000_000, ruler_numbers: Size = 1_000_000 }
 
 pub fn Limits.check(self, views: [View], coverage: Coverage, options: Options) fails Problem {
+  proved require every view in views { is_in_order(view) }
+  claim succeeds or fails Problem(:too_large)
+  claim count_numbers(options) returns _
+  claim succeeds
+    == (count_numbers(options) * views.size <= @ruler_numbers
+      and views.sum(view => pieces_of(view, coverage, options)) <= @pieces)
+
   if count_numbers(options) * views.size > @ruler_numbers { fail :too_large }
 
   // Counting a panel takes time for each of its gaps, so this stops as soon as it can.
   var pieces: i128 = 0
-  for view in views {
-    pieces += count_pieces(
-      view.span, view.fields, options.row_length, options.longest_run, coverage,
-    )
+  for at, view in views {
+    invariant pieces == views[..at].sum(each => pieces_of(each, coverage, options))
+      and pieces <= @pieces
+
+    pieces += pieces_of(view, coverage, options)
     if pieces > @pieces { fail :too_large }
   }
+}
+
+pub fn pieces_of(view: View, coverage: Coverage, options: Options) -> i128 {
+  proved require is_in_order(view)
+
+  count_pieces(view.span, view.fields, options.row_length, options.longest_run, coverage)
+}
+
+spec fn is_in_order(view: View) -> Bool {
+  are_apart(view.fields) and every each in view.fields { view.span.contains(each.span) }
 }

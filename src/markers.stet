@@ -8,8 +8,14 @@ pub fn choose_markers(fields: [Field]) -> List<Text> {
   claim result.size == fields.size
   claim every marker in result { not is_a_name(marker, fields) }
 
-  var markers = List<Text>(), tried = 0, size = 0, names = Set<Text>()
+  var markers = List<Text>(), tried = 0, size = 1, names = names_of_size(1, fields)
   while markers.size < fields.size {
+    invariant every field in fields {
+      field.name.text.size != size or names.has(field.name.text.lower_ascii())
+    }
+
+    invariant every marker in markers { not is_a_name(marker, fields) }
+
     marker = letters(tried)
     if marker.size != size {
       size = marker.size

@@ -6,15 +6,16 @@ import ./diagram { CollapsedRun, Panel, Row, Shape, has_the_pieces, has_the_runs
 import ./field { Alternative, Field }
 import ./frame { Frame }
 import ./geometry { Edge, Point }
-import ./grid { Grid, row_start }
+import ./grid { Grid, Piece, count_pieces, is_true_gap, row_start }
 import ./key { lay_out_key }
 import ./label { Label, small_label }
 import ./lettering { printable_lines }
-import ./naming { name_patches }
+import ./limits { pieces_of }
+import ./naming { Naming, name_patches }
 import ./options { Direction, Options, Style }
 import ./patch { Patch, first_pieces, join_pieces }
 import ./rows { RowNumbering, collapsed_run, line_height }
-import ./ruler { lay_out_ruler, ruler_height, ruler_overhang }
+import ./ruler { count_numbers, lay_out_ruler, ruler_height, ruler_overhang }
 import ./span { Span }
 import ./views { View }
 
@@ -36,9 +37,16 @@ pub fn lay_out_panel(
   claim result.grid.row_length == options.row_length and result.alternative == view.alternative
   claim has_the_runs(result.collapsed_runs, result.grid)
     and has_the_pieces(result.shapes, result.grid)
+  claim every piece in result.grid.pieces { is_true_gap(piece, coverage) }
+  claim every entry in result.key { markers.has(entry.marker.text) }
+  claim result.grid.pieces.size == pieces_of(view, coverage, options)
+  claim result.ruler.numbers.size == count_numbers(options)
 
   style = options.style
   grid = Grid(view.span, view.fields, options.row_length, options.longest_run, coverage)
+  prove grid.pieces.size
+    == count_pieces(view.span, view.fields, options.row_length, options.longest_run, coverage)
+  prove grid.pieces.size == pieces_of(view, coverage, options)
   numbering = RowNumbering(record, options)
   lines = first_pieces(grid)
   patches = join_pieces(grid, options.direction)
@@ -53,24 +61,7 @@ pub fn lay_out_panel(
   corner = Point { x: left, y: (captions.last()?.box.bottom() else top) + ruler_height(style) }
   frame = Frame(corner, style.row_width, grid.row_length, heights)
 
-  var rows = List<Row>(), collapsed_runs = List<CollapsedRun>()
-  for line, piece in lines {
-    invariant every run in collapsed_runs {
-      any other in grid.pieces { stands_for(run, other) }
-    }
-
-    invariant every other in lines[..line] {
-      other.hidden_rows == 0 or any run in collapsed_runs { stands_for(run, other) }
-    }
-
-    if piece.is_collapsed() {
-      collapsed_runs.push(collapsed_run(piece, frame.line_box(line), style))
-    } else {
-      start = row_start(piece.span.start, grid.row_length)
-      rows.push(numbering.row(start, frame.line_box(line), naming.crowded_out.get(line) else []))
-    }
-  }
-
+  (rows, collapsed_runs) = lay_out_lines(grid, lines, frame, numbering, naming, style)
   shapes = List.filled_by(patches.size, at => Shape {
     owner: patches[at].owner,
     span: patches[at].span,
@@ -92,6 +83,40 @@ pub fn lay_out_panel(
     shapes,
     key: lay_out_key(naming.keyed, fields, markers, numbering, style, key_corner),
   }
+}
+
+// `lines` has the first piece of each row that's drawn, and each collapsed run.
+fn lay_out_lines(
+  grid: Grid,
+  lines: [Piece],
+  frame: Frame,
+  numbering: RowNumbering,
+  naming: Naming,
+  style: Style,
+) -> (List<Row>, List<CollapsedRun>) {
+  proved require every piece in lines { grid.pieces.has(piece) }
+  proved require every piece in grid.pieces { piece.hidden_rows == 0 or lines.has(piece) }
+  claim has_the_runs(result.1, grid)
+
+  var rows = List<Row>(), collapsed_runs = List<CollapsedRun>()
+  for line, piece in lines {
+    invariant every run in collapsed_runs {
+      any other in grid.pieces { stands_for(run, other) }
+    }
+
+    invariant every other in lines[..line] {
+      other.hidden_rows == 0 or any run in collapsed_runs { stands_for(run, other) }
+    }
+
+    if piece.is_collapsed() {
+      collapsed_runs.push(collapsed_run(piece, frame.line_box(line), style))
+    } else {
+      start = row_start(piece.span.start, grid.row_length)
+      rows.push(numbering.row(start, frame.line_box(line), naming.crowded_out.get(line) else []))
+    }
+  }
+
+  (rows, collapsed_runs)
 }
 
 fn lay_out_captions(alternatives: [Alternative], style: Style, corner: Point) -> List<Label> {

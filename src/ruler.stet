@@ -12,6 +12,8 @@ pub fn ruler_height(style: Style) -> F64 { style.padded(style.char_height) }
 pub fn ruler_overhang(options: Options) -> F64 { widest_number(options) / 2.0 }
 
 pub fn lay_out_ruler(frame: Frame, options: Options) -> Ruler {
+  claim result.numbers.size == count_numbers(options)
+
   style = options.style
   top = frame.bounds().y
   var numbers = List<RulerNumber>(), sides = List<Int>()
