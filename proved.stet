@@ -2,8 +2,9 @@
 // here for its proofs.
 
 import ./fieldrows { Field, Options, Panel, layout }
-import ./src/diagram { has_the_pieces }
-import ./src/grid { Grid, Piece, tiles }
+import ./src/diagram { has_the_pieces, has_the_runs }
+import ./src/field { is_used }
+import ./src/grid { Grid, Owner, Piece, tiles }
 import ./src/shown { is_shown, shows_exactly }
 import ./src/span { Position, Span }
 
@@ -98,6 +99,47 @@ spec fn has_right_owner(panel: Panel, fields: [Field], position: Position) -> Bo
           }
       }
     }
+}
+
+// A shape or a collapsed run is marked free only where no field of the record is, and held only
+// where one is. So a run never hides a change between the two.
+pub proof fn each_gap_is_of_its_kind(fields: [Field], options: Options, position: Position) {
+  claim if layout(fields, options) returns diagram {
+    every panel in diagram.panels { has_right_kind(panel, fields, position) }
+  }
+
+  if layout(fields, options) returns diagram {
+    prove every panel in diagram.panels { has_right_kind(panel, fields, position) } by {
+      kind_in_panel(panel, fields, position)
+    }
+  }
+}
+
+proof fn kind_in_panel(panel: Panel, fields: [Field], position: Position) {
+  require has_the_pieces(panel.shapes, panel.grid)
+    and has_the_runs(panel.collapsed_runs, panel.grid)
+  require every piece in panel.grid.pieces {
+    is_right_kind(piece.owner, piece.span, fields, position)
+  }
+
+  claim has_right_kind(panel, fields, position)
+
+  each_position_is_in_one_piece(panel.grid, position)
+  if panel.grid.pieces.first_where(each => each.span.start <= position < each.span.end)
+      is some(piece) {
+    prove every shape in panel.shapes {
+      if covers(shape.span, position) { shape.owner == piece.owner }
+    }
+  }
+}
+
+spec fn has_right_kind(panel: Panel, fields: [Field], position: Position) -> Bool {
+  (every shape in panel.shapes { is_right_kind(shape.owner, shape.span, fields, position) })
+    and every run in panel.collapsed_runs { is_right_kind(run.owner, run.span, fields, position) }
+}
+
+spec fn is_right_kind(owner: Owner, span: Span, fields: [Field], position: Position) -> Bool {
+  if covers(span, position) { (owner is :gap) == not is_used(position, fields) }
 }
 
 // A collapsed run that the caller gets back hides just as many rows as it says, and no field that
