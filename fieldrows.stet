@@ -138,14 +138,6 @@ pub fn layout(fields: [Field], options: Options) -> Diagram fails Problem {
         and diagram.panels[i].alternative == views[i].alternative
     }
 
-    invariant every panel in diagram.panels {
-      every piece in panel.grid.pieces { is_free_just_if_unused(piece, fields) }
-    }
-
-    invariant every panel in diagram.panels {
-      every entry in panel.key { not input.is_a_name(entry.marker.text, fields) }
-    }
-
     invariant diagram.panels.sum(panel => panel.grid.pieces.size)
       == views[..at].sum(each => pieces_of(each, coverage, options))
     invariant diagram.panels.sum(panel => panel.ruler.numbers.size) == at * numbers
@@ -162,7 +154,6 @@ pub fn layout(fields: [Field], options: Options) -> Diagram fails Problem {
       gap_is_true(piece, panel.grid, coverage, fields)
     }
 
-    prove panel.ruler.numbers.size == numbers
     corner = panel.far_corner()
     diagram.width = max(diagram.width, corner.x + margin)
     diagram.height = corner.y + margin

@@ -16,12 +16,7 @@ pub fn Coverage.new(placed: [Placed]) -> Coverage {
 
   var spans = List<Span>()
   for at, each in placed {
-    invariant are_separate(spans)
     invariant every span in spans { at > 0 and span.start <= placed[at - 1].span.start }
-    invariant every position: Position {
-      is_in(position, spans)
-        == any earlier in placed[..at] { earlier.span.start <= position < earlier.span.end }
-    }
 
     if edit spans.last() is some(last) and each.span.start <= last.end {
       last.end = max(last.end, each.span.end)

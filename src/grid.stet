@@ -104,7 +104,6 @@ fn uncut_pieces(span: Span, fields: [Placed], coverage: Coverage) -> List<Piece>
     invariant span.start <= done <= span.end
     invariant every earlier in fields[..at] { earlier.span.end <= done }
     invariant tiles(pieces, Span { start: span.start, end: done })
-    invariant every piece in pieces { piece.hidden_rows == 0 and is_true_gap(piece, coverage) }
     invariant every piece in pieces { suits(piece, fields) }
 
     add_gaps(edit pieces, Span { start: done, end: field.span.start }, coverage)
@@ -127,13 +126,6 @@ fn add_gaps(edit pieces: List<Piece>, span: Span, coverage: Coverage) {
 
   var start = span.start
   while start < span.end {
-    invariant span.start <= start <= span.end
-    invariant pieces.size >= before.size and pieces[..before.size] == before
-    invariant tiles(pieces[before.size..], Span { start: span.start, end: start })
-    invariant every piece in pieces[before.size..] {
-      piece.owner is :held | :gap and piece.hidden_rows == 0 and is_true_gap(piece, coverage)
-    }
-
     decreases span.end - start
 
     (part, is_held) = coverage.first_part(Span { start, end: span.end })

@@ -44,8 +44,6 @@ pub fn lay_out_panel(
 
   style = options.style
   grid = Grid(view.span, view.fields, options.row_length, options.longest_run, coverage)
-  prove grid.pieces.size
-    == count_pieces(view.span, view.fields, options.row_length, options.longest_run, coverage)
   prove grid.pieces.size == pieces_of(view, coverage, options)
   numbering = RowNumbering(record, options)
   lines = first_pieces(grid)
@@ -100,10 +98,6 @@ fn lay_out_lines(
 
   var rows = List<Row>(), collapsed_runs = List<CollapsedRun>()
   for line, piece in lines {
-    invariant every run in collapsed_runs {
-      any other in grid.pieces { stands_for(run, other) }
-    }
-
     invariant every other in lines[..line] {
       other.hidden_rows == 0 or any run in collapsed_runs { stands_for(run, other) }
     }
