@@ -1,7 +1,8 @@
 # Notes
 
 ## Open questions about the spec
-None.
+- **Should the limits count text too?** They don't, and each panel copies the names that it shows. So
+  a name of 1 MB that 30,000 panels repeat is within the limits, and needs 30 GB.
 
 ## Rules that must always hold
 The rules about positions hold in each panel.
@@ -26,8 +27,8 @@ The rules about positions hold in each panel.
 - Fields of different groups may not overlap, so one union can't be inside another. The caller has
   to list each combination as an alternative of one group.
 - A field of size 0 is refused, since it can't be drawn to scale. So is a negative offset.
-- A record with any other problem is refused for that, and not as `:too_large`. A diagram over the
-  limits is refused within a few seconds. The sentence for `:too_large` lists all three of its causes.
+- A diagram over the limits is refused within a few seconds, as `:too_large` unless the record has
+  another problem too. The sentence for `:too_large` lists all three of its causes.
 - A name is level if it can be, then upright, and only then in the key. Its row grows up to
   `max_row_height` to hold it, so rows may differ in height.
 - `Name.monospace`, the captions and the SVG take a tab as one space. They take any other control

@@ -84,8 +84,13 @@ These hold for every call of `layout` that returns or fails.
   its `shapes`. Both belong to the panel's field at that position, or are a gap if it has none.
 - Each of a panel's `collapsed_runs` is exactly as many whole rows as its `hidden_rows` says, and none
   of that panel's fields begins or ends in it. Every run that the grid collapses is among them.
+- A piece, a shape or a collapsed run is marked free only if no field of the record covers any of its
+  positions, and held only if each of them is covered. So no run hides a change between the two.
+- No marker in a key is the name of a field, counting A–Z as a–z.
+- A diagram that's returned is within both limits, on pieces and on ruler numbers.
 
-The proofs stop at these exact numbers. They say nothing of lengths, text or the SVG.
+The proofs stop at these exact numbers and the key's markers. They say nothing of lengths, other text
+or the SVG.
 
 ## What's only tested
 Besides examples, generated records vary the alternatives, names, direction, radix and every length
@@ -93,6 +98,10 @@ of the `Style`. They have up to 260 positions and 40 columns. Larger ones are ch
 each shape begins, the count of rows, and text that covers other text or leaves the diagram.
 - Position by position: the outlines, open edges, rows and bands, and which runs are collapsed.
 - Against every rectangle of its shape: where each name, marker or held gap's label goes, and how far its rows grow.
+- That consecutive held positions are one gap.
+- The order of the markers, and that the shapes and margin notes use those of the key.
+- That a diagram within the limits isn't refused for its counts. Generated records are tried against
+  limits of just their own size, and examples against the real ones.
 - The text and place of the ruler's numbers and ticks, the rows' numbers, the counts of hidden rows,
   the captions, the key and the margin notes.
 - That no text covers other text or leaves the diagram, and that `labels()` has all of it.
@@ -101,6 +110,8 @@ each shape begins, the count of rows, and text that covers other text or leaves 
 - That a caption or a `Name.monospace`, whatever its characters, has as many columns and lines in the
   SVG as were measured. No test renders it, so whether a real font fills that box isn't checked.
 
-That `layout` doesn't panic is only tested, and so is that `:too_large` is kept for a size that
-overflows. Nothing limits its memory. Which option a `:bad_option` names is tested on examples. If you
-make a `Grid` yourself, it checks at run time that your fields are in order and within its span.
+That `layout` doesn't panic is only tested, and so is that `:too_large` is kept for its three causes,
+and that a huge diagram is refused before it fills memory. The limits don't count text, and each panel
+has its own copy of the names that it shows. Which option a `:bad_option` names is tested on examples.
+If you make a `Grid` yourself, it checks at run time that your fields are in order and within its
+span. It has no limit on its pieces, and its gaps are all free unless you give it a `Coverage`.

@@ -14,6 +14,8 @@ pub data Limits { pieces: Size = 1_000_000, ruler_numbers: Size = 1_000_000 }
 pub fn Limits.check(self, views: [View], coverage: Coverage, options: Options) fails Problem {
   proved require every view in views { is_in_order(view) }
   claim succeeds or fails Problem(:too_large)
+
+  // This lets a caller's proof speak of the count.
   claim count_numbers(options) returns _
   claim succeeds
     == (count_numbers(options) * views.size <= @ruler_numbers
