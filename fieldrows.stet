@@ -2,7 +2,7 @@
 
 pub module
 
-import ./src/check { place_fields }
+import ./src/check
 import ./src/coverage as covered
 import ./src/diagram as output
 import ./src/field as input
@@ -14,6 +14,7 @@ import ./src/markers { choose_markers }
 import ./src/options as choices
 import ./src/panel { lay_out_panel }
 import ./src/problem
+import ./src/record { Record, is_valid, is_whole_record }
 import ./src/ruler { count_numbers }
 import ./src/shown
 import ./src/span as spans
@@ -116,15 +117,10 @@ pub fn layout(fields: [Field], options: Options) -> Diagram fails Problem {
       and result.panels.sum(panel => panel.ruler.numbers.size) <= 1_000_000
   }
 
-  bounds = options.check()
-  placed = place_fields(fields, bounds)
-  end = options.end else placed.map(each => each.span.end).max() else bounds.start
-  record = Span { start: bounds.start, end }
-  coverage = Coverage(placed)
-  prove every position: Position { coverage.has(position) == input.is_used(position, fields) }
+  record = Record(fields, options)
   limits = Limits {}
-  views = split_into_views(fields, placed, record, limits.pieces)
-  limits.check(views, coverage, options)
+  views = split_into_views(fields, record.placed, record.span, limits.pieces)
+  limits.check(views, record.coverage, options)
 
   spec numbers = count_numbers(options)
   markers = choose_markers(fields)
@@ -139,7 +135,7 @@ pub fn layout(fields: [Field], options: Options) -> Diagram fails Problem {
     }
 
     invariant diagram.panels.sum(panel => panel.grid.pieces.size)
-      == views[..at].sum(each => pieces_of(each, coverage, options))
+      == views[..at].sum(each => pieces_of(each, record.coverage, options))
     invariant diagram.panels.sum(panel => panel.ruler.numbers.size) == at * numbers
 
     space_above = if diagram.panels.is_empty() {
@@ -149,9 +145,9 @@ pub fn layout(fields: [Field], options: Options) -> Diagram fails Problem {
     }
 
     top = diagram.height + space_above
-    panel = lay_out_panel(view, fields, record, coverage, markers, options, top)
+    panel = lay_out_panel(view, record, markers, top)
     prove every piece in panel.grid.pieces { is_free_just_if_unused(piece, fields) } by {
-      gap_is_true(piece, panel.grid, coverage, fields)
+      gap_is_true(piece, panel.grid, record.coverage, fields)
     }
 
     corner = panel.far_corner()
@@ -166,23 +162,6 @@ pub fn layout(fields: [Field], options: Options) -> Diagram fails Problem {
 
 // Draws a diagram as an SVG picture. For another look or format, draw from the Diagram yourself.
 pub fn to_svg(diagram: Diagram, fonts: Fonts = Fonts {}) -> Text { svg.to_svg(diagram, fonts) }
-
-spec fn is_valid(fields: [Field], options: Options) -> Bool {
-  choices.are_valid(options) and input.none_clash(fields) and every field in fields {
-    input.is_drawable(field, options.start, options.end else (1 << 64))
-  }
-}
-
-// The span holds every field. It ends where the caller said, or else with the last field.
-spec fn is_whole_record(span: Span, fields: [Field], options: Options) -> Bool {
-  span.start == options.start
-    and (every field in fields { input.lies_in(field, span.start, span.end) })
-    and if options.end is some(end) {
-      span.end == end
-    } else {
-      span.end == span.start or any field in fields { field.offset + field.size == span.end }
-    }
-}
 
 spec fn is_true_to(panel: Panel, fields: [Field], options: Options) -> Bool {
   panel.grid.row_length == options.row_length

@@ -1,9 +1,8 @@
 // Lays out one panel.
 
 import ./check { are_apart }
-import ./coverage { Coverage }
 import ./diagram { CollapsedRun, Panel, Row, Shape, has_the_pieces, has_the_runs, stands_for }
-import ./field { Alternative, Field }
+import ./field { Alternative }
 import ./frame { Frame }
 import ./geometry { Edge, Point }
 import ./grid { Grid, Piece, count_pieces, is_true_gap, row_start }
@@ -12,50 +11,44 @@ import ./label { Label, small_label }
 import ./lettering { printable_lines }
 import ./limits { pieces_of }
 import ./naming { Naming, name_patches }
-import ./options { Direction, Options, Style }
+import ./options { Direction, Style }
 import ./patch { Patch, first_pieces, join_pieces }
+import ./record { Record }
 import ./rows { RowNumbering, collapsed_run, line_height }
 import ./ruler { count_numbers, lay_out_ruler, ruler_height, ruler_overhang }
-import ./span { Span }
 import ./views { View }
 
-// `top` is where the panel begins on the page, and `record` is the span of the whole diagram.
-pub fn lay_out_panel(
-  view: View,
-  fields: [Field],
-  record: Span,
-  coverage: Coverage,
-  markers: [Text],
-  options: Options,
-  top: F64,
-) -> Panel {
+// `top` is where the panel begins on the page.
+pub fn lay_out_panel(view: View, record: Record, markers: [Text], top: F64) -> Panel {
   // So a Grid's own test of its fields never fails here.
   proved require are_apart(view.fields)
   proved require every each in view.fields { view.span.contains(each.span) }
 
   claim result.grid.fields == view.fields and result.grid.span == view.span
-  claim result.grid.row_length == options.row_length and result.alternative == view.alternative
+  claim result.grid.row_length == record.options.row_length
+    and result.alternative == view.alternative
   claim has_the_runs(result.collapsed_runs, result.grid)
     and has_the_pieces(result.shapes, result.grid)
-  claim every piece in result.grid.pieces { is_true_gap(piece, coverage) }
+  claim every piece in result.grid.pieces { is_true_gap(piece, record.coverage) }
   claim every entry in result.key { markers.has(entry.marker.text) }
-  claim result.grid.pieces.size == pieces_of(view, coverage, options)
-  claim result.ruler.numbers.size == count_numbers(options)
+  claim result.grid.pieces.size == pieces_of(view, record.coverage, record.options)
+  claim result.ruler.numbers.size == count_numbers(record.options)
 
+  options = record.options
   style = options.style
-  grid = Grid(view.span, view.fields, options.row_length, options.longest_run, coverage)
-  prove grid.pieces.size == pieces_of(view, coverage, options)
-  numbering = RowNumbering(record, options)
+  grid = Grid(view.span, view.fields, options.row_length, options.longest_run, record.coverage)
+  prove grid.pieces.size == pieces_of(view, record.coverage, options)
+  numbering = RowNumbering(record.span, options)
   lines = first_pieces(grid)
   patches = join_pieces(grid, options.direction)
-  naming = name_patches(patches, fields, markers, options)
+  naming = name_patches(patches, record.fields, markers, options)
   var heights = lines.map(piece => line_height(piece, style))
   for found in naming.fits {
     if found is some(fit) { fit.grow(edit heights) }
   }
 
   left = style.padding + max(numbering.room_on_left(), ruler_overhang(options))
-  captions = lay_out_captions(view.alternatives(fields), style, Point { x: left, y: top })
+  captions = lay_out_captions(view.alternatives(record.fields), style, Point { x: left, y: top })
   corner = Point { x: left, y: (captions.last()?.box.bottom() else top) + ruler_height(style) }
   frame = Frame(corner, style.row_width, grid.row_length, heights)
 
@@ -79,7 +72,7 @@ pub fn lay_out_panel(
     rows,
     collapsed_runs,
     shapes,
-    key: lay_out_key(naming.keyed, fields, markers, numbering, style, key_corner),
+    key: lay_out_key(naming.keyed, record.fields, markers, numbering, style, key_corner),
   }
 }
 
