@@ -9,17 +9,16 @@ import ./src/field as input
 import ./src/geometry
 import ./src/grid as grids
 import ./src/label
-import ./src/limits { Limits, pieces_of }
+import ./src/limits { Limits }
 import ./src/markers { choose_markers }
 import ./src/options as choices
-import ./src/panel { lay_out_panel }
+import ./src/panel { lay_out_panel, left_margin }
 import ./src/problem
 import ./src/record { Record, is_valid, is_whole_record }
-import ./src/ruler { count_numbers }
 import ./src/shown
 import ./src/span as spans
 import ./src/svg
-import ./src/views { split_into_views }
+import ./src/views { View }
 
 // What goes in.
 pub type Field = input.Field
@@ -117,51 +116,34 @@ pub fn layout(fields: [Field], options: Options) -> Diagram fails Problem {
       and result.panels.sum(panel => panel.ruler.numbers.size) <= 1_000_000
   }
 
-  record = Record(fields, options)
-  limits = Limits {}
-  views = split_into_views(fields, record.placed, record.span, limits.pieces)
-  limits.check(views, record.coverage, options)
+  records: List<Record> = [Record(fields, options)]
+  views = Limits {}.split(records)
+  markers = choose_markers(records)
 
-  spec numbers = count_numbers(options)
-  markers = choose_markers(fields)
-  margin = options.style.padding
+  // All of the panels' rows begin here.
+  left = records.map(record => left_margin(record)).max() else panic("there's a record")
   var diagram = Diagram { width: 0.0, height: 0.0, panels: [] }
-  for at, view in views {
-    invariant diagram.panels.size == at
-    invariant every i in 0..at {
-      diagram.panels[i].grid.fields == views[i].fields
-        and diagram.panels[i].grid.span == views[i].span
-        and diagram.panels[i].alternative == views[i].alternative
-    }
-
-    invariant diagram.panels.sum(panel => panel.grid.pieces.size)
-      == views[..at].sum(each => pieces_of(each, record.coverage, options))
-    invariant diagram.panels.sum(panel => panel.ruler.numbers.size) == at * numbers
-
-    space_above = if diagram.panels.is_empty() {
-      margin
-    } else {
-      options.style.padded(options.style.char_height)
-    }
-
-    top = diagram.height + space_above
-    panel = lay_out_panel(view, record, markers, top)
-    prove every piece in panel.grid.pieces { is_free_just_if_unused(piece, fields) } by {
-      gap_is_true(piece, panel.grid, record.coverage, fields)
-    }
-
-    corner = panel.far_corner()
-    diagram.width = max(diagram.width, corner.x + margin)
-    diagram.height = corner.y + margin
-    diagram.panels.push(panel)
-  }
-
+  for at, record in records { add_panels(edit diagram, record, views[at], markers, left) }
   if not diagram.width.is_finite() or not diagram.height.is_finite() { fail :too_large }
   diagram
 }
 
 // Draws a diagram as an SVG picture. For another look or format, draw from the Diagram yourself.
 pub fn to_svg(diagram: Diagram, fonts: Fonts = Fonts {}) -> Text { svg.to_svg(diagram, fonts) }
+
+// Lays out a panel for each of a record's views, below those that the diagram has.
+fn add_panels(edit diagram: Diagram, record: Record, views: [View], markers: [Text], left: F64) {
+  style = record.options.style
+  margin = style.padding
+  for view in views {
+    space_above = if diagram.panels.is_empty() { margin } else { style.padded(style.char_height) }
+    panel = lay_out_panel(view, record, markers, Point { x: left, y: diagram.height + space_above })
+    corner = panel.far_corner()
+    diagram.width = max(diagram.width, corner.x + margin)
+    diagram.height = corner.y + margin
+    diagram.panels.push(panel)
+  }
+}
 
 spec fn is_true_to(panel: Panel, fields: [Field], options: Options) -> Bool {
   panel.grid.row_length == options.row_length

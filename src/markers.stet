@@ -1,25 +1,34 @@
 // Chooses the letters that stand for the names in a key.
 
-import ./field { Field, is_a_name }
+import ./field { is_a_name }
+import ./record { Record }
 
-// Returns the markers that each panel's key uses in turn. There's one for each field, so no key
-// runs out. One that's a field's name is skipped, since it would seem to stand for that field.
-pub fn choose_markers(fields: [Field]) -> List<Text> {
-  claim result.size == fields.size
-  claim every marker in result { not is_a_name(marker, fields) }
+// Returns the markers that each panel's key uses in turn. There's one for each field of the largest
+// record, so no key runs out. One that's a field's name is skipped, since it would seem to stand
+// for that field.
+pub fn choose_markers(records: [Record]) -> List<Text> {
+  claim every record in records { result.size >= record.fields.size }
+  claim every marker in result {
+    every record in records { not is_a_name(marker, record.fields) }
+  }
 
-  var markers = List<Text>(), tried = 0, size = 1, names = names_of_size(1, fields)
-  while markers.size < fields.size {
-    invariant every field in fields {
-      field.name.text.size != size or names.has(field.name.text.lower_ascii())
+  needed = records.map(record => record.fields.size).max() else 0
+  var markers = List<Text>(), tried = 0, size = 1, names = names_of_size(1, records)
+  while markers.size < needed {
+    invariant every record in records {
+      every field in record.fields {
+        field.name.text.size != size or names.has(field.name.text.lower_ascii())
+      }
     }
 
-    invariant every marker in markers { not is_a_name(marker, fields) }
+    invariant every marker in markers {
+      every record in records { not is_a_name(marker, record.fields) }
+    }
 
     marker = letters(tried)
     if marker.size != size {
       size = marker.size
-      names = names_of_size(size, fields)
+      names = names_of_size(size, records)
     }
 
     if not names.has(marker) { markers.push(marker) }
@@ -31,10 +40,12 @@ pub fn choose_markers(fields: [Field]) -> List<Text> {
 
 // Most names are longer than any marker, so it's much quicker to gather only those that could
 // match.
-fn names_of_size(size: Int, fields: [Field]) -> Set<Text> {
+fn names_of_size(size: Int, records: [Record]) -> Set<Text> {
   var names = Set<Text>()
-  for field in fields {
-    if field.name.text.size == size { names.add(field.name.text.lower_ascii()) }
+  for record in records {
+    for field in record.fields {
+      if field.name.text.size == size { names.add(field.name.text.lower_ascii()) }
+    }
   }
 
   names

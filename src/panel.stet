@@ -18,8 +18,14 @@ import ./rows { RowNumbering, collapsed_run, line_height }
 import ./ruler { count_numbers, lay_out_ruler, ruler_height, ruler_overhang }
 import ./views { View }
 
-// `top` is where the panel begins on the page.
-pub fn lay_out_panel(view: View, record: Record, markers: [Text], top: F64) -> Panel {
+// Returns the room that a record's numbers need to the left of its rows.
+pub fn left_margin(record: Record) -> F64 {
+  numbers = RowNumbering(record.span, record.options).room_on_left()
+  record.options.style.padding + max(numbers, ruler_overhang(record.options))
+}
+
+// `origin` has the left edge of the panel's rows, and the top of its first line of text.
+pub fn lay_out_panel(view: View, record: Record, markers: [Text], origin: Point) -> Panel {
   // So a Grid's own test of its fields never fails here.
   proved require are_apart(view.fields)
   proved require every each in view.fields { view.span.contains(each.span) }
@@ -47,9 +53,9 @@ pub fn lay_out_panel(view: View, record: Record, markers: [Text], top: F64) -> P
     if found is some(fit) { fit.grow(edit heights) }
   }
 
-  left = style.padding + max(numbering.room_on_left(), ruler_overhang(options))
-  captions = lay_out_captions(view.alternatives(record.fields), style, Point { x: left, y: top })
-  corner = Point { x: left, y: (captions.last()?.box.bottom() else top) + ruler_height(style) }
+  left = origin.x
+  captions = lay_out_captions(view.alternatives(record.fields), style, origin)
+  corner = Point { x: left, y: (captions.last()?.box.bottom() else origin.y) + ruler_height(style) }
   frame = Frame(corner, style.row_width, grid.row_length, heights)
 
   (rows, collapsed_runs) = lay_out_lines(grid, lines, frame, numbering, naming, style)
