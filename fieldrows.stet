@@ -4,6 +4,7 @@ pub module
 
 import ./src/check
 import ./src/coverage as covered
+import ./src/detail as parts
 import ./src/diagram as output
 import ./src/field as input
 import ./src/geometry
@@ -11,6 +12,7 @@ import ./src/grid as grids
 import ./src/label
 import ./src/limits { Limits }
 import ./src/markers { choose_markers }
+import ./src/nesting { check_records }
 import ./src/options as choices
 import ./src/panel { lay_out_panel, left_margin }
 import ./src/problem
@@ -24,6 +26,8 @@ import ./src/views { View }
 pub type Field = input.Field
 pub type Name = input.Name
 pub type Alternative = input.Alternative
+pub type Opening = input.Opening
+pub type Detail = parts.Detail
 pub type Options = choices.Options
 pub type Direction = choices.Direction
 pub type Radix = choices.Radix
@@ -55,9 +59,11 @@ pub type Edge = geometry.Edge
 pub type Box = geometry.Box
 pub type Problem = problem.Problem
 pub type FieldId = problem.FieldId
+pub type DetailId = problem.DetailId
 
-// Lays out a record. Its fields may be in any order, and the result knows each by its index here.
-pub fn layout(fields: [Field], options: Options) -> Diagram fails Problem {
+// Lays out a record, and below it the details that its fields open into. Fields may be in any
+// order. The result knows each field and each detail by its index in the list that it was given in.
+pub fn layout(fields: [Field], options: Options, details: [Detail] = []) -> Diagram fails Problem {
   spec limit = options.end else (1 << 64)
 
   // A valid record is refused only if its picture is too large, and any other is always refused.
@@ -116,7 +122,7 @@ pub fn layout(fields: [Field], options: Options) -> Diagram fails Problem {
       and result.panels.sum(panel => panel.ruler.numbers.size) <= 1_000_000
   }
 
-  records: List<Record> = [Record(fields, options)]
+  records = check_records(fields, options, details)
   views = Limits {}.split(records)
   markers = choose_markers(records)
 

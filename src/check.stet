@@ -2,14 +2,16 @@
 
 import ./field { Alternative, Field, clash, is_drawable, none_clash }
 import ./geometry { is_length }
-import ./problem { FieldId, Problem, blames_fairly }
+import ./problem { DetailId, FieldId, Problem, blames_fairly }
 import ./span { Span }
 
 // A field that has been checked. `field` is its index in the caller's list.
 pub data Placed { field: Size, span: Span } where span.start < span.end
 
-// Returns where each field is, in order of their offsets. They all have to lie within `bounds`.
-pub fn place_fields(fields: [Field], bounds: Span) -> List<Placed> fails Problem {
+// Returns where each field is, in order of their offsets. They all have to lie within `bounds`. A
+// refusal says that they're in `detail`.
+pub fn place_fields(fields: [Field], bounds: Span, detail: DetailId? = none) -> List<Placed>
+    fails Problem {
   claim succeeds
     == (none_clash(fields)
       and every field in fields { is_drawable(field, bounds.start, bounds.end) })
@@ -24,13 +26,13 @@ pub fn place_fields(fields: [Field], bounds: Span) -> List<Placed> fails Problem
   for index, field in fields {
     invariant placed.size == index
 
-    placed.push(place(index, field, bounds))
+    placed.push(place(index, field, bounds, detail))
   }
 
   placed.sort_by(each => each.span.start)
 
   if find_clash(fields, placed) is some((earlier, later)) {
-    fail :overlap(id_of(earlier, fields[earlier]), id_of(later, fields[later]))
+    fail :overlap(id_of(earlier, fields[earlier], detail), id_of(later, fields[later], detail))
   }
 
   placed
@@ -100,20 +102,22 @@ fn may_overlap(first: Alternative?, second: Alternative?) -> Bool {
   first is some(a) and second is some(b) and a.group == b.group and a.name != b.name
 }
 
-fn place(index: Size, field: Field, bounds: Span) -> Placed fails Problem {
-  if field.size < 1 { fail :no_size(id_of(index, field)) }
+fn place(index: Size, field: Field, bounds: Span, detail: DetailId?) -> Placed fails Problem {
+  if field.size < 1 { fail :no_size(id_of(index, field, detail)) }
   if not bounds.has(field.offset) or field.size > bounds.end - field.offset {
-    fail :outside(id_of(index, field))
+    fail :outside(id_of(index, field, detail))
   }
 
   if not is_length(field.name.width) or not is_length(field.name.height) {
-    fail :bad_name(id_of(index, field))
+    fail :bad_name(id_of(index, field, detail))
   }
 
   Placed { field: index, span: Span { start: field.offset, end: field.offset + field.size } }
 }
 
-fn id_of(index: Size, field: Field) -> FieldId { FieldId { index, name: field.name.text } }
+pub fn id_of(index: Size, field: Field, detail: DetailId?) -> FieldId {
+  FieldId { index, name: field.name.text, detail }
+}
 
 // Every field is there once, in order of their offsets.
 pub spec fn is_placement(placed: [Placed], fields: [Field]) -> Bool {

@@ -7,13 +7,22 @@ import ./label { Label }
 import ./span { Position, Span }
 
 // The first panel shows the whole record, with the first alternative of each group. Below it, each
-// of the other alternatives has a panel of its own.
+// of the other alternatives has a panel of its own. Then each detail has its panels in the same
+// way.
 pub data Diagram { width: F64, height: F64, panels: List<Panel> }
 
 // Some rows under a ruler.
 pub data Panel {
-  // The alternative that this panel is here to show. It's none for the first panel.
+  // The index of the detail that this panel belongs to, which is one less than its number. The
+  // panel's fields and positions are that detail's. It's none for the record's own panels.
+  detail: Size? = none,
+
+  // The alternative that this panel is here to show. It's none for the first panel of the record or
+  // of a detail.
   alternative: Alternative?,
+
+  // Above any captions, the detail's number and title.
+  heading: Label? = none,
 
   // Above the ruler, a line for each alternative that's drawn in this panel.
   captions: List<Label>,
@@ -36,7 +45,8 @@ pub data Panel {
 
 // Returns all of the panel's text.
 pub fn Panel.labels(self) -> List<Label> {
-  @captions
+  [@heading].filter_map(heading => heading)
+    + @captions
     + @ruler.numbers.map(number => number.label)
     + @shapes.filter_map(shape => shape.label)
     + @key.flat_map(entry => [entry.marker, entry.positions, entry.name])

@@ -18,8 +18,17 @@ pub fn Name.monospace(text: Str, font_size: F64 = 12.0) -> Name {
 // fields may overlap only if they're in different alternatives of the same group.
 pub data Alternative { group: Text, name: Text }
 
+// Says that a field is made of the detail with this title.
+pub data Opening { title: Text }
+
 // A field takes up `size` positions, from `offset` on.
-pub data Field { name: Name, offset: i128, size: i128, alternative: Alternative? = none }
+pub data Field {
+  name: Name,
+  offset: i128,
+  size: i128,
+  alternative: Alternative? = none,
+  opens_into: Opening? = none,
+}
 
 // Two fields share a position, and weren't declared as alternatives of each other.
 pub spec fn clash(first: Field, second: Field) -> Bool {

@@ -54,8 +54,11 @@ pub fn lay_out_panel(view: View, record: Record, markers: [Text], origin: Point)
   }
 
   left = origin.x
-  captions = lay_out_captions(view.alternatives(record.fields), style, origin)
-  corner = Point { x: left, y: (captions.last()?.box.bottom() else origin.y) + ruler_height(style) }
+  heading = record.detail.map(id => top_line("Detail {id.index + 1}: {id.title}", 0, style, origin))
+  first_caption = if heading is none { 0 } else { 1 }
+  captions = lay_out_captions(view.alternatives(record.fields), first_caption, style, origin)
+  ruler_top = captions.last()?.box.bottom() else heading?.box.bottom() else origin.y
+  corner = Point { x: left, y: ruler_top + ruler_height(style) }
   frame = Frame(corner, style.row_width, grid.row_length, heights)
 
   (rows, collapsed_runs) = lay_out_lines(grid, lines, frame, numbering, naming, style)
@@ -70,7 +73,9 @@ pub fn lay_out_panel(view: View, record: Record, markers: [Text], origin: Point)
   key_corner = Point { x: left, y: frame.bounds().bottom() + style.padded(0.0) }
 
   Panel {
+    detail: record.detail?.index,
     alternative: view.alternative,
+    heading,
     captions,
     grid,
     bounds: frame.bounds(),
@@ -112,12 +117,21 @@ fn lay_out_lines(
   (rows, collapsed_runs)
 }
 
-fn lay_out_captions(alternatives: [Alternative], style: Style, corner: Point) -> List<Label> {
+fn lay_out_captions(
+  alternatives: [Alternative],
+  first_line: Size,
+  style: Style,
+  corner: Point,
+) -> List<Label> {
   List.filled_by(alternatives.size, at => {
-    middle = corner.y + (F64(at) + 0.5) * (style.char_height + style.padding)
-    text = printable_lines("{alternatives[at].group}: {alternatives[at].name}").join(" ")
-    small_label(text, style).starting_at(corner.x, middle)
+    top_line("{alternatives[at].group}: {alternatives[at].name}", first_line + at, style, corner)
   })
+}
+
+// Lays out a heading or a caption, as one of the lines above the ruler.
+fn top_line(text: Str, line: Size, style: Style, corner: Point) -> Label {
+  middle = corner.y + (F64(line) + 0.5) * (style.char_height + style.padding)
+  small_label(printable_lines(text).join(" "), style).starting_at(corner.x, middle)
 }
 
 // Of a field's two patches, the first is open at the end of its row, and the second at the start.

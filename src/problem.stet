@@ -3,11 +3,23 @@
 import ./field { Field, clash, is_measured, lies_in }
 import ./limits { Limits }
 
-// Says which field a problem is about. The index is its place in the caller's list.
-pub data FieldId { index: Int, name: Text }
+// Says which detail a problem is about. The index is its place in the caller's list, and it prints
+// with its number, which is one more.
+pub data DetailId { index: Size, title: Text }
+
+DetailId is Shown {
+  fn text(self) -> Text { "detail {@index + 1} ({@title})" }
+}
+
+// Says which field a problem is about. The index is its place among the fields of its detail, or of
+// the record if `detail` is none.
+pub data FieldId { index: Int, name: Text, detail: DetailId? = none }
 
 FieldId is Shown {
-  fn text(self) -> Text { "field {@index} ({@name})" }
+  fn text(self) -> Text {
+    field = "field {@index} ({@name})"
+    if @detail is some(detail) { "{field} of {detail}" } else { field }
+  }
 }
 
 // Why a record can't be drawn.
@@ -17,16 +29,24 @@ pub type Problem =
   | bad_name(FieldId)
   | overlap(FieldId, FieldId)
   | bad_option(name: Text, expected: Text)
+  | bad_detail_option(detail: DetailId, name: Text, expected: Text)
+  | same_title(DetailId, DetailId)
+  | unknown_title(field: FieldId, title: Text)
   | too_large
 
 Problem is Shown {
   fn text(self) -> Text {
     match self {
       :no_size(field) => "{field} needs a size of at least 1"
-      :outside(field) => "{field} reaches outside the record"
+      :outside(field) if field.detail is none => "{field} reaches outside the record"
+      :outside(field) => "{field} reaches outside that detail"
       :bad_name(field) => "{field} needs a name whose width and height are finite and not negative"
       :overlap(first, second) => "{first} overlaps {second}, and they aren't alternatives"
       :bad_option(name, expected) => "the option {name} has to be {expected}"
+      :bad_detail_option(detail, name, expected) =>
+        "the option {name} of {detail} has to be {expected}"
+      :same_title(first, second) => "{first} and {second} have the same title"
+      :unknown_title(field, title) => "{field} opens into \"{title}\", but no detail has that title"
       :too_large => {
         limits = Limits {}
         pieces = "more than {limits.pieces.with_commas()} pieces"
@@ -47,7 +67,7 @@ pub spec fn blames_fairly(problem: Problem, fields: [Field], start: i128, end: i
       and is_id(b, fields)
       and a.index != b.index
       and clash(fields[a.index], fields[b.index])
-    :bad_option(_, _) | :too_large => true
+    else => true
   }
 }
 

@@ -1,25 +1,39 @@
 // Checks a record, and keeps what all of its panels are drawn from.
 
-import ./check { Placed, is_placement, place_fields }
+import ./check { Placed, id_of, is_placement, place_fields }
 import ./coverage { Coverage }
 import ./field { Field, is_drawable, is_used, lies_in, none_clash }
 import ./options { Options, are_valid }
-import ./problem { Problem, blames_fairly }
+import ./problem { DetailId, Problem, blames_fairly }
 import ./span { Position, Span }
 
-// A record that has been checked. `placed` has its fields in order of their offsets.
+// The index of the detail that has each title.
+pub type Titles = Map<Text, Size>
+
+// The caller's record or one of its details, once it has been checked by itself. `placed` has its
+// fields in order of their offsets.
 pub type Record {
+  pub readonly detail: DetailId?,
   pub readonly fields: [Field],
   pub readonly options: Options,
   pub readonly span: Span,
   pub readonly placed: List<Placed>,
   pub readonly coverage: Coverage,
+
+  // For each field, the index of the detail that it opens into.
+  pub readonly targets: List<Size?>,
 }
   claim is_valid(@fields, @options) and is_whole_record(@span, @fields, @options)
   claim is_placement(@placed, @fields)
   claim every position: Position { @coverage.has(position) == is_used(position, @fields) }
 
-pub fn Record.new(fields: [Field], options: Options) -> Record fails Problem {
+pub fn Record.new(
+  fields: [Field],
+  options: Options,
+  take detail: DetailId?,
+  titles: Titles,
+) -> Record fails Problem {
+  from fields
   claim succeeds == is_valid(fields, options)
   claim if succeeds {
     identical(result.fields, fields) and identical(result.options, options)
@@ -32,11 +46,23 @@ pub fn Record.new(fields: [Field], options: Options) -> Record fails Problem {
 
   claim (fails Problem(:bad_option(_, _))) == not are_valid(options)
 
-  bounds = options.check()
-  placed = place_fields(fields, bounds)
+  bounds = options.check() catch :bad_option(name, expected) {
+    if detail is some(id) { fail :bad_detail_option(id, name, expected) }
+    fail :bad_option(name, expected)
+  }
+
+  placed = place_fields(fields, bounds, detail)
   end = options.end else placed.map(each => each.span.end).max() else bounds.start
   coverage = Coverage(placed)
-  Record { fields, options, span: Span { start: bounds.start, end }, placed, coverage }
+  targets = List.filled_by(fields.size, index => find_target(index, fields[index], detail, titles))
+  span = Span { start: bounds.start, end }
+  Record { detail, fields, options, span, placed, coverage, targets }
+}
+
+fn find_target(index: Size, field: Field, detail: DetailId?, titles: Titles) -> Size?
+    fails Problem {
+  opening = try field.opens_into
+  titles.get(opening.title) else fail :unknown_title(id_of(index, field, detail), opening.title)
 }
 
 pub spec fn is_valid(fields: [Field], options: Options) -> Bool {

@@ -8,6 +8,7 @@ pub const hair = 0.000001
 // Finds a panel's text without `labels()`, which could leave some out.
 pub fn every_label(panel: Panel) -> List<Label> {
   var found = copy panel.captions
+  if panel.heading is some(heading) { found.push(heading) }
   for number in panel.ruler.numbers { found.push(number.label) }
   for run in panel.collapsed_runs { found.push(run.label) }
   for entry in panel.key { found.extend([entry.marker, entry.positions, entry.name]) }

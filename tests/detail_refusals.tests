@@ -1,0 +1,60 @@
+import fieldrows { Detail, Field, Name, Options, Style, layout }
+import ./nested { detail, field, into_a, opening, peripherals }
+
+fn message(details: [Detail]) -> Text {
+  _ = into_a(details) catch problem { return "{problem}" }
+  "accepted"
+}
+
+fn plain_a() -> Detail { detail("A", [field("p", 0, 4)]) }
+
+expect into_a([plain_a()]).panels.size == 2
+
+test "a title has to be a detail's" {
+  details = [detail("A", [opening("p", 0, 4, "Z")])]
+  expect into_a(details) fails :unknown_title(_, "Z")
+  expect message(details)
+    == "field 0 (p) of detail 1 (A) opens into \"Z\", but no detail has that title"
+  expect message([]) == "field 0 (f) opens into \"A\", but no detail has that title"
+  expect into_a([detail(each("a", "A "), [field("p", 0, 4)])]) fails :unknown_title(_, "A")
+}
+
+test "two details can't have the same title" {
+  expect into_a([plain_a(), plain_a()]) fails :same_title(_, _)
+  expect message([plain_a(), plain_a()]) == "detail 1 (A) and detail 2 (A) have the same title"
+}
+
+test "a detail's fields may not overlap" {
+  details = [detail("A", [field("p", 0, 4), field("q", 2, 2)])]
+  expect into_a(details) fails :overlap(_, _)
+  expect message(details)
+    == "field 0 (p) of detail 1 (A) overlaps field 1 (q) of detail 1 (A), and they aren't alternatives"
+}
+
+test "a detail's fields have to be inside it" {
+  expect peripherals(0) fails :outside(id) and "{id}" == "field 0 (TIM2) of detail 1 (APB1 bus)"
+  expect message([Detail { ..plain_a(), start: 1, end: 5 }])
+    == "field 0 (p) of detail 1 (A) reaches outside that detail"
+}
+
+test "a detail's fields need a size and a measured name" {
+  expect message([detail("A", [field("p", 0, 4), field("q", 0, 0)])])
+    == "field 1 (q) of detail 1 (A) needs a size of at least 1"
+  unmeasured = Field { name: Name { text: "p", width: -1.0, height: 1.0 }, offset: 0, size: 4 }
+  expect into_a([detail("A", [unmeasured])]) fails :bad_name(id) and id.detail?.title == "A"
+}
+
+test "a detail's bad option is refused with its title, and a bad style is the record's" {
+  expect message([Detail { ..plain_a(), row_length: 0 }])
+    == "the option row_length of detail 1 (A) has to be at least 1"
+  expect into_a([Detail { ..plain_a(), longest_run: 1 }]) fails :bad_detail_option(
+    _,
+    "longest_run",
+    _,
+  )
+  expect into_a([Detail { ..plain_a(), start: -1 }]) fails :bad_detail_option(_, "start", _)
+  expect into_a([Detail { ..plain_a(), end: -1 }]) fails :bad_detail_option(_, "end", _)
+
+  options = Options { row_length: 4, style: Style { padding: -1.0 } }
+  expect layout([opening("f", 0, 4, "A")], options, [plain_a()]) fails :bad_option("padding", _)
+}

@@ -1,0 +1,66 @@
+import fieldrows { Detail, Options, Panel, layout, to_svg }
+import ./nested {
+  boot_sector, chs, detail, field, opening, partition_entry, peripherals, union_in_a_union,
+}
+
+fn row_numbers(panel: Panel) -> List<Text> { panel.rows.map(row => row.label.text) }
+
+fn stretches(panel: Panel) -> Text {
+  panel.shapes.map(shape => "{shape.owner} {shape.span.start}–{shape.span.end - 1}").join(", ")
+}
+
+test "each detail is drawn once below the record, with its own options" {
+  diagram = boot_sector([partition_entry(), chs()])
+  [record, entry, address] = diagram.panels else panic("there should be three panels")
+  expect diagram.panels.map(panel => panel.detail) == [none, 0, 1]
+  expect record.heading is none
+  expect entry.heading?.text == "Detail 1: Partition entry"
+  expect address.heading?.text == "Detail 2: CHS"
+  expect diagram.panels.all(panel => panel.bounds.x == record.bounds.x)
+  expect entry.ruler.numbers.last()?.label.text == "15" and row_numbers(entry) == ["0"]
+  expect row_numbers(address) == ["0", "8", "16"]
+  expect address.shapes[1].outline.any(corner => corner.x == address.bounds.right())
+  expect to_svg(diagram).contains(">Detail 2: CHS<")
+}
+
+test "details are numbered as they're listed" {
+  panels = boot_sector([chs(), partition_entry()]).panels
+  expect panels.filter_map(panel => panel.heading?.text)
+    == ["Detail 1: CHS", "Detail 2: Partition entry"]
+  expect panels[1..].map(panel => panel.rows.size) == [3, 1]
+}
+
+test "a union can be inside a union" {
+  panels = union_in_a_union().panels
+  expect panels.map(panel => stretches(panel))
+    == ["field(0) 0–7", "field(1) 0–7", "field(0) 0–1, held 2–5, gap 6–7", "field(1) 0–5"]
+  expect panels.flat_map(panel => panel.captions.map(caption => caption.text))
+    == ["u: raw", "u: packet", "u: short", "u: long"]
+  for panel in panels[2..] {
+    heading = panel.heading else panic("no heading")
+    expect heading.text == "Detail 1: Body" and heading.font is :small
+    expect heading.box.bottom() < panel.captions[0].box.y
+  }
+}
+
+test "a detail keeps its own addresses" {
+  panel = peripherals(0x4000_0000).panels[1]
+  expect row_numbers(panel) == ["0x40000000", "0x40000400", "0x40007c00"]
+  expect panel.collapsed_runs.map(run => (run.owner, run.hidden_rows)) == [(:gap, 29)]
+}
+
+test "the record's rows make room for a detail's longer numbers" {
+  far = Detail { ..detail("A", []), start: 1 << 60, end: (1 << 60) + 4 }
+  panels = layout([opening("f", 0, 4, "A")], Options { row_length: 4 }, [far]).panels
+  expect panels[1].rows[0].label.box.x == 3.0 and panels[0].bounds.x == panels[1].bounds.x
+}
+
+test "a heading is one line, and the diagram grows to hold it" {
+  title = "<b>\t\u{0}\n" + "x".repeat(200)
+  parts = detail(title, [field("p", 0, 4)])
+  diagram = layout([opening("f", 0, 4, title)], Options { row_length: 4 }, [parts])
+  heading = diagram.panels[1].heading else panic("no heading")
+  expect heading.text == "Detail 1: <b> \u{fffd} " + "x".repeat(200)
+  expect heading.box.width == 216.0 * 6.0 and heading.box.right() < diagram.width
+  expect not to_svg(diagram).contains("<b>")
+}
