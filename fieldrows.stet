@@ -60,6 +60,7 @@ pub type Box = geometry.Box
 pub type Problem = problem.Problem
 pub type FieldId = problem.FieldId
 pub type DetailId = problem.DetailId
+pub type Misfit = problem.Misfit
 
 // Lays out a record, and below it the details that its fields open into. Fields may be in any
 // order. The result knows each field and each detail by its index in the list that it was given in.

@@ -18,8 +18,9 @@ pub fn Name.monospace(text: Str, font_size: F64 = 12.0) -> Name {
 // fields may overlap only if they're in different alternatives of the same group.
 pub data Alternative { group: Text, name: Text }
 
-// Says that a field is made of the detail with this title.
-pub data Opening { title: Text }
+// Says that a field is filled by `count` copies of the detail with this title. `scale` is how many
+// of the detail's positions make one of the field's, so 8 opens bytes into bits.
+pub data Opening { title: Text, scale: i128 = 1, count: i128 = 1 }
 
 // A field takes up `size` positions, from `offset` on.
 pub data Field {

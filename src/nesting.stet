@@ -1,9 +1,11 @@
 // Checks a record and its details, each by itself and then as a whole.
 
+import big { Integer }
+import ./check { id_of }
 import ./detail { Detail }
 import ./field { Field }
 import ./options { Options }
-import ./problem { DetailId, Problem }
+import ./problem { DetailId, Misfit, Problem }
 import ./record { Record, Titles }
 
 // Returns the record and then its details, so that each detail's place is its number.
@@ -13,10 +15,11 @@ pub fn check_records(fields: [Field], options: Options, details: [Detail]) -> Li
   var records: List<Record> = [Record(fields, options, none, titles)]
   for index, detail in details {
     records.push(
-      Record(detail.fields, detail.options(options.style), id_of(index, details), titles)
+      Record(detail.fields, detail.options(options.style), detail_id(index, details), titles)
     )
   }
 
+  for record in records { check_filled(record, records, details) }
   records
 }
 
@@ -24,7 +27,7 @@ fn index_titles(details: [Detail]) -> Titles fails Problem {
   var titles = Titles()
   for index, detail in details {
     if titles.get(detail.title) is some(first) {
-      fail :same_title(id_of(first, details), id_of(index, details))
+      fail :same_title(detail_id(first, details), detail_id(index, details))
     }
 
     titles[detail.title] = index
@@ -33,6 +36,28 @@ fn index_titles(details: [Detail]) -> Titles fails Problem {
   titles
 }
 
-fn id_of(index: Size, details: [Detail]) -> DetailId {
+// Refuses a field of this record that its detail doesn't fill exactly.
+fn check_filled(record: Record, records: [Record], details: [Detail]) fails Problem {
+  for index, field in record.fields {
+    opening = field.opens_into else continue
+    target = record.targets[index] else panic("a field that opens has a target")
+    length = records[target + 1].span.size()
+    if product(field.size, opening.scale) != product(opening.count, length) {
+      fail :misfit(Misfit {
+        field: id_of(index, field, record.detail),
+        detail: detail_id(target, details),
+        size: field.size,
+        scale: opening.scale,
+        count: opening.count,
+        length,
+      })
+    }
+  }
+}
+
+// A size may be 2^64, so this needn't fit in an i128.
+fn product(a: i128, b: i128) -> Integer { Integer.from_i128(a).mul(Integer.from_i128(b)) }
+
+fn detail_id(index: Size, details: [Detail]) -> DetailId {
   DetailId { index, title: details[index].title }
 }

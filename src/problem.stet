@@ -22,6 +22,24 @@ FieldId is Shown {
   }
 }
 
+// A field's size × scale isn't its count × its detail's length.
+pub data Misfit {
+  field: FieldId,
+  detail: DetailId,
+  size: i128,
+  scale: i128,
+  count: i128,
+  length: i128,
+}
+
+Misfit is Shown {
+  fn text(self) -> Text {
+    room = "size {@size} × scale {@scale}"
+    parts = "count {@count} × the detail's length {@length}"
+    "{@field} isn't exactly filled by {@detail}: {room} isn't {parts}"
+  }
+}
+
 // Why a record can't be drawn.
 pub type Problem =
   | no_size(FieldId)
@@ -32,6 +50,8 @@ pub type Problem =
   | bad_detail_option(detail: DetailId, name: Text, expected: Text)
   | same_title(DetailId, DetailId)
   | unknown_title(field: FieldId, title: Text)
+  | bad_scale_or_count(FieldId)
+  | misfit(Misfit)
   | too_large
 
 Problem is Shown {
@@ -47,6 +67,8 @@ Problem is Shown {
         "the option {name} of {detail} has to be {expected}"
       :same_title(first, second) => "{first} and {second} have the same title"
       :unknown_title(field, title) => "{field} opens into \"{title}\", but no detail has that title"
+      :bad_scale_or_count(field) => "{field} needs a scale and a count of at least 1"
+      :misfit(misfit) => "{misfit}"
       :too_large => {
         limits = Limits {}
         pieces = "more than {limits.pieces.with_commas()} pieces"

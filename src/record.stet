@@ -62,6 +62,10 @@ pub fn Record.new(
 fn find_target(index: Size, field: Field, detail: DetailId?, titles: Titles) -> Size?
     fails Problem {
   opening = try field.opens_into
+  if opening.scale < 1 or opening.count < 1 {
+    fail :bad_scale_or_count(id_of(index, field, detail))
+  }
+
   titles.get(opening.title) else fail :unknown_title(id_of(index, field, detail), opening.title)
 }
 

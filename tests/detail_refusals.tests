@@ -1,5 +1,5 @@
 import fieldrows { Detail, Field, Name, Options, Style, layout }
-import ./nested { detail, field, into_a, opening, peripherals }
+import ./nested { detail, field, into_a, opening, page_table, peripherals }
 
 fn message(details: [Detail]) -> Text {
   _ = into_a(details) catch problem { return "{problem}" }
@@ -57,4 +57,43 @@ test "a detail's bad option is refused with its title, and a bad style is the re
 
   options = Options { row_length: 4, style: Style { padding: -1.0 } }
   expect layout([opening("f", 0, 4, "A")], options, [plain_a()]) fails :bad_option("padding", _)
+}
+
+// Says what becomes of a field of this size that opens into a detail of this length.
+fn fill(size: i128, scale: i128, count: i128, length: i128) -> Text {
+  fields = [opening("f", 0, size, "A", scale, count)]
+  _ = layout(fields, Options { row_length: 4 }, [
+    Detail { ..detail("A", []), end: length },
+  ]) catch problem {
+    return "{problem}"
+  }
+
+  "accepted"
+}
+
+test "a scale and a count are at least 1, even if the products agree" {
+  (scale, count) = each((0, 0), (-1, -1), (0, 1), (1, 0))
+  expect fill(4, scale, count, 4) == "field 0 (f) needs a scale and a count of at least 1"
+  details = [detail("A", [opening("p", 0, 4, "B", scale, count)]), detail("B", [field("q", 0, 4)])]
+  expect into_a(details) fails :bad_scale_or_count(id) and "{id}" == "field 0 (p) of detail 1 (A)"
+}
+
+test "a field has to be filled exactly" {
+  expect page_table(each(511, 513), 64) fails :misfit(_)
+  expect page_table(512, none) fails :misfit(misfit)
+    and "{misfit}"
+      == "field 0 (Page table) isn't exactly filled by detail 1 (Entry): size 4096 × scale 8 isn't count 512 × the detail's length 52"
+  expect message([detail("A", [opening("p", 0, 4, "B")]), detail("B", [])])
+    == "field 0 (p) of detail 1 (A) isn't exactly filled by detail 2 (B): size 4 × scale 1 isn't count 1 × the detail's length 0"
+}
+
+test "the products are exact, however large" {
+  all: i128 = 1 << 64
+  most = i128.max_value()
+  expect fill(all, 1, all, 1) == "accepted" and fill(1, all, 1, all) == "accepted"
+  expect fill(all, most, most, all) == "accepted"
+  expect fill(all, most, most - 1, all).contains("isn't exactly filled")
+
+  // These differ by 2^128, so they'd be equal if they wrapped.
+  expect fill(all, all + 1, 1, all).contains("isn't exactly filled")
 }

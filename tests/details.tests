@@ -1,6 +1,7 @@
 import fieldrows { Detail, Options, Panel, layout, to_svg }
 import ./nested {
-  boot_sector, chs, detail, field, opening, partition_entry, peripherals, union_in_a_union,
+  boot_sector, chs, detail, field, opening, page_table, partition_entry, peripherals,
+  union_in_a_union,
 }
 
 fn row_numbers(panel: Panel) -> List<Text> { panel.rows.map(row => row.label.text) }
@@ -28,6 +29,12 @@ test "details are numbered as they're listed" {
   expect panels.filter_map(panel => panel.heading?.text)
     == ["Detail 1: CHS", "Detail 2: Partition entry"]
   expect panels[1..].map(panel => panel.rows.size) == [3, 1]
+}
+
+test "an array's element is drawn once" {
+  [whole, entry] = page_table(512, 64).panels else panic("there should be two panels")
+  expect whole.collapsed_runs.map(run => run.hidden_rows) == [62]
+  expect stretches(entry) == "field(0) 0–0, gap 1–11, field(1) 12–51, gap 52–63"
 }
 
 test "a union can be inside a union" {

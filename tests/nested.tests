@@ -6,8 +6,15 @@ pub fn field(name: Str, offset: i128, size: i128) -> Field {
   Field { name: Name.monospace(name), offset, size }
 }
 
-pub fn opening(name: Str, offset: i128, size: i128, title: Str) -> Field {
-  Field { ..field(name, offset, size), opens_into: Opening { title } }
+pub fn opening(
+  name: Str,
+  offset: i128,
+  size: i128,
+  title: Str,
+  scale: i128 = 1,
+  count: i128 = 1,
+) -> Field {
+  Field { ..field(name, offset, size), opens_into: Opening { title, scale, count } }
 }
 
 pub fn in_union(name: Str, take member: Field) -> Field {
@@ -17,9 +24,9 @@ pub fn in_union(name: Str, take member: Field) -> Field {
 pub fn partition_entry() -> Detail {
   fields: List<Field> = [
     field("status", 0, 1),
-    opening("first CHS", 1, 3, "CHS"),
+    opening("first CHS", 1, 3, "CHS", scale: 8),
     field("type", 4, 1),
-    opening("last CHS", 5, 3, "CHS"),
+    opening("last CHS", 5, 3, "CHS", scale: 8),
     field("first LBA", 8, 4),
     field("sectors", 12, 4),
   ]
@@ -43,6 +50,19 @@ pub fn boot_sector(details: [Detail]) -> Diagram fails Problem {
     List.filled_by(4, at => opening("Partition {at + 1}", 446 + 16 * at, 16, "Partition entry"))
   fields = [field("Bootstrap code", 0, 446)] + partitions + [field("Signature", 510, 2)]
   layout(fields, Options { row_length: 16, radix: :hexadecimal }, details)
+}
+
+pub fn page_table(count: i128, end: i128?) -> Diagram fails Problem {
+  entry = Detail {
+    title: "Entry",
+    fields: [field("P", 0, 1), field("address", 12, 40)],
+    row_length: 32,
+    direction: :right_to_left,
+    end,
+  }
+
+  fields = [opening("Page table", 0, 4096, "Entry", 8, count)]
+  layout(fields, Options { row_length: 64, radix: :hexadecimal }, [entry])
 }
 
 pub fn union_in_a_union() -> Diagram fails Problem {
