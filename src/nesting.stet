@@ -1,6 +1,7 @@
 // Checks a record and its details, each by itself and then as a whole.
 
 import big { Integer }
+import graph { Graph }
 import ./check { id_of }
 import ./detail { Detail }
 import ./field { Field }
@@ -20,6 +21,11 @@ pub fn check_records(fields: [Field], options: Options, details: [Detail]) -> Li
   }
 
   for record in records { check_filled(record, records, details) }
+
+  // With no loop, going back from a detail to one that opens into it has to end at the record. So
+  // between them, these two find any detail that can't be reached.
+  if find_unopened(records) is some(index) { fail :unreachable(detail_id(index, details)) }
+  if find_loop(records) is some(index) { fail :opens_into_itself(detail_id(index, details)) }
   records
 }
 
@@ -57,6 +63,30 @@ fn check_filled(record: Record, records: [Record], details: [Detail]) fails Prob
 
 // A size may be 2^64, so this needn't fit in an i128.
 fn product(a: i128, b: i128) -> Integer { Integer.from_i128(a).mul(Integer.from_i128(b)) }
+
+// Returns the index of a detail that no field opens into.
+fn find_unopened(records: [Record]) -> Size? {
+  var is_opened = List.filled(records.size - 1, false)
+  for record in records {
+    for target in record.targets {
+      if target is some(index) { is_opened[index] = true }
+    }
+  }
+
+  is_opened.find(false)
+}
+
+// Returns the index of a detail that opens into itself, directly or through others.
+fn find_loop(records: [Record]) -> Size? {
+  openings = Graph.of(records[1..], (edges, record) => {
+    for target in record.targets {
+      if target is some(index) { edges.add(index) }
+    }
+  })
+
+  _ = openings.reverse_toposort() catch cycle { return cycle.nodes[0] }
+  none
+}
 
 fn detail_id(index: Size, details: [Detail]) -> DetailId {
   DetailId { index, title: details[index].title }

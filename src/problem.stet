@@ -52,6 +52,8 @@ pub type Problem =
   | unknown_title(field: FieldId, title: Text)
   | bad_scale_or_count(FieldId)
   | misfit(Misfit)
+  | opens_into_itself(DetailId)
+  | unreachable(DetailId)
   | too_large
 
 Problem is Shown {
@@ -69,6 +71,8 @@ Problem is Shown {
       :unknown_title(field, title) => "{field} opens into \"{title}\", but no detail has that title"
       :bad_scale_or_count(field) => "{field} needs a scale and a count of at least 1"
       :misfit(misfit) => "{misfit}"
+      :opens_into_itself(detail) => "{detail} opens into itself, directly or through others"
+      :unreachable(detail) => "{detail} can't be reached from the record, as no field opens into it"
       :too_large => {
         limits = Limits {}
         pieces = "more than {limits.pieces.with_commas()} pieces"

@@ -97,3 +97,65 @@ test "the products are exact, however large" {
   // These differ by 2^128, so they'd be equal if they wrapped.
   expect fill(all, all + 1, 1, all).contains("isn't exactly filled")
 }
+
+test "a detail can't open into itself" {
+  direct = [detail("A", [opening("p", 0, 4, "A")])]
+  expect into_a(direct) fails :opens_into_itself(_)
+  expect message(direct) == "detail 1 (A) opens into itself, directly or through others"
+  expect into_a([
+    detail("A", [opening("p", 0, 4, "B")]),
+    detail("B", [opening("q", 0, 4, "A")]),
+  ]) fails :opens_into_itself(_)
+}
+
+test "every detail has to be reached from the record" {
+  details = [plain_a(), detail("B", [field("q", 0, 4)])]
+  expect into_a(details) fails :unreachable(_)
+  expect message(details)
+    == "detail 2 (B) can't be reached from the record, as no field opens into it"
+}
+
+type Number = Int where 0 <= it <= 5
+
+// An arrow says that the record, which is number 0, or a detail has a field that opens into a
+// detail.
+data Arrow { from: Number, to: Number }
+
+// Returns the details that one or more arrows lead to from `start`.
+fn reached_from(start: Int, arrows: [Arrow]) -> Set<Int> {
+  var reached = Set<Int>()
+  for _ in arrows {
+    for arrow in arrows {
+      if arrow.from == start or reached.has(arrow.from) { reached.add(arrow.to) }
+    }
+  }
+
+  reached
+}
+
+test "details are refused just if one is in a loop or out of reach, and that one is named" (
+  drawn: List<Arrow>,
+  count: Number,
+) {
+  arrows = drawn.filter(arrow => arrow.from <= count and 1 <= arrow.to <= count)
+  all = List.filled_by(count + 1, number => {
+    own = arrows.filter(arrow => arrow.from == number)
+    fields = List.filled_by(own.size, at => opening("f", at, 1, "{own[at].to}", scale: 1000))
+    Detail { title: "{number}", fields, row_length: 1000, end: 1000 }
+  })
+
+  numbers = List.filled_by(count, index => index + 1)
+  looping = numbers.filter(number => reached_from(number, arrows).has(number))
+  unreached = numbers.filter(number => not reached_from(0, arrows).has(number))
+  diagram = layout(all[0].fields, Options { row_length: 8 }, all[1..]) catch problem {
+    match problem {
+      :opens_into_itself(id) => expect looping.has(id.index + 1) and id.title == "{id.index + 1}"
+      :unreachable(id) => expect unreached.has(id.index + 1) and id.title == "{id.index + 1}"
+      else => panic("refused: {problem}")
+    }
+
+    return
+  }
+
+  expect looping.is_empty() and unreached.is_empty() and diagram.panels.size == count + 1
+}
