@@ -49,7 +49,8 @@ pub fn Panel.labels(self) -> List<Label> {
     + @captions
     + @ruler.numbers.map(number => number.label)
     + @shapes.filter_map(shape => shape.label)
-    + @key.flat_map(entry => [entry.marker, entry.positions, entry.name])
+    + @shapes.filter_map(shape => shape.tag)
+    + @key.flat_map(entry => entry.labels())
     + @rows.filter_map(row => row.margin_note)
     + @rows.map(row => row.label)
     + @collapsed_runs.map(run => run.label)
@@ -98,12 +99,34 @@ pub data Shape {
   open_edge: Edge?,
 
   // The field's name, or else its marker in the key. A held gap says "other alternatives" if that
-  // fits. It's none for any other gap, for a field whose name is empty, and where the marker is in
-  // the margin.
+  // fits. It's none for any other gap, where the name is empty, and where the marker is in the
+  // margin.
   label: Label?,
+
+  // The index of the detail that the field opens into, even if its tag is in the key.
+  opens_into: Size? = none,
+
+  // Gives that detail's number, under the name. It's none if they're in the key.
+  tag: Label? = none,
 }
 
-pub data KeyEntry { field: Size, marker: Label, positions: Label, name: Label }
+// `opens_into` and `tag` are as in a Shape, but the tag follows the name. A field with an empty
+// name is only here for its tag, and then `name` is empty and has no size.
+pub data KeyEntry {
+  field: Size,
+  marker: Label,
+  positions: Label,
+  name: Label,
+  opens_into: Size? = none,
+  tag: Label? = none,
+}
+
+fn KeyEntry.labels(self) -> List<Label> {
+  var labels: List<Label> = [@marker, @positions]
+  if not @name.text.is_empty() { labels.push(@name) }
+  if @tag is some(tag) { labels.push(tag) }
+  labels
+}
 
 // The collapsed runs are just those of the grid, with the same counts.
 pub spec fn has_the_runs(runs: [CollapsedRun], grid: Grid) -> Bool {

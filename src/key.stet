@@ -1,28 +1,32 @@
 // Lists the names that didn't fit in their fields.
 
+import ./block { tag_label }
 import ./diagram { KeyEntry }
-import ./field { Field }
+import ./field { Field, Name }
 import ./geometry { Point }
 import ./label { name_label, small_label }
-import ./options { Style }
+import ./record { Record }
 import ./rows { RowNumbering }
 
 // Lays the key out as a table, with a line for each field and its top left corner at `corner`.
 pub fn lay_out_key(
   keyed: [Size],
-  fields: [Field],
+  record: Record,
   markers: [Text],
   numbering: RowNumbering,
-  style: Style,
   corner: Point,
 ) -> List<KeyEntry> {
   claim every entry in result { markers.has(entry.marker.text) }
 
+  fields = record.fields
+  style = record.options.style
   var entries = List.filled_by(keyed.size, at => KeyEntry {
     field: keyed[at],
     marker: small_label(markers[at], style),
     positions: small_label(positions_text(fields[keyed[at]], numbering), style),
-    name: name_label(fields[keyed[at]].name),
+    name: name_label(as_written(fields[keyed[at]].name)),
+    opens_into: record.targets[keyed[at]],
+    tag: tag_label(keyed[at], record),
   })
 
   gutter = style.padded(style.char_width)
@@ -36,10 +40,20 @@ pub fn lay_out_key(
     entry.marker = entry.marker.starting_at(corner.x, middle)
     entry.positions = entry.positions.starting_at(positions_x, middle)
     entry.name = entry.name.starting_at(name_x, middle)
+    if edit entry.tag is some(tag) {
+      x = if entry.name.text.is_empty() { name_x } else { entry.name.box.right() + gutter }
+      tag = tag.starting_at(x, middle)
+    }
+
     top += height
   }
 
   entries
+}
+
+// An empty name takes no room, however it was measured.
+fn as_written(name: Name) -> Name {
+  if name.text.is_empty() { Name { text: "", width: 0.0, height: 0.0 } } else { name }
 }
 
 // Gives the first and the last position, which find a field even if it has no room for its marker.

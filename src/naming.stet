@@ -1,16 +1,16 @@
 // Decides where each field's name goes: in its shape if there's room, and otherwise in the key.
 
-import ./field { Field }
-import ./label { name_label, small_label }
-import ./options { Options }
+import ./block { Block, name_block }
+import ./label { small_label }
 import ./patch { Patch }
+import ./record { Record }
 import ./room { Fit, find_fit }
 
 // A held gap says this if it has room. It never goes in the key.
 const held_text = "other alternatives"
 
 pub data Naming {
-  // What's written in each patch, which is a name, a marker, `held_text` or nothing.
+  // What's written in each patch, which is a name and any tag, a marker, `held_text` or nothing.
   fits: List<Fit?> = [],
 
   // The fields whose names are in the key. Each one's marker comes from its place in this list.
@@ -20,18 +20,16 @@ pub data Naming {
   crowded_out: Map<Size, List<Text>> = Map(),
 }
 
-pub fn name_patches(
-  patches: [Patch],
-  fields: [Field],
-  markers: [Text],
-  options: Options,
-) -> Naming {
+pub fn name_patches(patches: [Patch], record: Record, markers: [Text]) -> Naming {
+  options = record.options
   var naming = Naming {}
   for patch in patches {
     fit = match patch.owner {
-      :field(index) => naming.name(patch, index, fields[index], markers, options)
-      :held =>
-        find_fit(small_label(held_text, options.style), options.style.padding, patch, options)
+      :field(index) => naming.name(patch, index, record, markers)
+      :held => {
+        block = Block { label: small_label(held_text, options.style) }
+        find_fit(block, options.style.padding, patch, options)
+      }
       :gap => none
     }
 
@@ -41,24 +39,19 @@ pub fn name_patches(
   naming
 }
 
-fn Naming.name(
-  edit self,
-  patch: Patch,
-  index: Size,
-  field: Field,
-  markers: [Text],
-  options: Options,
-) -> Fit? {
+fn Naming.name(edit self, patch: Patch, index: Size, record: Record, markers: [Text]) -> Fit? {
+  options = record.options
   style = options.style
-  if field.name.text.is_empty() { return none }
-  if find_fit(name_label(field.name), style.padding, patch, options) is some(fit) { return fit }
+  block = name_block(index, record)
+  if block.label is none and block.tag is none { return none }
+  if find_fit(block, style.padding, patch, options) is some(fit) { return fit }
 
   // A field's two patches share one entry.
   if @keyed.last() != index { @keyed.push(index) }
   text = markers[@keyed.size - 1]
 
   // A marker is the last thing that can go in the patch, so it makes do with less padding.
-  fit = find_fit(small_label(text, style), style.padding / 2.0, patch, options)
+  fit = find_fit(Block { label: small_label(text, style) }, style.padding / 2.0, patch, options)
   if fit is none {
     @crowded_out.get_or_insert(patch.strips[0].line, []).push(text)
   }

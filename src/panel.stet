@@ -1,5 +1,6 @@
 // Lays out one panel.
 
+import ./block { Block }
 import ./check { are_apart }
 import ./diagram { CollapsedRun, Panel, Row, Shape, has_the_pieces, has_the_runs, stands_for }
 import ./field { Alternative }
@@ -47,7 +48,7 @@ pub fn lay_out_panel(view: View, record: Record, markers: [Text], origin: Point)
   numbering = RowNumbering(record.span, options)
   lines = first_pieces(grid)
   patches = join_pieces(grid, options.direction)
-  naming = name_patches(patches, record.fields, markers, options)
+  naming = name_patches(patches, record, markers)
   var heights = lines.map(piece => line_height(piece, style))
   for found in naming.fits {
     if found is some(fit) { fit.grow(edit heights) }
@@ -62,12 +63,22 @@ pub fn lay_out_panel(view: View, record: Record, markers: [Text], origin: Point)
   frame = Frame(corner, style.row_width, grid.row_length, heights)
 
   (rows, collapsed_runs) = lay_out_lines(grid, lines, frame, numbering, naming, style)
-  shapes = List.filled_by(patches.size, at => Shape {
-    owner: patches[at].owner,
-    span: patches[at].span,
-    outline: frame.outline(patches[at].strips),
-    open_edge: open_edge(patches, at, options.direction, frame),
-    label: naming.fits[at].map(fit => fit.label.centered_on(frame.center(fit.room))),
+  shapes = List.filled_by(patches.size, at => {
+    Block { label, tag } = if naming.fits[at] is some(fit) {
+      fit.block.centered_on(frame.center(fit.room), fit.is_upright)
+    } else {
+      Block { label: none }
+    }
+
+    Shape {
+      owner: patches[at].owner,
+      span: patches[at].span,
+      outline: frame.outline(patches[at].strips),
+      open_edge: open_edge(patches, at, options.direction, frame),
+      label,
+      opens_into: if patches[at].owner is :field(index) { record.targets[index] } else { none },
+      tag,
+    }
   })
 
   key_corner = Point { x: left, y: frame.bounds().bottom() + style.padded(0.0) }
@@ -83,7 +94,7 @@ pub fn lay_out_panel(view: View, record: Record, markers: [Text], origin: Point)
     rows,
     collapsed_runs,
     shapes,
-    key: lay_out_key(naming.keyed, record.fields, markers, numbering, style, key_corner),
+    key: lay_out_key(naming.keyed, record, markers, numbering, key_corner),
   }
 }
 

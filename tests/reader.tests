@@ -11,7 +11,12 @@ pub fn every_label(panel: Panel) -> List<Label> {
   if panel.heading is some(heading) { found.push(heading) }
   for number in panel.ruler.numbers { found.push(number.label) }
   for run in panel.collapsed_runs { found.push(run.label) }
-  for entry in panel.key { found.extend([entry.marker, entry.positions, entry.name]) }
+  for entry in panel.key {
+    found.extend([entry.marker, entry.positions])
+    if entry.name.text != "" { found.push(entry.name) }
+    if entry.tag is some(tag) { found.push(tag) }
+  }
+
   for row in panel.rows {
     found.push(row.label)
     if row.margin_note is some(note) { found.push(note) }
@@ -19,6 +24,7 @@ pub fn every_label(panel: Panel) -> List<Label> {
 
   for shape in panel.shapes {
     if shape.label is some(label) { found.push(label) }
+    if shape.tag is some(tag) { found.push(tag) }
   }
 
   found
