@@ -1,15 +1,14 @@
-import ../tests/records { Sample }
+import ../tests/records { Sample, details_of }
 import ./nesting { check_records }
 
 // No generated record comes near the real limits, so this sets them at its own size.
 test "a diagram is refused just when it's over a limit" (sample: Sample) {
-  fields = sample.fields()
-  options = sample.options()
+  parts = sample.parts()
   panels = sample.diagram().panels
   pieces = panels.sum(panel => panel.grid.pieces.size)
   ruler_numbers = panels.sum(panel => panel.ruler.numbers.size)
 
-  records = check_records(fields, options, [])
+  records = check_records(parts[0].fields, parts[0].options, details_of(parts))
   exact = Limits { pieces, ruler_numbers }
   expect exact.split(records) succeeds
   expect Limits { ..exact, ruler_numbers: ruler_numbers - 1 }.split(records) fails :too_large

@@ -1,4 +1,6 @@
-import fieldrows { Alternative, Direction, Field, Name, Options, Radix, Style, layout, to_svg }
+import fieldrows {
+  Alternative, Detail, Direction, Field, Name, Opening, Options, Radix, Style, layout, to_svg,
+}
 import ./helpers { bytes, field }
 import ./reader { every_label, hair, overlap, x_at }
 
@@ -73,6 +75,7 @@ table Length | value: F64 {
 test "any lengths at all give a picture that can be measured, unless they overflow" (
   lengths: [Length; 8],
   size: u8,
+  is_opened: Bool,
   direction: Direction,
 ) {
   style = Style {
@@ -90,9 +93,12 @@ test "any lengths at all give a picture that can be measured, unless they overfl
     offset: 1,
     size: 1 + i128(size),
     alternative: Alternative { group: "group", name: member },
+    opens_into: if is_opened { Opening { title: "byte", count: 1 + i128(size) } } else { none },
   })
 
-  diagram = layout(fields, Options { row_length: 8, direction, style }) catch problem {
+  byte = Detail { title: "byte", fields: [Field { name, offset: 0, size: 1 }], row_length: 3 }
+  details: List<Detail> = if is_opened { [byte] } else { [] }
+  diagram = layout(fields, Options { row_length: 8, direction, style }, details) catch problem {
     expect problem is :too_large and lengths.any(length => length is :near_limit | :greatest)
     return
   }

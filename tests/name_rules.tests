@@ -1,17 +1,18 @@
 // Checks where the names of generated records go, by trying every rectangle of each shape.
 
-import fieldrows { Field, Label, Options, Panel, Point, Shape, Style, layout }
+import fieldrows { Box, Field, Label, Options, Panel, Point, Shape, Style, layout }
 import ./helpers { bytes, field }
-import ./reader { hair, x_at }
-import ./records { Sample }
+import ./reader { block_of, hair, x_at }
+import ./records { Sample, tag_of, target_of }
 
 test "a name is turned or moved to the key only when it has to be" (sample: Sample) {
-  for panel in sample.diagram().panels { check_places(panel, sample.fields(), sample.options()) }
+  for (panel, fields, options) in sample.panels() { check_places(panel, fields, options) }
 }
 
 test "the key and the margin notes give the right markers" (sample: Sample) {
-  for panel in sample.diagram().panels {
-    check_key(panel, sample.fields())
+  markers = allowed_markers(sample.parts().flat_map(part => part.fields))
+  for (panel, fields, _) in sample.panels() {
+    check_key(panel, fields, markers)
     check_margin_notes(panel)
   }
 }
@@ -24,7 +25,7 @@ test "markers of two letters are kept in order" {
   panel = layout(fields, options).panels[0]
   expect panel.key.last()?.marker.text == "bh"
   check_places(panel, fields, options)
-  check_key(panel, fields)
+  check_key(panel, fields, allowed_markers(fields))
   check_margin_notes(panel)
 }
 
@@ -68,8 +69,20 @@ fn ways(shape: Shape, panel: Panel, fields: [Field], style: Style) -> List<Way> 
   match shape.owner {
     :field(index) => {
       name = fields[index].name
-      if name.text.is_empty() { return [] }
-      both_ways(true, name.width, name.height, 2.0 * style.padding)
+      var width = 0.0, height = 0.0
+      if name.text != "" {
+        width = name.width
+        height = name.height
+      }
+
+      if tag_of(fields[index]) is some(tag) {
+        width = max(width, F64(tag.char_count()) * style.char_width)
+        height += style.char_height
+      } else if name.text == "" {
+        return []
+      }
+
+      both_ways(true, width, height, 2.0 * style.padding)
         + small_ways(marker_of(index, panel) else "", style.padding, style)
     }
     :held => small_ways("other alternatives", 2.0 * style.padding, style)
@@ -114,16 +127,18 @@ fn check_places(panel: Panel, fields: [Field], options: Options) {
     all = rectangles(shape, panel, options.row_length)
     way = ways(shape, panel, fields, style)
         .first_where(each => all.any(rectangle => each.fits(rectangle, options))) else {
-      expect shape.label is none
+      expect shape.label is none and shape.tag is none
       continue
     }
 
-    label = shape.label else panic("{shape.owner} has room for a label")
-    expect (label.font is :name, label.is_upright) == (way.is_name, way.is_upright)
+    label = shape.label else shape.tag else panic("{shape.owner} has room for a label")
+    expect (has_name(shape), label.is_upright) == (way.is_name, way.is_upright)
+    if shape.label is some(name) and shape.tag is some(tag) { check_stacked(name, tag) }
+    box = block_of(shape) else panic("there's a label")
 
     fitting = all.filter(rectangle => way.fits(rectangle, options))
     chosen = fitting
-        .filter(rectangle => is_centered(label, rectangle.center(panel, options)))
+        .filter(rectangle => is_centered(box, rectangle.center(panel, options)))
         .min_by(rectangle => way.cost(rectangle, style))
       else panic("{shape.owner} isn't labeled in the middle of a rectangle")
     expect fitting.all(other => way.cost(chosen, style) <= way.cost(other, style))
@@ -136,8 +151,23 @@ fn check_places(panel: Panel, fields: [Field], options: Options) {
   for at, row in panel.rows { expect row.box.height.is_near(heights[at], hair) }
 }
 
-fn is_centered(label: Label, center: Point) -> Bool {
-  label.box.center().x.is_near(center.x, hair) and label.box.center().y.is_near(center.y, hair)
+// The shape has its field's name or tag, and not a marker.
+fn has_name(shape: Shape) -> Bool { shape.label?.font == :name or shape.tag is not none }
+
+// The tag is centered directly under the name, as they're read.
+fn check_stacked(name: Label, tag: Label) {
+  expect name.font is :name and tag.is_upright == name.is_upright
+  if name.is_upright {
+    expect tag.box.x.is_near(name.box.right(), hair)
+    expect tag.box.center().y.is_near(name.box.center().y, hair)
+  } else {
+    expect tag.box.y.is_near(name.box.bottom(), hair)
+    expect tag.box.center().x.is_near(name.box.center().x, hair)
+  }
+}
+
+fn is_centered(box: Box, center: Point) -> Bool {
+  box.center().x.is_near(center.x, hair) and box.center().y.is_near(center.y, hair)
 }
 
 fn marker_of(index: Size, panel: Panel) -> Text? {
@@ -152,17 +182,16 @@ fn allowed_markers(fields: [Field]) -> List<Text> {
     .filter(marker => not fields.any(each => each.name.text.equals_no_case_ascii(marker)))
 }
 
-fn check_key(panel: Panel, fields: [Field]) {
+fn check_key(panel: Panel, fields: [Field], markers: [Text]) {
   var unnamed = List<Size>()
   for shape in panel.shapes {
     :field(index) = shape.owner else continue
-    is_named = fields[index].name.text.is_empty() or shape.label?.font == :name
-    if not is_named { unnamed.push_unique(index) }
+    is_blank = fields[index].name.text.is_empty() and fields[index].opens_into is none
+    if not is_blank and not has_name(shape) { unnamed.push_unique(index) }
   }
 
   expect panel.key.map(entry => entry.field) == unnamed.sorted_by(index => fields[index].offset)
 
-  markers = allowed_markers(fields)
   var top = panel.bounds.bottom()
   for at, entry in panel.key {
     expect entry.marker.text == markers[at]
@@ -174,6 +203,18 @@ fn check_key(panel: Panel, fields: [Field]) {
     )
     expect boxes[0].right() < boxes[1].x and boxes[1].right() < boxes[2].x
     expect boxes[1].x == panel.key[0].positions.box.x and boxes[2].x == panel.key[0].name.box.x
+
+    keyed = fields[entry.field]
+    expect entry.tag?.text == tag_of(keyed) and entry.opens_into == target_of(keyed)
+    if entry.tag is some(tag) {
+      expect tag.box.center().y.is_near(boxes[0].center().y, hair) and not tag.is_upright
+      expect if keyed.name.text == "" {
+        tag.box.x == boxes[2].x
+      } else {
+        tag.box.x > boxes[2].right()
+      }
+    }
+
     top = max(boxes[0].bottom(), boxes[2].bottom())
   }
 }
@@ -184,7 +225,11 @@ fn check_margin_notes(panel: Panel) {
     markers = panel.shapes.filter_map(shape => {
       :field(index) = shape.owner else return none
       is_here = row.start <= shape.span.start < row.start + panel.grid.row_length
-      if is_here and shape.label is none { marker_of(index, panel) } else { none }
+      if is_here and shape.label is none and shape.tag is none {
+        marker_of(index, panel)
+      } else {
+        none
+      }
     })
 
     expected: Text? = match markers.size {

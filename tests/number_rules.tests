@@ -5,8 +5,7 @@ import ./reader { every_label, hair, x_at }
 import ./records { Sample, last_end }
 
 test "the ruler numbers as many columns as it has room for" (sample: Sample) {
-  options = sample.options()
-  for panel in sample.diagram().panels {
+  for (panel, _, options) in sample.panels() {
     expect panel.ruler.numbers.map(number => number.column) == columns_with_room(options)
     for number in panel.ruler.numbers {
       box = number.label.box
@@ -18,8 +17,7 @@ test "the ruler numbers as many columns as it has room for" (sample: Sample) {
 }
 
 test "there's one tick on each side of a numbered column, and no other" (sample: Sample) {
-  options = sample.options()
-  for panel in sample.diagram().panels {
+  for (panel, _, options) in sample.panels() {
     sides = Set.of(panel.ruler.numbers.flat_map(number => [number.column, number.column + 1]))
     expect panel.ruler.ticks.size == sides.size
     for side in sides {
@@ -33,9 +31,8 @@ test "there's one tick on each side of a numbered column, and no other" (sample:
 }
 
 test "a row's first position is written where its numbering begins" (sample: Sample) {
-  options = sample.options()
-  end = options.end else last_end(sample.fields(), options.start)
-  for panel in sample.diagram().panels {
+  for (panel, fields, options) in sample.panels() {
+    end = options.end else last_end(fields, options.start)
     for row in panel.rows {
       box = row.label.box
       expect row.label.text == written(row.start, end, options.radix)
@@ -50,20 +47,20 @@ test "a row's first position is written where its numbering begins" (sample: Sam
 }
 
 test "the key gives each field's first and last position, as the rows would" (sample: Sample) {
-  fields = sample.fields()
-  options = sample.options()
-  end = options.end else last_end(fields, options.start)
-  for entry in sample.diagram().panels.flat_map(panel => panel.key) {
-    field = fields[entry.field]
-    first = written(field.offset, end, options.radix)
-    last = written(field.offset + field.size - 1, end, options.radix)
-    expect entry.positions.text == if first == last { first } else { "{first}–{last}" }
+  for (panel, fields, options) in sample.panels() {
+    end = options.end else last_end(fields, options.start)
+    for entry in panel.key {
+      field = fields[entry.field]
+      first = written(field.offset, end, options.radix)
+      last = written(field.offset + field.size - 1, end, options.radix)
+      expect entry.positions.text == if first == last { first } else { "{first}–{last}" }
+    }
   }
 }
 
 // Rule 6 is checked on the boxes, so it would mean little if the text didn't fit them.
 test "small text has a box of just its own size" (sample: Sample) {
-  style = sample.options().style
+  style = sample.parts()[0].options.style
   for label in sample.diagram().panels.flat_map(panel => every_label(panel)) {
     if label.font is :name { continue }
     level = (F64(label.text.char_count()) * style.char_width, style.char_height)

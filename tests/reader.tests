@@ -1,6 +1,6 @@
 // Looks at a diagram as its reader would. This shares no helper with the package.
 
-import fieldrows { Box, Label, Options, Panel }
+import fieldrows { Box, Label, Options, Panel, Shape }
 
 // Allows for the rounding of floats, and nothing that could be seen.
 pub const hair = 0.000001
@@ -28,6 +28,14 @@ pub fn every_label(panel: Panel) -> List<Label> {
   }
 
   found
+}
+
+// Returns the box around a shape's label and its tag, if it has either.
+pub fn block_of(shape: Shape) -> Box? {
+  a = try (shape.label?.box else shape.tag?.box)
+  b = shape.tag?.box else return a
+  (x, y) = (min(a.x, b.x), min(a.y, b.y))
+  Box { x, y, width: max(a.right(), b.right()) - x, height: max(a.bottom(), b.bottom()) - y }
 }
 
 // Returns the x that's this many columns from the side where the numbering begins.

@@ -1,6 +1,9 @@
 // Makes records out of generated values, for the tests that check a rule on any record.
 
-import fieldrows { Alternative, Diagram, Direction, Field, Name, Options, Radix, Style, layout }
+import fieldrows {
+  Alternative, Detail, Diagram, Direction, Field, Name, Opening, Options, Panel, Radix, Style,
+  layout,
+}
 
 type Offset = Int where 0 <= it <= 120
 type Extent = Int where 1 <= it <= 70
@@ -118,14 +121,100 @@ pub fn crowded_fields(drafts: [Draft], setup: Setup) -> List<Field> {
 }
 
 // Either kind of record, with its options.
-pub data Sample { drafts: List<Draft>, setup: Setup, is_crowded: Bool }
+pub data Sketch { drafts: List<Draft>, setup: Setup, is_crowded: Bool }
 
-pub fn Sample.fields(self) -> List<Field> {
-  if @is_crowded { crowded_fields(@drafts, @setup) } else { scattered_fields(@drafts, @setup) }
+// The record or a detail, with the options that it's drawn by.
+pub data Part { fields: List<Field>, options: Options }
+
+fn Sketch.part(self) -> Part {
+  fields = if @is_crowded {
+    crowded_fields(@drafts, @setup)
+  } else {
+    scattered_fields(@drafts, @setup)
+  }
+
+  Part { fields, options: @setup.options(fields) }
 }
 
-pub fn Sample.options(self) -> Options { @setup.options(@fields()) }
+fn Part.length(self) -> Int {
+  Int((@options.end else last_end(@fields, @options.start)) - @options.start)
+}
 
-pub fn Sample.diagram(self) -> Diagram {
-  layout(@fields(), @options()) catch problem { panic("refused: {problem}") }
+// A record with up to three details. Each part's first field opens into the next part, so that all
+// are reached, and some of its other fields open into any later one.
+pub data Sample { record: Sketch, details: List<Sketch>, is_listed_backward: Bool }
+
+// Returns the record and then its details, so that each detail's place is its number.
+pub fn Sample.parts(self) -> List<Part> {
+  var parts: List<Part> = [@record.part()]
+  style = parts[0].options.style
+  for sketch in @details.first_items(3) {
+    part = sketch.part()
+    if parts[0].fields.is_empty() or part.fields.is_empty() { continue }
+    parts.push(Part { ..part, options: Options { ..part.options, style } })
+  }
+
+  lengths = parts.map(part => part.length())
+  for at, edit part in parts {
+    for index, edit field in part.fields {
+      target = at + 1 + if index == 0 { 0 } else { Int(field.offset % 5) }
+      length = lengths.get(target) else continue
+      number = if @is_listed_backward { lengths.size - target } else { target }
+      common = length.gcd(Int(field.size))
+      field.opens_into = Opening {
+        title: "part {number}",
+        scale: length / common,
+        count: field.size / common,
+      }
+    }
+  }
+
+  if @is_listed_backward { parts[1..].reverse() }
+  parts
+}
+
+pub fn details_of(parts: [Part]) -> List<Detail> {
+  List.filled_by(parts.size - 1, index => {
+    Options { row_length, direction, radix, start, end, longest_run, .. } = parts[index + 1].options
+    fields = parts[index + 1].fields
+    Detail {
+      title: "part {index + 1}",
+      fields,
+      row_length,
+      direction,
+      radix,
+      start,
+      end,
+      longest_run,
+    }
+  })
+}
+
+pub fn diagram_of(parts: [Part]) -> Diagram {
+  layout(parts[0].fields, parts[0].options, details_of(parts)) catch problem {
+    panic("refused: {problem}")
+  }
+}
+
+pub fn Sample.diagram(self) -> Diagram { diagram_of(@parts()) }
+
+pub fn number_of(panel: Panel) -> Int { panel.detail.map(index => index + 1) else 0 }
+
+// Returns each panel, with the fields and the options of the part that it belongs to.
+pub fn Sample.panels(self) -> List<(Panel, List<Field>, Options)> {
+  parts = @parts()
+  diagram_of(parts).panels.map(panel => {
+    (panel, parts[number_of(panel)].fields, parts[number_of(panel)].options)
+  })
+}
+
+// Returns the index of the detail that a generated field opens into.
+pub fn target_of(field: Field) -> Int? {
+  (try (try field.opens_into).title.trim_prefix("part ").to_int()) - 1
+}
+
+pub fn tag_of(field: Field) -> Text? {
+  opening = try field.opens_into
+  detail = opening.title.replace("part", "detail")
+  if opening.count == 1 { detail } else { "{opening.count} × {detail}" }
 }

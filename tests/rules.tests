@@ -4,8 +4,11 @@
 import fieldrows {
   Alternative, Box, Diagram, Field, Label, Name, Options, Owner, Panel, Point, Shape, Span, layout,
 }
-import ./reader { every_label, hair, overlap, x_at }
-import ./records { Draft, Sample, Setup, covers, crowded_fields, last_end, must_be_refused }
+import ./reader { block_of, every_label, hair, overlap, x_at }
+import ./records {
+  Draft, Part, Sample, Setup, covers, crowded_fields, diagram_of, last_end, must_be_refused,
+  number_of, tag_of, target_of,
+}
 
 test "a generated record keeps every rule" (drafts: List<Draft>, setup: Setup) {
   var fields = List<Field>()
@@ -18,13 +21,15 @@ test "a generated record keeps every rule" (drafts: List<Draft>, setup: Setup) {
     }
   }
 
-  check_diagram(fields, setup.options(fields))
+  check_diagram([Part { fields, options: setup.options(fields) }])
 }
 
 test "a crowded record keeps every rule" (drafts: List<Draft>, setup: Setup) {
   fields = crowded_fields(drafts, setup)
-  check_diagram(fields, setup.options(fields))
+  check_diagram([Part { fields, options: setup.options(fields) }])
 }
+
+test "a record and its details keep every rule" (sample: Sample) { check_diagram(sample.parts()) }
 
 test "labels() gives all of a panel's text, once" (sample: Sample) {
   for panel in sample.diagram().panels {
@@ -35,22 +40,31 @@ test "labels() gives all of a panel's text, once" (sample: Sample) {
   }
 }
 
-fn check_diagram(fields: [Field], options: Options) {
-  diagram = layout(fields, options) catch problem { panic("refused: {problem}") }
-  for panel in diagram.panels {
+fn check_diagram(parts: [Part]) {
+  diagram = diagram_of(parts)
+  by_part = diagram.panels.chunks_by(panel => number_of(panel))
+  expect by_part.map(panels => number_of(panels[0])) == List.filled_by(parts.size, at => at)
+  for number, panels in by_part { check_part(panels, number, parts[number]) }
+  check_panels_are_in_line(diagram)
+  check_text_is_clear(diagram)
+}
+
+fn check_part(panels: [Panel], number: Int, part: Part) {
+  Part { fields, options } = part
+  for panel in panels {
     check_positions(panel, fields, options)
     check_collapsed_runs(panel, fields, options)
     check_stretches(panel, fields, options)
+    check_heading(panel, number)
     check_captions(panel, fields, options)
     check_names(panel, fields)
   }
 
   for index in 0..fields.size {
-    expect diagram.panels.any(panel => panel.shapes.any(shape => shape.owner == :field(index)))
+    expect panels.any(panel => panel.shapes.any(shape => shape.owner == :field(index)))
   }
 
-  check_panels(diagram, fields)
-  check_text_is_clear(diagram)
+  check_panels(panels, fields)
 }
 
 // A panel shows its own alternative, the first of each other group, and the ordinary fields.
@@ -192,17 +206,20 @@ fn check_open_edge(shape: Shape, x: F64) {
   expect edge.from.x.is_near(x, hair) and edge.to.x.is_near(x, hair)
 }
 
-// Each alternative but the first of its group has one panel. They go down the page in line,
-// group by group, in the caller's order.
-fn check_panels(diagram: Diagram, fields: [Field]) {
-  first = diagram.panels[0]
-  expect first.alternative is none
+// Each alternative but the first of its group has one panel. They go group by group, in the
+// caller's order.
+fn check_panels(panels: [Panel], fields: [Field]) {
+  expect panels[0].alternative is none
 
   var listed = List<Alternative>()
   for own in fields.filter_map(field => field.alternative) { listed.push_unique(own) }
   later = listed.group_by(own => own.group).values().flat_map(group => copy group[1..])
-  expect diagram.panels.size == 1 + later.size
-  expect diagram.panels.filter_map(panel => panel.alternative) == later
+  expect panels.size == 1 + later.size
+  expect panels.filter_map(panel => panel.alternative) == later
+}
+
+fn check_panels_are_in_line(diagram: Diagram) {
+  first = diagram.panels[0]
   for at in 1..diagram.panels.size {
     above = diagram.panels[at - 1]
     panel = diagram.panels[at]
@@ -210,6 +227,15 @@ fn check_panels(diagram: Diagram, fields: [Field]) {
     expect panel.bounds.x == first.bounds.x
       and every_label(panel).all(label => label.box.y > bottom)
   }
+}
+
+// A detail's heading is above all of its panel's other text.
+fn check_heading(panel: Panel, number: Int) {
+  expect (panel.heading is none) == (number == 0)
+  heading = panel.heading else return
+  expect heading.text == "Detail {number}: part {number}" and heading.box.x == panel.bounds.x
+  expect every_label(panel)
+    .all(label => label == heading or label.box.y > heading.box.bottom() - hair)
 }
 
 // A panel's captions name the alternatives that it draws, beginning with its own.
@@ -228,29 +254,39 @@ fn check_captions(panel: Panel, fields: [Field], options: Options) {
 
 fn check_names(panel: Panel, fields: [Field]) {
   for shape in panel.shapes {
-    if shape.label is some(label) {
-      expect shape.owner is not :gap and is_inside(label.box, shape)
-      expect not panel.collapsed_runs.any(run => overlap(run.box, label.box))
+    if block_of(shape) is some(block) {
+      expect shape.owner is not :gap and is_inside(block, shape)
+      expect not panel.collapsed_runs.any(run => overlap(run.box, block))
     }
 
     :field(index) = shape.owner else {
       expect shape.label.map(label => label.text == "other alternatives") else true
+      expect shape.tag is none and shape.opens_into is none
       continue
     }
 
     name = fields[index].name
-    if name.text.is_empty() {
+    tag = tag_of(fields[index])
+    expect shape.opens_into == target_of(fields[index])
+    if name.text.is_empty() and tag is none {
+      expect shape.tag is none
       expect shape.label is none and not panel.key.any(entry => entry.field == index)
       continue
     }
 
     if shape.label is some(label) and label.font is :name {
-      expect shows(label, name)
+      expect name.text != "" and shows(label, name) and shape.tag?.text == tag
+      continue
+    }
+
+    if shape.tag is some(alone) {
+      expect name.text == "" and shape.label is none and alone.text == tag
       continue
     }
 
     entries = panel.key.filter(entry => entry.field == index)
-    expect entries.size == 1 and shows(entries[0].name, name)
+    expect entries.size == 1 and entries[0].tag?.text == tag
+    expect if name.text == "" { entries[0].name.text == "" } else { shows(entries[0].name, name) }
     expect panel.key.count(entry => entry.marker.text == entries[0].marker.text) == 1
     if shape.label is some(marker) {
       expect marker.text == entries[0].marker.text
@@ -288,6 +324,7 @@ fn check_text_is_clear(diagram: Diagram) {
   for at, box in boxes { expect not boxes[..at].any(other => overlap(box, other)) }
   for panel in diagram.panels {
     inside = panel.shapes.filter_map(shape => shape.label?.box)
+      + panel.shapes.filter_map(shape => shape.tag?.box)
       + panel.collapsed_runs.map(run => run.label.box)
     expect boxes.all(box => inside.has(box) or not overlap(box, panel.bounds))
   }
