@@ -1,8 +1,10 @@
-// Prints a sample diagram as SVG. Its argument says which: tcp, register, memory or icmp.
+// Prints a sample diagram as SVG. Its argument says which: tcp, register, memory, icmp or boot.
 
-import fieldrows { Alternative, Diagram, Field, Name, Options, Problem, layout, to_svg }
+import fieldrows {
+  Alternative, Detail, Diagram, Field, Name, Opening, Options, Problem, layout, to_svg,
+}
 
-type Sample = tcp | register | memory | icmp
+type Sample = tcp | register | memory | icmp | boot
 
 fn field(name: Str, offset: i128, size: i128, take alternative: Alternative? = none) -> Field {
   Field { name: Name.monospace(name), offset, size, alternative }
@@ -77,12 +79,51 @@ fn icmp_header() -> Diagram fails Problem {
   layout(fields, Options { row_length: 32 })
 }
 
+// The partition table is an array of entries, and each entry's two addresses open into bits.
+fn boot_sector() -> Diagram fails Problem {
+  entries = Opening { title: "Partition entry", count: 4 }
+  fields = [
+    field("Bootstrap code", 0, 446),
+    Field { ..field("Partition table", 446, 64), opens_into: entries },
+    field("Signature", 510, 2),
+  ]
+
+  address = Opening { title: "CHS", scale: 8 }
+  entry = Detail {
+    title: "Partition entry",
+    fields: [
+      field("Status", 0, 1),
+      Field { ..field("First CHS", 1, 3), opens_into: address },
+      field("Type", 4, 1),
+      Field { ..field("Last CHS", 5, 3), opens_into: address },
+      field("First LBA", 8, 4),
+      field("Sectors", 12, 4),
+    ],
+    row_length: 16,
+  }
+
+  chs = Detail {
+    title: "CHS",
+    fields: [
+      field("Head", 0, 8),
+      field("Sector", 8, 6),
+      field("Cylinder high", 14, 2),
+      field("Cylinder low", 16, 8),
+    ],
+    row_length: 8,
+    direction: :right_to_left,
+  }
+
+  layout(fields, Options { row_length: 16, radix: :hexadecimal }, [entry, chs])
+}
+
 fn Sample.diagram(self) -> Diagram fails Problem {
   match self {
     :tcp => tcp_header()
     :register => control_register()
     :memory => memory_map()
     :icmp => icmp_header()
+    :boot => boot_sector()
   }
 }
 
@@ -92,6 +133,6 @@ fn main() -> u8 {
     return 0
   }
 
-  Log.line("usage: demo tcp|register|memory|icmp")
+  Log.line("usage: demo tcp|register|memory|icmp|boot")
   2
 }

@@ -2,9 +2,10 @@ test "every sample can be drawn" {
   expect to_svg(each(Sample.all).diagram()).ends_with("</svg>")
 }
 
-test "the samples show upright names, a key, collapsed runs and alternatives" {
+test "the samples show upright names, a key, collapsed runs, alternatives and details" {
   expect tcp_header().panels[0].labels().count(label => label.is_upright) == 8
   expect control_register().panels[0].key.map(entry => entry.field) == [1, 3]
   expect memory_map().panels[0].collapsed_runs.map(run => run.hidden_rows) == [124, 130942, 30]
   expect icmp_header().panels.size == 3
+  expect boot_sector().panels.map(panel => panel.detail) == [none, 0, 1]
 }
