@@ -45,25 +45,44 @@ pub data Panel {
 
 // Returns all of the panel's text.
 pub fn Panel.labels(self) -> List<Label> {
-  [@heading].filter_map(heading => heading)
-    + @captions
-    + @ruler.numbers.map(number => number.label)
-    + @shapes.filter_map(shape => shape.label)
-    + @shapes.filter_map(shape => shape.tag)
-    + @key.flat_map(entry => entry.labels())
-    + @rows.filter_map(row => row.margin_note)
-    + @rows.map(row => row.label)
-    + @collapsed_runs.map(run => run.label)
+  var labels = List<Label>()
+  @visit_labels(label => labels.push(label))
+  labels
 }
 
 // Returns how far the panel reaches to the right and downward, with all of its text.
 pub fn Panel.far_corner(self) -> Point {
   var corner = Point { x: @bounds.right(), y: @bounds.bottom() }
-  for label in @labels() {
+  @visit_labels(label => {
     corner = Point { x: max(corner.x, label.box.right()), y: max(corner.y, label.box.bottom()) }
-  }
+  })
 
   corner
+}
+
+// Every layout measures its panels, and this lets it do so without copying their text.
+fn Panel.visit_labels(self, visit: fn(Label)) {
+  if @heading is some(heading) { visit(heading) }
+  for caption in @captions { visit(caption) }
+  for number in @ruler.numbers { visit(number.label) }
+  for shape in @shapes {
+    if shape.label is some(label) { visit(label) }
+    if shape.tag is some(tag) { visit(tag) }
+  }
+
+  for entry in @key {
+    visit(entry.marker)
+    visit(entry.positions)
+    if not entry.name.text.is_empty() { visit(entry.name) }
+    if entry.tag is some(tag) { visit(tag) }
+  }
+
+  for row in @rows {
+    if row.margin_note is some(note) { visit(note) }
+  }
+
+  for row in @rows { visit(row.label) }
+  for run in @collapsed_runs { visit(run.label) }
 }
 
 // There's a tick at each side of each numbered column.
@@ -119,13 +138,6 @@ pub data KeyEntry {
   name: Label,
   opens_into: Size? = none,
   tag: Label? = none,
-}
-
-fn KeyEntry.labels(self) -> List<Label> {
-  var labels: List<Label> = [@marker, @positions]
-  if not @name.text.is_empty() { labels.push(@name) }
-  if @tag is some(tag) { labels.push(tag) }
-  labels
 }
 
 // The collapsed runs are just those of the grid, with the same counts.
