@@ -4,30 +4,33 @@ pub module
 
 import ./src/check
 import ./src/coverage as covered
-import ./src/detail as parts
+import ./src/detail
 import ./src/diagram as output
 import ./src/field as input
 import ./src/geometry
 import ./src/grid as grids
 import ./src/label
-import ./src/limits { Limits }
+import ./src/limits { Limits, Plan, is_plan_of, pieces_of }
 import ./src/markers { choose_markers }
 import ./src/nesting { check_records }
 import ./src/options as choices
-import ./src/panel { lay_out_panel, left_margin }
+import ./src/panel { has_the_targets, lay_out_panel, left_margin }
+import ./src/parts {
+  fields_of, is_fair, is_filled, is_target, is_well_formed, number_of, options_of,
+}
 import ./src/problem
-import ./src/record { Record, is_valid, is_whole_record }
+import ./src/record { Record, is_whole_record }
+import ./src/ruler { count_numbers }
 import ./src/shown
 import ./src/span as spans
 import ./src/svg
-import ./src/views { View }
 
 // What goes in.
 pub type Field = input.Field
 pub type Name = input.Name
 pub type Alternative = input.Alternative
 pub type Opening = input.Opening
-pub type Detail = parts.Detail
+pub type Detail = detail.Detail
 pub type Options = choices.Options
 pub type Direction = choices.Direction
 pub type Radix = choices.Radix
@@ -65,23 +68,31 @@ pub type Misfit = problem.Misfit
 // Lays out a record, and below it the details that its fields open into. Fields may be in any
 // order. The result knows each field and each detail by its index in the list that it was given in.
 pub fn layout(fields: [Field], options: Options, details: [Detail] = []) -> Diagram fails Problem {
-  spec limit = options.end else (1 << 64)
-
-  // A valid record is refused only if its picture is too large, and any other is always refused.
-  claim (succeeds or fails Problem(:too_large)) == is_valid(fields, options)
+  // Parts that are well formed are refused only for a loop or for their picture's size, and any
+  // others are always refused.
+  claim (succeeds or fails Problem(:too_large | :opens_into_itself(_)))
+    == is_well_formed(fields, options, details)
   claim if succeeds { input.none_clash(fields) }
-  claim if fails Problem(refusal) { problem.blames_fairly(refusal, fields, options.start, limit) }
+  claim if fails Problem(refusal) { is_fair(refusal, fields, options, details) }
   claim (fails Problem(:bad_option(_, _))) == not choices.are_valid(options)
 
-  // Each Grid has claims of its own. These say that it's a grid of the caller's record.
+  // Each Grid has claims of its own. These say that it's a grid of the caller's record or detail.
   claim if succeeds {
-    every panel in result.panels { is_true_to(panel, fields, options) }
+    every panel in result.panels {
+      is_true_to(
+        panel,
+        fields_of(panel.part(), fields, details),
+        options_of(panel.part(), options, details),
+      )
+    }
   }
 
   // A position looks free only if no field is there, even one that its panel doesn't show.
   claim if succeeds {
     every panel in result.panels {
-      every piece in panel.grid.pieces { is_free_just_if_unused(piece, fields) }
+      every piece in panel.grid.pieces {
+        is_free_just_if_unused(piece, fields_of(panel.part(), fields, details))
+      }
     }
   }
 
@@ -90,30 +101,52 @@ pub fn layout(fields: [Field], options: Options, details: [Detail] = []) -> Diag
     every panel in result.panels { is_drawn_from_its_grid(panel) }
   }
 
-  // The first panel is the whole record, and each of the others is a group's part of it.
+  // The record and then each detail is drawn once. Its first panel is the whole of it, and each of
+  // the others is a group's part of it.
   claim if succeeds {
-    result.panels.size > 0
-      and result.panels[0].alternative is none
-      and is_whole_record(result.panels[0].grid.span, fields, options)
+    output.are_in_order(result.panels, details.size + 1) and result.panels.size > 0
   }
 
   claim if succeeds {
-    every panel in result.panels[1..] {
-      panel.alternative is some(own) and shown.is_span_of(panel.grid.span, own.group, fields)
+    every panel in result.panels {
+      has_its_span(
+        panel,
+        fields_of(panel.part(), fields, details),
+        options_of(panel.part(), options, details),
+      )
     }
   }
 
   // No field is lost, even if it's in an alternative.
   claim if succeeds {
-    every index in 0..fields.size {
-      any panel in result.panels { check.has_field(panel.grid.fields, index) }
+    every part in 0..details.size + 1 {
+      has_every_field(result.panels, part, fields_of(part, fields, details))
+    }
+  }
+
+  // A field that opens is exactly filled by its detail.
+  claim if succeeds {
+    every part in 0..details.size + 1 {
+      every field in fields_of(part, fields, details) { is_filled(field, details) }
+    }
+  }
+
+  // It has a tag, in its shape or in the key, which points to that detail.
+  claim if succeeds {
+    every panel in result.panels {
+      output.has_the_tags(panel.shapes, panel.key, fields_of(panel.part(), fields, details))
+        and points_to_its_details(panel, fields_of(panel.part(), fields, details), details)
     }
   }
 
   // No marker is the name of a field, in any panel.
   claim if succeeds {
     every panel in result.panels {
-      every entry in panel.key { not input.is_a_name(entry.marker.text, fields) }
+      every entry in panel.key {
+        every part in 0..details.size + 1 {
+          not input.is_a_name(entry.marker.text, fields_of(part, fields, details))
+        }
+      }
     }
   }
 
@@ -124,13 +157,27 @@ pub fn layout(fields: [Field], options: Options, details: [Detail] = []) -> Diag
   }
 
   records = check_records(fields, options, details)
-  views = Limits {}.split(records)
+  plans = Limits {}.split(records)
   markers = choose_markers(records)
 
   // All of the panels' rows begin here.
   left = records.map(record => left_margin(record)).max() else panic("there's a record")
   var diagram = Diagram { width: 0.0, height: 0.0, panels: [] }
-  for at, record in records { add_panels(edit diagram, record, views[at], markers, left) }
+  for at, record in records {
+    invariant output.are_in_order(diagram.panels, at)
+    invariant every panel in diagram.panels {
+      panel.part() < at and is_panel_of(panel, records[panel.part()], markers)
+    }
+
+    invariant every part in 0..at { has_every_field(diagram.panels, part, records[part].fields) }
+    invariant diagram.panels.sum(panel => panel.grid.pieces.size)
+      == plans[..at].sum(plan => plan.pieces)
+    invariant diagram.panels.sum(panel => panel.ruler.numbers.size)
+      == plans[..at].sum(plan => plan.ruler_numbers)
+
+    add_panels(edit diagram, record, plans[at], markers, left)
+  }
+
   if not diagram.width.is_finite() or not diagram.height.is_finite() { fail :too_large }
   diagram
 }
@@ -139,17 +186,93 @@ pub fn layout(fields: [Field], options: Options, details: [Detail] = []) -> Diag
 pub fn to_svg(diagram: Diagram, fonts: Fonts = Fonts {}) -> Text { svg.to_svg(diagram, fonts) }
 
 // Lays out a panel for each of a record's views, below those that the diagram has.
-fn add_panels(edit diagram: Diagram, record: Record, views: [View], markers: [Text], left: F64) {
+fn add_panels(edit diagram: Diagram, record: Record, plan: Plan, markers: [Text], left: F64) {
+  spec before = old diagram.panels
+  spec own = number_of(record.detail?.index)
+  proved require is_plan_of(plan, record)
+    and output.are_in_order(diagram.panels, number_of(record.detail?.index))
+  claim diagram.panels.size > before.size
+    and every i in 0..before.size { identical(diagram.panels[i], before[i]) }
+  claim every i in before.size..diagram.panels.size {
+    diagram.panels[i].part() == own and is_panel_of(diagram.panels[i], record, markers)
+  }
+
+  claim output.are_in_order(diagram.panels, own + 1)
+    and has_every_field(diagram.panels, own, record.fields)
+  claim diagram.panels.sum(panel => panel.grid.pieces.size)
+    == before.sum(panel => panel.grid.pieces.size) + plan.pieces
+  claim diagram.panels.sum(panel => panel.ruler.numbers.size)
+    == before.sum(panel => panel.ruler.numbers.size) + plan.ruler_numbers
+
+  spec numbers = count_numbers(record.options)
   style = record.options.style
   margin = style.padding
-  for view in views {
+  for at, view in plan.views {
+    invariant diagram.panels.size == before.size + at
+    invariant every i in 0..before.size { identical(diagram.panels[i], before[i]) }
+    invariant every i in before.size..diagram.panels.size {
+      diagram.panels[i].part() == own and is_panel_of(diagram.panels[i], record, markers)
+    }
+
+    invariant every i in 0..at {
+      diagram.panels[before.size + i].grid.fields == plan.views[i].fields
+    }
+
+    invariant output.are_in_order(diagram.panels, if at == 0 { own } else { own + 1 })
+    invariant diagram.panels.sum(panel => panel.grid.pieces.size)
+      == before.sum(panel => panel.grid.pieces.size)
+        + plan.views[..at].sum(each => pieces_of(each, record.coverage, record.options))
+    invariant diagram.panels.sum(panel => panel.ruler.numbers.size)
+      == before.sum(panel => panel.ruler.numbers.size) + at * numbers
+
     space_above = if diagram.panels.is_empty() { margin } else { style.padded(style.char_height) }
     panel = lay_out_panel(view, record, markers, Point { x: left, y: diagram.height + space_above })
+    prove every piece in panel.grid.pieces { is_free_just_if_unused(piece, record.fields) } by {
+      gap_is_true(piece, panel.grid, record.coverage, record.fields)
+    }
+
+    prove is_panel_of(panel, record, markers)
     corner = panel.far_corner()
     diagram.width = max(diagram.width, corner.x + margin)
     diagram.height = corner.y + margin
     diagram.panels.push(panel)
   }
+}
+
+spec fn has_every_field(panels: [Panel], part: Int, fields: [Field]) -> Bool {
+  every index in 0..fields.size {
+    any panel in panels {
+      panel.part() == part and check.has_field(panel.grid.fields, index)
+    }
+  }
+}
+
+spec fn is_panel_of(panel: Panel, record: Record, markers: [Text]) -> Bool {
+  opaque
+
+  is_true_to(panel, record.fields, record.options)
+    and has_its_span(panel, record.fields, record.options)
+    and is_drawn_from_its_grid(panel)
+    and output.has_the_tags(panel.shapes, panel.key, record.fields)
+    and has_the_targets(panel, record.targets)
+    and (every piece in panel.grid.pieces { is_free_just_if_unused(piece, record.fields) })
+    and every entry in panel.key { markers.has(entry.marker.text) }
+}
+
+spec fn points_to_its_details(panel: Panel, fields: [Field], details: [Detail]) -> Bool {
+  (every shape in panel.shapes {
+    if shape.owner is :field(index) {
+      index < fields.size and is_target(shape.opens_into, fields[index], details)
+    }
+  })
+    and every entry in panel.key {
+      entry.field < fields.size and is_target(entry.opens_into, fields[entry.field], details)
+    }
+}
+
+spec fn has_its_span(panel: Panel, fields: [Field], options: Options) -> Bool {
+  own = panel.alternative else return is_whole_record(panel.grid.span, fields, options)
+  shown.is_span_of(panel.grid.span, own.group, fields)
 }
 
 spec fn is_true_to(panel: Panel, fields: [Field], options: Options) -> Bool {

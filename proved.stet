@@ -1,10 +1,11 @@
 // What follows from the claims on `layout` and Grid, in the words of the spec. This file is only
 // here for its proofs.
 
-import ./fieldrows { Field, Options, Panel, layout }
-import ./src/diagram { has_the_pieces, has_the_runs }
+import ./fieldrows { CollapsedRun, Detail, Field, Options, Panel, layout }
+import ./src/diagram { are_in_order, has_the_pieces, has_the_runs }
 import ./src/field { is_used }
 import ./src/grid { Grid, Owner, Piece, tiles }
+import ./src/parts { fields_of, options_of }
 import ./src/shown { is_shown, shows_exactly }
 import ./src/span { Position, Span }
 
@@ -57,14 +58,23 @@ pub proof fn no_boundary_is_hidden(grid: Grid, run: Piece) {
 
 // The same, from the caller's fields to the shapes that it gets back. A position of a field is in
 // that field's shape, and so never in a gap's or another field's.
-pub proof fn each_shape_has_its_owner(fields: [Field], options: Options, position: Position) {
-  claim if layout(fields, options) returns diagram {
-    every panel in diagram.panels { has_right_owner(panel, fields, position) }
+pub proof fn each_shape_has_its_owner(
+  fields: [Field],
+  options: Options,
+  details: [Detail],
+  position: Position,
+) {
+  claim if layout(fields, options, details) returns diagram {
+    every panel in diagram.panels {
+      has_right_owner(panel, own_fields(panel, fields, details), position)
+    }
   }
 
-  if layout(fields, options) returns diagram {
-    prove every panel in diagram.panels { has_right_owner(panel, fields, position) } by {
-      owner_in_panel(panel, fields, position)
+  if layout(fields, options, details) returns diagram {
+    prove every panel in diagram.panels {
+      has_right_owner(panel, own_fields(panel, fields, details), position)
+    } by {
+      owner_in_panel(panel, own_fields(panel, fields, details), position)
     }
   }
 }
@@ -82,6 +92,11 @@ proof fn owner_in_panel(panel: Panel, fields: [Field], position: Position) {
       if covers(shape.span, position) { shape.owner == piece.owner }
     }
   }
+}
+
+// Returns the fields of the record or the detail that the panel belongs to.
+spec fn own_fields(panel: Panel, fields: [Field], details: [Detail]) -> [Field] {
+  fields_of(panel.part(), fields, details)
 }
 
 // The code uses `Span.has`, so the claims don't.
@@ -103,14 +118,23 @@ spec fn has_right_owner(panel: Panel, fields: [Field], position: Position) -> Bo
 
 // A shape or a collapsed run is marked free only where no field of the record is, and held only
 // where one is. So a run never hides a change between the two.
-pub proof fn each_gap_is_of_its_kind(fields: [Field], options: Options, position: Position) {
-  claim if layout(fields, options) returns diagram {
-    every panel in diagram.panels { has_right_kind(panel, fields, position) }
+pub proof fn each_gap_is_of_its_kind(
+  fields: [Field],
+  options: Options,
+  details: [Detail],
+  position: Position,
+) {
+  claim if layout(fields, options, details) returns diagram {
+    every panel in diagram.panels {
+      has_right_kind(panel, own_fields(panel, fields, details), position)
+    }
   }
 
-  if layout(fields, options) returns diagram {
-    prove every panel in diagram.panels { has_right_kind(panel, fields, position) } by {
-      kind_in_panel(panel, fields, position)
+  if layout(fields, options, details) returns diagram {
+    prove every panel in diagram.panels {
+      has_right_kind(panel, own_fields(panel, fields, details), position)
+    } by {
+      kind_in_panel(panel, own_fields(panel, fields, details), position)
     }
   }
 }
@@ -144,19 +168,87 @@ spec fn is_right_kind(owner: Owner, span: Span, fields: [Field], position: Posit
 
 // A collapsed run that the caller gets back hides just as many rows as it says, and no field that
 // its panel shows begins or ends in it.
-pub proof fn each_run_is_truthful(fields: [Field], options: Options) {
-  claim if layout(fields, options) returns diagram {
+pub proof fn each_run_is_truthful(fields: [Field], options: Options, details: [Detail]) {
+  claim if layout(fields, options, details) returns diagram {
     every panel in diagram.panels {
       every run in panel.collapsed_runs {
-        run.span.start % options.row_length == 0
-          and run.span.end - run.span.start == run.hidden_rows * options.row_length
-          and every field in fields {
-            if is_shown(field, panel.alternative, fields) {
-              not (run.span.start < field.offset < run.span.end)
-                and not (run.span.start < field.offset + field.size < run.span.end)
-            }
-          }
+        is_truthful(
+          run,
+          panel,
+          own_fields(panel, fields, details),
+          options_of(panel.part(), options, details),
+        )
       }
     }
+  }
+
+  if layout(fields, options, details) returns diagram {
+    prove every panel in diagram.panels {
+      every run in panel.collapsed_runs {
+        is_truthful(
+          run,
+          panel,
+          own_fields(panel, fields, details),
+          options_of(panel.part(), options, details),
+        )
+      }
+    } by {
+      runs_in_panel(
+        panel,
+        own_fields(panel, fields, details),
+        options_of(panel.part(), options, details),
+      )
+    }
+  }
+}
+
+proof fn runs_in_panel(panel: Panel, fields: [Field], options: Options) {
+  require has_the_runs(panel.collapsed_runs, panel.grid)
+    and panel.grid.row_length == options.row_length
+  require shows_exactly(panel.grid.fields, panel.grid.span, panel.alternative, fields)
+  require every field in fields { field.size >= 1 }
+  claim every run in panel.collapsed_runs { is_truthful(run, panel, fields, options) }
+}
+
+spec fn is_truthful(run: CollapsedRun, panel: Panel, fields: [Field], options: Options) -> Bool {
+  options.row_length >= 1
+    and run.span.start % options.row_length == 0
+    and run.span.end - run.span.start == run.hidden_rows * options.row_length
+    and every field in fields {
+      if is_shown(field, panel.alternative, fields) {
+        not (run.span.start < field.offset < run.span.end)
+          and not (run.span.start < field.offset + field.size < run.span.end)
+      }
+    }
+}
+
+// However many fields open into a detail, just one panel shows the whole of it.
+pub proof fn each_detail_is_drawn_once(
+  fields: [Field],
+  options: Options,
+  details: [Detail],
+  index: Size,
+) {
+  claim if layout(fields, options, details) returns diagram {
+    diagram.panels.count(panel => panel.part() == index + 1 and panel.alternative is none)
+      == if index < details.size { 1 } else { 0 }
+  }
+
+  if layout(fields, options, details) returns diagram {
+    count_first_panels(diagram.panels, details.size + 1, index + 1)
+  }
+}
+
+proof fn count_first_panels(panels: [Panel], parts: Int, part: Int) {
+  require are_in_order(panels, parts) and part >= 0
+  claim panels.count(panel => panel.part() == part and panel.alternative is none)
+    == if part < parts { 1 } else { 0 }
+
+  if panels.last() is some(last) {
+    count_first_panels(
+      panels[..panels.size - 1],
+      if last.alternative is none { parts - 1 } else { parts },
+      part,
+    )
   }
 }

@@ -1,5 +1,6 @@
 // The text that's placed in a shape as one piece.
 
+import ./diagram { is_tag }
 import ./geometry { Point }
 import ./label { Label, name_label, small_label }
 import ./record { Record }
@@ -17,6 +18,8 @@ pub fn name_block(index: Size, record: Record) -> Block {
 }
 
 pub fn tag_label(index: Size, record: Record) -> Label? {
+  claim index < record.fields.size and is_tag(result, record.fields[index], record.targets[index])
+
   number = (try record.targets[index]) + 1
   count = try record.fields[index].opens_into?.count
   text = if count > 1 { "{count} × detail {number}" } else { "detail {number}" }
@@ -29,6 +32,8 @@ pub fn Block.height(self) -> F64 { (@label?.box.height else 0.0) + (@tag?.box.he
 
 // Places a level block. Upright text reads from bottom to top, so what's under it is to its right.
 pub fn Block.centered_on(self, center: Point, is_upright: Bool) -> Block {
+  claim result.tag?.text == @tag?.text
+
   Block {
     label: place(@label, center, -(@tag?.box.height else 0.0) / 2.0, is_upright),
     tag: place(@tag, center, (@label?.box.height else 0.0) / 2.0, is_upright),

@@ -16,8 +16,8 @@ pub fn place_fields(fields: [Field], bounds: Span, detail: DetailId? = none) -> 
     == (none_clash(fields)
       and every field in fields { is_drawable(field, bounds.start, bounds.end) })
   claim if fails Problem(problem) {
-    problem is not :too_large | :bad_option(_, _)
-      and blames_fairly(problem, fields, bounds.start, bounds.end)
+    problem is not :bad_scale_or_count(_)
+      and blames_fairly(problem, detail, fields, bounds.start, bounds.end)
   }
 
   claim if succeeds { is_placement(result, fields) }

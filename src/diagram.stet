@@ -1,9 +1,10 @@
 // What a layout returns.
 
-import ./field { Alternative }
+import ./field { Alternative, Field }
 import ./geometry { Box, Edge, Point }
 import ./grid { Grid, Owner, Piece }
 import ./label { Label }
+import ./parts { number_of }
 import ./span { Position, Span }
 
 // The first panel shows the whole record, with the first alternative of each group. Below it, each
@@ -168,4 +169,50 @@ pub spec fn has_the_pieces(shapes: [Shape], grid: Grid) -> Bool {
         shape.owner == piece.owner and shape.span.contains(piece.span)
       }
     }
+}
+
+// Returns 0 for a panel of the record, or else its detail's number.
+pub spec fn Panel.part(self) -> Int { number_of(@detail) }
+
+// The panels are those of this many parts, in order of their numbers. Each part has one panel that
+// isn't for an alternative, which is its first.
+pub spec fn are_in_order(panels: [Panel], parts: Int) -> Bool {
+  last = panels.last() else return parts == 0
+  panels[0].part() == 0
+    and panels[0].alternative is none
+    and last.part() == parts - 1
+    and every i in 1..panels.size {
+      panels[i].part() == panels[i - 1].part() + if panels[i].alternative is none { 1 } else { 0 }
+    }
+}
+
+// Each shape of a field that opens has its tag, or else the field is in the key, where it has it.
+// No other shape or entry has one.
+pub spec fn has_the_tags(shapes: [Shape], key: [KeyEntry], fields: [Field]) -> Bool {
+  (every shape in shapes {
+    if shape.owner is :field(index) {
+      index < fields.size
+        and (is_tag(shape.tag, fields[index], shape.opens_into)
+          or (shape.tag is none and any entry in key { entry.field == index }))
+    } else {
+      shape.tag is none and shape.opens_into is none
+    }
+  })
+    and every entry in key {
+      entry.field < fields.size and is_tag(entry.tag, fields[entry.field], entry.opens_into)
+    }
+}
+
+// The tag gives the field's count and the number of the detail at `target`, or there's none of
+// each.
+pub spec fn is_tag(tag: Label?, field: Field, target: Size?) -> Bool {
+  opening = field.opens_into else return tag is none
+  tag is some(label)
+    and target is some(index)
+    and label.text
+      == if opening.count > 1 {
+        "{opening.count} × detail {index + 1}"
+      } else {
+        "detail {index + 1}"
+      }
 }

@@ -1,7 +1,7 @@
 // Lists the names that didn't fit in their fields.
 
 import ./block { tag_label }
-import ./diagram { KeyEntry }
+import ./diagram { KeyEntry, is_tag }
 import ./field { Field, Name }
 import ./geometry { Point }
 import ./label { name_label, small_label }
@@ -17,6 +17,8 @@ pub fn lay_out_key(
   corner: Point,
 ) -> List<KeyEntry> {
   claim every entry in result { markers.has(entry.marker.text) }
+  claim result.size == keyed.size
+    and every at, entry in result { entry.field == keyed[at] and has_its_tag(entry, record) }
 
   fields = record.fields
   style = record.options.style
@@ -60,4 +62,10 @@ fn as_written(name: Name) -> Name {
 fn positions_text(field: Field, numbering: RowNumbering) -> Text {
   first = numbering.text(field.offset)
   if field.size == 1 { first } else { "{first}–{numbering.text(field.offset + field.size - 1)}" }
+}
+
+pub spec fn has_its_tag(entry: KeyEntry, record: Record) -> Bool {
+  entry.field < record.fields.size
+    and entry.opens_into == record.targets[entry.field]
+    and is_tag(entry.tag, record.fields[entry.field], entry.opens_into)
 }

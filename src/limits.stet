@@ -7,29 +7,51 @@ import ./options { Options }
 import ./problem { Problem }
 import ./record { Record }
 import ./ruler { count_numbers }
-import ./views { View, split_into_views }
+import ./views { View, are_views_of, split_into_views }
 
 // The most that a diagram may have, in all of its panels. Only tests choose other values.
 pub data Limits { pieces: Size = 1_000_000, ruler_numbers: Size = 1_000_000 }
 
-// Returns each record's views, if the limits allow for all of them together.
-pub fn Limits.split(self, records: [Record]) -> List<List<View>> fails Problem {
-  claim succeeds or fails Problem(:too_large)
+// A record's views, and how much of each limit they take.
+pub data Plan { views: List<View>, pieces: Size, ruler_numbers: Size }
 
-  var all = List<List<View>>(), left = self
-  for record in records {
-    views = split_into_views(record.fields, record.placed, record.span, left.pieces)
-    left = left.after(views, record.coverage, record.options)
-    all.push(views)
+// Returns a plan for each record, if the limits allow for all of them together.
+pub fn Limits.split(self, records: [Record]) -> List<Plan> fails Problem {
+  claim succeeds or fails Problem(:too_large)
+  claim if succeeds {
+    result.sum(plan => plan.pieces) <= @pieces
+      and result.sum(plan => plan.ruler_numbers) <= @ruler_numbers
   }
 
-  all
+  claim if succeeds {
+    result.size == records.size and every at, plan in result { is_plan_of(plan, records[at]) }
+  }
+
+  var plans = List<Plan>(), left = self
+  for at, record in records {
+    invariant plans.size == at and every i, plan in plans { is_plan_of(plan, records[i]) }
+    invariant plans.sum(plan => plan.pieces) + left.pieces == @pieces
+    invariant plans.sum(plan => plan.ruler_numbers) + left.ruler_numbers == @ruler_numbers
+
+    views = split_into_views(record.fields, record.placed, record.span, left.pieces)
+    (pieces, ruler_numbers) = left.count(views, record.coverage, record.options)
+    left.pieces -= pieces
+    left.ruler_numbers -= ruler_numbers
+    plans.push(Plan { views, pieces, ruler_numbers })
+  }
+
+  plans
 }
 
-// Returns what's left of the limits, once these views have had their share.
-fn Limits.after(self, views: [View], coverage: Coverage, options: Options) -> Limits fails Problem {
+// Returns how many pieces and ruler numbers the views have, if that's within the limits.
+fn Limits.count(self, views: [View], coverage: Coverage, options: Options) -> (Size, Size)
+    fails Problem {
   proved require every view in views { is_in_order(view) }
   claim succeeds or fails Problem(:too_large)
+  claim if succeeds {
+    result.0 == views.sum(view => pieces_of(view, coverage, options))
+      and result.1 == count_numbers(options) * views.size
+  }
 
   // This lets a caller's proof speak of the count.
   claim count_numbers(options) returns _
@@ -50,13 +72,20 @@ fn Limits.after(self, views: [View], coverage: Coverage, options: Options) -> Li
     if pieces > @pieces { fail :too_large }
   }
 
-  Limits { pieces: @pieces - Int(pieces), ruler_numbers: @ruler_numbers - Int(numbers) }
+  (Int(pieces), Int(numbers))
 }
 
 pub fn pieces_of(view: View, coverage: Coverage, options: Options) -> i128 {
   proved require is_in_order(view)
 
   count_pieces(view.span, view.fields, options.row_length, options.longest_run, coverage)
+}
+
+pub spec fn is_plan_of(plan: Plan, record: Record) -> Bool {
+  are_views_of(plan.views, record.fields, record.span)
+    and plan.pieces == plan.views.sum(view => pieces_of(view, record.coverage, record.options))
+    and count_numbers(record.options) returns _
+    and plan.ruler_numbers == count_numbers(record.options) * plan.views.size
 }
 
 spec fn is_in_order(view: View) -> Bool {

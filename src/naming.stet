@@ -1,6 +1,8 @@
 // Decides where each field's name goes: in its shape if there's room, and otherwise in the key.
 
 import ./block { Block, name_block }
+import ./diagram { is_tag }
+import ./grid { Owner }
 import ./label { small_label }
 import ./patch { Patch }
 import ./record { Record }
@@ -21,9 +23,18 @@ pub data Naming {
 }
 
 pub fn name_patches(patches: [Patch], record: Record, markers: [Text]) -> Naming {
+  claim result.fits.size == patches.size and every at, patch in patches {
+    is_tagged(patch.owner, result.fits[at], result.keyed, record)
+  }
+
   options = record.options
   var naming = Naming {}
-  for patch in patches {
+  for at, patch in patches {
+    invariant naming.fits.size == at
+    invariant every i in 0..at {
+      is_tagged(patches[i].owner, naming.fits[i], naming.keyed, record)
+    }
+
     fit = match patch.owner {
       :field(index) => naming.name(patch, index, record, markers)
       :held => {
@@ -40,6 +51,9 @@ pub fn name_patches(patches: [Patch], record: Record, markers: [Text]) -> Naming
 }
 
 fn Naming.name(edit self, patch: Patch, index: Size, record: Record, markers: [Text]) -> Fit? {
+  claim is_tagged(:field(index), result, @keyed, record)
+  claim identical(@fits, old @fits) and every earlier in old @keyed { @keyed.has(earlier) }
+
   options = record.options
   style = options.style
   block = name_block(index, record)
@@ -57,4 +71,13 @@ fn Naming.name(edit self, patch: Patch, index: Size, record: Record, markers: [T
   }
 
   fit
+}
+
+// A field's tag is in its patch, or else the field is in the key. A gap has none.
+pub spec fn is_tagged(owner: Owner, fit: Fit?, keyed: [Size], record: Record) -> Bool {
+  tag = fit?.block.tag
+  :field(index) = owner else return tag is none
+  index < record.fields.size
+    and (is_tag(tag, record.fields[index], record.targets[index])
+      or (tag is none and keyed.has(index)))
 }

@@ -5,22 +5,40 @@ import graph { Graph }
 import ./check { id_of }
 import ./detail { Detail }
 import ./field { Field }
-import ./options { Options }
-import ./problem { DetailId, Misfit, Problem }
-import ./record { Record, Titles }
+import ./options { Options, are_valid }
+import ./parts {
+  fields_of, is_fair, is_filled, is_misfit, is_opened, is_part, is_target, is_well_formed,
+  length_of, number_of, options_of, titles_differ,
+}
+import ./problem { DetailId, Misfit, Problem, is_id }
+import ./record { Record, Titles, is_valid }
 
 // Returns the record and then its details, so that each detail's place is its number.
 pub fn check_records(fields: [Field], options: Options, details: [Detail]) -> List<Record>
     fails Problem {
-  titles = index_titles(details)
-  var records: List<Record> = [Record(fields, options, none, titles)]
-  for index, detail in details {
-    records.push(
-      Record(detail.fields, detail.options(options.style), detail_id(index, details), titles)
-    )
+  claim (succeeds or fails Problem(:opens_into_itself(_)))
+    == is_well_formed(fields, options, details)
+  claim if fails Problem(problem) {
+    problem is not :too_large and is_fair(problem, fields, options, details)
   }
 
-  for record in records { check_filled(record, records, details) }
+  claim (fails Problem(:bad_option(_, _))) == not are_valid(options)
+  claim if succeeds { are_parts(result, fields, options, details) }
+
+  records = check_each(fields, options, details)
+  for number, record in records {
+    invariant every done in 0..number {
+      every field in fields_of(done, fields, details) { is_filled(field, details) }
+    }
+
+    check_filled(record, records, details)
+  }
+
+  prove every index, detail in details {
+    is_a_target(index, records) == is_opened(detail.title, fields, details)
+  } by {
+    opened_by_title(index, records, fields, options, details)
+  }
 
   // With no loop, going back from a detail to one that opens into it has to end at the record. So
   // between them, these two find any detail that can't be reached.
@@ -29,26 +47,70 @@ pub fn check_records(fields: [Field], options: Options, details: [Detail]) -> Li
   records
 }
 
-fn index_titles(details: [Detail]) -> Titles fails Problem {
-  var titles = Titles()
-  for index, detail in details {
-    if titles.get(detail.title) is some(first) {
-      fail :same_title(detail_id(first, details), detail_id(index, details))
-    }
-
-    titles[detail.title] = index
+fn check_each(fields: [Field], options: Options, details: [Detail]) -> List<Record> fails Problem {
+  claim if succeeds {
+    are_parts(result, fields, options, details) and titles_differ(details)
   }
 
+  claim if fails Problem(problem) {
+    problem is not :too_large | :opens_into_itself(_) and is_fair(problem, fields, options, details)
+  }
+
+  claim if fails { not is_well_formed(fields, options, details) }
+  claim (fails Problem(:bad_option(_, _))) == not are_valid(options)
+
+  prove identical(fields_of(0, fields, details), fields)
+    and identical(options_of(0, options, details), options)
+  titles = index_titles(details)
+  var records: List<Record> = [Record(fields, options, none, titles)]
+  for index, detail in details {
+    invariant records.size == index + 1
+    invariant every done in 0..index { titles.get(details[done].title) == done }
+    invariant every number, record in records {
+      is_part_number(record, number, fields, options, details)
+    }
+
+    id = detail_id(index, details)
+    if titles.get(detail.title) is some(first) and first != index {
+      fail :same_title(detail_id(first, details), id)
+    }
+
+    prove identical(fields_of(index + 1, fields, details), detail.fields)
+    prove identical(options_of(index + 1, options, details), detail.options(options.style))
+    records.push(Record(detail.fields, detail.options(options.style), id, titles))
+  }
+
+  records
+}
+
+// If details share a title, this keeps the first.
+fn index_titles(details: [Detail]) -> Titles {
+  claim every title, index in result { index < details.size and details[index].title == title }
+  claim every detail in details { result.has(detail.title) }
+
+  var titles = Titles()
+  for index, detail in details { _ = titles.get_or_insert(detail.title, index) }
   titles
 }
 
 // Refuses a field of this record that its detail doesn't fill exactly.
 fn check_filled(record: Record, records: [Record], details: [Detail]) fails Problem {
+  proved require have_their_lengths(records, details) and has_its_targets(record, details)
+  proved require titles_differ(details)
+  claim succeeds == every field in record.fields { is_filled(field, details) }
+  claim if fails Problem(problem) {
+    problem is :misfit(misfit)
+      and is_id(misfit.field, record.detail, record.fields)
+      and is_misfit(misfit, record.fields[misfit.field.index], details)
+  }
+
   for index, field in record.fields {
+    invariant every earlier in record.fields[..index] { is_filled(earlier, details) }
+
     opening = field.opens_into else continue
     target = record.targets[index] else panic("a field that opens has a target")
     length = records[target + 1].span.size()
-    if product(field.size, opening.scale) != product(opening.count, length) {
+    if product(field.size, opening.scale).compare(product(opening.count, length)) != 0 {
       fail :misfit(Misfit {
         field: id_of(index, field, record.detail),
         detail: detail_id(target, details),
@@ -66,14 +128,31 @@ fn product(a: i128, b: i128) -> Integer { Integer.from_i128(a).mul(Integer.from_
 
 // Returns the index of a detail that no field opens into.
 fn find_unopened(records: [Record]) -> Size? {
-  var is_opened = List.filled(records.size - 1, false)
-  for record in records {
-    for target in record.targets {
-      if target is some(index) { is_opened[index] = true }
+  claim if result is some(index) { index < records.size - 1 and not is_a_target(index, records) }
+  claim if result is none {
+    every index in 0..records.size - 1 { is_a_target(index, records) }
+  }
+
+  var has_opener = List.filled(records.size - 1, false)
+  for at, record in records {
+    invariant has_opener.size == records.size - 1
+    invariant every index in 0..has_opener.size {
+      has_opener[index] == is_a_target(index, records[..at])
+    }
+
+    for done, target in record.targets {
+      invariant has_opener.size == records.size - 1
+      invariant every index in 0..has_opener.size {
+        has_opener[index]
+          == (is_a_target(index, records[..at])
+            or any i in 0..done { record.targets[i] is some(own) and own == index })
+      }
+
+      if target is some(index) { has_opener[index] = true }
     }
   }
 
-  is_opened.find(false)
+  has_opener.find(false)
 }
 
 // Returns the index of a detail that opens into itself, directly or through others.
@@ -90,4 +169,68 @@ fn find_loop(records: [Record]) -> Size? {
 
 fn detail_id(index: Size, details: [Detail]) -> DetailId {
   DetailId { index, title: details[index].title }
+}
+
+// These are the caller's record and details, each in the place of its number.
+pub spec fn are_parts(
+  records: [Record],
+  fields: [Field],
+  options: Options,
+  details: [Detail],
+) -> Bool {
+  records.size == details.size + 1
+    and every number, record in records { is_part_number(record, number, fields, options, details) }
+}
+
+pub spec fn is_part_number(
+  record: Record,
+  number: Int,
+  fields: [Field],
+  options: Options,
+  details: [Detail],
+) -> Bool {
+  number_of(record.detail?.index) == number
+    and is_part(record.detail, details)
+    and identical(record.fields, fields_of(number, fields, details))
+    and identical(record.options, options_of(number, options, details))
+    and has_its_targets(record, details)
+}
+
+spec fn has_its_targets(record: Record, details: [Detail]) -> Bool {
+  every index, field in record.fields {
+    is_target(record.targets[index], field, details)
+      and if field.opens_into is some(opening) { opening.scale >= 1 and opening.count >= 1 }
+  }
+}
+
+spec fn have_their_lengths(records: [Record], details: [Detail]) -> Bool {
+  records.size == details.size + 1 and every index, detail in details {
+    records[index + 1].span.end - records[index + 1].span.start == length_of(detail)
+  }
+}
+
+spec fn is_a_target(index: Int, records: [Record]) -> Bool {
+  any record in records {
+    any target in record.targets { target is some(own) and own == index }
+  }
+}
+
+proof fn opened_by_title(
+  index: Size,
+  records: [Record],
+  fields: [Field],
+  options: Options,
+  details: [Detail],
+) {
+  require are_parts(records, fields, options, details)
+    and titles_differ(details)
+    and index < details.size
+  claim is_a_target(index, records) == is_opened(details[index].title, fields, details)
+
+  prove every number in 0..details.size + 1 {
+    (any target in records[number].targets { target is some(own) and own == index })
+      == any field in fields_of(number, fields, details) {
+        field.opens_into is some(opening) and opening.title == details[index].title
+      }
+  }
 }

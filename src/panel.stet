@@ -2,7 +2,9 @@
 
 import ./block { Block }
 import ./check { are_apart }
-import ./diagram { CollapsedRun, Panel, Row, Shape, has_the_pieces, has_the_runs, stands_for }
+import ./diagram {
+  CollapsedRun, Panel, Row, Shape, has_the_pieces, has_the_runs, has_the_tags, stands_for,
+}
 import ./field { Alternative }
 import ./frame { Frame }
 import ./geometry { Edge, Point }
@@ -31,6 +33,9 @@ pub fn lay_out_panel(view: View, record: Record, markers: [Text], origin: Point)
   proved require are_apart(view.fields)
   proved require every each in view.fields { view.span.contains(each.span) }
 
+  claim result.detail == record.detail?.index
+  claim has_the_tags(result.shapes, result.key, record.fields)
+    and has_the_targets(result, record.targets)
   claim result.grid.fields == view.fields and result.grid.span == view.span
   claim result.grid.row_length == record.options.row_length
     and result.alternative == view.alternative
@@ -154,4 +159,14 @@ fn open_edge(patches: [Patch], at: Size, direction: Direction, frame: Frame) -> 
   strip = patches[at].strips[0]
   side = if is_first == (direction is :left_to_right) { strip.right } else { strip.left }
   Edge { from: frame.point(side, strip.line), to: frame.point(side, strip.line + 1) }
+}
+
+// Each shape and key entry of a field points where that field does.
+pub spec fn has_the_targets(panel: Panel, targets: [Size?]) -> Bool {
+  (every shape in panel.shapes {
+    if shape.owner is :field(index) { index < targets.size and shape.opens_into == targets[index] }
+  })
+    and every entry in panel.key {
+      entry.field < targets.size and entry.opens_into == targets[entry.field]
+    }
 }

@@ -83,20 +83,30 @@ Problem is Shown {
   }
 }
 
-// The fields that the problem names really have that fault, in a record from `start` up to `end`.
-pub spec fn blames_fairly(problem: Problem, fields: [Field], start: i128, end: i128) -> Bool {
+// The fields that the problem names really have that fault. They're those of `detail` or else the
+// record, which goes from `start` up to `end`.
+pub spec fn blames_fairly(
+  problem: Problem,
+  detail: DetailId?,
+  fields: [Field],
+  start: i128,
+  end: i128,
+) -> Bool {
   match problem {
-    :no_size(id) => is_id(id, fields) and fields[id.index].size < 1
-    :outside(id) => is_id(id, fields) and not lies_in(fields[id.index], start, end)
-    :bad_name(id) => is_id(id, fields) and not is_measured(fields[id.index].name)
-    :overlap(a, b) => is_id(a, fields)
-      and is_id(b, fields)
+    :no_size(id) => is_id(id, detail, fields) and fields[id.index].size < 1
+    :outside(id) => is_id(id, detail, fields) and not lies_in(fields[id.index], start, end)
+    :bad_name(id) => is_id(id, detail, fields) and not is_measured(fields[id.index].name)
+    :overlap(a, b) => is_id(a, detail, fields)
+      and is_id(b, detail, fields)
       and a.index != b.index
       and clash(fields[a.index], fields[b.index])
-    else => true
+    :bad_scale_or_count(id) => is_id(id, detail, fields)
+      and fields[id.index].opens_into is some(opening)
+      and (opening.scale < 1 or opening.count < 1)
+    else => false
   }
 }
 
-spec fn is_id(id: FieldId, fields: [Field]) -> Bool {
-  0 <= id.index < fields.size and id.name == fields[id.index].name.text
+pub spec fn is_id(id: FieldId, detail: DetailId?, fields: [Field]) -> Bool {
+  id.detail == detail and 0 <= id.index < fields.size and id.name == fields[id.index].name.text
 }

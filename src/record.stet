@@ -4,7 +4,7 @@ import ./check { Placed, id_of, is_placement, place_fields }
 import ./coverage { Coverage }
 import ./field { Field, is_drawable, is_used, lies_in, none_clash }
 import ./options { Options, are_valid }
-import ./problem { DetailId, Problem, blames_fairly }
+import ./problem { DetailId, Problem, blames_fairly, is_id }
 import ./span { Position, Span }
 
 // The index of the detail that has each title.
@@ -25,6 +25,8 @@ pub type Record {
 }
   claim is_valid(@fields, @options) and is_whole_record(@span, @fields, @options)
   claim is_placement(@placed, @fields)
+  claim @targets.size == @fields.size
+  claim every index, field in @fields { (@targets[index] is none) == (field.opens_into is none) }
   claim every position: Position { @coverage.has(position) == is_used(position, @fields) }
 
 pub fn Record.new(
@@ -34,17 +36,33 @@ pub fn Record.new(
   titles: Titles,
 ) -> Record fails Problem {
   from fields
-  claim succeeds == is_valid(fields, options)
+  claim succeeds
+    == (is_valid(fields, options) and every field in fields { can_open(field, titles) })
   claim if succeeds {
-    identical(result.fields, fields) and identical(result.options, options)
+    identical(result.fields, fields)
+      and identical(result.options, options)
+      and result.detail == old detail
+  }
+
+  claim if succeeds {
+    every index, field in fields {
+      if field.opens_into is some(opening) { result.targets[index] == titles.get(opening.title) }
+    }
   }
 
   claim if fails Problem(problem) {
-    problem is not :too_large
-      and blames_fairly(problem, fields, options.start, options.end else (1 << 64))
+    match problem {
+      :bad_option(_, _) => old detail is none and not are_valid(options)
+      :bad_detail_option(id, _, _) => old detail == id and not are_valid(options)
+      :unknown_title(id, title) => is_id(id, old detail, fields)
+        and fields[id.index].opens_into is some(opening)
+        and opening.title == title
+        and not titles.has(title)
+      else => blames_fairly(problem, old detail, fields, options.start, options.end else (1 << 64))
+    }
   }
 
-  claim (fails Problem(:bad_option(_, _))) == not are_valid(options)
+  claim if old detail is none and not are_valid(options) { fails Problem(:bad_option(_, _)) }
 
   bounds = options.check() catch :bad_option(name, expected) {
     if detail is some(id) { fail :bad_detail_option(id, name, expected) }
@@ -67,6 +85,11 @@ fn find_target(index: Size, field: Field, detail: DetailId?, titles: Titles) -> 
   }
 
   titles.get(opening.title) else fail :unknown_title(id_of(index, field, detail), opening.title)
+}
+
+pub spec fn can_open(field: Field, titles: Titles) -> Bool {
+  opening = field.opens_into else return true
+  opening.scale >= 1 and opening.count >= 1 and titles.has(opening.title)
 }
 
 pub spec fn is_valid(fields: [Field], options: Options) -> Bool {

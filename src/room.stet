@@ -10,6 +10,8 @@ pub data Fit { block: Block, is_upright: Bool, room: Room, row_height: F64 }
 
 // Fits a block with this much padding, level if it can be and otherwise upright.
 pub fn find_fit(take block: Block, padding: F64, patch: Patch, options: Options) -> Fit? {
+  claim if result is some(fit) { identical(fit.block, old block) }
+
   rooms = patch.rooms()
   width = block.width() + 2.0 * padding
   height = block.height() + 2.0 * padding

@@ -252,6 +252,20 @@ pub fn View.alternatives(self, fields: [Field]) -> List<Alternative> {
   shown.keys()
 }
 
+// What `split_into_views` claims, for a caller that keeps its result.
+pub spec fn are_views_of(views: [View], fields: [Field], record: Span) -> Bool {
+  views.size > 0
+    and views[0].span == record
+    and views[0].alternative is none
+    and (every view in views { is_sound(view, fields) })
+    and (every view in views[1..] {
+      view.alternative is some(own) and is_span_of(view.span, own.group, fields)
+    })
+    and every index in 0..fields.size {
+      any view in views { has_field(view.fields, index) }
+    }
+}
+
 // The view has just the fields that it should, and a Grid can be made of them.
 pub spec fn is_sound(view: View, fields: [Field]) -> Bool {
   are_apart(view.fields)
