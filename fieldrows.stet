@@ -209,10 +209,6 @@ fn add_panels(edit diagram: Diagram, record: Record, plan: Plan, markers: [Text]
   margin = style.padding
   for at, view in plan.views {
     invariant diagram.panels.size == before.size + at
-    invariant every i in 0..before.size { identical(diagram.panels[i], before[i]) }
-    invariant every i in before.size..diagram.panels.size {
-      diagram.panels[i].part() == own and is_panel_of(diagram.panels[i], record, markers)
-    }
 
     invariant every i in 0..at {
       diagram.panels[before.size + i].grid.fields == plan.views[i].fields

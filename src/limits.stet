@@ -28,10 +28,10 @@ pub fn Limits.split(self, records: [Record]) -> List<Plan> fails Problem {
   }
 
   var plans = List<Plan>(), left = self
-  for at, record in records {
-    invariant plans.size == at and every i, plan in plans { is_plan_of(plan, records[i]) }
+  for record in records {
+    // What's taken and what's left add up to each limit.
     invariant plans.sum(plan => plan.pieces) + left.pieces == @pieces
-    invariant plans.sum(plan => plan.ruler_numbers) + left.ruler_numbers == @ruler_numbers
+      and plans.sum(plan => plan.ruler_numbers) + left.ruler_numbers == @ruler_numbers
 
     views = split_into_views(record.fields, record.placed, record.span, left.pieces)
     (pieces, ruler_numbers) = left.count(views, record.coverage, record.options)

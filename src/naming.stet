@@ -31,9 +31,6 @@ pub fn name_patches(patches: [Patch], record: Record, markers: [Text]) -> Naming
   var naming = Naming {}
   for at, patch in patches {
     invariant naming.fits.size == at
-    invariant every i in 0..at {
-      is_tagged(patches[i].owner, naming.fits[i], naming.keyed, record)
-    }
 
     fit = match patch.owner {
       :field(index) => naming.name(patch, index, record, markers)

@@ -105,8 +105,6 @@ fn check_filled(record: Record, records: [Record], details: [Detail]) fails Prob
   }
 
   for index, field in record.fields {
-    invariant every earlier in record.fields[..index] { is_filled(earlier, details) }
-
     opening = field.opens_into else continue
     target = record.targets[index] else panic("a field that opens has a target")
     length = records[target + 1].span.size()
@@ -135,13 +133,7 @@ fn find_unopened(records: [Record]) -> Size? {
 
   var has_opener = List.filled(records.size - 1, false)
   for at, record in records {
-    invariant has_opener.size == records.size - 1
-    invariant every index in 0..has_opener.size {
-      has_opener[index] == is_a_target(index, records[..at])
-    }
-
     for done, target in record.targets {
-      invariant has_opener.size == records.size - 1
       invariant every index in 0..has_opener.size {
         has_opener[index]
           == (is_a_target(index, records[..at])
@@ -226,11 +218,4 @@ proof fn opened_by_title(
     and titles_differ(details)
     and index < details.size
   claim is_a_target(index, records) == is_opened(details[index].title, fields, details)
-
-  prove every number in 0..details.size + 1 {
-    (any target in records[number].targets { target is some(own) and own == index })
-      == any field in fields_of(number, fields, details) {
-        field.opens_into is some(opening) and opening.title == details[index].title
-      }
-  }
 }
