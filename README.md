@@ -2,7 +2,8 @@
 A Stet package that draws a record's fields to scale, in rows of fixed width under a numbered ruler,
 as in the documentation of a packet header, a register or a memory map. It joins the pieces of fields
 that wrap, collapses long runs of rows, marks gaps, and turns narrow names upright or moves them to a
-key. You get outlines, label positions and ruler numbers to draw as you like, or a finished SVG.
+key. A field can open into a detail that shows its parts. You get outlines, label positions and ruler
+numbers to draw as you like, or a finished SVG.
 
 Add it to your project with `stet add PATH_TO_THIS_FOLDER docs/fieldrows`. It needs no grants.
 
@@ -23,9 +24,9 @@ fn main() {
 ```
 
 That prints a picture in which bits 4 to 6 are hatched as a gap, ACK is upright, Session has one
-outline over two rows, and the middle of Payload says "253 rows hidden". demo/main.stet has four more:
+outline over two rows, and the middle of Payload says "253 rows hidden". demo/main.stet has five more:
 build it with `stet build demo/main.stet -o tmp/demo`, and run `tmp/demo tcp > tmp/tcp.svg`, or the
-same with `register`, `memory` or `icmp`.
+same with `register`, `memory`, `icmp` or `boot`.
 
 ## What goes in
 Positions may count bits, bytes or anything else, over a whole 64-bit address space. Fields may be in
@@ -52,10 +53,58 @@ the record is there, and otherwise it's *free*. A held gap is labeled "other alt
 fits. The SVG dots a held gap, and hatches a free one.
 
 `layout` fails with a `Problem`, which prints as a sentence: `:overlap`, `:no_size`, `:outside`,
-`:bad_name`, `:bad_option` or `:too_large`. A diagram is too large if, counting all of its panels, it
-would have more than 1,000,000 pieces in its grids or more than 1,000,000 ruler numbers, or if its
-width or height overflows an F64. A piece is the part of a field or a gap that's in one row, or a
-collapsed run.
+`:bad_name`, `:bad_option`, `:too_large`, or one of those for details below. A diagram is too large if,
+counting all of its panels, it would have more than 1,000,000 pieces in its grids or more than
+1,000,000 ruler numbers, or if its width or height overflows an F64. A piece is the part of a field or
+a gap that's in one row, or a collapsed run.
+
+## Details
+A `Detail` is a record of its own, with a `title`, `fields` and any of the options but `style`, which
+is the record's. Any field, in the record or in a detail, may open into one by its title.
+
+```stet
+import docs/fieldrows { Detail, Field, Name, Opening, Options, layout, to_svg }
+
+fn main() {
+  entry = Detail {
+    title: "Entry",
+    fields: [
+      Field { name: Name.monospace("P"), offset: 0, size: 1 },
+      Field { name: Name.monospace("address"), offset: 12, size: 40 },
+    ],
+    row_length: 32,
+    end: 64,
+  }
+
+  page_table = Field {
+    name: Name.monospace("Page table"),
+    offset: 0,
+    size: 4096,
+    opens_into: Opening { title: "Entry", scale: 8, count: 512 },
+  }
+
+  Console.print(to_svg(layout([page_table], Options { row_length: 64 }, [entry])))
+}
+```
+
+`scale` is how many of the detail's positions make one of the field's, and `count` is how many copies
+of the detail fill the field. Both default to 1. The field's size × scale has to be its count × the
+detail's length, which is the detail's end less its start.
+
+Details are numbered from 1 as you list them. Each is drawn once, below the record, under a heading
+such as "Detail 1: Entry". The field gets a *tag*, here "512 × detail 1", under its name or after it in
+the key. Overlaps, groups and gaps are judged within each detail, so a union can be inside a union.
+
+| Problem | Meaning |
+|-|-|
+| `:misfit` | The detail doesn't fill the field exactly. It has all four numbers. |
+| `:bad_scale_or_count` | One of those is below 1. |
+| `:unknown_title`, `:same_title` | No detail has a field's title, or two details have one title. |
+| `:opens_into_itself` | A detail does, directly or through others. |
+| `:unreachable` | A detail can't be reached from the record. |
+| `:bad_detail_option` | A `:bad_option` in a detail. |
+
+A detail's fields are refused as the record's are, and then the `FieldId` has their `detail`.
 
 ## What comes out
 A `Diagram` has a `width`, a `height` and `panels`, with y growing downward. src/diagram.stet
@@ -63,19 +112,27 @@ describes every part, and src/svg.stet is a short renderer to start your own fro
 
 | In a panel | What it is |
 |-|-|
-| `shapes` | Each field and gap, with its `owner` (`:field(index)`, `:held`, or `:gap` if it's free), `outline` and `label`. Wrapped pieces that don't touch are two shapes, each with an `open_edge`. |
+| `detail`, `heading` | The index of the detail that the panel belongs to, which is its number less 1, and its heading. Both are none for the record. A field's index is among that detail's fields. |
+| `shapes` | Each field and gap, with its `owner` (`:field(index)`, `:held`, or `:gap` if it's free), `outline` and `label`. If the field opens, `opens_into` is its detail's index, and `tag` is there unless it's in the key. Wrapped pieces that don't touch are two shapes, each with an `open_edge`. |
 | `ruler`, `rows` | The columns' numbers and ticks, and each row's box and first position. |
 | `collapsed_runs` | Each band that stands for hidden rows, with its `owner`, `span` and `hidden_rows`. |
-| `key` | The names that had no room, each with its marker and positions. No marker is a field's name. |
+| `key` | The names that had no room, each with its marker and positions, and any `opens_into` and `tag`. No marker is a field's name. |
 | `captions` | The alternatives that the panel shows. |
 | `labels()` | All of the text above, each with its `box`, its `font` and whether it `is_upright`. |
 | `grid` | What each position belongs to, in exact numbers, with no geometry. |
 
 ## What's proved
-These hold for every call of `layout` that returns or fails.
+These hold for every call of `layout` that returns or fails. What they say of a record and its panels
+holds for each detail and its panels too.
 - A record is refused if an option or a field is invalid, or if fields overlap that aren't
-  alternatives of each other. Any other record is accepted, unless it's refused as `:too_large`. The
-  fields that a refusal names really have the fault that it gives.
+  alternatives of each other. So is a field that opens, unless a detail with its title fills it
+  exactly, at a scale and a count of at least 1. So are two details with one title, and a detail that
+  no field opens into. Anything else is accepted, unless it's refused as `:too_large` or, if there are
+  details, as `:opens_into_itself`. Finding those loops is only tested.
+- Loops aside, `:too_large` is never given if there's another fault, and the fields and details that a
+  refusal names really have the fault that it gives.
+- The record's panels come first, and then each detail's, in order. Each detail has just one panel that
+  isn't for a later alternative.
 - The first panel spans the whole record, and each of the others spans its alternative's group.
 - Within its span, a panel has the ordinary fields, its own alternative's, those of each other
   group's first alternative, and no others. They lie within it and don't overlap, and each has
@@ -86,32 +143,38 @@ These hold for every call of `layout` that returns or fails.
   of that panel's fields begins or ends in it. Every run that the grid collapses is among them.
 - A piece, a shape or a collapsed run is marked free only if no field of the record covers any of its
   positions, and held only if each of them is covered. So no run hides a change between the two.
-- No marker in a key is the name of a field, counting A–Z as a–z.
+- Each shape of a field that opens has a tag, or else the field has an entry in that panel's key, which
+  has one. The tag's text gives the field's count and the number of the detail with its title, and
+  `opens_into` is that detail. No other shape or entry has a tag.
+- No marker in a key is the name of a field of the record or of any detail, counting A–Z as a–z.
 - A diagram that's returned is within both limits, on pieces and on ruler numbers.
 
-The proofs stop at these exact numbers and the key's markers. They say nothing of lengths, other text
-or the SVG.
+The proofs stop at these exact numbers and the text of the tags and the key's markers. They say nothing
+of lengths, other text or the SVG.
 
 ## What's only tested
 Besides examples, generated records vary the alternatives, names, direction, radix and every length
-of the `Style`. They have up to 260 positions and 40 columns. Larger ones are checked only for where
-each shape begins, the count of rows, and text that covers other text or leaves the diagram.
+of the `Style`. They have up to 260 positions, 40 columns and three details. Larger ones are checked only
+for where each shape begins, the count of rows, and text that covers other text or leaves the diagram.
+- That details are refused just if one is in a loop or out of reach, with generated links among up
+  to five of them.
 - Position by position: the outlines, open edges, rows and bands, and which runs are collapsed.
-- Against every rectangle of its shape: where each name, marker or held gap's label goes, and how far its rows grow.
+- Against every rectangle of its shape: where each name with its tag, marker or held gap's label goes,
+  and how far its rows grow.
 - That consecutive held positions are one gap.
 - The order of the markers, and that the shapes and margin notes use those of the key.
 - That a diagram within the limits isn't refused for its counts. Generated records are tried against
   limits of just their own size, and examples against the real ones.
 - The text and place of the ruler's numbers and ticks, the rows' numbers, the counts of hidden rows,
-  the captions, the key and the margin notes.
+  the headings, the captions, the key and the margin notes.
 - That no text covers other text or leaves the diagram, and that `labels()` has all of it.
-- That each later alternative has just one panel, and the panels' order.
+- That each later alternative has just one panel, their order, and that all panels share a left edge.
 - That the SVG, when it's read back, has everything in the Diagram and nothing else.
 - That a caption or a `Name.monospace`, whatever its characters, has as many columns and lines in the
   SVG as were measured. No test renders it, so whether a real font fills that box isn't checked.
 
 That `layout` doesn't panic is only tested, and so is that `:too_large` is kept for its three causes,
 and that a huge diagram is refused before it fills memory. The limits don't count text, and each panel
-has its own copy of the names that it shows. Which option a `:bad_option` names is tested on examples.
+has its own copy of the names and the title that it shows. Which option a refusal names is tested on examples.
 If you make a `Grid` yourself, it checks at run time that your fields are in order and within its
 span. It has no limit on its pieces, and its gaps are all free unless you give it a `Coverage`.

@@ -209,7 +209,6 @@ fn add_panels(edit diagram: Diagram, record: Record, plan: Plan, markers: [Text]
   margin = style.padding
   for at, view in plan.views {
     invariant diagram.panels.size == before.size + at
-
     invariant every i in 0..at {
       diagram.panels[before.size + i].grid.fields == plan.views[i].fields
     }
