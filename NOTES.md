@@ -1,7 +1,9 @@
 # Notes
 
 ## Open questions about the spec
-None.
+- May an edges ruler be taller than an even one? Its numbers can be too close for one line, as 11 and 12
+  are at 64 bits to a row, and rule 6 forbids them to cover each other. I stack them, so every edge keeps
+  its number, but what's below the ruler moves down. The other way is to leave some numbers out.
 
 ## Rules that must always hold
 The rules about positions hold in each panel. Every rule that holds for a record holds in each detail,
@@ -21,6 +23,7 @@ whose overlaps, groups and gaps are judged within it.
    count of pieces or ruler numbers. Each detail's panels count once.
 10. A field that opens is exactly filled by its count of its detail, at its scale.
 11. Its tag, inside its outline or in the key, points to that detail, which is drawn exactly once.
+12. Every ruler number is over the column that it names.
 
 ## Other rules
 - A collapsed run may pass over the boundary of a field that its panel doesn't show, but never
@@ -50,7 +53,11 @@ whose overlaps, groups and gaps are judged within it.
 - A marker with no room in its shape is noted to the right of the row where the shape begins, as in
   "← c–f". The note gives the row's first and last such marker, even if some between them had room.
 - A collapsed run's count is in the middle of its band, or to its right if it doesn't fit.
-- A crowded ruler numbers every 2nd, 4th, 8th (and so on) column, and the last if it fits.
+- A crowded even ruler numbers every 2nd, 4th, 8th (and so on) column, and the last if it fits.
+- An edges ruler numbers a row's first and last columns, and those of the first and last position of each
+  field that its panel shows, however crowded they are. Gaps add none. A detail doesn't inherit the choice.
+- On an edges ruler, numbers on one line are at least `padding` apart. From left to right, each takes the
+  lowest line where it has that room, and the ruler grows by as many lines as that needs.
 - A row's first position is written at the end where its numbering begins.
 - Consecutive held positions are one gap, however many fields cover them. Each gap, held or free, is
   joined, split and collapsed by itself, just as a field is.
