@@ -34,6 +34,7 @@ pub type Detail = detail.Detail
 pub type Options = choices.Options
 pub type Direction = choices.Direction
 pub type Radix = choices.Radix
+pub type RulerKind = choices.RulerKind
 pub type Style = choices.Style
 pub type Fonts = svg.Fonts
 
@@ -204,7 +205,6 @@ fn add_panels(edit diagram: Diagram, record: Record, plan: Plan, markers: [Text]
   claim diagram.panels.sum(panel => panel.ruler.numbers.size)
     == before.sum(panel => panel.ruler.numbers.size) + plan.ruler_numbers
 
-  spec numbers = count_numbers(record.options)
   style = record.options.style
   margin = style.padding
   for at, view in plan.views {
@@ -218,7 +218,8 @@ fn add_panels(edit diagram: Diagram, record: Record, plan: Plan, markers: [Text]
       == before.sum(panel => panel.grid.pieces.size)
         + plan.views[..at].sum(each => pieces_of(each, record.coverage, record.options))
     invariant diagram.panels.sum(panel => panel.ruler.numbers.size)
-      == before.sum(panel => panel.ruler.numbers.size) + at * numbers
+      == before.sum(panel => panel.ruler.numbers.size)
+        + plan.views[..at].sum(each => count_numbers(each.fields, record.options))
 
     space_above = if diagram.panels.is_empty() { margin } else { style.padded(style.char_height) }
     panel = lay_out_panel(view, record, markers, Point { x: left, y: diagram.height + space_above })

@@ -1,7 +1,7 @@
 // What the caller says about the details that fields open into.
 
 import ./field { Field }
-import ./options { Direction, Options, Radix, Style }
+import ./options { Direction, Options, Radix, RulerKind, Style }
 
 // The parts of a field, as a record of their own. What follows `fields` is as in Options. There's
 // no style, since a detail has the record's. Its length is its end less its start.
@@ -11,6 +11,7 @@ pub data Detail {
   row_length: Int,
   direction: Direction = :left_to_right,
   radix: Radix = :decimal,
+  ruler: RulerKind = :even,
   start: i128 = 0,
   end: i128? = none,
   longest_run: Int = 4,
@@ -21,6 +22,7 @@ internal fn Detail.options(self, style: Style) -> Options {
     row_length: @row_length,
     direction: @direction,
     radix: @radix,
+    ruler: @ruler,
     start: @start,
     end: @end,
     longest_run: @longest_run,

@@ -50,26 +50,30 @@ fn Limits.count(self, views: [View], coverage: Coverage, options: Options) -> (S
   claim succeeds or fails Problem(:too_large)
   claim if succeeds {
     result.0 == views.sum(view => pieces_of(view, coverage, options))
-      and result.1 == count_numbers(options) * views.size
+      and result.1 == views.sum(view => count_numbers(view.fields, options))
   }
 
-  // This lets a caller's proof speak of the count.
-  claim count_numbers(options) returns _
+  // This lets a caller's proof speak of the counts.
+  claim if succeeds {
+    every view in views { count_numbers(view.fields, options) returns _ }
+  }
+
   claim succeeds
-    == (count_numbers(options) * views.size <= @ruler_numbers
+    == (views.sum(view => count_numbers(view.fields, options)) <= @ruler_numbers
       and views.sum(view => pieces_of(view, coverage, options)) <= @pieces)
 
-  numbers = count_numbers(options) * views.size
-  if numbers > @ruler_numbers { fail :too_large }
-
   // Counting a panel takes time for each of its gaps, so this stops as soon as it can.
-  var pieces: i128 = 0
+  var pieces: i128 = 0, numbers: i128 = 0
   for at, view in views {
     invariant pieces == views[..at].sum(each => pieces_of(each, coverage, options))
       and pieces <= @pieces
+    invariant numbers == views[..at].sum(each => count_numbers(each.fields, options))
+      and numbers <= @ruler_numbers
 
     pieces += pieces_of(view, coverage, options)
     if pieces > @pieces { fail :too_large }
+    numbers += count_numbers(view.fields, options)
+    if numbers > @ruler_numbers { fail :too_large }
   }
 
   (Int(pieces), Int(numbers))
@@ -84,8 +88,8 @@ pub fn pieces_of(view: View, coverage: Coverage, options: Options) -> i128 {
 pub spec fn is_plan_of(plan: Plan, record: Record) -> Bool {
   are_views_of(plan.views, record.fields, record.span)
     and plan.pieces == plan.views.sum(view => pieces_of(view, record.coverage, record.options))
-    and count_numbers(record.options) returns _
-    and plan.ruler_numbers == count_numbers(record.options) * plan.views.size
+    and (every view in plan.views { count_numbers(view.fields, record.options) returns _ })
+    and plan.ruler_numbers == plan.views.sum(view => count_numbers(view.fields, record.options))
 }
 
 spec fn is_in_order(view: View) -> Bool {

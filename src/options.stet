@@ -21,11 +21,16 @@ pub table Radix | base: Int {
   hexadecimal   | 16
 }
 
+// Which columns the ruler numbers: as many evenly spaced ones as it has room for, or those where a
+// row or a field begins or ends.
+pub type RulerKind = even | edges
+
 pub data Options {
   // How many positions are in a row.
   row_length: Int,
   direction: Direction = :left_to_right,
   radix: Radix = :decimal,
+  ruler: RulerKind = :even,
 
   // The record's first position, and the one after its last. By default it ends with its last
   // field.

@@ -44,7 +44,7 @@ pub fn lay_out_panel(view: View, record: Record, markers: [Text], origin: Point)
   claim every piece in result.grid.pieces { is_true_gap(piece, record.coverage) }
   claim every entry in result.key { markers.has(entry.marker.text) }
   claim result.grid.pieces.size == pieces_of(view, record.coverage, record.options)
-  claim result.ruler.numbers.size == count_numbers(record.options)
+  claim result.ruler.numbers.size == count_numbers(view.fields, record.options)
 
   options = record.options
   style = options.style
@@ -95,7 +95,7 @@ pub fn lay_out_panel(view: View, record: Record, markers: [Text], origin: Point)
     captions,
     grid,
     bounds: frame.bounds(),
-    ruler: lay_out_ruler(frame, options),
+    ruler: lay_out_ruler(view.fields, frame, options),
     rows,
     collapsed_runs,
     shapes,

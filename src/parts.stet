@@ -21,6 +21,7 @@ pub spec fn options_of(number: Int, options: Options, details: [Detail]) -> Opti
     row_length: detail.row_length,
     direction: detail.direction,
     radix: detail.radix,
+    ruler: detail.ruler,
     start: detail.start,
     end: detail.end,
     longest_run: detail.longest_run,

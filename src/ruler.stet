@@ -1,5 +1,6 @@
 // Numbers the columns, above the rows.
 
+import ./check { Placed }
 import ./diagram { Ruler, RulerNumber }
 import ./frame { Frame }
 import ./geometry { Edge, Point }
@@ -11,13 +12,14 @@ pub fn ruler_height(style: Style) -> F64 { style.padded(style.char_height) }
 // How far a number may reach past either end of the rows, since it's centered on a narrow column.
 pub fn ruler_overhang(options: Options) -> F64 { widest_number(options) / 2.0 }
 
-pub fn lay_out_ruler(frame: Frame, options: Options) -> Ruler {
-  claim result.numbers.size == count_numbers(options)
+// `fields` are those that the panel shows.
+pub fn lay_out_ruler(fields: [Placed], frame: Frame, options: Options) -> Ruler {
+  claim result.numbers.size == count_numbers(fields, options)
 
   style = options.style
   top = frame.bounds().y
   var numbers = List<RulerNumber>(), sides = List<Int>()
-  for column in numbered_columns(options) {
+  for column in numbered_columns(fields, options) {
     (left, right) = options.direction.from_left(column, column + 1, options.row_length)
     x = frame.point(left, 0).x / 2.0 + frame.point(right, 0).x / 2.0
     center = Point { x, y: top - ruler_height(style) / 2.0 }
@@ -35,13 +37,34 @@ pub fn lay_out_ruler(frame: Frame, options: Options) -> Ruler {
   Ruler { numbers, ticks }
 }
 
-// Every panel's ruler has this many numbers.
-pub fn count_numbers(options: Options) -> i128 {
+// Says how many numbers a panel's ruler would have. An even one may have too many to list.
+pub fn count_numbers(fields: [Placed], options: Options) -> i128 {
+  if options.ruler is :edges { return edge_columns(fields, options.row_length).size }
+
   (step, has_extra) = spacing(options)
   (options.row_length - 1) / step + if has_extra { 2 } else { 1 }
 }
 
-fn numbered_columns(options: Options) -> List<Int> {
+fn numbered_columns(fields: [Placed], options: Options) -> List<Int> {
+  match options.ruler {
+    :even => even_columns(options)
+    :edges => edge_columns(fields, options.row_length)
+  }
+}
+
+fn edge_columns(fields: [Placed], row_length: Int) -> List<Int> {
+  var columns: List<Int> = [0, row_length - 1]
+  for each in fields {
+    columns.push(Int(each.span.start % row_length))
+    columns.push(Int((each.span.end - 1) % row_length))
+  }
+
+  columns.sort()
+  columns.dedup()
+  columns
+}
+
+fn even_columns(options: Options) -> List<Int> {
   last = options.row_length - 1
   (step, has_extra) = spacing(options)
   var columns = List.filled_by(Int(last / step) + 1, at => Int(step * at))
