@@ -86,6 +86,7 @@ fn Panel.visit_labels(self, visit: fn(Label)) {
   for run in @collapsed_runs { visit(run.label) }
 }
 
+// The numbers go from the lowest column up. On a ruler of edges, crowded ones are on higher lines.
 // There's a tick at each side of each numbered column.
 pub data Ruler { numbers: List<RulerNumber>, ticks: List<Edge> }
 

@@ -18,7 +18,7 @@ import ./options { Direction, Style }
 import ./patch { Patch, first_pieces, join_pieces }
 import ./record { Record }
 import ./rows { RowNumbering, collapsed_run, line_height }
-import ./ruler { count_numbers, lay_out_ruler, ruler_height, ruler_overhang }
+import ./ruler { count_numbers, lay_out_ruler, ruler_overhang }
 import ./views { View }
 
 // Returns the room that a record's numbers need to the left of its rows.
@@ -64,8 +64,8 @@ pub fn lay_out_panel(view: View, record: Record, markers: [Text], origin: Point)
   first_caption = if heading is none { 0 } else { 1 }
   captions = lay_out_captions(view.alternatives(record.fields), first_caption, style, origin)
   ruler_top = captions.last()?.box.bottom() else heading?.box.bottom() else origin.y
-  corner = Point { x: left, y: ruler_top + ruler_height(style) }
-  frame = Frame(corner, style.row_width, grid.row_length, heights)
+  (ruler, rows_top) = lay_out_ruler(view.fields, Point { x: left, y: ruler_top }, options)
+  frame = Frame(Point { x: left, y: rows_top }, style.row_width, grid.row_length, heights)
 
   (rows, collapsed_runs) = lay_out_lines(grid, lines, frame, numbering, naming, style)
   shapes = List.filled_by(patches.size, at => {
@@ -95,7 +95,7 @@ pub fn lay_out_panel(view: View, record: Record, markers: [Text], origin: Point)
     captions,
     grid,
     bounds: frame.bounds(),
-    ruler: lay_out_ruler(view.fields, frame, options),
+    ruler,
     rows,
     collapsed_runs,
     shapes,

@@ -5,36 +5,53 @@ import ./diagram { Ruler, RulerNumber }
 import ./frame { Frame }
 import ./geometry { Edge, Point }
 import ./label { Label, small_label }
-import ./options { Options, Style }
-
-pub fn ruler_height(style: Style) -> F64 { style.padded(style.char_height) }
+import ./options { Options }
+import ./stack { choose_lines }
 
 // How far a number may reach past either end of the rows, since it's centered on a narrow column.
 pub fn ruler_overhang(options: Options) -> F64 { widest_number(options) / 2.0 }
 
-// `fields` are those that the panel shows.
-pub fn lay_out_ruler(fields: [Placed], frame: Frame, options: Options) -> Ruler {
-  claim result.numbers.size == count_numbers(fields, options)
+// Returns the ruler of a panel that shows these fields, and the y of its bottom, where the rows
+// begin. `corner` has the left edge of the rows, and the ruler's top.
+pub fn lay_out_ruler(fields: [Placed], corner: Point, options: Options) -> (Ruler, F64) {
+  claim result.0.numbers.size == count_numbers(fields, options)
 
   style = options.style
-  top = frame.bounds().y
+  frame = Frame(corner, style.row_width, options.row_length, [])
   var numbers = List<RulerNumber>(), sides = List<Int>()
   for column in numbered_columns(fields, options) {
     (left, right) = options.direction.from_left(column, column + 1, options.row_length)
     x = frame.point(left, 0).x / 2.0 + frame.point(right, 0).x / 2.0
-    center = Point { x, y: top - ruler_height(style) / 2.0 }
-    numbers.push(RulerNumber { column, label: number(column, options).centered_on(center) })
+    label = number(column, options).centered_on(Point { x, y: corner.y })
+    numbers.push(RulerNumber { column, label })
     sides.extend([left, right])
+  }
+
+  lines = lines_of(numbers, options)
+  line_height = style.padded(style.char_height)
+  bottom = corner.y + F64(1 + (lines.max() else panic("column 0 has a number"))) * line_height
+  for at, edit each in numbers {
+    middle = bottom - (F64(lines[at]) + 0.5) * line_height
+    each.label.box.y = middle - each.label.box.height / 2.0
   }
 
   sides.sort()
   sides.dedup()
   ticks = sides.map(side => {
-    foot = frame.point(side, 0)
-    Edge { from: Point { x: foot.x, y: top - style.padding }, to: foot }
+    x = frame.point(side, 0).x
+    Edge { from: Point { x, y: bottom - style.padding }, to: Point { x, y: bottom } }
   })
 
-  Ruler { numbers, ticks }
+  (Ruler { numbers, ticks }, bottom)
+}
+
+// Returns each number's line, counting up from the rows. An even ruler only has the numbers that
+// fit on one, but edges may be as close together as the columns are.
+fn lines_of(numbers: [RulerNumber], options: Options) -> List<Size> {
+  match options.ruler {
+    :even => List.filled(numbers.size, Size(0))
+    :edges => choose_lines(numbers.map(each => each.label.box), options.style.padding)
+  }
 }
 
 // Says how many numbers a panel's ruler would have. An even one may have too many to list.

@@ -1,6 +1,6 @@
 // The ruler that numbers the fields' edges.
 
-import fieldrows { Alternative, Detail, Field, Options, Panel, RulerKind, layout, to_svg }
+import fieldrows { Alternative, Detail, Field, Options, Panel, RulerKind, Style, layout, to_svg }
 import ./nested { field, opening }
 
 const word = Options { row_length: 32, ruler: :edges }
@@ -97,4 +97,42 @@ test "the record and each detail choose for themselves" {
 
   in_record = layout(fields, Options { ..options, ruler: :edges }, [bits])
   expect in_record.panels.map(panel => ruler_text(panel)) == ["0 4 7 15", all_below(32)]
+}
+
+// Returns the text on each of the ruler's lines, from the rows upward.
+fn ruler_lines(panel: Panel) -> List<Text> {
+  labels = panel.ruler.numbers.map(number => number.label).sorted_by(label => -label.box.y)
+  labels.chunks_by(label => label.box.y).map(line => line.map(label => label.text).join(" "))
+}
+
+test "a number with no room goes on a line above, and the rows move down for it" {
+  fields = [field("P", 0, 1), field("RW", 1, 1), field("free", 9, 3), field("address", 12, 40)]
+  options = Options { ..word, row_length: 64 }
+  panel = layout(fields, options).panels[0]
+  expect ruler_lines(panel) == ["0 1 9 11 51 63", "12"]
+
+  even = layout(fields, Options { ..options, ruler: :even }).panels[0]
+  expect panel.bounds.y == even.bounds.y + 18.0
+  expect panel.ruler.numbers[4].label.box.y == even.ruler.numbers[0].label.box.y
+
+  backward = layout(fields, Options { ..options, direction: :right_to_left }).panels[0]
+  expect ruler_lines(backward) == ["0 1 9 12 51 63", "11"]
+}
+
+// A column is 10 wide, so there's 1 between the digits of 9 and 10.
+test "numbers share a line just if there's the padding between them" {
+  lines = [1.0, 1.5].map(padding => {
+    options = Options { ..word, row_length: 64, style: Style { padding } }
+    ruler_lines(layout([field("", 9, 2)], options).panels[0])
+  })
+
+  expect lines[0] == ["0 9 10 63"] and lines[1] == ["0 9 63", "10"]
+}
+
+test "numbers whose columns are too thin to tell apart each get a line" {
+  style = Style { row_width: each(640.0, 1e300) }
+  options = Options { ..word, row_length: Int.max_value(), style }
+  fields = [field("a", 1 << 62, 2), field("b", (1 << 62) + 2, 1)]
+  expect ruler_lines(layout(fields, options).panels[0])
+    == ["0 4611686018427387904 9223372036854775806", "4611686018427387905", "4611686018427387906"]
 }
