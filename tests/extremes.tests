@@ -1,5 +1,6 @@
 import fieldrows {
-  Alternative, Detail, Direction, Field, Name, Opening, Options, Radix, Style, layout, to_svg,
+  Alternative, Detail, Direction, Field, Name, Opening, Options, Radix, RulerKind, Style, layout,
+  to_svg,
 }
 import ./helpers { bytes, field }
 import ./reader { every_label, hair, overlap, x_at }
@@ -9,9 +10,10 @@ test "any numbers at all are drawn in full or refused, with no panic" (
   row_length: Int,
   direction: Direction,
   radix: Radix,
+  ruler: RulerKind,
 ) {
   fields = spans.first_items(3).map(((offset, size)) => field("name", offset, size))
-  diagram = layout(fields, Options { ..bytes, row_length, direction, radix }) catch problem {
+  diagram = layout(fields, Options { ..bytes, row_length, direction, radix, ruler }) catch problem {
     expect problem is not :too_large
     return
   }
@@ -35,6 +37,7 @@ test "with rows of any length, each shape begins in its place and no text is cov
   columns: Scaled,
   direction: Direction,
   radix: Radix,
+  ruler: RulerKind,
 ) {
   var fields = List<Field>(), end: i128 = 0
   for (gap, size) in regions.first_items(8) {
@@ -42,7 +45,7 @@ test "with rows of any length, each shape begins in its place and no text is cov
     end += gap.value() + 1 + size.value()
   }
 
-  options = Options { row_length: 1 + columns.value(), direction, radix }
+  options = Options { row_length: 1 + columns.value(), direction, radix, ruler }
   diagram = layout(fields, options)
   panel = diagram.panels[0]
   hidden_rows = panel.collapsed_runs.sum(run => run.hidden_rows)
@@ -52,6 +55,10 @@ test "with rows of any length, each shape begins in its place and no text is cov
     row = panel.rows.last_where(each => each.start <= shape.span.start) else panic("no row")
     x = x_at(F64(shape.span.start - row.start), panel, options)
     expect shape.outline.any(corner => corner.y == row.box.y and corner.x.is_near(x, hair))
+  }
+
+  for number in panel.ruler.numbers {
+    expect number.label.box.center().x.is_near(x_at(F64(number.column) + 0.5, panel, options), hair)
   }
 
   boxes = every_label(panel).map(label => label.box)
@@ -77,6 +84,7 @@ test "any lengths at all give a picture that can be measured, unless they overfl
   size: u8,
   is_opened: Bool,
   direction: Direction,
+  ruler: RulerKind,
 ) {
   style = Style {
     row_width: lengths[0].value,
@@ -96,9 +104,19 @@ test "any lengths at all give a picture that can be measured, unless they overfl
     opens_into: if is_opened { Opening { title: "byte", count: 1 + i128(size) } } else { none },
   })
 
-  byte = Detail { title: "byte", fields: [Field { name, offset: 0, size: 1 }], row_length: 3 }
+  byte = Detail {
+    title: "byte",
+    fields: [Field { name, offset: 0, size: 1 }],
+    row_length: 3,
+    ruler,
+  }
+
   details: List<Detail> = if is_opened { [byte] } else { [] }
-  diagram = layout(fields, Options { row_length: 8, direction, style }, details) catch problem {
+  diagram = layout(
+    fields,
+    Options { row_length: 8, direction, ruler, style },
+    details,
+  ) catch problem {
     expect problem is :too_large and lengths.any(length => length is :near_limit | :greatest)
     return
   }

@@ -34,6 +34,28 @@ test "a million ruler numbers are drawn, and any more are refused" {
   expect count_numbers(Int.max_value(), 1e300) fails :too_large
 }
 
+test "a ruler of edges is counted by its own numbers, however wide it is" {
+  options = Options {
+    row_length: Int.max_value(),
+    ruler: :edges,
+    style: Style { row_width: 1e300 },
+  }
+
+  expect layout([field("x", 5, 3)], options).panels[0].ruler.numbers.size == 4
+}
+
+// The fields' edges fill a million columns, so a longer row's last column is one more.
+fn count_edges(row_length: Int) -> Size {
+  fields = List.filled_by(500_000, at => field("", 2 * at, 2))
+  layout(fields, Options { row_length, ruler: :edges }).panels[0].ruler.numbers.size
+}
+
+test "a million edges are numbered, and one more is refused" {
+  set_time_limit(120s)
+  expect count_edges(1_000_000) == 1_000_000
+  expect count_edges(1_000_001) fails :too_large
+}
+
 // Every alternative's panel repeats all of the ordinary fields.
 fn repeated_fields(count: Size) -> List<Field> {
   var fields = List.filled_by(count, at => field("ordinary", 1 + at, 1))

@@ -1,18 +1,60 @@
 // Checks the numbers on generated records: the ruler's, the rows' and the key's.
 
-import fieldrows { Options, Radix }
+import fieldrows { Box, Field, Options, Panel, Radix }
 import ./reader { every_label, hair, x_at }
-import ./records { Sample, last_end }
+import ./records { Part, Sample, diagram_of, last_end }
 
-test "the ruler numbers as many columns as it has room for" (sample: Sample) {
-  for (panel, _, options) in sample.panels() {
-    expect panel.ruler.numbers.map(number => number.column) == columns_with_room(options)
+test "the ruler numbers the edges, or as many columns as it has room for" (sample: Sample) {
+  for (panel, fields, options) in sample.panels() {
+    expect panel.ruler.numbers.map(number => number.column) == match options.ruler {
+      :even => columns_with_room(options)
+      :edges => columns_with_edges(panel, fields, options)
+    }
+
     for number in panel.ruler.numbers {
       box = number.label.box
       expect number.label.text == digits(number.column, options.radix)
       expect box.center().x.is_near(x_at(F64(number.column) + 0.5, panel, options), hair)
-      expect (box.bottom() + options.style.padding).is_near(panel.bounds.y, hair)
+      expect number.label.font is :small and not number.label.is_upright
+      expect options.ruler is :edges or line_of(box, panel, options) == 0
     }
+  }
+}
+
+test "from left to right, an edge's number takes the lowest line with room" (sample: Sample) {
+  for (panel, _, options) in sample.panels() {
+    if options.ruler is :even { continue }
+    padding = options.style.padding
+    boxes = panel.ruler.numbers.map(number => number.label.box).sorted_by(box => box.x)
+    for at, box in boxes {
+      own = line_of(box, panel, options)
+      for line in 0..=own {
+        earlier = boxes[..at].filter(other => line_of(other, panel, options) == line)
+        room = earlier.map(other => box.x - other.right()).min() else F64.infinity()
+        expect if line == own { room > padding - hair } else { room < padding + hair }
+      }
+    }
+  }
+}
+
+test "choosing edges changes only the ruler, and moves the rest down if that grows" (
+  sample: Sample,
+) {
+  even = diagram_of(sample.parts().map(part => {
+    Part { ..part, options: Options { ..part.options, ruler: :even } }
+  }))
+
+  panels = sample.panels()
+  expect panels.size == even.panels.size
+  var growth = 0.0
+  for at, (panel, _, options) in panels {
+    other = even.panels[at]
+    expect panel.grid == other.grid and panel.bounds.x == other.bounds.x
+    lines = panel.ruler.numbers.map(number => line_of(number.label.box, panel, options))
+    growth += F64(lines.max() else panic("no numbers")) * line_height(options)
+    if growth == 0.0 { expect Panel { ..panel, ruler: other.ruler } == other }
+    expect panel.bounds.y.is_near(other.bounds.y + growth, hair)
+    expect panel.bounds.height.is_near(other.bounds.height, hair)
   }
 }
 
@@ -84,6 +126,31 @@ fn columns_with_room(options: Options) -> List<Int> {
   }
 
   columns
+}
+
+// Goes by the fields that are drawn, which rules.tests checks.
+fn columns_with_edges(panel: Panel, fields: [Field], options: Options) -> List<Int> {
+  drawn = panel.shapes.filter_map(shape => {
+    :field(index) = shape.owner else return none
+    fields[index]
+  })
+
+  edges = drawn.flat_map(field => [field.offset, field.offset + field.size - 1])
+  List.filled_by(options.row_length, column => column).filter(column => {
+    column == 0
+      or column == options.row_length - 1
+      or edges.any(position => (position - column) % options.row_length == 0)
+  })
+}
+
+fn line_height(options: Options) -> F64 { options.style.char_height + 2.0 * options.style.padding }
+
+// Returns how many whole lines are between a ruler number and the rows.
+fn line_of(box: Box, panel: Panel, options: Options) -> Int {
+  height = panel.bounds.y - (box.bottom() + options.style.padding)
+  line = (height / line_height(options)).round().to_int() else panic("no height")
+  expect line >= 0 and height.is_near(F64(line) * line_height(options), hair)
+  line
 }
 
 // In hexadecimal, every position has as many digits as the record's last.

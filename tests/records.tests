@@ -1,8 +1,8 @@
 // Makes records out of generated values, for the tests that check a rule on any record.
 
 import fieldrows {
-  Alternative, Detail, Diagram, Direction, Field, Name, Opening, Options, Panel, Radix, Style,
-  layout,
+  Alternative, Detail, Diagram, Direction, Field, Name, Opening, Options, Panel, Radix, RulerKind,
+  Style, layout,
 }
 
 type Offset = Int where 0 <= it <= 120
@@ -28,6 +28,7 @@ pub data Setup {
   row_length: Columns,
   direction: Direction,
   radix: Radix,
+  ruler: RulerKind,
   longest_run: Pick,
   base: Pick,
   spare_positions: Extent?,
@@ -47,6 +48,7 @@ pub fn Setup.options(self, fields: [Field]) -> Options {
     row_length: @row_length,
     direction: @direction,
     radix: @radix,
+    ruler: @ruler,
     start: @start(),
     end: @spare_positions.map(spare => last_end(fields, @start()) + spare),
     longest_run: 2 + @longest_run,
@@ -175,7 +177,8 @@ pub fn Sample.parts(self) -> List<Part> {
 
 pub fn details_of(parts: [Part]) -> List<Detail> {
   List.filled_by(parts.size - 1, index => {
-    Options { row_length, direction, radix, start, end, longest_run, .. } = parts[index + 1].options
+    Options { row_length, direction, radix, ruler, start, end, longest_run, .. } =
+      parts[index + 1].options
     fields = parts[index + 1].fields
     Detail {
       title: "part {index + 1}",
@@ -183,6 +186,7 @@ pub fn details_of(parts: [Part]) -> List<Detail> {
       row_length,
       direction,
       radix,
+      ruler,
       start,
       end,
       longest_run,
