@@ -20,7 +20,7 @@ import ./src/parts {
 }
 import ./src/problem
 import ./src/record { Record, is_whole_record }
-import ./src/ruler { count_numbers }
+import ./src/ruler { count_numbers, has_the_edges }
 import ./src/shown
 import ./src/span as spans
 import ./src/svg
@@ -151,6 +151,13 @@ pub fn layout(fields: [Field], options: Options, details: [Detail] = []) -> Diag
     }
   }
 
+  // A ruler of edges numbers those of its panel's rows and fields, and no other column.
+  claim if succeeds {
+    every panel in result.panels {
+      has_its_edges(panel, options_of(panel.part(), options, details))
+    }
+  }
+
   // A diagram is never over the limits.
   claim if succeeds {
     result.panels.sum(panel => panel.grid.pieces.size) <= 1_000_000
@@ -248,6 +255,7 @@ spec fn is_panel_of(panel: Panel, record: Record, markers: [Text]) -> Bool {
 
   is_true_to(panel, record.fields, record.options)
     and has_its_span(panel, record.fields, record.options)
+    and has_its_edges(panel, record.options)
     and is_drawn_from_its_grid(panel)
     and output.has_the_tags(panel.shapes, panel.key, record.fields)
     and has_the_targets(panel, record.targets)
@@ -269,6 +277,12 @@ spec fn points_to_its_details(panel: Panel, fields: [Field], details: [Detail]) 
 spec fn has_its_span(panel: Panel, fields: [Field], options: Options) -> Bool {
   own = panel.alternative else return is_whole_record(panel.grid.span, fields, options)
   shown.is_span_of(panel.grid.span, own.group, fields)
+}
+
+spec fn has_its_edges(panel: Panel, options: Options) -> Bool {
+  if options.ruler is :edges {
+    has_the_edges(panel.ruler, panel.grid.fields, options.row_length)
+  }
 }
 
 spec fn is_true_to(panel: Panel, fields: [Field], options: Options) -> Bool {

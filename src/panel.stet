@@ -18,7 +18,7 @@ import ./options { Direction, Style }
 import ./patch { Patch, first_pieces, join_pieces }
 import ./record { Record }
 import ./rows { RowNumbering, collapsed_run, line_height }
-import ./ruler { count_numbers, lay_out_ruler, ruler_overhang }
+import ./ruler { count_numbers, has_the_edges, lay_out_ruler, ruler_overhang }
 import ./views { View }
 
 // Returns the room that a record's numbers need to the left of its rows.
@@ -45,6 +45,9 @@ pub fn lay_out_panel(view: View, record: Record, markers: [Text], origin: Point)
   claim every entry in result.key { markers.has(entry.marker.text) }
   claim result.grid.pieces.size == pieces_of(view, record.coverage, record.options)
   claim result.ruler.numbers.size == count_numbers(view.fields, record.options)
+  claim if record.options.ruler is :edges {
+    has_the_edges(result.ruler, view.fields, record.options.row_length)
+  }
 
   options = record.options
   style = options.style

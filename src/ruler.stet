@@ -4,6 +4,7 @@ import ./check { Placed }
 import ./diagram { Ruler, RulerNumber }
 import ./frame { Frame }
 import ./geometry { Edge, Point }
+import ./grid { RowLength }
 import ./label { Label, small_label }
 import ./options { Options }
 import ./stack { choose_lines }
@@ -15,6 +16,7 @@ pub fn ruler_overhang(options: Options) -> F64 { widest_number(options) / 2.0 }
 // begin. `corner` has the left edge of the rows, and the ruler's top.
 pub fn lay_out_ruler(fields: [Placed], corner: Point, options: Options) -> (Ruler, F64) {
   claim result.0.numbers.size == count_numbers(fields, options)
+  claim if options.ruler is :edges { has_the_edges(result.0, fields, options.row_length) }
 
   style = options.style
   frame = Frame(corner, style.row_width, options.row_length, [])
@@ -69,9 +71,16 @@ fn numbered_columns(fields: [Placed], options: Options) -> List<Int> {
   }
 }
 
-fn edge_columns(fields: [Placed], row_length: Int) -> List<Int> {
+fn edge_columns(fields: [Placed], row_length: RowLength) -> List<Int> {
+  claim every i in 1..result.size { result[i - 1] < result[i] }
+  claim every column: Int { result.has(column) == is_edge(column, fields, row_length) }
+
   var columns: List<Int> = [0, row_length - 1]
-  for each in fields {
+  for at, each in fields {
+    invariant every column: Int {
+      columns.has(column) == is_edge(column, fields[..at], row_length)
+    }
+
     columns.push(Int(each.span.start % row_length))
     columns.push(Int((each.span.end - 1) % row_length))
   }
@@ -110,4 +119,20 @@ fn widest_number(options: Options) -> F64 { number(options.row_length - 1, optio
 
 fn number(column: Int, options: Options) -> Label {
   small_label(column.to_radix(options.radix.base), options.style)
+}
+
+// The ruler numbers the edges and no other column, once each, from the lowest up.
+pub spec fn has_the_edges(ruler: Ruler, fields: [Placed], row_length: Int) -> Bool {
+  numbers = ruler.numbers
+  (every i in 1..numbers.size { numbers[i - 1].column < numbers[i].column }) and every column: Int {
+    (any each in numbers { each.column == column }) == is_edge(column, fields, row_length)
+  }
+}
+
+// The column is a row's first or last, or it has a field's first or last position.
+spec fn is_edge(column: Int, fields: [Placed], row_length: Int) -> Bool {
+  row_length >= 1
+    and (column == 0 or column == row_length - 1 or any each in fields {
+      column == each.span.start % row_length or column == (each.span.end - 1) % row_length
+    })
 }
