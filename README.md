@@ -24,9 +24,9 @@ fn main() {
 ```
 
 That prints a picture in which bits 4 to 6 are hatched as a gap, ACK is upright, Session has one
-outline over two rows, and the middle of Payload says "253 rows hidden". demo/main.stet has five more:
+outline over two rows, and the middle of Payload says "253 rows hidden". demo/main.stet has six more:
 build it with `stet build demo/main.stet -o tmp/demo`, and run `tmp/demo tcp > tmp/tcp.svg`, or the
-same with `register`, `memory`, `icmp` or `boot`.
+same with `register`, `memory`, `icmp`, `boot` or `paging`.
 
 ## What goes in
 Positions may count bits, bytes or anything else, over a whole 64-bit address space. Fields may be in

@@ -1,10 +1,11 @@
-// Prints a sample diagram as SVG. Its argument says which: tcp, register, memory, icmp or boot.
+// Prints a sample diagram as SVG. Its argument says which: tcp, register, memory, icmp, boot or
+// paging.
 
 import fieldrows {
   Alternative, Detail, Diagram, Field, Name, Opening, Options, Problem, layout, to_svg,
 }
 
-type Sample = tcp | register | memory | icmp | boot
+type Sample = tcp | register | memory | icmp | boot | paging
 
 fn field(name: Str, offset: i128, size: i128, take alternative: Alternative? = none) -> Field {
   Field { name: Name.monospace(name), offset, size, alternative }
@@ -117,6 +118,20 @@ fn boot_sector() -> Diagram fails Problem {
   layout(fields, Options { row_length: 16, radix: :hexadecimal }, [entry, chs])
 }
 
+// Only the fields' edges are numbered, as in a processor manual. Those with no room are stacked.
+fn page_table_entry() -> Diagram fails Problem {
+  fields = [
+    field("P", 0, 1),
+    field("RW", 1, 1),
+    field("Free", 9, 3),
+    field("Address", 12, 40),
+    field("Key", 59, 4),
+    field("XD", 63, 1),
+  ]
+
+  layout(fields, Options { row_length: 64, direction: :right_to_left, ruler: :edges })
+}
+
 fn Sample.diagram(self) -> Diagram fails Problem {
   match self {
     :tcp => tcp_header()
@@ -124,6 +139,7 @@ fn Sample.diagram(self) -> Diagram fails Problem {
     :memory => memory_map()
     :icmp => icmp_header()
     :boot => boot_sector()
+    :paging => page_table_entry()
   }
 }
 
@@ -133,6 +149,6 @@ fn main() -> u8 {
     return 0
   }
 
-  Log.line("usage: demo tcp|register|memory|icmp|boot")
+  Log.line("usage: demo tcp|register|memory|icmp|boot|paging")
   2
 }
