@@ -41,9 +41,16 @@ or size, or the Style's `char_width` or `char_height`, give it `Fonts` that matc
 | `row_length` | | The positions in a row. Rows begin at multiples of it. |
 | `direction` | `:left_to_right` | Or `:right_to_left`, with 0 on the right. Rows always run downward. |
 | `radix` | `:decimal` | Or `:hexadecimal`. |
+| `ruler` | `:even` | Numbers every column, or evenly spaced ones if they're crowded. Or `:edges`, as below. |
 | `start`, `end` | 0, and the last field's end | The record's first position, and the one after its last. |
 | `longest_run` | 4 | A field or a gap with more whole rows than this shows only the first and last of them. Every other row is drawn, so a huge value can make a diagram `:too_large`. |
 | `style` | `Style {}` | Lengths, in the names' unit: `row_width` (640), `row_height` (32), `max_row_height` (80), `padding` (3), and the `char_width` (6) and `char_height` (12) of the small font for numbers. |
+
+With `ruler: :edges`, a panel's ruler numbers just the first and last column of a row, and the columns
+of the first and last position of each field that the panel shows, as processor manuals do. None is left
+out. Numbers that are too close for one line are stacked, each over its own column, and then the ruler
+is taller and what's below it moves down. Hundreds of edges can take dozens of lines, unless you raise
+`row_width`. The record and each detail choose for themselves.
 
 To let fields overlap, as in a C union, give each an `alternative`, such as
 `Alternative { group: "message", name: "echo" }`. Two fields may overlap only if they're in different
@@ -147,15 +154,19 @@ holds for each detail and its panels too.
   has one. The tag's text gives the field's count and the number of the detail with its title, and
   `opens_into` is that detail. No other shape or entry has a tag.
 - No marker in a key is the name of a field of the record or of any detail, counting A–Z as a–z.
+- A ruler of edges lists a row's first and last column, and those of the first and last position of each
+  of its panel's fields. It lists no others, and each once, from the lowest up. That a number's label
+  says its `column` and is over it is only tested.
 - A diagram that's returned is within both limits, on pieces and on ruler numbers.
 
 The proofs stop at these exact numbers and the text of the tags and the key's markers. They say nothing
 of lengths, other text or the SVG.
 
 ## What's only tested
-Besides examples, generated records vary the alternatives, names, direction, radix and every length
-of the `Style`. They have up to 260 positions, 40 columns and three details. Larger ones are checked only
-for where each shape begins, the count of rows, and text that covers other text or leaves the diagram.
+Besides examples, generated records vary the alternatives, names, direction, radix, ruler and every
+length of the `Style`. They have up to 260 positions, 40 columns and three details. Larger ones are checked only
+for where each shape begins, the count of rows, that ruler numbers are over their columns, and text that
+covers other text or leaves the diagram.
 - That details are refused just if one is in a loop or out of reach, with generated links among up
   to five of them.
 - Position by position: the outlines, open edges, rows and bands, and which runs are collapsed.
@@ -167,6 +178,8 @@ for where each shape begins, the count of rows, and text that covers other text 
   limits of just their own size, and examples against the real ones.
 - The text and place of the ruler's numbers and ticks, the rows' numbers, the counts of hidden rows,
   the headings, the captions, the key and the margin notes.
+- Which line each number of a crowded ruler is on, and that choosing edges changes nothing but the ruler
+  until one has to grow.
 - That no text covers other text or leaves the diagram, and that `labels()` has all of it.
 - That each later alternative has just one panel, their order, and that all panels share a left edge.
 - That the SVG, when it's read back, has everything in the Diagram and nothing else.
