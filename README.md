@@ -178,8 +178,8 @@ covers other text or leaves the diagram.
   limits of just their own size, and examples against the real ones.
 - The text and place of the ruler's numbers and ticks, the rows' numbers, the counts of hidden rows,
   the headings, the captions, the key and the margin notes.
-- Which line each number of a crowded ruler is on, and that choosing edges changes nothing but the ruler
-  until one has to grow.
+- Which line each number of a crowded ruler is on, and that choosing edges changes nothing in a panel
+  but its ruler, until one has to grow.
 - That no text covers other text or leaves the diagram, and that `labels()` has all of it.
 - That each later alternative has just one panel, their order, and that all panels share a left edge.
 - That the SVG, when it's read back, has everything in the Diagram and nothing else.
