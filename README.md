@@ -129,38 +129,47 @@ describes every part, and src/svg.stet is a short renderer to start your own fro
 | `grid` | What each position belongs to, in exact numbers, with no geometry. |
 
 ## What's proved
-These hold for every call of `layout` that returns or fails. What they say of a record and its panels
-holds for each detail and its panels too.
-- A record is refused if an option or a field is invalid, or if fields overlap that aren't
-  alternatives of each other. So is a field that opens, unless a detail with its title fills it
-  exactly, at a scale and a count of at least 1. So are two details with one title, and a detail that
-  no field opens into. Anything else is accepted, unless it's refused as `:too_large` or, if there are
-  details, as `:opens_into_itself`. Finding those loops is only tested.
-- Loops aside, `:too_large` is never given if there's another fault, and the fields and details that a
-  refusal names really have the fault that it gives.
-- The record's panels come first, and then each detail's, in order. Each detail has just one panel that
-  isn't for a later alternative.
-- The first panel spans the whole record, and each of the others spans its alternative's group.
-- Within its span, a panel has the ordinary fields, its own alternative's, those of each other
-  group's first alternative, and no others. They lie within it and don't overlap, and each has
-  exactly the positions that you gave it. Every field is in some panel.
+These hold for every call of `layout` that doesn't panic, in each detail just as in the record. They're
+about exact numbers, such as a shape's `span`, and the text of tags and of the key's markers. The picture
+is only tested: its outlines, names and other text, where each of those goes, and the SVG.
+
+Refusals:
+- An invalid option or field is refused. So are fields that overlap, unless they're alternatives of
+  each other.
+- A field that opens is refused unless a detail with that title fills it exactly, at a scale and a count
+  of at least 1. Two details with one title are refused, and so is a detail that no field opens into.
+- A diagram over the limit on pieces or on ruler numbers is refused.
+- Anything else is accepted, unless it's refused as `:too_large` or, if it has details, as
+  `:opens_into_itself`. That those two are given only when they should be, and that every loop of details
+  is found, is only tested.
+- In any other refusal, the fields and details that it names really have that fault.
+- Input with one of the faults in the first two rules is never refused as `:too_large`.
+
+Panels:
+- The record's panels come first, and then each detail's, in order.
+- The record and each detail have exactly one main panel, which comes first and spans the whole of it.
+  Any other panel is for an alternative, and spans that alternative's group.
+- Within its span, a panel has exactly these fields: those with no alternative, those of its own
+  alternative, and those of each other group's first alternative. They don't overlap, and each has
+  exactly the positions that you gave it.
+- Every field is in some panel.
+
+Positions:
 - Every position of a panel is in exactly one piece of its `grid`, and in the `span` of exactly one of
   its `shapes`. Both belong to the panel's field at that position, or are a gap if it has none.
-- Each of a panel's `collapsed_runs` is exactly as many whole rows as its `hidden_rows` says, and none
-  of that panel's fields begins or ends in it. Every run that the grid collapses is among them.
-- A piece, a shape or a collapsed run is marked free only if no field of the record covers any of its
-  positions, and held only if each of them is covered. So no run hides a change between the two.
-- Each shape of a field that opens has a tag, or else the field has an entry in that panel's key, which
-  has one. The tag's text gives the field's count and the number of the detail with its title, and
-  `opens_into` is that detail. No other shape or entry has a tag.
-- No marker in a key is the name of a field of the record or of any detail, counting A–Z as a–z.
-- A ruler of edges lists a row's first and last column, and those of the first and last position of each
-  of its panel's fields. It lists no others, and each once, from the lowest up. That a number's label
-  says its `column` and is over it is only tested.
-- A diagram that's returned is within both limits, on pieces and on ruler numbers.
+- A collapsed run is exactly as many whole rows as its `hidden_rows` says, and none of its panel's
+  fields begins or ends in it. Every run that the grid collapses is in `collapsed_runs`.
+- A gap is marked free only if no field of the record covers any of it, and held only if all of it is
+  covered. So no collapsed run hides a change between the two.
 
-The proofs stop at these exact numbers and the text of the tags and the key's markers. They say nothing
-of lengths, other text or the SVG.
+Tags, markers and the ruler:
+- A field that opens has a tag in each of its shapes, or else in that panel's key. Nothing else has one.
+  The tag gives the right detail's number, and the count if that's above 1. `opens_into` is that detail.
+- No marker in a key is any field's name put in lower case (A–Z only), in the record or in any detail.
+  That the markers are themselves in lower case, and so never match a name in capitals, is only tested.
+- A ruler of edges has a number for a row's first and last column, and for each column where one of its
+  panel's fields has its first or last position. It has no others, and has each once, from the lowest up.
+  That's each number's `column`. That it's written correctly, over that column, is only tested.
 
 ## What's only tested
 Besides examples, generated records vary the alternatives, names, direction, radix, ruler and every
