@@ -30,6 +30,17 @@ pub fn every_label(panel: Panel) -> List<Label> {
   found
 }
 
+// Returns the text that's below a panel's rows and isn't in its key, from the top down.
+pub fn lines_below(panel: Panel) -> List<Label> {
+  panel.labels()
+    .filter(label => label.box.center().y > panel.bounds.bottom() and not is_in_key(label, panel))
+    .sorted_by(label => label.box.y)
+}
+
+fn is_in_key(label: Label, panel: Panel) -> Bool {
+  panel.key.any(entry => [entry.marker, entry.positions, entry.name].has(label) or entry.tag == label)
+}
+
 // Returns the box around a shape's label and its tag, if it has either.
 pub fn block_of(shape: Shape) -> Box? {
   a = try (shape.label?.box else shape.tag?.box)
