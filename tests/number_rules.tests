@@ -1,7 +1,7 @@
 // Checks the numbers on generated records: the ruler's, the rows' and the key's.
 
-import fieldrows { Box, Field, Options, Panel, Radix }
-import ./reader { every_label, hair, x_at }
+import fieldrows { Box, Field, Options, Panel }
+import ./reader { digits, every_label, hair, written, written_range, x_at }
 import ./records { Part, Sample, diagram_of, last_end }
 
 test "the ruler numbers the edges, or as many columns as it has room for" (sample: Sample) {
@@ -93,9 +93,8 @@ test "the key gives each field's first and last position, as the rows would" (sa
     end = options.end else last_end(fields, options.start)
     for entry in panel.key {
       field = fields[entry.field]
-      first = written(field.offset, end, options.radix)
-      last = written(field.offset + field.size - 1, end, options.radix)
-      expect entry.positions.text == if first == last { first } else { "{first}–{last}" }
+      last = field.offset + field.size - 1
+      expect entry.positions.text == written_range(field.offset, last, end, options.radix)
     }
   }
 }
@@ -151,19 +150,4 @@ fn line_of(box: Box, panel: Panel, options: Options) -> Int {
   line = (height / line_height(options)).round().to_int() else panic("no height")
   expect line >= 0 and height.is_near(F64(line) * line_height(options), hair)
   line
-}
-
-// In hexadecimal, every position has as many digits as the record's last.
-fn written(position: i128, end: i128, radix: Radix) -> Text {
-  match radix {
-    :decimal => digits(position, radix)
-    :hexadecimal => "0x{digits(position, radix).pad_start(digits(end - 1, radix).size, '0')}"
-  }
-}
-
-fn digits(number: i128, radix: Radix) -> Text {
-  base = if radix is :decimal { 10 } else { 16 }
-  at = Int(number % base)
-  leading = if number < base { "" } else { digits(number / base, radix) }
-  leading + "0123456789abcdef"[at..at + 1]
 }

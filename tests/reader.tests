@@ -1,6 +1,6 @@
 // Looks at a diagram as its reader would. This shares no helper with the package.
 
-import fieldrows { Box, Label, Options, Panel, Shape }
+import fieldrows { Box, Label, Options, Panel, Radix, Shape }
 
 // Allows for the rounding of floats, and nothing that could be seen.
 pub const hair = 0.000001
@@ -38,7 +38,9 @@ pub fn lines_below(panel: Panel) -> List<Label> {
 }
 
 fn is_in_key(label: Label, panel: Panel) -> Bool {
-  panel.key.any(entry => [entry.marker, entry.positions, entry.name].has(label) or entry.tag == label)
+  panel.key.any(
+    entry => [entry.marker, entry.positions, entry.name].has(label) or entry.tag == label
+  )
 }
 
 // Returns the box around a shape's label and its tag, if it has either.
@@ -47,6 +49,12 @@ pub fn block_of(shape: Shape) -> Box? {
   b = shape.tag?.box else return a
   (x, y) = (min(a.x, b.x), min(a.y, b.y))
   Box { x, y, width: max(a.right(), b.right()) - x, height: max(a.bottom(), b.bottom()) - y }
+}
+
+// An outline of just half a character isn't thin, however its corners were rounded.
+pub fn looks_thin(shape: Shape, options: Options) -> Bool {
+  xs = shape.outline.map(corner => corner.x).sorted_by(x => x)
+  xs[xs.size - 1] - xs[0] < options.style.char_width / 2.0 - hair
 }
 
 // Returns the x that's this many columns from the side where the numbering begins.
@@ -64,4 +72,24 @@ pub fn overlap(a: Box, b: Box) -> Bool {
     and b.x + hair < a.right()
     and a.y + hair < b.bottom()
     and b.y + hair < a.bottom()
+}
+
+pub fn written_range(first: i128, last: i128, end: i128, radix: Radix) -> Text {
+  from = written(first, end, radix)
+  if first == last { from } else { "{from}–{written(last, end, radix)}" }
+}
+
+// In hexadecimal, every position has as many digits as the record's last.
+pub fn written(position: i128, end: i128, radix: Radix) -> Text {
+  match radix {
+    :decimal => digits(position, radix)
+    :hexadecimal => "0x{digits(position, radix).pad_start(digits(end - 1, radix).size, '0')}"
+  }
+}
+
+pub fn digits(number: i128, radix: Radix) -> Text {
+  base = if radix is :decimal { 10 } else { 16 }
+  at = Int(number % base)
+  leading = if number < base { "" } else { digits(number / base, radix) }
+  leading + "0123456789abcdef"[at..at + 1]
 }

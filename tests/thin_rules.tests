@@ -1,0 +1,70 @@
+// Checks that whatever is too thin to see in a generated record is listed, by measuring outlines.
+
+import fieldrows { Direction, Field, Options, Panel, Radix, layout }
+import ./helpers { field }
+import ./reader { every_label, hair, lines_below, looks_thin, written_range }
+import ./records { Sample, last_end }
+
+test "just the gaps and unnamed fields with a thin shape are listed, once each" (sample: Sample) {
+  for (panel, fields, options) in sample.panels() { check_list(panel, fields, options) }
+}
+
+// In a row of 1024, a shape is thin up to 4 positions.
+type Slack = Int where -6 <= it <= 6
+type Halves = Int where 0 <= it <= 13
+
+// A field or a gap that ends near the middle or the end of a row.
+data Stretch { halves: Halves, slack: Slack, kind: Kind }
+
+type Kind = named | unnamed | free
+
+// A sample's rows are short, so few of its shapes are slivers of something long.
+test "so are those that wrap or collapse in long rows" (
+  stretches: List<Stretch>,
+  direction: Direction,
+  radix: Radix,
+) {
+  var fields = List<Field>(), start = 0
+  for stretch in stretches {
+    end = max(((start + 256) / 512 + stretch.halves) * 512 + stretch.slack, start + 1)
+    match stretch.kind {
+      :named => fields.push(field("name", start, end - start))
+      :unnamed => fields.push(field("", start, end - start))
+      :free => {}
+    }
+
+    start = end
+  }
+
+  options = Options { row_length: 1024, direction, radix, end: start }
+  check_list(layout(fields, options).panels[0], fields, options)
+}
+
+fn check_list(panel: Panel, fields: [Field], options: Options) {
+  end = options.end else last_end(fields, options.start)
+  expected = panel.shapes.chunks_by(shape => shape.owner).filter_map(shapes => {
+    if not shapes.any(shape => looks_thin(shape, options)) { return none }
+    what = match shapes[0].owner {
+      :gap => "free"
+      :held => "other alternatives"
+      :field(index) if fields[index].name.text == "" and fields[index].opens_into is none =>
+        "unnamed"
+      :field(_) => return none
+    }
+
+    last = shapes[shapes.size - 1].span.end - 1
+    "{what} {written_range(shapes[0].span.start, last, end, options.radix)}"
+  })
+
+  lines = lines_below(panel)
+  expect lines.map(line => line.text) == expected
+
+  // They're under the rows and all other text, one under another.
+  others = every_label(panel).filter(label => not lines.has(label))
+  var top = max(panel.bounds.bottom(), others.map(label => label.box.bottom()).max() else 0.0)
+  for line in lines {
+    expect line.font is :small and not line.is_upright
+    expect line.box.x == panel.bounds.x and line.box.y > top - hair
+    top = line.box.bottom()
+  }
+}
