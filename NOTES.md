@@ -24,6 +24,7 @@ whose overlaps, groups and gaps are judged within it.
 10. A field that opens is exactly filled by its count of its detail, at its scale.
 11. Its tag, inside its outline or in the key, points to that detail, which is drawn exactly once.
 12. Every ruler number is over the column that it names.
+13. Every gap either has no thin shape, or is listed once with its exact positions.
 
 ## Other rules
 - A collapsed run may pass over the boundary of a field that its panel doesn't show, but never
@@ -63,8 +64,8 @@ whose overlaps, groups and gaps are judged within it.
   joined, split and collapsed by itself, just as a field is.
 - A held gap's shape says "other alternatives" in the small font, placed as a name would be. If that
   doesn't fit, it gets no label, marker or entry in the key.
-- Nothing is widened to be seen. A gap or an unnamed field that's thinner than the SVG's lines is
-  hidden by them, and gets no note.
+- What's listed as thin uses no marker and adds no margin note. A name of just spaces isn't empty, so
+  its field goes in the key and not in that list.
 - The later panels go group by group, in the order in which the caller first lists each group and
   each alternative.
 - An alternative's panel spans its whole group. It repeats the first panel's other fields that lie in

@@ -59,6 +59,11 @@ each of the others gets a panel below. Where a panel shows no field, its gap is 
 the record is there, and otherwise it's *free*. A held gap is labeled "other alternatives" if that
 fits. The SVG dots a held gap, and hatches a free one.
 
+A shape is *thin* if its whole outline is narrower than half of `char_width`. Nothing is widened to be
+seen. Instead, below its rows and any key, a panel lists each gap that has a thin shape, and each field
+that has one, has an empty name and doesn't open. Each gets one line with its whole range, in order of
+position, such as "free 404–407", "other alternatives 1014" or "unnamed 200–203".
+
 `layout` fails with a `Problem`, which prints as a sentence: `:overlap`, `:no_size`, `:outside`,
 `:bad_name`, `:bad_option`, `:too_large`, or one of those for details below. A diagram is too large if,
 counting all of its panels, it would have more than 1,000,000 pieces in its grids or more than
@@ -124,6 +129,7 @@ describes every part, and src/svg.stet is a short renderer to start your own fro
 | `ruler`, `rows` | The columns' numbers and ticks, and each row's box and first position. |
 | `collapsed_runs` | Each band that stands for hidden rows, with its `owner`, `span` and `hidden_rows`. |
 | `key` | The names that had no room, each with its marker and positions, and any `opens_into` and `tag`. No marker is a field's name. |
+| `thin_list` | The gaps and unnamed fields that are listed as thin, each with its `owner`, whole `span` and `label`. |
 | `captions` | The alternatives that the panel shows. |
 | `labels()` | All of the text above, each with its `box`, its `font` and whether it `is_upright`. |
 | `grid` | What each position belongs to, in exact numbers, with no geometry. |
@@ -182,6 +188,7 @@ covers other text or leaves the diagram.
 - Against every rectangle of its shape: where each name with its tag, marker or held gap's label goes,
   and how far its rows grow.
 - That consecutive held positions are one gap.
+- Which gaps and fields are listed as thin, by measuring their outlines, and each line's text and place.
 - The order of the markers, and that the shapes and margin notes use those of the key.
 - That a diagram within the limits isn't refused for its counts. Generated records are tried against
   limits of just their own size, and examples against the real ones.

@@ -47,6 +47,7 @@ pub type RulerNumber = output.RulerNumber
 pub type Row = output.Row
 pub type CollapsedRun = output.CollapsedRun
 pub type KeyEntry = output.KeyEntry
+pub type ThinEntry = output.ThinEntry
 pub type Label = label.Label
 pub type Font = label.Font
 pub type Grid = grids.Grid

@@ -42,6 +42,9 @@ pub data Panel {
 
   // The names that didn't fit in their shapes, below the rows.
   key: List<KeyEntry>,
+
+  // Below the key, the gaps and the unnamed fields that are too thin to see, in order of position.
+  thin_list: List<ThinEntry> = [],
 }
 
 // Returns all of the panel's text.
@@ -78,6 +81,7 @@ fn Panel.visit_labels(self, visit: fn(Label)) {
     if entry.tag is some(tag) { visit(tag) }
   }
 
+  for entry in @thin_list { visit(entry.label) }
   for row in @rows {
     if row.margin_note is some(note) { visit(note) }
   }
@@ -141,6 +145,10 @@ pub data KeyEntry {
   opens_into: Size? = none,
   tag: Label? = none,
 }
+
+// A gap, or a field with no name and no tag, that has a shape narrower than half a character of the
+// small font. `span` is the whole of it, even if it has two shapes. The label says what and where.
+pub data ThinEntry { owner: Owner, span: Span, label: Label }
 
 // The collapsed runs are just those of the grid, with the same counts.
 pub spec fn has_the_runs(runs: [CollapsedRun], grid: Grid) -> Bool {

@@ -7,18 +7,20 @@ import ./geometry { Point }
 import ./label { name_label, small_label }
 import ./record { Record }
 import ./rows { RowNumbering }
+import ./span { Span }
 
 // Lays the key out as a table, with a line for each field and its top left corner at `corner`.
+// Returns it with the y of its bottom.
 pub fn lay_out_key(
   keyed: [Size],
   record: Record,
   markers: [Text],
   numbering: RowNumbering,
   corner: Point,
-) -> List<KeyEntry> {
-  claim every entry in result { markers.has(entry.marker.text) }
-  claim result.size == keyed.size
-    and every at, entry in result { entry.field == keyed[at] and has_its_tag(entry, record) }
+) -> (List<KeyEntry>, F64) {
+  claim every entry in result.0 { markers.has(entry.marker.text) }
+  claim result.0.size == keyed.size
+    and every at, entry in result.0 { entry.field == keyed[at] and has_its_tag(entry, record) }
 
   fields = record.fields
   style = record.options.style
@@ -50,7 +52,7 @@ pub fn lay_out_key(
     top += height
   }
 
-  entries
+  (entries, top)
 }
 
 // An empty name takes no room, however it was measured.
@@ -60,8 +62,7 @@ fn as_written(name: Name) -> Name {
 
 // Gives the first and the last position, which find a field even if it has no room for its marker.
 fn positions_text(field: Field, numbering: RowNumbering) -> Text {
-  first = numbering.text(field.offset)
-  if field.size == 1 { first } else { "{first}–{numbering.text(field.offset + field.size - 1)}" }
+  numbering.range_text(Span { start: field.offset, end: field.offset + field.size })
 }
 
 pub spec fn has_its_tag(entry: KeyEntry, record: Record) -> Bool {

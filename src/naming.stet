@@ -9,7 +9,7 @@ import ./record { Record }
 import ./room { Fit, find_fit }
 
 // A held gap says this if it has room. It never goes in the key.
-const held_text = "other alternatives"
+pub const held_text = "other alternatives"
 
 pub data Naming {
   // What's written in each patch, which is a name and any tag, a marker, `held_text` or nothing.

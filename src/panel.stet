@@ -19,6 +19,7 @@ import ./patch { Patch, first_pieces, join_pieces }
 import ./record { Record }
 import ./rows { RowNumbering, collapsed_run, line_height }
 import ./ruler { count_numbers, has_the_edges, lay_out_ruler, ruler_overhang }
+import ./thin { lay_out_thin_list }
 import ./views { View }
 
 // Returns the room that a record's numbers need to the left of its rows.
@@ -90,6 +91,8 @@ pub fn lay_out_panel(view: View, record: Record, markers: [Text], origin: Point)
   })
 
   key_corner = Point { x: left, y: frame.bounds().bottom() + style.padded(0.0) }
+  (key, key_bottom) = lay_out_key(naming.keyed, record, markers, numbering, key_corner)
+  thin_list = lay_out_thin_list(shapes, record, numbering, Point { x: left, y: key_bottom })
 
   Panel {
     detail: record.detail?.index,
@@ -102,7 +105,8 @@ pub fn lay_out_panel(view: View, record: Record, markers: [Text], origin: Point)
     rows,
     collapsed_runs,
     shapes,
-    key: lay_out_key(naming.keyed, record, markers, numbering, key_corner),
+    key,
+    thin_list,
   }
 }
 

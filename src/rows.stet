@@ -23,8 +23,14 @@ pub fn RowNumbering.new(record: Span, options: Options) -> RowNumbering {
   RowNumbering { largest: max(record.end - 1, 0), options }
 }
 
-pub fn RowNumbering.text(self, position: Position) -> Text {
+fn RowNumbering.text(self, position: Position) -> Text {
   position_text(position, @largest, @options.radix)
+}
+
+// Gives a span's first and last position, or just the one if they're the same.
+pub fn RowNumbering.range_text(self, span: Span) -> Text {
+  first = @text(span.start)
+  if span.size() == 1 { first } else { "{first}–{@text(span.end - 1)}" }
 }
 
 // Returns the room that the numbers need to the left of the rows.

@@ -17,6 +17,7 @@ pub fn every_label(panel: Panel) -> List<Label> {
     if entry.tag is some(tag) { found.push(tag) }
   }
 
+  for entry in panel.thin_list { found.push(entry.label) }
   for row in panel.rows {
     found.push(row.label)
     if row.margin_note is some(note) { found.push(note) }

@@ -223,7 +223,9 @@ fn check_panels_are_in_line(diagram: Diagram) {
   for at in 1..diagram.panels.size {
     above = diagram.panels[at - 1]
     panel = diagram.panels[at]
-    bottom = above.key.last()?.name.box.bottom() else above.bounds.bottom()
+    bottom = above.thin_list.last()?.label.box.bottom()
+      else above.key.last()?.name.box.bottom()
+      else above.bounds.bottom()
     expect panel.bounds.x == first.bounds.x
       and every_label(panel).all(label => label.box.y > bottom)
   }

@@ -58,6 +58,7 @@ fn check_list(panel: Panel, fields: [Field], options: Options) {
 
   lines = lines_below(panel)
   expect lines.map(line => line.text) == expected
+  expect lines == panel.thin_list.map(entry => entry.label)
 
   // They're under the rows and all other text, one under another.
   others = every_label(panel).filter(label => not lines.has(label))
