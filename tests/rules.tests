@@ -4,7 +4,7 @@
 import fieldrows {
   Alternative, Box, Diagram, Field, Label, Name, Options, Owner, Panel, Point, Shape, Span, layout,
 }
-import ./reader { block_of, every_label, hair, overlap, x_at }
+import ./reader { block_of, every_label, hair, overlap, written_range, x_at }
 import ./records {
   Draft, Part, Sample, Setup, covers, crowded_fields, diagram_of, last_end, must_be_refused,
   number_of, tag_of, target_of,
@@ -240,15 +240,26 @@ fn check_heading(panel: Panel, number: Int) {
     .all(label => label == heading or label.box.y > heading.box.bottom() - hair)
 }
 
-// A panel's captions name the alternatives that it draws, beginning with its own.
+// A panel's captions name the alternatives that it draws, beginning with its own, and give the
+// positions where it draws each one's fields.
 fn check_captions(panel: Panel, fields: [Field], options: Options) {
   (start, end) = true_span(panel, fields, options)
   drawn = fields.filter(field => is_shown(field, panel, fields) and start <= field.offset < end)
-  var expected = List<Text>()
-  if panel.alternative is some(own) { expected.push("{own.group}: {own.name}") }
+  var alternatives = List<Alternative>()
+  if panel.alternative is some(own) { alternatives.push(own) }
   for field in drawn.sorted_by(field => field.offset) {
-    if field.alternative is some(other) { expected.push_unique("{other.group}: {other.name}") }
+    if field.alternative is some(other) { alternatives.push_unique(other) }
   }
+
+  record_end = options.end else last_end(fields, options.start)
+  positions = List.filled_by(Int(end - start), step => start + step)
+  expected = alternatives.map(own => {
+    ranges = positions
+      .split_where(at => not drawn.any(field => field.alternative == own and covers(field, at)))
+      .filter(run => not run.is_empty())
+      .map(run => written_range(run[0], run[run.size - 1], record_end, options.radix))
+    "{own.group}: {own.name} ({ranges.join(", ")})"
+  })
 
   expect panel.captions.map(caption => caption.text) == expected
   expect panel.captions.all(caption => caption.box.bottom() < panel.bounds.y)
