@@ -25,6 +25,7 @@ whose overlaps, groups and gaps are judged within it.
 11. Its tag, inside its outline or in the key, points to that detail, which is drawn exactly once.
 12. Every ruler number is over the column that it names.
 13. Every gap either has no thin shape, or is listed once with its exact positions.
+14. A caption gives exactly the positions where its panel shows that alternative's fields.
 
 ## Other rules
 - A collapsed run may pass over the boundary of a field that its panel doesn't show, but never
@@ -70,6 +71,7 @@ whose overlaps, groups and gaps are judged within it.
   each alternative.
 - An alternative's panel spans its whole group. It repeats the first panel's other fields that lie in
   that span, and marks what's left as gaps.
+- A caption is one line, however many ranges it has, and the diagram is as wide as that needs.
 - Titles match only if they're exactly the same, and one may be empty. A heading is one line, and takes
   odd characters as a caption does.
 - A refusal gives a detail's number, from 1 as in its heading, and a field's index, from 0.

@@ -57,7 +57,8 @@ To let fields overlap, as in a C union, give each an `alternative`, such as
 alternatives of the same group. The first alternative that you list in a group is drawn in place, and
 each of the others gets a panel below. Where a panel shows no field, its gap is *held* if any field of
 the record is there, and otherwise it's *free*. A held gap is labeled "other alternatives" if that
-fits. The SVG dots a held gap, and hatches a free one.
+fits. The SVG dots a held gap, and hatches a free one. Above its ruler, a panel has a caption for each
+alternative in it, with the positions where it shows that one's fields, as in "message: echo (0–3, 8)".
 
 A shape is *thin* if its whole outline is narrower than half of `char_width`. Nothing is widened to be
 seen. Instead, below its rows and any key, a panel lists each gap that has a thin shape, and each field
@@ -130,7 +131,7 @@ describes every part, and src/svg.stet is a short renderer to start your own fro
 | `collapsed_runs` | Each band that stands for hidden rows, with its `owner`, `span` and `hidden_rows`. |
 | `key` | The names that had no room, each with its marker and positions, and any `opens_into` and `tag`. No marker is a field's name. |
 | `thin_list` | The gaps and unnamed fields that are listed as thin, each with its `owner`, whole `span` and `label`. |
-| `captions` | The alternatives that the panel shows. |
+| `captions` | The alternatives that the panel shows, each with its positions there. |
 | `labels()` | All of the text above, each with its `box`, its `font` and whether it `is_upright`. |
 | `grid` | What each position belongs to, in exact numbers, with no geometry. |
 

@@ -25,7 +25,8 @@ pub data Panel {
   // Above any captions, the detail's number and title.
   heading: Label? = none,
 
-  // Above the ruler, a line for each alternative that's drawn in this panel.
+  // Above the ruler, a line for each alternative that's drawn in this panel. It ends with the
+  // positions where the panel shows that alternative's fields.
   captions: List<Label>,
 
   // What each position belongs to, in exact numbers.

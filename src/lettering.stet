@@ -5,6 +5,8 @@ import unicode
 
 pub fn printable_lines(text: Str) -> List<Text> { text.lines().map(line => printable(line)) }
 
+pub fn one_line(text: Str) -> Text { printable_lines(text).join(" ") }
+
 // Replaces the characters that a font can't be relied on to draw.
 pub fn printable(line: Str) -> Text {
   var text = ""

@@ -2,16 +2,16 @@
 
 import ./block { Block }
 import ./check { are_apart }
+import ./coverage { Coverage }
 import ./diagram {
   CollapsedRun, Panel, Row, Shape, has_the_pieces, has_the_runs, has_the_tags, stands_for,
 }
-import ./field { Alternative }
 import ./frame { Frame }
 import ./geometry { Edge, Point }
 import ./grid { Grid, Piece, count_pieces, is_true_gap, row_start }
 import ./key { lay_out_key }
 import ./label { Label, small_label }
-import ./lettering { printable_lines }
+import ./lettering { one_line }
 import ./limits { pieces_of }
 import ./naming { Naming, name_patches }
 import ./options { Direction, Style }
@@ -64,9 +64,12 @@ pub fn lay_out_panel(view: View, record: Record, markers: [Text], origin: Point)
   }
 
   left = origin.x
-  heading = record.detail.map(id => top_line("Detail {id.index + 1}: {id.title}", 0, style, origin))
+  heading = record.detail.map(id => {
+    top_line(one_line("Detail {id.index + 1}: {id.title}"), 0, style, origin)
+  })
+
   first_caption = if heading is none { 0 } else { 1 }
-  captions = lay_out_captions(view.alternatives(record.fields), first_caption, style, origin)
+  captions = lay_out_captions(view, record, numbering, first_caption, origin)
   ruler_top = captions.last()?.box.bottom() else heading?.box.bottom() else origin.y
   (ruler, rows_top) = lay_out_ruler(view.fields, Point { x: left, y: ruler_top }, options)
   frame = Frame(Point { x: left, y: rows_top }, style.row_width, grid.row_length, heights)
@@ -141,20 +144,27 @@ fn lay_out_lines(
 }
 
 fn lay_out_captions(
-  alternatives: [Alternative],
+  view: View,
+  record: Record,
+  numbering: RowNumbering,
   first_line: Size,
-  style: Style,
   corner: Point,
 ) -> List<Label> {
-  List.filled_by(alternatives.size, at => {
-    top_line("{alternatives[at].group}: {alternatives[at].name}", first_line + at, style, corner)
-  })
+  var captions = List<Label>()
+  for own, members in view.alternatives(record.fields) {
+    title = one_line("{own.group}: {own.name}")
+    ranges = Coverage(members).spans.map(span => numbering.range_text(span)).join(", ")
+    line = first_line + captions.size
+    captions.push(top_line("{title} ({ranges})", line, record.options.style, corner))
+  }
+
+  captions
 }
 
 // Lays out a heading or a caption, as one of the lines above the ruler.
 fn top_line(text: Str, line: Size, style: Style, corner: Point) -> Label {
   middle = corner.y + (F64(line) + 0.5) * (style.char_height + style.padding)
-  small_label(printable_lines(text).join(" "), style).starting_at(corner.x, middle)
+  small_label(text, style).starting_at(corner.x, middle)
 }
 
 // Of a field's two patches, the first is open at the end of its row, and the second at the start.

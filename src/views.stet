@@ -244,12 +244,16 @@ fn span_of(group: Group) -> Span {
   Span { start, end }
 }
 
-// Returns the alternatives that the view shows, beginning with its own.
-pub fn View.alternatives(self, fields: [Field]) -> List<Alternative> {
-  var shown = Set<Alternative>()
-  if @alternative is some(own) { shown.add(own) }
-  shown.extend(@fields.filter_map(each => fields[each.field].alternative))
-  shown.keys()
+// Returns the alternatives that the view shows, beginning with its own. Each has those of its
+// fields that the view shows, in order.
+pub fn View.alternatives(self, fields: [Field]) -> Map<Alternative, List<Placed>> {
+  var shown = Map<Alternative, List<Placed>>()
+  if @alternative is some(own) { shown[own] = [] }
+  for each in @fields {
+    if fields[each.field].alternative is some(own) { shown.get_or_insert(own, []).push(each) }
+  }
+
+  shown
 }
 
 // What `split_into_views` claims, for a caller that keeps its result.

@@ -31,9 +31,9 @@ test "the first alternative is drawn in place, and the others below" {
     member("u", "byte", 2, 1),
   ]
   expect panels(fields) == [
-    "[u: short] f0 0-2, held 2-4, f1 4-6, held 6-8",
-    "[u: long] f2 2-8",
-    "[u: byte] f3 2-3, held 3-8",
+    "[u: short (4–5)] f0 0-2, held 2-4, f1 4-6, held 6-8",
+    "[u: long (2–7)] f2 2-8",
+    "[u: byte (2)] f3 2-3, held 3-8",
   ]
 
   diagram = layout(fields, bytes)
@@ -52,9 +52,9 @@ test "a field between an alternative's own isn't shown as a gap" {
   ]
 
   expect panels(fields) == [
-    "[imm: i, mode: x] f0 0-2, f2 2-4, f3 4-5, gap 5-6, held 6-8",
-    "[imm: s, mode: x] f1 0-1, held 1-2, f2 2-4, f3 4-5, gap 5-6, f5 6-8",
-    "[mode: y] f4 4-5",
+    "[imm: i (0–1), mode: x (4)] f0 0-2, f2 2-4, f3 4-5, gap 5-6, held 6-8",
+    "[imm: s (0, 6–7), mode: x (4)] f1 0-1, held 1-2, f2 2-4, f3 4-5, gap 5-6, f5 6-8",
+    "[mode: y (4)] f4 4-5",
   ]
 }
 
@@ -80,14 +80,14 @@ test "an overlap within an alternative is found under a longer alternative" {
 }
 
 test "a caption is one line, as it was measured" {
-  expect panels([member("u", "two\nlines", 0, 1)]) == ["[u: two lines] f0 0-1"]
+  expect panels([member("u", "two\nlines", 0, 1)]) == ["[u: two lines (0)] f0 0-1"]
 }
 
 test "a caption has room for wide characters" {
-  expect layout([member("u", "日本", 0, 1)], bytes).panels[0].captions[0].box.width == 28.0
+  expect layout([member("u", "日本", 0, 1)], bytes).panels[0].captions[0].box.width == 44.0
 }
 
 test "a caption has room for a tab or a control character" {
   caption = layout([member("u", each("a\tb", "a\u{1}b"), 0, 1)], bytes).panels[0].captions[0]
-  expect caption.box.width == 24.0
+  expect caption.box.width == 40.0
 }

@@ -42,7 +42,7 @@ test "a union can be inside a union" {
   expect panels.map(panel => stretches(panel))
     == ["field(0) 0–7", "field(1) 0–7", "field(0) 0–1, held 2–5, gap 6–7", "field(1) 0–5"]
   expect panels.flat_map(panel => panel.captions.map(caption => caption.text))
-    == ["u: raw", "u: packet", "u: short", "u: long"]
+    == ["u: raw (0–7)", "u: packet (0–7)", "u: short (0–1)", "u: long (0–5)"]
   for panel in panels[2..] {
     heading = panel.heading else panic("no heading")
     expect heading.text == "Detail 1: Body" and heading.font is :small
