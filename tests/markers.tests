@@ -1,4 +1,4 @@
-import fieldrows { Alternative, Field, Name, Options, Panel, layout }
+import fieldrows { Alternative, Detail, Field, Name, Opening, Options, Panel, layout }
 
 fn field(name: Str, offset: i128, size: i128) -> Field {
   Field { name: Name.monospace(name), offset, size }
@@ -51,4 +51,44 @@ test "margin notes skip them too, even if every letter is a name" {
   panel = layout(fields, Options { row_length: 4096 }).panels[0]
   expect key_markers(panel)[..3] == ["aa", "ac", "ad"]
   expect panel.rows[0].margin_note?.text == "← aa–bb"
+}
+
+fn interrupt_bits() -> List<Field> {
+  [
+    field("EN", 0, 1),
+    field("interrupt enable", 8, 1),
+    field("interrupt pending", 9, 1),
+    field("transfer complete", 10, 1),
+  ]
+}
+
+const decimal = Options { row_length: 32 }
+const hexadecimal = Options { row_length: 32, radix: :hexadecimal }
+
+test "in hexadecimal, the markers that read as numbers are skipped" {
+  expect key_markers(layout(interrupt_bits(), hexadecimal).panels[0]) == ["g", "h", "i"]
+  expect key_markers(layout(interrupt_bits(), decimal).panels[0]) == ["a", "b", "c"]
+
+  fields = List.filled_by(21, at => field("interrupt enable", at, 1))
+  expect key_markers(layout(fields, hexadecimal).panels[0]).join(" ")
+    == "g h i j k l m n o p q r s t u v w x y z ag"
+}
+
+test "a hexadecimal detail makes a decimal record skip them too" {
+  count = Field { ..field("count", 16, 16), opens_into: Opening { title: "Count" } }
+  detail = Detail {
+    title: "Count",
+    fields: [field("n", 0, 16)],
+    row_length: 16,
+    radix: :hexadecimal,
+  }
+
+  panel = layout(interrupt_bits() + [count], decimal, [detail]).panels[0]
+  expect key_markers(panel) == ["g", "h", "i"]
+}
+
+test "a hexadecimal record makes a decimal detail skip them too" {
+  control = Field { ..field("control", 0, 11), opens_into: Opening { title: "Bits" } }
+  detail = Detail { title: "Bits", fields: interrupt_bits(), row_length: 32 }
+  expect key_markers(layout([control], hexadecimal, [detail]).panels[1]) == ["g", "h", "i"]
 }
