@@ -152,6 +152,17 @@ pub fn layout(fields: [Field], options: Options, details: [Detail] = []) -> Diag
     }
   }
 
+  // Nor is it a number, in the radix of the record or of any detail.
+  claim if succeeds {
+    every panel in result.panels {
+      every entry in panel.key {
+        every part in 0..details.size + 1 {
+          not choices.is_a_number(entry.marker.text, options_of(part, options, details).radix)
+        }
+      }
+    }
+  }
+
   // A ruler of edges numbers those of its panel's rows and fields, and no other column.
   claim if succeeds {
     every panel in result.panels {

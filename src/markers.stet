@@ -1,6 +1,7 @@
 // Chooses the letters that stand for the names in a key.
 
 import ./field { is_a_name }
+import ./options { is_a_number }
 import ./record { Record }
 
 // Returns the markers that each panel's key uses in turn. There's one for each field of the largest
@@ -10,6 +11,10 @@ pub fn choose_markers(records: [Record]) -> List<Text> {
   claim every record in records { result.size >= record.fields.size }
   claim every marker in result {
     every record in records { not is_a_name(marker, record.fields) }
+  }
+
+  claim every marker in result {
+    every record in records { not is_a_number(marker, record.options.radix) }
   }
 
   needed = records.map(record => record.fields.size).max() else 0

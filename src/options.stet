@@ -21,6 +21,11 @@ pub table Radix | base: Int {
   hexadecimal   | 16
 }
 
+// The text has only digits of this radix.
+pub spec fn is_a_number(text: Str, radix: Radix) -> Bool {
+  every byte in text.bytes { byte.to_digit(radix.base) is not none }
+}
+
 // Which columns the ruler numbers: as many evenly spaced ones as it has room for, or those where a
 // row or a field begins or ends.
 pub type RulerKind = even | edges

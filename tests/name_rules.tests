@@ -3,14 +3,14 @@
 import fieldrows { Box, Field, Label, Options, Panel, Point, Shape, Style, layout }
 import ./helpers { bytes, field }
 import ./reader { block_of, hair, x_at }
-import ./records { Sample, tag_of, target_of }
+import ./records { Part, Sample, tag_of, target_of }
 
 test "a name is turned or moved to the key only when it has to be" (sample: Sample) {
   for (panel, fields, options) in sample.panels() { check_places(panel, fields, options) }
 }
 
 test "the key and the margin notes give the right markers" (sample: Sample) {
-  markers = allowed_markers(sample.parts().flat_map(part => part.fields))
+  markers = allowed_markers(sample.parts())
   for (panel, fields, _) in sample.panels() {
     check_key(panel, fields, markers)
     check_margin_notes(panel)
@@ -25,7 +25,7 @@ test "markers of two letters are kept in order" {
   panel = layout(fields, options).panels[0]
   expect panel.key.last()?.marker.text == "bh"
   check_places(panel, fields, options)
-  check_key(panel, fields, allowed_markers(fields))
+  check_key(panel, fields, allowed_markers([Part { fields, options }]))
   check_margin_notes(panel)
 }
 
@@ -175,11 +175,13 @@ fn marker_of(index: Size, panel: Panel) -> Text? {
 }
 
 // Returns the markers from a to cz, in order, apart from those that a reader could take for a
-// field.
-fn allowed_markers(fields: [Field]) -> List<Text> {
+// field or a number.
+fn allowed_markers(parts: [Part]) -> List<Text> {
+  fields = parts.flat_map(part => part.fields)
   ["", "a", "b", "c"]
     .flat_map(first => "abcdefghijklmnopqrstuvwxyz".char_list().map(last => "{first}{last}"))
     .filter(marker => not fields.any(each => each.name.text.equals_no_case_ascii(marker)))
+    .filter(marker => parts.all(part => marker.parse_digits(part.options.radix.base) is none))
 }
 
 fn check_key(panel: Panel, fields: [Field], markers: [Text]) {

@@ -73,7 +73,7 @@ pub fn Draft.field(self, index: Int, start: i128) -> Field {
     :two_lines => "name\n{index}"
     :markup => "<name n='{index}'> & \"more\""
     :empty => ""
-    :like_a_marker => ["a", "A", "b", "C", "d", "e", "ab", "a b"][@width % 8]
+    :like_a_marker => ["a", "A", "b", "C", "d", "e", "ab", "a b", "g", "H", "i"][@width % 11]
   }
 
   Field {
