@@ -18,7 +18,8 @@ whose overlaps, groups and gaps are judged within it.
 5. Every field is drawn, and its whole name is either inside its outline or in the key.
 6. No text covers other text, or falls outside the diagram.
 7. A position is marked free only if no field of the record covers it, and held only if one does.
-8. No marker is the name of a field, in the record or in any detail.
+8. No marker reads as a field's name, in the record or in any detail, or as a number in any radix that
+   the diagram uses.
 9. A diagram over the limits in README.md is refused, and one within them is never refused for its
    count of pieces or ruler numbers. Each detail's panels count once.
 10. A field that opens is exactly filled by its count of its detail, at its scale.
@@ -52,6 +53,8 @@ whose overlaps, groups and gaps are judged within it.
 - If a field's two pieces don't touch, each gets the name, or the marker if the name doesn't fit.
 - Each panel has its own key. Its markers are a to z and then aa, in order of position. A marker is
   skipped if it's the whole name of any field in the record or a detail, counting A–Z as a–z.
+- If the record or any detail is hexadecimal, every panel skips the markers that have only the letters
+  a to f. So they run from g to z, and then from ag.
 - A marker with no room in its shape is noted to the right of the row where the shape begins, as in
   "← c–f". The note gives the row's first and last such marker, even if some between them had room.
 - A collapsed run's count is in the middle of its band, or to its right if it doesn't fit.

@@ -129,7 +129,7 @@ describes every part, and src/svg.stet is a short renderer to start your own fro
 | `shapes` | Each field and gap, with its `owner` (`:field(index)`, `:held`, or `:gap` if it's free), `outline` and `label`. If the field opens, `opens_into` is its detail's index, and `tag` is there unless it's in the key. Wrapped pieces that don't touch are two shapes, each with an `open_edge`. |
 | `ruler`, `rows` | The columns' numbers and ticks, and each row's box and first position. |
 | `collapsed_runs` | Each band that stands for hidden rows, with its `owner`, `span` and `hidden_rows`. |
-| `key` | The names that had no room, each with its marker and positions, and any `opens_into` and `tag`. No marker is a field's name. |
+| `key` | The names that had no room, each with its marker and positions, and any `opens_into` and `tag`. No marker reads as a field's name or as a number, so they begin at g if any panel is hexadecimal. |
 | `thin_list` | The gaps and unnamed fields that are listed as thin, each with its `owner`, whole `span` and `label`. |
 | `captions` | The alternatives that the panel shows, each with its positions there. |
 | `labels()` | All of the text above, each with its `box`, its `font` and whether it `is_upright`. |
@@ -174,6 +174,7 @@ Tags, markers and the ruler:
   The tag gives the right detail's number, and the count if that's above 1. `opens_into` is that detail.
 - No marker in a key is any field's name put in lower case (A–Z only), in the record or in any detail.
   That the markers are themselves in lower case, and so never match a name in capitals, is only tested.
+- No marker in a key has only the digits of a radix that the record or any detail uses.
 - A ruler of edges has a number for a row's first and last column, and for each column where one of its
   panel's fields has its first or last position. It has no others, and has each once, from the lowest up.
   That's each number's `column`. That it's written correctly, over that column, is only tested.

@@ -6,7 +6,7 @@ import ./record { Record }
 
 // Returns the markers that each panel's key uses in turn. There's one for each field of the largest
 // record, so no key runs out. One that's a field's name is skipped, since it would seem to stand
-// for that field.
+// for that field. So is one that would read as a number, if any record is in hexadecimal.
 pub fn choose_markers(records: [Record]) -> List<Text> {
   claim every record in records { result.size >= record.fields.size }
   claim every marker in result {
@@ -18,16 +18,16 @@ pub fn choose_markers(records: [Record]) -> List<Text> {
   }
 
   needed = records.map(record => record.fields.size).max() else 0
+  has_hexadecimal = records.any(record => record.options.radix is :hexadecimal)
   var markers = List<Text>(), tried = 0, size = 1, names = names_of_size(1, records)
   while markers.size < needed {
-    invariant every record in records {
-      every field in record.fields {
-        field.name.text.size != size or names.has(field.name.text.lower_ascii())
-      }
+    invariant has_the_names(names, size, records)
+    invariant every marker in markers {
+      every record in records { not is_a_name(marker, record.fields) }
     }
 
     invariant every marker in markers {
-      every record in records { not is_a_name(marker, record.fields) }
+      every record in records { not is_a_number(marker, record.options.radix) }
     }
 
     marker = letters(tried)
@@ -36,7 +36,8 @@ pub fn choose_markers(records: [Record]) -> List<Text> {
       names = names_of_size(size, records)
     }
 
-    if not names.has(marker) { markers.push(marker) }
+    is_number = has_hexadecimal and marker.bytes.all(letter => letter is 'a'..='f')
+    if not is_number and not names.has(marker) { markers.push(marker) }
     tried += 1
   }
 
@@ -46,6 +47,8 @@ pub fn choose_markers(records: [Record]) -> List<Text> {
 // Most names are longer than any marker, so it's much quicker to gather only those that could
 // match.
 fn names_of_size(size: Int, records: [Record]) -> Set<Text> {
+  claim has_the_names(result, size, records)
+
   var names = Set<Text>()
   for record in records {
     for field in record.fields {
@@ -56,8 +59,18 @@ fn names_of_size(size: Int, records: [Record]) -> Set<Text> {
   names
 }
 
+spec fn has_the_names(names: Set<Text>, size: Int, records: [Record]) -> Bool {
+  every record in records {
+    every field in record.fields {
+      field.name.text.size != size or names.has(field.name.text.lower_ascii())
+    }
+  }
+}
+
 // Markers run from a to z and then from aa, since digits could be mistaken for positions.
 fn letters(index: Size) -> Text {
+  claim result.size > 0 and every letter in result.bytes { letter is 'a'..='z' }
+
   var text = "", rest = index + 1
   while rest > 0 {
     decreases rest

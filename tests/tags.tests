@@ -24,12 +24,12 @@ test "each shape has the name and the tag, or else a marker for both" {
   expect partitions.filter(shape => shape.span.size() == 14).map(shape => written(shape))
     == List.filled_by(4, at => "Partition {at + 1} / detail 1")
   expect partitions.filter(shape => shape.span.size() == 2).map(shape => written(shape))
-    == ["a", "b", "c", "d"]
+    == ["g", "h", "i", "j"]
   expect key_lines(record) == [
-    "a Partition 1 / detail 1",
-    "b Partition 2 / detail 1",
-    "c Partition 3 / detail 1",
-    "d Partition 4 / detail 1",
+    "g Partition 1 / detail 1",
+    "h Partition 2 / detail 1",
+    "i Partition 3 / detail 1",
+    "j Partition 4 / detail 1",
   ]
 
   expect partitions.all(shape => shape.opens_into == 0) and record.shapes[0].opens_into is none
