@@ -67,3 +67,23 @@ test "an unnamed field that opens is left to the key, and its detail has a list 
   expect panels.map(panel => (panel.key.size, listed(panel).join(", ")))
     == [(1, ""), (0, "unnamed 0x000, free 0x001")]
 }
+
+// Returns the ranges of the shapes that have an open edge.
+fn open_shapes(panel: Panel) -> List<Text> {
+  panel.shapes
+    .filter(shape => shape.open_edge is not none)
+    .map(shape => "{shape.span.start}–{shape.span.end - 1}")
+}
+
+test "a gap's thin shape has no open edge, and its other shape keeps its own" {
+  expect open_shapes(wrapped_gap(4095, 5000)) == ["4096–4999"]
+  expect open_shapes(wrapped_gap(4064, 4097)) == ["4064–4095"]
+  expect open_shapes(wrapped_gap(4095, 4097)).is_empty()
+  expect open_shapes(wrapped_gap(4064, 5000)) == ["4064–4095", "4096–4999"]
+}
+
+test "nor has a field's thin shape" {
+  fields = [field("A", 0, 4095), field("B", 4095, 1000)]
+  options = Options { row_length: 4096, direction: each(:left_to_right, :right_to_left) }
+  expect open_shapes(layout(fields, options).panels[0]) == ["4096–5094"]
+}
