@@ -4,7 +4,7 @@
 import fieldrows {
   Alternative, Box, Diagram, Field, Label, Name, Options, Owner, Panel, Point, Shape, Span, layout,
 }
-import ./reader { block_of, every_label, hair, overlap, written_range, x_at }
+import ./reader { block_of, every_label, hair, looks_thin, overlap, written_range, x_at }
 import ./records {
   Draft, Part, Sample, Setup, covers, crowded_fields, diagram_of, last_end, must_be_refused,
   number_of, tag_of, target_of,
@@ -192,16 +192,17 @@ fn check_stretches(panel: Panel, fields: [Field], options: Options) {
       wrap = rows[1][0]
       expect shapes.map(shape => shape.span)
         == [Span { start: span.start, end: wrap }, Span { start: wrap, end: span.end }]
-      check_open_edge(shapes[0], x_at(F64(options.row_length), panel, options))
-      check_open_edge(shapes[1], x_at(0.0, panel, options))
+      check_open_edge(shapes[0], x_at(F64(options.row_length), panel, options), options)
+      check_open_edge(shapes[1], x_at(0.0, panel, options), options)
     } else {
       expect shapes.map(shape => shape.span) == [span] and shapes[0].open_edge is none
     }
   }
 }
 
-fn check_open_edge(shape: Shape, x: F64) {
-  edge = shape.open_edge else panic("no open edge")
+fn check_open_edge(shape: Shape, x: F64, options: Options) {
+  expect (shape.open_edge is none) == looks_thin(shape, options)
+  edge = shape.open_edge else return
   expect shape.outline.has(edge.from) and shape.outline.has(edge.to) and edge.from != edge.to
   expect edge.from.x.is_near(x, hair) and edge.to.x.is_near(x, hair)
 }

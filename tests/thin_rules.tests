@@ -1,4 +1,4 @@
-// Checks that whatever is too thin to see in a generated record is listed, by measuring outlines.
+// Checks that what's too thin to see in a generated record doesn't mislead, by measuring outlines.
 
 import fieldrows { Direction, Field, Options, Panel, Radix, layout }
 import ./helpers { field }
@@ -19,7 +19,7 @@ data Stretch { halves: Halves, slack: Slack, kind: Kind }
 type Kind = named | unnamed | free
 
 // A sample's rows are short, so few of its shapes are slivers of something long.
-test "so are those that wrap or collapse in long rows" (
+test "slivers in long rows are listed, and put no dashes on their neighbors" (
   stretches: List<Stretch>,
   direction: Direction,
   radix: Radix,
@@ -37,7 +37,28 @@ test "so are those that wrap or collapse in long rows" (
   }
 
   options = Options { row_length: 1024, direction, radix, end: start }
-  check_list(layout(fields, options).panels[0], fields, options)
+  panel = layout(fields, options).panels[0]
+  check_list(panel, fields, options)
+  check_dashes(panel, options)
+}
+
+test "no open edge could be taken for the side of a neighbor" (sample: Sample) {
+  for (panel, _, options) in sample.panels() { check_dashes(panel, options) }
+}
+
+// An open edge is at least half a character from the side of any other shape in its row.
+fn check_dashes(panel: Panel, options: Options) {
+  for shape in panel.shapes {
+    edge = shape.open_edge else continue
+    y = (edge.from.y + edge.to.y) / 2.0
+    for other in panel.shapes.filter(each => each.span != shape.span) {
+      for at, from in other.outline {
+        to = other.outline[(at + 1) % other.outline.size]
+        if (from.y < y) == (to.y < y) { continue }
+        expect (from.x - edge.from.x).abs() > options.style.char_width / 2.0 - hair
+      }
+    }
+  }
 }
 
 fn check_list(panel: Panel, fields: [Field], options: Options) {
