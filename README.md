@@ -126,7 +126,7 @@ describes every part, and src/svg.stet is a short renderer to start your own fro
 | In a panel | What it is |
 |-|-|
 | `detail`, `heading` | The index of the detail that the panel belongs to, which is its number less 1, and its heading. Both are none for the record. A field's index is among that detail's fields. |
-| `shapes` | Each field and gap, with its `owner` (`:field(index)`, `:held`, or `:gap` if it's free), `outline` and `label`. If the field opens, `opens_into` is its detail's index, and `tag` is there unless it's in the key. Wrapped pieces that don't touch are two shapes, each with an `open_edge`. |
+| `shapes` | Each field and gap, with its `owner` (`:field(index)`, `:held`, or `:gap` if it's free), `outline` and `label`. If the field opens, `opens_into` is its detail's index, and `tag` is there unless it's in the key. Wrapped pieces that don't touch are two shapes, each with an `open_edge` unless it's thin. |
 | `ruler`, `rows` | The columns' numbers and ticks, and each row's box and first position. |
 | `collapsed_runs` | Each band that stands for hidden rows, with its `owner`, `span` and `hidden_rows`. |
 | `key` | The names that had no room, each with its marker and positions, and any `opens_into` and `tag`. No marker reads as a field's name or as a number, so they begin at g if any panel is hexadecimal. |
@@ -190,6 +190,7 @@ covers other text or leaves the diagram.
 - Against every rectangle of its shape: where each name with its tag, marker or held gap's label goes,
   and how far its rows grow.
 - That consecutive held positions are one gap.
+- That no open edge is within half a character of another shape's side in its row.
 - Which gaps and fields are listed as thin, by measuring their outlines, and each line's text and place.
 - The order of the markers, and that the shapes and margin notes use those of the key.
 - That a diagram within the limits isn't refused for its counts. Generated records are tried against

@@ -121,7 +121,8 @@ pub data Shape {
   // The corners, clockwise from the top left.
   outline: List<Point>,
 
-  // The side of the outline at which the field carries on in another shape, if it does.
+  // The side of the outline at which the field carries on in another shape, if it does. A shape
+  // that's narrower than half a character of the small font has none.
   open_edge: Edge?,
 
   // The field's name, or else its marker in the key. A held gap says "other alternatives" if that

@@ -14,12 +14,12 @@ import ./label { Label, small_label }
 import ./lettering { one_line }
 import ./limits { pieces_of }
 import ./naming { Naming, name_patches }
-import ./options { Direction, Style }
+import ./options { Options, Style }
 import ./patch { Patch, first_pieces, join_pieces }
 import ./record { Record }
 import ./rows { RowNumbering, collapsed_run, line_height }
 import ./ruler { count_numbers, has_the_edges, lay_out_ruler, ruler_overhang }
-import ./thin { lay_out_thin_list }
+import ./thin { is_thin, lay_out_thin_list }
 import ./views { View }
 
 // Returns the room that a record's numbers need to the left of its rows.
@@ -86,7 +86,7 @@ pub fn lay_out_panel(view: View, record: Record, markers: [Text], origin: Point)
       owner: patches[at].owner,
       span: patches[at].span,
       outline: frame.outline(patches[at].strips),
-      open_edge: open_edge(patches, at, options.direction, frame),
+      open_edge: open_edge(patches, at, options, frame),
       label,
       opens_into: if patches[at].owner is :field(index) { record.targets[index] } else { none },
       tag,
@@ -168,13 +168,15 @@ fn top_line(text: Str, line: Size, style: Style, corner: Point) -> Label {
 }
 
 // Of a field's two patches, the first is open at the end of its row, and the second at the start.
-fn open_edge(patches: [Patch], at: Size, direction: Direction, frame: Frame) -> Edge? {
+// A thin one is left closed, since its dashes would seem to be its neighbor's.
+fn open_edge(patches: [Patch], at: Size, options: Options, frame: Frame) -> Edge? {
   is_first = patches.get(at + 1)?.owner == patches[at].owner
   is_second = patches.get(at - 1)?.owner == patches[at].owner
   if not is_first and not is_second { return none }
+  if is_thin(patches[at].span, options) { return none }
 
   strip = patches[at].strips[0]
-  side = if is_first == (direction is :left_to_right) { strip.right } else { strip.left }
+  side = if is_first == (options.direction is :left_to_right) { strip.right } else { strip.left }
   Edge { from: frame.point(side, strip.line), to: frame.point(side, strip.line + 1) }
 }
 
