@@ -92,3 +92,19 @@ test "a hexadecimal record makes a decimal detail skip them too" {
   detail = Detail { title: "Bits", fields: interrupt_bits(), row_length: 32 }
   expect key_markers(layout([control], hexadecimal, [detail]).panels[1]) == ["g", "h", "i"]
 }
+
+// Returns the marker of a long name that comes after a field with this one.
+fn marker_after(name: Str) -> List<Text> {
+  fields = [field(name, 0, 8), field("a long long long name", 8, 1), field(" B ", 16, 8)]
+  panel = layout(fields, decimal).panels[0]
+  expect panel.shapes[0].label?.text == name
+  key_markers(panel)
+}
+
+test "spaces, tabs and line ends around a name don't hide it from the markers" {
+  expect marker_after(each("a\n", "a\r\n", "\tA", " \r\n\ta \t")) == ["c"]
+}
+
+test "nothing else in a name is ignored" {
+  expect marker_after(each("a b", "a\nb", "a\u{c}", "\u{b}a", "a\u{a0}", " ")) == ["a"]
+}
