@@ -51,9 +51,11 @@ pub spec fn is_used(position: i128, fields: [Field]) -> Bool {
   any field in fields { field.offset <= position < field.offset + field.size }
 }
 
-// The text is some field's whole name, counting A–Z in the name as a–z.
+// The text is what a reader sees of some field's name, counting A–Z in the name as a–z.
 pub spec fn is_a_name(text: Str, fields: [Field]) -> Bool {
-  any field in fields { field.name.text.lower_ascii() == text }
+  any field in fields {
+    field.name.text.trim_chars(ascii_set(" \t\r\n")).lower_ascii() == text
+  }
 }
 
 // The field has a size and a measured name, and lies in the positions from `start` up to `end`.

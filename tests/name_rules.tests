@@ -180,7 +180,7 @@ fn allowed_markers(parts: [Part]) -> List<Text> {
   fields = parts.flat_map(part => part.fields)
   ["", "a", "b", "c"]
     .flat_map(first => "abcdefghijklmnopqrstuvwxyz".char_list().map(last => "{first}{last}"))
-    .filter(marker => not fields.any(each => each.name.text.equals_no_case_ascii(marker)))
+    .filter(marker => not fields.any(each => each.name.text.trim().equals_no_case_ascii(marker)))
     .filter(marker => parts.all(part => marker.parse_digits(part.options.radix.base) is none))
 }
 

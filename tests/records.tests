@@ -13,6 +13,10 @@ type Columns = Int where 1 <= it <= 40
 
 type Spelling = plain | two_lines | markup | empty | like_a_marker
 
+const marker_likes: List<Text> = [
+  "a", "A", "b", "C", "d", "e", "ab", "a b", "g", "H", "i", "a\n", " B ", "\ng", "h\r\n",
+]
+
 // Group 0 stands for a field that isn't in an alternative.
 pub data Draft {
   offset: Offset,
@@ -73,7 +77,7 @@ pub fn Draft.field(self, index: Int, start: i128) -> Field {
     :two_lines => "name\n{index}"
     :markup => "<name n='{index}'> & \"more\""
     :empty => ""
-    :like_a_marker => ["a", "A", "b", "C", "d", "e", "ab", "a b", "g", "H", "i"][@width % 11]
+    :like_a_marker => marker_likes[@width % marker_likes.size]
   }
 
   Field {
