@@ -52,7 +52,8 @@ whose overlaps, groups and gaps are judged within it.
   It's above the collapsed run, if there is one.
 - If a field's two pieces don't touch, each gets the name, or the marker if the name doesn't fit.
 - Each panel has its own key. Its markers are a to z and then aa, in order of position. A marker is
-  skipped if it's the whole name of any field in the record or a detail, counting A–Z as a–z.
+  skipped if it's the whole name of any field in the record or a detail, counting A–Z as a–z, and
+  ignoring spaces, tabs, carriage returns and line feeds at both ends of the name.
 - If the record or any detail is hexadecimal, every panel skips the markers that have only the letters
   a to f. So they run from g to z, and then from ag.
 - A marker with no room in its shape is noted to the right of the row where the shape begins, as in

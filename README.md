@@ -172,7 +172,8 @@ Positions:
 Tags, markers and the ruler:
 - A field that opens has a tag in each of its shapes, or else in that panel's key. Nothing else has one.
   The tag gives the right detail's number, and the count if that's above 1. `opens_into` is that detail.
-- No marker in a key is any field's name put in lower case (A–Z only), in the record or in any detail.
+- No marker in a key is any field's name put in lower case (A–Z only), in the record or in any detail,
+  once the spaces, tabs, carriage returns and line feeds at both ends of the name are dropped.
   That the markers are themselves in lower case, and so never match a name in capitals, is only tested.
 - No marker in a key has only the digits of a radix that the record or any detail uses.
 - A ruler of edges has a number for a row's first and last column, and for each column where one of its

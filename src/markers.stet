@@ -4,6 +4,10 @@ import ./field { is_a_name }
 import ./options { is_a_number }
 import ./record { Record }
 
+// A reader can't see these at the ends of a name. `trim` would also drop a form feed, which is
+// drawn.
+const blanks = ascii_set(" \t\r\n")
+
 // Returns the markers that each panel's key uses in turn. There's one for each field of the largest
 // record, so no key runs out. One that's a field's name is skipped, since it would seem to stand
 // for that field. So is one that would read as a number, if any record is in hexadecimal.
@@ -52,7 +56,8 @@ fn names_of_size(size: Int, records: [Record]) -> Set<Text> {
   var names = Set<Text>()
   for record in records {
     for field in record.fields {
-      if field.name.text.size == size { names.add(field.name.text.lower_ascii()) }
+      name = field.name.text.trim_chars(blanks)
+      if name.size == size { names.add(name.lower_ascii()) }
     }
   }
 
@@ -62,7 +67,8 @@ fn names_of_size(size: Int, records: [Record]) -> Set<Text> {
 spec fn has_the_names(names: Set<Text>, size: Int, records: [Record]) -> Bool {
   every record in records {
     every field in record.fields {
-      field.name.text.size != size or names.has(field.name.text.lower_ascii())
+      name = field.name.text.trim_chars(blanks)
+      name.size != size or names.has(name.lower_ascii())
     }
   }
 }
