@@ -168,6 +168,9 @@ Positions:
   fields begins or ends in it. Every run that the grid collapses is in `collapsed_runs`.
 - A gap is marked free only if no field of the record covers any of it, and held only if all of it is
   covered. So no collapsed run hides a change between the two.
+- A gap that has a thin shape is in `thin_list` once, with the `span` of the whole gap. So is such a field
+  that has an empty name and doesn't open. The list is in order of position, and has nothing else. That
+  the shapes which count as thin are just those with narrow outlines is only tested.
 
 Tags, markers and the ruler:
 - A field that opens has a tag in each of its shapes, or else in that panel's key. Nothing else has one.
@@ -197,7 +200,7 @@ covers other text or leaves the diagram.
 - That a diagram within the limits isn't refused for its counts. Generated records are tried against
   limits of just their own size, and examples against the real ones.
 - The text and place of the ruler's numbers and ticks, the rows' numbers, the counts of hidden rows,
-  the headings, the captions, the key and the margin notes.
+  the headings, the captions with their positions, the key and the margin notes.
 - Which line each number of a crowded ruler is on, and that choosing edges changes nothing in a panel
   but its ruler, until one has to grow.
 - That no text covers other text or leaves the diagram, and that `labels()` has all of it.

@@ -24,6 +24,7 @@ import ./src/ruler { count_numbers, has_the_edges }
 import ./src/shown
 import ./src/span as spans
 import ./src/svg
+import ./src/thin { lists_the_thin }
 
 // What goes in.
 pub type Field = input.Field
@@ -101,6 +102,18 @@ pub fn layout(fields: [Field], options: Options, details: [Detail] = []) -> Diag
   // What's drawn is what the grid says.
   claim if succeeds {
     every panel in result.panels { is_drawn_from_its_grid(panel) }
+  }
+
+  // A gap or an unnamed field that's too thin to see is listed once, with its exact positions.
+  claim if succeeds {
+    every panel in result.panels {
+      lists_the_thin(
+        panel.thin_list,
+        panel.shapes,
+        fields_of(panel.part(), fields, details),
+        options_of(panel.part(), options, details),
+      )
+    }
   }
 
   // The record and then each detail is drawn once. Its first panel is the whole of it, and each of
@@ -269,6 +282,7 @@ spec fn is_panel_of(panel: Panel, record: Record, markers: [Text]) -> Bool {
     and has_its_span(panel, record.fields, record.options)
     and has_its_edges(panel, record.options)
     and is_drawn_from_its_grid(panel)
+    and lists_the_thin(panel.thin_list, panel.shapes, record.fields, record.options)
     and output.has_the_tags(panel.shapes, panel.key, record.fields)
     and has_the_targets(panel, record.targets)
     and (every piece in panel.grid.pieces { is_free_just_if_unused(piece, record.fields) })

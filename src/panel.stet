@@ -19,7 +19,7 @@ import ./patch { Patch, first_pieces, join_pieces }
 import ./record { Record }
 import ./rows { RowNumbering, collapsed_run, line_height }
 import ./ruler { count_numbers, has_the_edges, lay_out_ruler, ruler_overhang }
-import ./thin { is_thin, lay_out_thin_list }
+import ./thin { is_thin, lay_out_thin_list, lists_the_thin }
 import ./views { View }
 
 // Returns the room that a record's numbers need to the left of its rows.
@@ -44,6 +44,7 @@ pub fn lay_out_panel(view: View, record: Record, markers: [Text], origin: Point)
     and has_the_pieces(result.shapes, result.grid)
   claim every piece in result.grid.pieces { is_true_gap(piece, record.coverage) }
   claim every entry in result.key { markers.has(entry.marker.text) }
+  claim lists_the_thin(result.thin_list, result.shapes, record.fields, record.options)
   claim result.grid.pieces.size == pieces_of(view, record.coverage, record.options)
   claim result.ruler.numbers.size == count_numbers(view.fields, record.options)
   claim if record.options.ruler is :edges {

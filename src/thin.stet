@@ -25,14 +25,38 @@ pub fn lay_out_thin_list(
   numbering: RowNumbering,
   corner: Point,
 ) -> List<ThinEntry> {
-  style = record.options.style
-  var entries = List<ThinEntry>()
-  for whole in shapes.chunks_by(shape => shape.owner) {
-    owner = whole[0].owner
-    what = description(owner, record.fields) else continue
-    if not whole.any(shape => is_thin(shape.span, record.options)) { continue }
+  proved require every i in 0..shapes.size {
+    every j in 0..i { shapes[j].span.end <= shapes[i].span.start }
+  }
 
-    span = Span { start: whole[0].span.start, end: whole[whole.size - 1].span.end }
+  claim lists_the_thin(result, shapes, record.fields, record.options)
+
+  style = record.options.style
+  var entries = List<ThinEntry>(), first = 0
+  for last, shape in shapes {
+    invariant 0 <= first <= last
+    invariant every at in first..min(last + 1, shapes.size) {
+      shapes[at].owner == shapes[first].owner
+    }
+
+    invariant first == 0 or first == shapes.size or shapes[first - 1].owner != shapes[first].owner
+    invariant last < shapes.size or first == last
+    invariant every at in 0..first {
+      is_listed_if_unseen(shapes[at], entries, record.fields, record.options)
+    }
+
+    invariant every entry in entries { first > 0 and entry.span.end <= shapes[first - 1].span.end }
+    invariant every entry in entries { is_true_entry(entry, shapes, record.fields, record.options) }
+
+    owner = shape.owner
+    if shapes.get(last + 1)?.owner == owner { continue }
+    whole = shapes[first..last + 1]
+    first = last + 1
+
+    what = description(owner, record.fields) else continue
+    if not whole.any(each => is_thin(each.span, record.options)) { continue }
+
+    span = Span { start: whole[0].span.start, end: shape.span.end }
     middle = corner.y + (F64(entries.size) + 0.5) * (style.char_height + style.padding)
     label = small_label("{what} {numbering.range_text(span)}", style)
     entries.push(ThinEntry { owner, span, label: label.starting_at(corner.x, middle) })
@@ -50,4 +74,65 @@ fn description(owner: Owner, fields: [Field]) -> Str? {
       "unnamed"
     :field(_) => none
   }
+}
+
+// Each gap or unnamed field with a thin shape is listed once and whole, in order, and nothing else
+// is.
+pub spec fn lists_the_thin(
+  list: [ThinEntry],
+  shapes: [Shape],
+  fields: [Field],
+  options: Options,
+) -> Bool {
+  opaque
+
+  (every shape in shapes { is_listed_if_unseen(shape, list, fields, options) })
+    and (every i in 0..list.size {
+      every j in 0..i { list[j].span.end <= list[i].span.start }
+    })
+    and every entry in list { is_true_entry(entry, shapes, fields, options) }
+}
+
+spec fn is_listed_if_unseen(
+  shape: Shape,
+  list: [ThinEntry],
+  fields: [Field],
+  options: Options,
+) -> Bool {
+  if is_unseen(shape, fields, options) {
+    any entry in list {
+      entry.owner == shape.owner and entry.span.contains(shape.span)
+    }
+  }
+}
+
+spec fn is_true_entry(
+  entry: ThinEntry,
+  shapes: [Shape],
+  fields: [Field],
+  options: Options,
+) -> Bool {
+  any first in 0..shapes.size {
+    any last in first..shapes.size {
+      is_whole(entry, shapes, first, last)
+        and any at in first..last + 1 { is_unseen(shapes[at], fields, options) }
+    }
+  }
+}
+
+// The entry is just these shapes, and its gap or field doesn't go on at either side of them.
+spec fn is_whole(entry: ThinEntry, shapes: [Shape], first: Int, last: Int) -> Bool {
+  0 <= first <= last < shapes.size
+    and entry.span.start == shapes[first].span.start
+    and entry.span.end == shapes[last].span.end
+    and (every at in first..last + 1 { shapes[at].owner == entry.owner })
+    and (first == 0 or shapes[first - 1].owner != entry.owner)
+    and (last == shapes.size - 1 or shapes[last + 1].owner != entry.owner)
+}
+
+spec fn is_unseen(shape: Shape, fields: [Field], options: Options) -> Bool {
+  is_thin(shape.span, options)
+    and if shape.owner is :field(index) {
+      index < fields.size and fields[index].name.text == "" and fields[index].opens_into is none
+    }
 }
