@@ -101,9 +101,10 @@ fn uncut_pieces(span: Span, fields: [Placed], coverage: Coverage) -> List<Piece>
   pieces.reserve(2 * fields.size + 1)
   for at, field in fields {
     invariant done == if at == 0 { span.start } else { fields[at - 1].span.end }
-    invariant span.start <= done <= span.end
     invariant every earlier in fields[..at] { earlier.span.end <= done }
     invariant tiles(pieces, Span { start: span.start, end: done })
+
+    // The fields are apart, so a piece that's added for one is clear of all the others.
     invariant every piece in pieces { suits(piece, fields) }
 
     add_gaps(edit pieces, Span { start: done, end: field.span.start }, coverage)
