@@ -1,9 +1,9 @@
 # Notes
 
 ## Open questions about the spec
-- May an edges ruler be taller than an even one? Its numbers can be too close for one line, as 11 and 12
-  are at 64 bits to a row, and rule 6 forbids them to cover each other. I stack them, so every edge keeps
-  its number, but what's below the ruler moves down. The other way is to leave some numbers out.
+- Should other unseen characters around a name be ignored, when markers are compared with it? Just
+  spaces, tabs, carriage returns and line feeds are. So "a" after a byte order mark, or before a no-break
+  space, is drawn like "a" and doesn't keep that marker from being used.
 
 ## Rules that must always hold
 The rules about positions hold in each panel. Every rule that holds for a record holds in each detail,

@@ -34,7 +34,9 @@ any order. `Name.monospace` estimates a name's size in a fixed-width font. For a
 it yourself, and write `Name { text, width, height }`.
 
 `to_svg` takes lengths to be pixels, and doesn't fit text to its box. So if you change the names' font
-or size, or the Style's `char_width` or `char_height`, give it `Fonts` that match.
+or size, or the Style's `char_width` or `char_height`, give it `Fonts` that match. Even then, a real font
+may draw a character such as ⟹ wider than it was measured, and overflow the box. Characters that change
+the direction of writing are kept, so they can reorder the rest of their line, such as a caption's positions.
 
 | Option | Default | Meaning |
 |-|-|-|
@@ -45,6 +47,9 @@ or size, or the Style's `char_width` or `char_height`, give it `Fonts` that matc
 | `start`, `end` | 0, and the last field's end | The record's first position, and the one after its last. |
 | `longest_run` | 4 | A field or a gap with more whole rows than this shows only the first and last of them. Every other row is drawn, so a huge value can make a diagram `:too_large`. |
 | `style` | `Style {}` | Lengths, in the names' unit: `row_width` (640), `row_height` (32), `max_row_height` (80), `padding` (3), and the `char_width` (6) and `char_height` (12) of the small font for numbers. |
+
+With `padding` 0, the ruler's ticks have no length and its numbers may touch. Where something fits exactly,
+such as a name in its shape or a number beside the next, rounding may decide either way.
 
 With `ruler: :edges`, a panel's ruler numbers just the first and last column of a row, and the columns
 of the first and last position of each field that the panel shows, as processor manuals do. None is left
