@@ -96,6 +96,13 @@ pub fn lay_out_panel(view: View, record: Record, markers: [Text], origin: Point)
 
   key_corner = Point { x: left, y: frame.bounds().bottom() + style.padded(0.0) }
   (key, key_bottom) = lay_out_key(naming.keyed, record, markers, numbering, key_corner)
+
+  // A field whose tag isn't in its shape was keyed, so it has an entry.
+  prove every index in naming.keyed {
+    any entry in key { entry.field == index }
+  }
+
+  prove has_the_tags(shapes, key, record.fields)
   thin_list = lay_out_thin_list(shapes, record, numbering, Point { x: left, y: key_bottom })
 
   Panel {
