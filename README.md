@@ -190,9 +190,9 @@ Tags, markers and the ruler:
 
 ## What's only tested
 Besides examples, generated records vary the alternatives, names, direction, radix, ruler and every
-length of the `Style`. They have up to 260 positions, 40 columns and three details. Larger ones are checked only
-for where each shape begins, the count of rows, that ruler numbers are over their columns, and text that
-covers other text or leaves the diagram.
+length of the `Style`. They have up to 260 positions, 40 columns and three details. Larger ones are checked
+only for where each shape begins, the count of rows, that ruler numbers are over their columns, what's
+thin, and text that covers other text or leaves the diagram.
 - That details are refused just if one is in a loop or out of reach, with generated links among up
   to five of them.
 - Position by position: the outlines, open edges, rows and bands, and which runs are collapsed.
