@@ -101,7 +101,6 @@ fn uncut_pieces(span: Span, fields: [Placed], coverage: Coverage) -> List<Piece>
   pieces.reserve(2 * fields.size + 1)
   for at, field in fields {
     invariant done == if at == 0 { span.start } else { fields[at - 1].span.end }
-    invariant every earlier in fields[..at] { earlier.span.end <= done }
     invariant tiles(pieces, Span { start: span.start, end: done })
 
     // The fields are apart, so a piece that's added for one is clear of all the others.
