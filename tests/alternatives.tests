@@ -1,8 +1,8 @@
 import fieldrows { Alternative, Field, Panel, Problem, layout }
-import ./helpers { bytes, field }
+import ./helpers { compact, compact_field }
 
 fn member(group: Str, name: Str, offset: i128, size: i128) -> Field {
-  Field { ..field(name, offset, size), alternative: Alternative { group, name } }
+  Field { ..compact_field(name, offset, size), alternative: Alternative { group, name } }
 }
 
 fn describe(panel: Panel) -> Text {
@@ -20,12 +20,12 @@ fn describe(panel: Panel) -> Text {
 }
 
 fn panels(fields: [Field]) -> List<Text> fails Problem {
-  layout(fields, bytes).panels.map(panel => describe(panel))
+  layout(fields, compact).panels.map(panel => describe(panel))
 }
 
 test "the first alternative is drawn in place, and the others below" {
   fields = [
-    field("tag", 0, 2),
+    compact_field("tag", 0, 2),
     member("u", "short", 4, 2),
     member("u", "long", 2, 6),
     member("u", "byte", 2, 1),
@@ -36,7 +36,7 @@ test "the first alternative is drawn in place, and the others below" {
     "[u: byte (2)] f3 2-3, held 3-8",
   ]
 
-  diagram = layout(fields, bytes)
+  diagram = layout(fields, compact)
   expect diagram.panels.map(panel => panel.alternative?.name) == [none, "long", "byte"]
   expect diagram.panels.all(panel => panel.bounds.x == diagram.panels[0].bounds.x)
 }
@@ -45,7 +45,7 @@ test "a field between an alternative's own isn't shown as a gap" {
   fields = [
     member("imm", "i", 0, 2),
     member("imm", "s", 0, 1),
-    field("rs", 2, 2),
+    compact_field("rs", 2, 2),
     member("mode", "x", 4, 1),
     member("mode", "y", 4, 1),
     member("imm", "s", 6, 2),
@@ -59,13 +59,13 @@ test "a field between an alternative's own isn't shown as a gap" {
 }
 
 test "a huge alternative is collapsed in its own panel, and the other's boundaries are shown in theirs" {
-  diagram = layout([member("u", "raw", 0, 800), member("u", "word", 400, 4)], bytes)
+  diagram = layout([member("u", "raw", 0, 800), member("u", "word", 400, 4)], compact)
   expect diagram.panels[0].collapsed_runs.map(run => run.hidden_rows) == [98]
   expect diagram.panels[1].rows.map(row => row.start) == [0, 392, 400, 408, 792]
 }
 
 test "only different alternatives of one group may overlap" {
-  other = each(field("plain", 3, 2), member("u", "a", 3, 2), member("v", "b", 3, 2))
+  other = each(compact_field("plain", 3, 2), member("u", "a", 3, 2), member("v", "b", 3, 2))
   expect panels([member("u", "a", 0, 4), other]) fails :overlap(_, _)
 }
 
@@ -84,10 +84,10 @@ test "a caption is one line, as it was measured" {
 }
 
 test "a caption has room for wide characters" {
-  expect layout([member("u", "日本", 0, 1)], bytes).panels[0].captions[0].box.width == 44.0
+  expect layout([member("u", "日本", 0, 1)], compact).panels[0].captions[0].box.width == 44.0
 }
 
 test "a caption has room for a tab or a control character" {
-  caption = layout([member("u", each("a\tb", "a\u{1}b"), 0, 1)], bytes).panels[0].captions[0]
+  caption = layout([member("u", each("a\tb", "a\u{1}b"), 0, 1)], compact).panels[0].captions[0]
   expect caption.box.width == 40.0
 }

@@ -1,8 +1,5 @@
-import fieldrows { Alternative, Field, Name, Options, Problem, layout, to_svg }
-
-fn field(name: Str, offset: i128, size: i128, take alternative: Alternative? = none) -> Field {
-  Field { name: Name.monospace(name), offset, size, alternative }
-}
+import fieldrows { Alternative, Field, Options, Problem, layout, to_svg }
+import ./helpers { field }
 
 // Returns each panel's captions, joined by semicolons.
 fn captions(fields: [Field], options: Options = Options { row_length: 16 }) -> List<Text>

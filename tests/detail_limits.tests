@@ -1,7 +1,8 @@
 import fieldrows { Alternative, Detail, Diagram, Field, Options, Problem, Style, layout }
-import ./nested { field, opening }
+import ./helpers { field }
+import ./nested { opening }
 
-const bytes = Options { row_length: 8 }
+const rows_of_eight = Options { row_length: 8 }
 
 // The field opens into the detail with this number, unless that's past the last.
 fn link(offset: i128, size: i128, next: Int, last: Int) -> Field {
@@ -15,7 +16,7 @@ test "a detail that's reached in 2^59 ways is drawn once" {
     Detail { title: "{index + 1}", fields, row_length: 8 }
   })
 
-  expect layout([link(0, 1 << 60, 1, 60)], bytes, details).panels.size == 61
+  expect layout([link(0, 1 << 60, 1, 60)], rows_of_eight, details).panels.size == 61
 }
 
 // A chain of 20,000 details. The last opens into the first, if the chain is closed.
@@ -25,7 +26,7 @@ fn chain(is_closed: Bool) -> Diagram fails Problem {
     Detail { title: "{index + 1}", fields: [link(0, 1, next, 20_000)], row_length: 8 }
   })
 
-  layout([link(0, 1, 1, 20_000)], bytes, details)
+  layout([link(0, 1, 1, 20_000)], rows_of_eight, details)
 }
 
 test "details nest 20,000 deep" {
@@ -78,5 +79,5 @@ test "many details that are each within the limits are refused before they fill 
 
   details = List.filled_by(200, at => Detail { title: "{at}", fields, row_length: 512 })
   record = List.filled_by(200, at => opening("f", 502 * at, 502, "{at}"))
-  expect layout(record, bytes, details) fails :too_large
+  expect layout(record, rows_of_eight, details) fails :too_large
 }

@@ -1,5 +1,6 @@
 import fieldrows { Detail, Field, Name, Options, Style, layout }
-import ./nested { detail, field, into_a, opening, page_table, peripherals }
+import ./helpers { field }
+import ./nested { detail, into_a, opening, page_table, peripherals }
 
 fn message(details: [Detail]) -> Text {
   _ = into_a(details) catch problem { return "{problem}" }

@@ -1,7 +1,7 @@
 import fieldrows { Detail, Options, Panel, layout, to_svg }
+import ./helpers { field }
 import ./nested {
-  boot_sector, chs, detail, field, opening, page_table, partition_entry, peripherals,
-  union_in_a_union,
+  boot_sector, chs, detail, opening, page_table, partition_entry, peripherals, union_in_a_union,
 }
 
 fn row_numbers(panel: Panel) -> List<Text> { panel.rows.map(row => row.label.text) }

@@ -1,7 +1,8 @@
 // The ruler that numbers the fields' edges.
 
 import fieldrows { Alternative, Detail, Field, Options, Panel, RulerKind, Style, layout, to_svg }
-import ./nested { field, opening }
+import ./helpers { field }
+import ./nested { opening }
 
 const word = Options { row_length: 32, ruler: :edges }
 const register = Options { ..word, direction: :right_to_left }

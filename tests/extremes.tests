@@ -2,7 +2,7 @@ import fieldrows {
   Alternative, Detail, Direction, Field, Name, Opening, Options, Radix, RulerKind, Style, layout,
   to_svg,
 }
-import ./helpers { bytes, field }
+import ./helpers { compact, compact_field }
 import ./reader { every_label, hair, overlap, x_at }
 
 test "any numbers at all are drawn in full or refused, with no panic" (
@@ -12,8 +12,14 @@ test "any numbers at all are drawn in full or refused, with no panic" (
   radix: Radix,
   ruler: RulerKind,
 ) {
-  fields = spans.first_items(3).map(((offset, size)) => field("name", offset, size))
-  diagram = layout(fields, Options { ..bytes, row_length, direction, radix, ruler }) catch problem {
+  fields = spans.first_items(3).map(((offset, size)) => compact_field("name", offset, size))
+  diagram = layout(fields, Options {
+    ..compact,
+    row_length,
+    direction,
+    radix,
+    ruler,
+  }) catch problem {
     expect problem is not :too_large
     return
   }
@@ -41,7 +47,7 @@ test "with rows of any length, each shape begins in its place and no text is cov
 ) {
   var fields = List<Field>(), end: i128 = 0
   for (gap, size) in regions.first_items(8) {
-    fields.push(field("region", end + gap.value(), 1 + size.value()))
+    fields.push(compact_field("region", end + gap.value(), 1 + size.value()))
     end += gap.value() + 1 + size.value()
   }
 
@@ -130,16 +136,16 @@ test "any lengths at all give a picture that can be measured, unless they overfl
 }
 
 test "a map of 20,000 huge regions takes a few rows for each" {
-  fields = List.filled_by(20_000, at => field("region", i128(at) << 48, 1 << 40))
-  panel = layout(fields, bytes).panels[0]
+  fields = List.filled_by(20_000, at => compact_field("region", i128(at) << 48, 1 << 40))
+  panel = layout(fields, compact).panels[0]
   expect panel.collapsed_runs.size == 39_999 and panel.rows.size == 79_998
 }
 
 test "10,000 alternatives may share their positions" {
   fields = List.filled_by(10_000, at => Field {
-    ..field("body", 0, 8),
+    ..compact_field("body", 0, 8),
     alternative: Alternative { group: "message", name: "{at}" },
   })
 
-  expect layout(fields, bytes).panels.size == 10_000
+  expect layout(fields, compact).panels.size == 10_000
 }

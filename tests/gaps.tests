@@ -1,8 +1,5 @@
-import fieldrows { Alternative, Field, Name, Options, Owner, Panel, Span, Style, layout, to_svg }
-
-fn field(name: Str, offset: i128, size: i128, take alternative: Alternative? = none) -> Field {
-  Field { name: Name.monospace(name), offset, size, alternative }
-}
+import fieldrows { Alternative, Field, Options, Owner, Panel, Span, Style, layout, to_svg }
+import ./helpers { field }
 
 fn socket_address() -> List<Field> {
   v4 = Alternative { group: "address", name: "v4" }

@@ -1,7 +1,15 @@
-import fieldrows { Field, Name, Options, Panel, Point, Style }
+// What the tests of examples share.
 
-// With these, a column is 10 wide and a row is from 20 to 40 high.
-pub const bytes = Options {
+import fieldrows { Alternative, Field, Name, Options, Panel, Point, Style }
+
+// A field whose name is in the default fixed-width font.
+pub fn field(name: Str, offset: i128, size: i128, take alternative: Alternative? = none) -> Field {
+  Field { name: Name.monospace(name), offset, size, alternative }
+}
+
+// Small, round lengths, for tests that work out where things go. A column is 10 wide, and a row is
+// from 20 to 40 high.
+pub const compact = Options {
   row_length: 8,
   style: Style {
     row_width: 80.0,
@@ -13,8 +21,8 @@ pub const bytes = Options {
   },
 }
 
-// Each letter of the name is 5 wide and 8 high.
-pub fn field(text: Str, offset: i128, size: i128) -> Field {
+// A field to go with `compact`. Each letter of its name is 5 wide and 8 high.
+pub fn compact_field(text: Str, offset: i128, size: i128) -> Field {
   Field { name: Name { text, width: 5.0 * F64(text.size), height: 8.0 }, offset, size }
 }
 

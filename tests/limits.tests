@@ -1,8 +1,5 @@
-import fieldrows { Alternative, Field, Name, Options, Style, layout }
-
-fn field(name: Str, offset: i128, size: i128, take alternative: Alternative? = none) -> Field {
-  Field { name: Name.monospace(name), offset, size, alternative }
-}
+import fieldrows { Alternative, Field, Options, Style, layout }
+import ./helpers { field }
 
 const uncollapsed = Options { row_length: 16, longest_run: 1_000_000_000 }
 

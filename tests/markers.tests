@@ -1,8 +1,5 @@
-import fieldrows { Alternative, Detail, Field, Name, Opening, Options, Panel, layout }
-
-fn field(name: Str, offset: i128, size: i128) -> Field {
-  Field { name: Name.monospace(name), offset, size }
-}
+import fieldrows { Alternative, Detail, Field, Opening, Options, Panel, layout }
+import ./helpers { field }
 
 fn key_markers(panel: Panel) -> List<Text> { panel.key.map(entry => entry.marker.text) }
 

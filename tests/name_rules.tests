@@ -1,7 +1,7 @@
 // Checks where the names of generated records go, by trying every rectangle of each shape.
 
 import fieldrows { Box, Field, Label, Options, Panel, Point, Shape, Style, layout }
-import ./helpers { bytes, field }
+import ./helpers { compact, compact_field }
 import ./reader { block_of, hair, x_at }
 import ./records { Part, Sample, tag_of, target_of }
 
@@ -19,9 +19,9 @@ test "the key and the margin notes give the right markers" (sample: Sample) {
 
 // A generated record is too short for these.
 test "markers of two letters are kept in order" {
-  fields = List.filled_by(60, at => field("a name that's too long", 2 * at, 1 + at % 2))
-  style = Style { ..bytes.style, padding: each(0.0, 1.0) }
-  options = Options { ..bytes, row_length: each(11, 21, 64), style }
+  fields = List.filled_by(60, at => compact_field("a name that's too long", 2 * at, 1 + at % 2))
+  style = Style { ..compact.style, padding: each(0.0, 1.0) }
+  options = Options { ..compact, row_length: each(11, 21, 64), style }
   panel = layout(fields, options).panels[0]
   expect panel.key.last()?.marker.text == "bh"
   check_places(panel, fields, options)

@@ -1,10 +1,7 @@
 // Records with details that several tests use. Their names are in the default fixed-width font.
 
-import fieldrows { Alternative, Detail, Diagram, Field, Name, Opening, Options, Problem, layout }
-
-pub fn field(name: Str, offset: i128, size: i128) -> Field {
-  Field { name: Name.monospace(name), offset, size }
-}
+import fieldrows { Alternative, Detail, Diagram, Field, Opening, Options, Problem, layout }
+import ./helpers { field }
 
 pub fn opening(
   name: Str,

@@ -1,5 +1,6 @@
 import fieldrows { Detail, Field, Label, Name, Options, Panel, Shape, layout, to_svg }
-import ./nested { boot_sector, chs, field, opening, page_table, partition_entry, union_in_a_union }
+import ./helpers { field }
+import ./nested { boot_sector, chs, opening, page_table, partition_entry, union_in_a_union }
 import ./reader { hair }
 
 fn written(shape: Shape) -> Text {

@@ -1,9 +1,6 @@
-import fieldrows { Alternative, Detail, Field, Name, Opening, Options, Panel, layout, to_svg }
+import fieldrows { Alternative, Detail, Field, Opening, Options, Panel, layout, to_svg }
+import ./helpers { field }
 import ./reader { lines_below }
-
-fn field(name: Str, offset: i128, size: i128, take alternative: Alternative? = none) -> Field {
-  Field { name: Name.monospace(name), offset, size, alternative }
-}
 
 fn listed(panel: Panel) -> List<Text> { lines_below(panel).map(line => line.text) }
 

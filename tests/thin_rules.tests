@@ -1,7 +1,7 @@
 // Checks that what's too thin to see in a generated record doesn't mislead, by measuring outlines.
 
 import fieldrows { Direction, Field, Options, Panel, Radix, layout }
-import ./helpers { field }
+import ./helpers { compact_field }
 import ./reader { every_label, hair, lines_below, looks_thin, written_range }
 import ./records { Sample, last_end }
 
@@ -28,8 +28,8 @@ test "slivers in long rows are listed, and put no dashes on their neighbors" (
   for stretch in stretches {
     end = max(((start + 256) / 512 + stretch.halves) * 512 + stretch.slack, start + 1)
     match stretch.kind {
-      :named => fields.push(field("name", start, end - start))
-      :unnamed => fields.push(field("", start, end - start))
+      :named => fields.push(compact_field("name", start, end - start))
+      :unnamed => fields.push(compact_field("", start, end - start))
       :free => {}
     }
 
