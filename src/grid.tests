@@ -1,31 +1,18 @@
+import ../tests/helpers { describe_pieces }
 import ./span { end_of_space }
 
 fn placed(field: Size, start: Position, end: Position) -> Placed {
   Placed { field, span: Span { start, end } }
 }
 
-fn Grid.describe(self) -> Text {
-  @pieces
-    .map(piece => {
-      owner = match piece.owner {
-        :field(index) => "f{index}"
-        :held => "held"
-        :gap => "gap"
-      }
-
-      hidden = if piece.is_collapsed() { " hides {piece.hidden_rows}" } else { "" }
-      "{owner} {piece.span.start}-{piece.span.end}{hidden}"
-    })
-    .join(", ")
-}
-
 test "a field is cut at the end of each row, and what's left over is a gap" {
   grid = Grid(Span { start: 0, end: 24 }, [placed(0, 2, 4), placed(1, 4, 19)], 8, 4)
-  expect grid.describe() == "gap 0-2, f0 2-4, f1 4-8, f1 8-16, f1 16-19, gap 19-24"
+  expect describe_pieces(grid) == "free 0–1, f0 2–3, f1 4–7, f1 8–15, f1 16–18, free 19–23"
 }
 
 test "rows begin at multiples of their length, wherever the record does" {
-  expect Grid(Span { start: 13, end: 22 }, [], 5, 4).describe() == "gap 13-15, gap 15-20, gap 20-22"
+  expect describe_pieces(Grid(Span { start: 13, end: 22 }, [], 5, 4))
+    == "free 13–14, free 15–19, free 20–21"
 }
 
 test "an empty record has no pieces" {
@@ -34,15 +21,15 @@ test "an empty record has no pieces" {
 
 test "a run is collapsed once it has more whole rows than the limit" {
   short = Grid(Span { start: 5, end: 49 }, [placed(0, 5, 49)], 10, 3)
-  expect short.describe() == "f0 5-10, f0 10-20, f0 20-30, f0 30-40, f0 40-49"
+  expect describe_pieces(short) == "f0 5–9, f0 10–19, f0 20–29, f0 30–39, f0 40–48"
   long = Grid(Span { start: 5, end: 51 }, [placed(0, 5, 51)], 10, 3)
-  expect long.describe() == "f0 5-10, f0 10-20, f0 20-40 hides 2, f0 40-50, f0 50-51"
+  expect describe_pieces(long) == "f0 5–9, f0 10–19, f0 20–39 hides 2, f0 40–49, f0 50–50"
 }
 
 test "neighbors are collapsed apart, even when they meet at the end of a row" {
   grid = Grid(Span { start: 0, end: 60 }, [placed(0, 0, 30)], 10, 2)
-  expect grid.describe()
-    == "f0 0-10, f0 10-20 hides 1, f0 20-30, gap 30-40, gap 40-50 hides 1, gap 50-60"
+  expect describe_pieces(grid)
+    == "f0 0–9, f0 10–19 hides 1, f0 20–29, free 30–39, free 40–49 hides 1, free 50–59"
 }
 
 test "a whole address space takes three pieces" {

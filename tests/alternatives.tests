@@ -1,26 +1,15 @@
-import fieldrows { Alternative, Field, Panel, Problem, layout }
-import ./helpers { compact, compact_field }
+import fieldrows { Alternative, Field, Problem, layout }
+import ./helpers { compact, compact_field, describe_shapes }
 
 fn member(group: Str, name: Str, offset: i128, size: i128) -> Field {
   Field { ..compact_field(name, offset, size), alternative: Alternative { group, name } }
 }
 
-fn describe(panel: Panel) -> Text {
-  shapes = panel.shapes.map(shape => {
-    owner = match shape.owner {
-      :field(index) => "f{index}"
-      :held => "held"
-      :gap => "gap"
-    }
-
-    "{owner} {shape.span.start}-{shape.span.end}"
-  })
-
-  "[{panel.captions.map(caption => caption.text).join(", ")}] {shapes.join(", ")}"
-}
-
+// Returns each panel's captions and shapes.
 fn panels(fields: [Field]) -> List<Text> fails Problem {
-  layout(fields, compact).panels.map(panel => describe(panel))
+  layout(fields, compact).panels.map(panel => {
+    "[{panel.captions.map(caption => caption.text).join(", ")}] {describe_shapes(panel)}"
+  })
 }
 
 test "the first alternative is drawn in place, and the others below" {
@@ -31,9 +20,9 @@ test "the first alternative is drawn in place, and the others below" {
     member("u", "byte", 2, 1),
   ]
   expect panels(fields) == [
-    "[u: short (4–5)] f0 0-2, held 2-4, f1 4-6, held 6-8",
-    "[u: long (2–7)] f2 2-8",
-    "[u: byte (2)] f3 2-3, held 3-8",
+    "[u: short (4–5)] f0 0–1, held 2–3, f1 4–5, held 6–7",
+    "[u: long (2–7)] f2 2–7",
+    "[u: byte (2)] f3 2–2, held 3–7",
   ]
 
   diagram = layout(fields, compact)
@@ -52,9 +41,9 @@ test "a field between an alternative's own isn't shown as a gap" {
   ]
 
   expect panels(fields) == [
-    "[imm: i (0–1), mode: x (4)] f0 0-2, f2 2-4, f3 4-5, gap 5-6, held 6-8",
-    "[imm: s (0, 6–7), mode: x (4)] f1 0-1, held 1-2, f2 2-4, f3 4-5, gap 5-6, f5 6-8",
-    "[mode: y (4)] f4 4-5",
+    "[imm: i (0–1), mode: x (4)] f0 0–1, f2 2–3, f3 4–4, free 5–5, held 6–7",
+    "[imm: s (0, 6–7), mode: x (4)] f1 0–0, held 1–1, f2 2–3, f3 4–4, free 5–5, f5 6–7",
+    "[mode: y (4)] f4 4–4",
   ]
 }
 
@@ -80,7 +69,7 @@ test "an overlap within an alternative is found under a longer alternative" {
 }
 
 test "a caption is one line, as it was measured" {
-  expect panels([member("u", "two\nlines", 0, 1)]) == ["[u: two lines (0)] f0 0-1"]
+  expect panels([member("u", "two\nlines", 0, 1)]) == ["[u: two lines (0)] f0 0–0"]
 }
 
 test "a caption has room for wide characters" {

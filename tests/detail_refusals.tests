@@ -1,11 +1,15 @@
-import fieldrows { Detail, Field, Name, Options, Style, layout }
-import ./helpers { field }
-import ./nested { detail, into_a, opening, page_table, peripherals }
+import fieldrows { Detail, Diagram, Field, Name, Options, Problem, Style, layout }
+import ./helpers { field, verdict }
+import ./nested { detail, opening, page_table, peripherals }
 
-fn message(details: [Detail]) -> Text {
-  _ = into_a(details) catch problem { return "{problem}" }
-  "accepted"
-}
+const rows_of_four = Options { row_length: 4 }
+
+// Its one field opens into the detail titled A.
+fn record() -> List<Field> { [opening("f", 0, 4, "A")] }
+
+fn into_a(details: [Detail]) -> Diagram fails Problem { layout(record(), rows_of_four, details) }
+
+fn message(details: [Detail]) -> Text { verdict(record(), rows_of_four, details) }
 
 fn plain_a() -> Detail { detail("A", [field("p", 0, 4)]) }
 
@@ -63,13 +67,7 @@ test "a detail's bad option is refused with its title, and a bad style is the re
 // Says what becomes of a field of this size that opens into a detail of this length.
 fn fill(size: i128, scale: i128, count: i128, length: i128) -> Text {
   fields = [opening("f", 0, size, "A", scale, count)]
-  _ = layout(fields, Options { row_length: 4 }, [
-    Detail { ..detail("A", []), end: length },
-  ]) catch problem {
-    return "{problem}"
-  }
-
-  "accepted"
+  verdict(fields, rows_of_four, [Detail { ..detail("A", []), end: length }])
 }
 
 test "a scale and a count are at least 1, even if the products agree" {

@@ -1,14 +1,10 @@
 import fieldrows { Detail, Options, Panel, layout, to_svg }
-import ./helpers { field }
+import ./helpers { describe_shapes, field }
 import ./nested {
   boot_sector, chs, detail, opening, page_table, partition_entry, peripherals, union_in_a_union,
 }
 
 fn row_numbers(panel: Panel) -> List<Text> { panel.rows.map(row => row.label.text) }
-
-fn stretches(panel: Panel) -> Text {
-  panel.shapes.map(shape => "{shape.owner} {shape.span.start}–{shape.span.end - 1}").join(", ")
-}
 
 test "each detail is drawn once below the record, with its own options" {
   diagram = boot_sector([partition_entry(), chs()])
@@ -34,13 +30,13 @@ test "details are numbered as they're listed" {
 test "an array's element is drawn once" {
   [whole, entry] = page_table(512, 64).panels else panic("there should be two panels")
   expect whole.collapsed_runs.map(run => run.hidden_rows) == [62]
-  expect stretches(entry) == "field(0) 0–0, gap 1–11, field(1) 12–51, gap 52–63"
+  expect describe_shapes(entry) == "f0 0–0, free 1–11, f1 12–51, free 52–63"
 }
 
 test "a union can be inside a union" {
   panels = union_in_a_union().panels
-  expect panels.map(panel => stretches(panel))
-    == ["field(0) 0–7", "field(1) 0–7", "field(0) 0–1, held 2–5, gap 6–7", "field(1) 0–5"]
+  expect panels.map(panel => describe_shapes(panel))
+    == ["f0 0–7", "f1 0–7", "f0 0–1, held 2–5, free 6–7", "f1 0–5"]
   expect panels.flat_map(panel => panel.captions.map(caption => caption.text))
     == ["u: raw (0–7)", "u: packet (0–7)", "u: short (0–1)", "u: long (0–5)"]
   for panel in panels[2..] {

@@ -1,5 +1,5 @@
-import fieldrows { Alternative, Field, Options, Owner, Panel, Span, Style, layout, to_svg }
-import ./helpers { field }
+import fieldrows { Alternative, Field, Options, Panel, Span, Style, layout, to_svg }
+import ./helpers { describe, describe_shapes, field }
 
 fn socket_address() -> List<Field> {
   v4 = Alternative { group: "address", name: "v4" }
@@ -22,29 +22,13 @@ test "only the positions that no alternative uses are hatched" {
   expect to_svg(diagram).count("url(#fieldrows-gap)") == 1
 }
 
-fn describe(owner: Owner, span: Span) -> Text {
-  kind = match owner {
-    :field(index) => "f{index}"
-    :held => "held"
-    :gap => "free"
-  }
-
-  "{kind} {span.start}–{span.end - 1}"
-}
-
-fn shapes(panel: Panel) -> Text {
-  panel.shapes.map(shape => describe(shape.owner, shape.span)).join(", ")
-}
-
-fn runs(panel: Panel) -> Text {
-  panel.collapsed_runs
-    .map(run => "{describe(run.owner, run.span)} hides {run.hidden_rows}")
-    .join(", ")
+fn describe_runs(panel: Panel) -> Text {
+  panel.collapsed_runs.map(run => describe(run.owner, run.span, run.hidden_rows)).join(", ")
 }
 
 test "consecutive held positions are one gap, however many fields cover them" {
   diagram = layout(socket_address(), Options { row_length: 8 })
-  expect diagram.panels.map(panel => shapes(panel))
+  expect diagram.panels.map(panel => describe_shapes(panel))
     == ["f0 0–1, f1 2–3, f3 4–7, held 8–27, free 28–31, f2 32–35", "f4 4–7, f5 8–23, f6 24–27"]
 
   expect to_svg(diagram).count("url(#fieldrows-held)") == 1
@@ -62,16 +46,16 @@ test "held and free gaps are collapsed apart" {
   ]
 
   panels = layout(fields, Options { row_length: 8 }).panels
-  expect shapes(panels[0]) == "f0 0–7, held 8–87, free 88–159, held 160–167"
-  expect runs(panels[0]) == "held 16–79 hides 8, free 96–151 hides 7"
-  expect shapes(panels[1]) == "f1 0–47, f2 48–87, free 88–159, f3 160–167"
-  expect runs(panels[1]) == "f1 8–39 hides 4, f2 56–79 hides 3, free 96–151 hides 7"
+  expect describe_shapes(panels[0]) == "f0 0–7, held 8–87, free 88–159, held 160–167"
+  expect describe_runs(panels[0]) == "held 16–79 hides 8, free 96–151 hides 7"
+  expect describe_shapes(panels[1]) == "f1 0–47, f2 48–87, free 88–159, f3 160–167"
+  expect describe_runs(panels[1]) == "f1 8–39 hides 4, f2 56–79 hides 3, free 96–151 hides 7"
 }
 
 test "a later panel's gap is held by the first alternative" {
   fields = [field("p", 0, 4, first), field("q", 0, 2, second)]
   panels = layout(fields, Options { row_length: 32 }).panels
-  expect panels.map(panel => shapes(panel)) == ["f0 0–3", "f1 0–1, held 2–3"]
+  expect panels.map(panel => describe_shapes(panel)) == ["f0 0–3", "f1 0–1, held 2–3"]
 }
 
 test "a gap is held by another group's alternative too" {
@@ -82,7 +66,7 @@ test "a gap is held by another group's alternative too" {
     field("s", 2, 3, Alternative { group: "other", name: "long" }),
   ]
 
-  expect shapes(layout(fields, Options { row_length: 8 }).panels[1])
+  expect describe_shapes(layout(fields, Options { row_length: 8 }).panels[1])
     == "held 0–0, free 1–1, f2 2–2, held 3–4, free 5–6, f1 7–7"
 }
 
@@ -110,6 +94,6 @@ test "a narrow held gap's label is turned upright, if its row may grow that far"
 test "a held gap's pieces that don't touch are both labeled" {
   fields = [field("p", 0, 6, first), field("q", 0, 10, second)]
   panel = layout(fields, Options { row_length: 8 }).panels[0]
-  expect shapes(panel) == "f0 0–5, held 6–7, held 8–9"
+  expect describe_shapes(panel) == "f0 0–5, held 6–7, held 8–9"
   expect panel.shapes[1..].all(shape => shape.label is not none and shape.open_edge is not none)
 }

@@ -83,9 +83,4 @@ pub fn peripherals(timer_offset: i128) -> Diagram fails Problem {
   layout([opening("APB1", 0x4000_0000, 0x8000, "APB1 bus")], options, [bus])
 }
 
-// Lays out a record whose one field, of size 4, opens into the detail titled A.
-pub fn into_a(details: [Detail]) -> Diagram fails Problem {
-  layout([opening("f", 0, 4, "A")], Options { row_length: 4 }, details)
-}
-
 pub fn detail(title: Str, fields: [Field]) -> Detail { Detail { title, fields, row_length: 4 } }

@@ -2,7 +2,7 @@
 
 import fieldrows { Box, Field, Options, Panel }
 import ./reader { digits, every_label, hair, written, written_range, x_at }
-import ./records { Part, Sample, diagram_of, last_end }
+import ./records { Part, Sample, diagram_of, end_of }
 
 test "the ruler numbers the edges, or as many columns as it has room for" (sample: Sample) {
   for (panel, fields, options) in sample.panels() {
@@ -74,7 +74,7 @@ test "there's one tick on each side of a numbered column, and no other" (sample:
 
 test "a row's first position is written where its numbering begins" (sample: Sample) {
   for (panel, fields, options) in sample.panels() {
-    end = options.end else last_end(fields, options.start)
+    end = end_of(fields, options)
     for row in panel.rows {
       box = row.label.box
       expect row.label.text == written(row.start, end, options.radix)
@@ -90,7 +90,7 @@ test "a row's first position is written where its numbering begins" (sample: Sam
 
 test "the key gives each field's first and last position, as the rows would" (sample: Sample) {
   for (panel, fields, options) in sample.panels() {
-    end = options.end else last_end(fields, options.start)
+    end = end_of(fields, options)
     for entry in panel.key {
       field = fields[entry.field]
       last = field.offset + field.size - 1

@@ -71,6 +71,11 @@ pub fn last_end(fields: [Field], start: i128) -> i128 {
   fields.map(field => field.offset + field.size).max() else start
 }
 
+// Returns the position after the last of a record or a detail.
+pub fn end_of(fields: [Field], options: Options) -> i128 {
+  options.end else last_end(fields, options.start)
+}
+
 pub fn Draft.field(self, index: Int, start: i128) -> Field {
   text = match @spelling {
     :plain => "name {index}"
@@ -142,9 +147,7 @@ fn Sketch.part(self) -> Part {
   Part { fields, options: @setup.options(fields) }
 }
 
-fn Part.length(self) -> Int {
-  Int((@options.end else last_end(@fields, @options.start)) - @options.start)
-}
+fn Part.length(self) -> Int { Int(end_of(@fields, @options) - @options.start) }
 
 // A record with up to three details. Each part's first field opens into the next part, so that all
 // are reached, and some of its other fields open into any later one.

@@ -1,5 +1,5 @@
 import fieldrows { Field, Name, Options, Style, layout, to_svg }
-import ./helpers { compact, compact_field }
+import ./helpers { compact, compact_field, verdict }
 
 fn refused_option(options: Options) -> Text? {
   _ = layout([], options) catch :bad_option(name, _) { return name }
@@ -51,8 +51,7 @@ test "a field past the record's end is refused" {
 }
 
 fn message(second: Field, options: Options) -> Text {
-  _ = layout([compact_field("a", 0, 8), second], options) catch problem { return "{problem}" }
-  "accepted"
+  verdict([compact_field("a", 0, 8), second], options)
 }
 
 test "a problem prints as a sentence that says what to mend" {

@@ -6,7 +6,7 @@ import fieldrows {
 }
 import ./reader { block_of, every_label, hair, looks_thin, overlap, written_range, x_at }
 import ./records {
-  Draft, Part, Sample, Setup, covers, crowded_fields, diagram_of, last_end, must_be_refused,
+  Draft, Part, Sample, Setup, covers, crowded_fields, diagram_of, end_of, last_end, must_be_refused,
   number_of, tag_of, target_of,
 }
 
@@ -82,8 +82,7 @@ fn true_owner(position: i128, panel: Panel, fields: [Field]) -> Owner {
 
 // Returns the first position that a panel should show, and the one after its last.
 fn true_span(panel: Panel, fields: [Field], options: Options) -> (i128, i128) {
-  own = panel.alternative
-    else return (options.start, options.end else last_end(fields, options.start))
+  own = panel.alternative else return (options.start, end_of(fields, options))
   members = fields.filter(field => field.alternative?.group == own.group)
   (members.map(field => field.offset).min() else panic("an empty group"), last_end(members, 0))
 }
@@ -252,7 +251,7 @@ fn check_captions(panel: Panel, fields: [Field], options: Options) {
     if field.alternative is some(other) { alternatives.push_unique(other) }
   }
 
-  record_end = options.end else last_end(fields, options.start)
+  record_end = end_of(fields, options)
   positions = List.filled_by(Int(end - start), step => start + step)
   expected = alternatives.map(own => {
     ranges = positions

@@ -3,7 +3,7 @@
 import fieldrows { Direction, Field, Options, Panel, Radix, layout }
 import ./helpers { compact_field }
 import ./reader { every_label, hair, lines_below, looks_thin, written_range }
-import ./records { Sample, last_end }
+import ./records { Sample, end_of }
 
 test "just the gaps and unnamed fields with a thin shape are listed, once each" (sample: Sample) {
   for (panel, fields, options) in sample.panels() { check_list(panel, fields, options) }
@@ -62,7 +62,7 @@ fn check_dashes(panel: Panel, options: Options) {
 }
 
 fn check_list(panel: Panel, fields: [Field], options: Options) {
-  end = options.end else last_end(fields, options.start)
+  end = end_of(fields, options)
   expected = panel.shapes.chunks_by(shape => shape.owner).filter_map(shapes => {
     if not shapes.any(shape => looks_thin(shape, options)) { return none }
     what = match shapes[0].owner {
