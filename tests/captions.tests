@@ -55,3 +55,11 @@ test "the line end of an alternative's name adds no space before its positions" 
   own = Alternative { group: "g", name: each("one\n", "one\r\n") }
   expect captions([field("p", 0, 4, own)]) == ["g: one (0–3)"]
 }
+
+test "a caption is one line, however wide" {
+  fields = List.filled_by(50, at => field("x", 2 * at, 1, g_one))
+  diagram = layout(fields, Options { row_length: 32 })
+  [caption] = diagram.panels[0].captions else panic("there should be one caption")
+  expect caption.text == "g: one ({List.filled_by(50, at => "{2 * at}").join(", ")})"
+  expect caption.box.width == 1212.0 and caption.box.height == 12.0 and diagram.width == 1236.0
+}

@@ -1,8 +1,9 @@
-import fieldrows { Detail, Options, Panel, layout, to_svg }
+import fieldrows { Alternative, Detail, Field, Options, Panel, layout, to_svg }
 import ./helpers { describe_shapes, field }
 import ./nested {
   boot_sector, chs, detail, opening, page_table, partition_entry, peripherals, union_in_a_union,
 }
+import ./reader { hair }
 
 fn row_numbers(panel: Panel) -> List<Text> { panel.rows.map(row => row.label.text) }
 
@@ -66,4 +67,39 @@ test "a heading is one line, and the diagram grows to hold it" {
   expect heading.text == "Detail 1: <b> \u{fffd} " + "x".repeat(200)
   expect heading.box.width == 216.0 * 6.0 and heading.box.right() < diagram.width
   expect not to_svg(diagram).contains("<b>")
+}
+
+test "a title may be empty" {
+  untitled = detail("", [field("p", 0, 4)])
+  panels = layout([opening("f", 0, 4, "")], Options { row_length: 4 }, [untitled]).panels
+  expect panels[0].shapes[0].tag?.text == "detail 1" and panels[1].heading?.text == "Detail 1: "
+}
+
+test "a panel has its heading, captions, ruler, rows, key and thin list in that order" {
+  one = Alternative { group: "g", name: "one" }
+  two = Alternative { group: "g", name: "two" }
+  fields: List<Field> = [
+    field("p", 0, 1024, one),
+    field("q", 0, 500, two),
+    field("x", 500, 1, two),
+    field("r", 503, 521, two),
+  ]
+
+  details = [Detail { title: "D", fields, row_length: 1024 }]
+  panel = layout([opening("f", 0, 1024, "D")], Options { row_length: 1024 }, details).panels[2]
+  heading = panel.heading else panic("no heading")
+  [caption] = panel.captions else panic("there should be one caption")
+  [row] = panel.rows else panic("there should be one row")
+  [entry] = panel.key else panic("there should be one entry in the key")
+  [thin] = panel.thin_list else panic("there should be one thin gap")
+  expect heading.text == "Detail 1: D" and caption.text == "g: two (0–500, 503–1023)"
+  expect row.margin_note?.text == "← a"
+  expect [entry.marker.text, entry.positions.text, entry.name.text] == ["a", "500", "x"]
+  expect thin.label.text == "other alternatives 501–502"
+
+  number = panel.ruler.numbers[0].label
+  boxes = [heading.box, caption.box, number.box, row.box, entry.name.box, thin.label.box]
+  for at in 1..boxes.size { expect boxes[at - 1].bottom() < boxes[at].y }
+  expect heading.box.y.is_near(175.0, hair) and caption.box.y.is_near(190.0, hair)
+  expect row.box.y.is_near(220.0, hair) and thin.label.box.y.is_near(276.3, hair)
 }

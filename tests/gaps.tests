@@ -1,5 +1,7 @@
-import fieldrows { Alternative, Field, Options, Panel, Span, Style, layout, to_svg }
-import ./helpers { describe, describe_shapes, field }
+import fieldrows {
+  Alternative, Coverage, Field, Grid, Options, Panel, Placed, Span, Style, layout, to_svg,
+}
+import ./helpers { describe, describe_pieces, describe_shapes, field }
 
 fn socket_address() -> List<Field> {
   v4 = Alternative { group: "address", name: "v4" }
@@ -96,4 +98,13 @@ test "a held gap's pieces that don't touch are both labeled" {
   panel = layout(fields, Options { row_length: 8 }).panels[0]
   expect describe_shapes(panel) == "f0 0–5, held 6–7, held 8–9"
   expect panel.shapes[1..].all(shape => shape.label is not none and shape.open_edge is not none)
+}
+
+test "a grid that's made by hand has held gaps only if it's given a coverage" {
+  span = Span { start: 0, end: 16 }
+  shown = Placed { field: 0, span: Span { start: 0, end: 4 } }
+  other = Placed { field: 1, span: Span { start: 0, end: 10 } }
+  expect describe_pieces(Grid(span, [shown], 8, 4, Coverage([shown, other])))
+    == "f0 0–3, held 4–7, held 8–9, free 10–15"
+  expect describe_pieces(Grid(span, [shown], 8, 4)) == "f0 0–3, free 4–7, free 8–15"
 }

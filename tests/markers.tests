@@ -50,6 +50,14 @@ test "margin notes skip them too, even if every letter is a name" {
   expect panel.rows[0].margin_note?.text == "← aa–bb"
 }
 
+test "a margin note runs from the first marker with no room to the last, past any that had room" {
+  fields = [field("first", 0, 1), field("a name that is far too long", 1, 8), field("third", 9, 1)]
+  panel = layout(fields, Options { row_length: 256 }).panels[0]
+  expect key_markers(panel) == ["a", "b", "c"]
+  expect panel.shapes.map(shape => shape.label?.text) == [none, "b", none]
+  expect panel.rows[0].margin_note?.text == "← a–c"
+}
+
 fn interrupt_bits() -> List<Field> {
   [
     field("EN", 0, 1),
@@ -104,4 +112,10 @@ test "spaces, tabs and line ends around a name don't hide it from the markers" {
 
 test "nothing else in a name is ignored" {
   expect marker_after(each("a b", "a\nb", "a\u{c}", "\u{b}a", "a\u{a0}", " ")) == ["a"]
+}
+
+test "a byte order mark before a name isn't ignored" {
+  fields = [field("\u{feff}a", 0, 8), field("a long long long name", 8, 1)]
+  panel = layout(fields, decimal).panels[0]
+  expect panel.key.map(entry => (entry.field, entry.marker.text)) == [(1, "a")]
 }

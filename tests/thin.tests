@@ -1,4 +1,4 @@
-import fieldrows { Alternative, Detail, Field, Opening, Options, Panel, layout, to_svg }
+import fieldrows { Alternative, Detail, Field, Opening, Options, Panel, Style, layout, to_svg }
 import ./helpers { field }
 import ./reader { lines_below }
 
@@ -63,6 +63,22 @@ test "an unnamed field that opens is left to the key, and its detail has a list 
   panels = layout([opened], Options { row_length: 4096 }, [bits]).panels
   expect panels.map(panel => (panel.key.size, listed(panel).join(", ")))
     == [(1, ""), (0, "unnamed 0x000, free 0x001")]
+}
+
+test "shapes of several rows are thin if a whole row is" {
+  options = Options { row_length: 8, style: Style { row_width: 2.0 } }
+  panel = layout([field("A", 0, 8), field("", 32, 16)], options).panels[0]
+  expect listed(panel) == ["free 8–31", "unnamed 32–47"]
+  expect panel.key.map(entry => "{entry.marker.text} {entry.name.text}") == ["b A"]
+  expect panel.rows[0].margin_note?.text == "← b"
+}
+
+test "a name of one space goes in the key, and only an empty one is listed" {
+  fields = [field("A", 0, 200), field(" ", 200, 4), field("", 204, 4), field("B", 208, 200)]
+  panel = layout(fields, Options { row_length: 1024 }).panels[0]
+  expect panel.key.map(entry => (entry.field, entry.marker.text, entry.positions.text))
+    == [(1, "c", "200–203")]
+  expect listed(panel) == ["unnamed 204–207"]
 }
 
 // Returns the ranges of the shapes that have an open edge.
