@@ -1,26 +1,26 @@
 // Lists the names that didn't fit in their fields.
 
 import ./block { tag_label }
+import ./cursor { Cursor }
 import ./diagram { KeyEntry, is_tag }
 import ./field { Field, Name }
-import ./geometry { Point }
 import ./label { name_label, small_label }
 import ./record { Record }
 import ./rows { RowNumbering }
 import ./span { Span }
 
-// Lays the key out as a table, with a line for each field and its top left corner at `corner`.
-// Returns it with the y of its bottom.
+// Lays the key out as a table, with a line for each field. The space above it is kept even if
+// it's empty, since that also sets the thin list off from the rows.
 pub fn lay_out_key(
   keyed: [Size],
   record: Record,
   markers: [Text],
   numbering: RowNumbering,
-  corner: Point,
-) -> (List<KeyEntry>, F64) {
-  claim every entry in result.0 { markers.has(entry.marker.text) }
-  claim result.0.size == keyed.size
-    and every at, entry in result.0 { entry.field == keyed[at] and has_its_tag(entry, record) }
+  edit cursor: Cursor,
+) -> List<KeyEntry> {
+  claim every entry in result { markers.has(entry.marker.text) }
+  claim result.size == keyed.size
+    and every at, entry in result { entry.field == keyed[at] and has_its_tag(entry, record) }
 
   fields = record.fields
   style = record.options.style
@@ -34,14 +34,14 @@ pub fn lay_out_key(
   })
 
   gutter = style.padded(style.char_width)
-  positions_x = corner.x + (entries.map(entry => entry.marker.box.width).max() else 0.0) + gutter
+  positions_x = cursor.left + (entries.map(entry => entry.marker.box.width).max() else 0.0) + gutter
   name_x = positions_x + (entries.map(entry => entry.positions.box.width).max() else 0.0) + gutter
 
-  var top = corner.y
+  cursor.move_down(style.padded(0.0))
   for edit entry in entries {
     height = max(entry.name.box.height, style.char_height) + style.padding
-    middle = top + height / 2.0
-    entry.marker = entry.marker.starting_at(corner.x, middle)
+    middle = cursor.y + height / 2.0
+    entry.marker = entry.marker.starting_at(cursor.left, middle)
     entry.positions = entry.positions.starting_at(positions_x, middle)
     entry.name = entry.name.starting_at(name_x, middle)
     if edit entry.tag is some(tag) {
@@ -49,10 +49,10 @@ pub fn lay_out_key(
       tag = tag.starting_at(x, middle)
     }
 
-    top += height
+    cursor.move_down(height)
   }
 
-  (entries, top)
+  entries
 }
 
 // An empty name takes no room, however it was measured.

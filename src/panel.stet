@@ -1,25 +1,27 @@
 // Lays out one panel.
 
-import ./block { Block }
 import ./check { are_apart }
 import ./coverage { Coverage }
+import ./cursor { Cursor }
 import ./diagram {
-  CollapsedRun, Panel, Row, Shape, has_the_pieces, has_the_runs, has_the_tags, stands_for,
+  CollapsedRun, Panel, Row, has_the_pieces, has_the_runs, has_the_tags, stands_for,
 }
 import ./frame { Frame }
-import ./geometry { Edge, Point }
-import ./grid { Grid, Piece, count_pieces, is_true_gap, row_start }
+import ./geometry { Point }
+import ./grid { Grid, Piece, is_true_gap, row_start }
 import ./key { lay_out_key }
-import ./label { Label, small_label }
+import ./label { Label }
 import ./lettering { one_line }
 import ./limits { pieces_of }
 import ./naming { Naming, name_patches }
 import ./options { Options, Style }
-import ./patch { Patch, first_pieces, join_pieces }
+import ./patch { first_pieces, join_pieces }
 import ./record { Record }
+import ./room { Fit }
 import ./rows { RowNumbering, collapsed_run, line_height }
 import ./ruler { count_numbers, has_the_edges, lay_out_ruler, ruler_overhang }
-import ./thin { is_thin, lay_out_thin_list, lists_the_thin }
+import ./shapes { lay_out_shapes }
+import ./thin { lay_out_thin_list, lists_the_thin }
 import ./views { View }
 
 // Returns the room that a record's numbers need to the left of its rows.
@@ -52,50 +54,23 @@ pub fn lay_out_panel(view: View, record: Record, markers: [Text], origin: Point)
   }
 
   options = record.options
-  style = options.style
   grid = Grid(view.span, view.fields, options.row_length, options.longest_run, record.coverage)
   prove grid.pieces.size == pieces_of(view, record.coverage, options)
   numbering = RowNumbering(record.span, options)
   lines = first_pieces(grid)
   patches = join_pieces(grid, options.direction)
   naming = name_patches(patches, record, markers)
-  var heights = lines.map(piece => line_height(piece, style))
-  for found in naming.fits {
-    if found is some(fit) { fit.grow(edit heights) }
-  }
 
-  left = origin.x
-  heading = record.detail.map(id => {
-    top_line(one_line("Detail {id.index + 1}: {id.title}"), 0, style, origin)
-  })
-
-  first_caption = if heading is none { 0 } else { 1 }
-  captions = lay_out_captions(view, record, numbering, first_caption, origin)
-  ruler_top = captions.last()?.box.bottom() else heading?.box.bottom() else origin.y
-  (ruler, rows_top) = lay_out_ruler(view.fields, Point { x: left, y: ruler_top }, options)
-  frame = Frame(Point { x: left, y: rows_top }, style.row_width, grid.row_length, heights)
-
-  (rows, collapsed_runs) = lay_out_lines(grid, lines, frame, numbering, naming, style)
-  shapes = List.filled_by(patches.size, at => {
-    Block { label, tag } = if naming.fits[at] is some(fit) {
-      fit.block.centered_on(frame.center(fit.room), fit.is_upright)
-    } else {
-      Block { label: none }
-    }
-
-    Shape {
-      owner: patches[at].owner,
-      span: patches[at].span,
-      outline: frame.outline(patches[at].strips),
-      open_edge: open_edge(patches, at, options, frame),
-      label,
-      opens_into: if patches[at].owner is :field(index) { record.targets[index] } else { none },
-      tag,
-    }
-  })
-
-  key_corner = Point { x: left, y: frame.bounds().bottom() + style.padded(0.0) }
-  (key, key_bottom) = lay_out_key(naming.keyed, record, markers, numbering, key_corner)
+  // From the top down.
+  var cursor = Cursor(origin)
+  heading = lay_out_heading(record, edit cursor)
+  captions = lay_out_captions(view, record, numbering, edit cursor)
+  ruler = lay_out_ruler(view.fields, options, edit cursor)
+  frame = lay_out_frame(lines, naming.fits, options, edit cursor)
+  (rows, collapsed_runs) = lay_out_lines(grid, lines, frame, numbering, naming, options.style)
+  shapes = lay_out_shapes(patches, naming.fits, record, frame)
+  key = lay_out_key(naming.keyed, record, markers, numbering, edit cursor)
+  thin_list = lay_out_thin_list(shapes, record, numbering, edit cursor)
 
   // A field whose tag isn't in its shape was keyed, so it has an entry.
   prove every index in naming.keyed {
@@ -103,7 +78,6 @@ pub fn lay_out_panel(view: View, record: Record, markers: [Text], origin: Point)
   }
 
   prove has_the_tags(shapes, key, record.fields)
-  thin_list = lay_out_thin_list(shapes, record, numbering, Point { x: left, y: key_bottom })
 
   Panel {
     detail: record.detail?.index,
@@ -119,6 +93,41 @@ pub fn lay_out_panel(view: View, record: Record, markers: [Text], origin: Point)
     key,
     thin_list,
   }
+}
+
+// Only a detail has one.
+fn lay_out_heading(record: Record, edit cursor: Cursor) -> Label? {
+  id = try record.detail
+  cursor.write_line(one_line("Detail {id.index + 1}: {id.title}"), record.options.style)
+}
+
+fn lay_out_captions(
+  view: View,
+  record: Record,
+  numbering: RowNumbering,
+  edit cursor: Cursor,
+) -> List<Label> {
+  var captions = List<Label>()
+  for own, members in view.alternatives(record.fields) {
+    title = one_line("{own.group}: {own.name}")
+    ranges = Coverage(members).spans.map(span => numbering.range_text(span)).join(", ")
+    captions.push(cursor.write_line("{title} ({ranges})", record.options.style))
+  }
+
+  captions
+}
+
+// Makes room for the rows and the collapsed runs, each high enough for what's written in it.
+fn lay_out_frame(lines: [Piece], fits: [Fit?], options: Options, edit cursor: Cursor) -> Frame {
+  var heights = lines.map(piece => line_height(piece, options.style))
+  for found in fits {
+    if found is some(fit) { fit.grow(edit heights) }
+  }
+
+  corner = Point { x: cursor.left, y: cursor.y }
+  frame = Frame(corner, options.style.row_width, options.row_length, heights)
+  cursor.move_down(frame.bounds().height)
+  frame
 }
 
 // `lines` has the first piece of each row that's drawn, and each collapsed run.
@@ -149,43 +158,6 @@ fn lay_out_lines(
   }
 
   (rows, collapsed_runs)
-}
-
-fn lay_out_captions(
-  view: View,
-  record: Record,
-  numbering: RowNumbering,
-  first_line: Size,
-  corner: Point,
-) -> List<Label> {
-  var captions = List<Label>()
-  for own, members in view.alternatives(record.fields) {
-    title = one_line("{own.group}: {own.name}")
-    ranges = Coverage(members).spans.map(span => numbering.range_text(span)).join(", ")
-    line = first_line + captions.size
-    captions.push(top_line("{title} ({ranges})", line, record.options.style, corner))
-  }
-
-  captions
-}
-
-// Lays out a heading or a caption, as one of the lines above the ruler.
-fn top_line(text: Str, line: Size, style: Style, corner: Point) -> Label {
-  middle = corner.y + (F64(line) + 0.5) * (style.char_height + style.padding)
-  small_label(text, style).starting_at(corner.x, middle)
-}
-
-// Of a field's two patches, the first is open at the end of its row, and the second at the start.
-// A thin one is left closed, since its dashes would seem to be its neighbor's.
-fn open_edge(patches: [Patch], at: Size, options: Options, frame: Frame) -> Edge? {
-  is_first = patches.get(at + 1)?.owner == patches[at].owner
-  is_second = patches.get(at - 1)?.owner == patches[at].owner
-  if not is_first and not is_second { return none }
-  if is_thin(patches[at].span, options) { return none }
-
-  strip = patches[at].strips[0]
-  side = if is_first == (options.direction is :left_to_right) { strip.right } else { strip.left }
-  Edge { from: frame.point(side, strip.line), to: frame.point(side, strip.line + 1) }
 }
 
 // Each shape and key entry of a field points where that field does.

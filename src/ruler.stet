@@ -1,6 +1,7 @@
 // Numbers the columns, above the rows.
 
 import ./check { Placed }
+import ./cursor { Cursor }
 import ./diagram { Ruler, RulerNumber }
 import ./frame { Frame }
 import ./geometry { Edge, Point }
@@ -12,26 +13,26 @@ import ./stack { choose_lines }
 // How far a number may reach past either end of the rows, since it's centered on a narrow column.
 pub fn ruler_overhang(options: Options) -> F64 { widest_number(options) / 2.0 }
 
-// Returns the ruler of a panel that shows these fields, and the y of its bottom, where the rows
-// begin. `corner` has the left edge of the rows, and the ruler's top.
-pub fn lay_out_ruler(fields: [Placed], corner: Point, options: Options) -> (Ruler, F64) {
-  claim result.0.numbers.size == count_numbers(fields, options)
-  claim if options.ruler is :edges { has_the_edges(result.0, fields, options.row_length) }
+// Lays out the ruler of a panel that shows these fields.
+pub fn lay_out_ruler(fields: [Placed], options: Options, edit cursor: Cursor) -> Ruler {
+  claim result.numbers.size == count_numbers(fields, options)
+  claim if options.ruler is :edges { has_the_edges(result, fields, options.row_length) }
 
   style = options.style
-  frame = Frame(corner, style.row_width, options.row_length, [])
+  frame = Frame(Point { x: cursor.left, y: cursor.y }, style.row_width, options.row_length, [])
   var numbers = List<RulerNumber>(), sides = List<Int>()
   for column in numbered_columns(fields, options) {
     (left, right) = options.direction.from_left(column, column + 1, options.row_length)
     x = frame.point(left, 0).x / 2.0 + frame.point(right, 0).x / 2.0
-    label = number(column, options).centered_on(Point { x, y: corner.y })
+    label = number(column, options).centered_on(Point { x, y: cursor.y })
     numbers.push(RulerNumber { column, label })
     sides.extend([left, right])
   }
 
   lines = lines_of(numbers, options)
   line_height = style.padded(style.char_height)
-  bottom = corner.y + F64(1 + (lines.max() else panic("column 0 has a number"))) * line_height
+  cursor.move_down(F64(1 + (lines.max() else panic("column 0 has a number"))) * line_height)
+  bottom = cursor.y
   for at, edit each in numbers {
     middle = bottom - (F64(lines[at]) + 0.5) * line_height
     each.label.box.y = middle - each.label.box.height / 2.0
@@ -44,7 +45,7 @@ pub fn lay_out_ruler(fields: [Placed], corner: Point, options: Options) -> (Rule
     Edge { from: Point { x, y: bottom - style.padding }, to: Point { x, y: bottom } }
   })
 
-  (Ruler { numbers, ticks }, bottom)
+  Ruler { numbers, ticks }
 }
 
 // Returns each number's line, counting up from the rows. An even ruler only has the numbers that

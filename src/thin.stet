@@ -1,10 +1,9 @@
 // Lists what's too thin to be seen, and has no name to put in the key.
 
+import ./cursor { Cursor }
 import ./diagram { Shape, ThinEntry }
 import ./field { Field }
-import ./geometry { Point }
 import ./grid { Owner }
-import ./label { small_label }
 import ./naming { held_text }
 import ./options { Options }
 import ./record { Record }
@@ -18,12 +17,11 @@ pub fn is_thin(shape: Span, options: Options) -> Bool {
   options.column_width() * F64(columns) < options.style.char_width / 2.0
 }
 
-// Lays the list out with its top left corner at `corner`.
 pub fn lay_out_thin_list(
   shapes: [Shape],
   record: Record,
   numbering: RowNumbering,
-  corner: Point,
+  edit cursor: Cursor,
 ) -> List<ThinEntry> {
   proved require every i in 0..shapes.size {
     every j in 0..i { shapes[j].span.end <= shapes[i].span.start }
@@ -31,7 +29,6 @@ pub fn lay_out_thin_list(
 
   claim lists_the_thin(result, shapes, record.fields, record.options)
 
-  style = record.options.style
   var entries = List<ThinEntry>(), first = 0
   for last, shape in shapes {
     invariant 0 <= first <= last
@@ -57,9 +54,8 @@ pub fn lay_out_thin_list(
     if not whole.any(each => is_thin(each.span, record.options)) { continue }
 
     span = Span { start: whole[0].span.start, end: shape.span.end }
-    middle = corner.y + (F64(entries.size) + 0.5) * (style.char_height + style.padding)
-    label = small_label("{what} {numbering.range_text(span)}", style)
-    entries.push(ThinEntry { owner, span, label: label.starting_at(corner.x, middle) })
+    label = cursor.write_line("{what} {numbering.range_text(span)}", record.options.style)
+    entries.push(ThinEntry { owner, span, label })
   }
 
   entries
