@@ -5,8 +5,8 @@ import ./cursor { Cursor }
 import ./diagram { KeyEntry, is_tag }
 import ./field { Field, Name }
 import ./label { name_label, small_label }
+import ./notation { Notation }
 import ./record { Record }
-import ./rows { RowNumbering }
 import ./span { Span }
 
 // Lays the key out as a table, with a line for each field. The space above it is kept even if
@@ -15,7 +15,6 @@ pub fn lay_out_key(
   keyed: [Size],
   record: Record,
   markers: [Text],
-  numbering: RowNumbering,
   edit cursor: Cursor,
 ) -> List<KeyEntry> {
   claim every entry in result { markers.has(entry.marker.text) }
@@ -27,7 +26,7 @@ pub fn lay_out_key(
   var entries = List.filled_by(keyed.size, at => KeyEntry {
     field: keyed[at],
     marker: small_label(markers[at], style),
-    positions: small_label(positions_text(fields[keyed[at]], numbering), style),
+    positions: small_label(positions_text(fields[keyed[at]], record.notation()), style),
     name: name_label(as_written(fields[keyed[at]].name)),
     opens_into: record.targets[keyed[at]],
     tag: tag_label(keyed[at], record),
@@ -61,8 +60,8 @@ fn as_written(name: Name) -> Name {
 }
 
 // Gives the first and the last position, which find a field even if it has no room for its marker.
-fn positions_text(field: Field, numbering: RowNumbering) -> Text {
-  numbering.range_text(Span { start: field.offset, end: field.offset + field.size })
+fn positions_text(field: Field, notation: Notation) -> Text {
+  notation.range_text(Span { start: field.offset, end: field.offset + field.size })
 }
 
 pub spec fn has_its_tag(entry: KeyEntry, record: Record) -> Bool {

@@ -3,8 +3,7 @@
 import unicode
 import ./field { Name }
 import ./geometry { Box, Point }
-import ./options { Radix, Style }
-import ./span { Position }
+import ./options { Style }
 
 // Names are in the font that the caller measured them in. What the package writes itself is in the
 // small font, whose characters all have the size that the Style gives.
@@ -43,12 +42,4 @@ pub fn Label.starting_at(take self, x: F64, y: F64) -> Label {
   @box.x = x
   @box.y = y - @box.height / 2.0
   self
-}
-
-// Writes a position. In hexadecimal, it gets as many digits as `largest` has.
-pub fn position_text(position: Position, largest: Position, radix: Radix) -> Text {
-  match radix {
-    :decimal => "{position}"
-    :hexadecimal => "0x{u64(position).hex(u64(largest).hex(1).size)}"
-  }
 }

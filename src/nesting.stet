@@ -11,7 +11,7 @@ import ./parts {
   length_of, number_of, options_of, titles_differ,
 }
 import ./problem { DetailId, Misfit, Problem, is_id }
-import ./record { Record, Titles, is_valid }
+import ./record { Record, Titles }
 
 // Returns the record and then its details, so that each detail's place is its number.
 pub fn check_records(fields: [Field], options: Options, details: [Detail]) -> List<Record>

@@ -3,22 +3,20 @@
 import ./check { are_apart }
 import ./coverage { Coverage }
 import ./cursor { Cursor }
-import ./diagram {
-  CollapsedRun, Panel, Row, has_the_pieces, has_the_runs, has_the_tags, stands_for,
-}
+import ./diagram { Panel, has_the_pieces, has_the_runs, has_the_tags }
 import ./frame { Frame }
 import ./geometry { Point }
-import ./grid { Grid, Piece, is_true_gap, row_start }
+import ./grid { Grid, Piece, is_true_gap }
 import ./key { lay_out_key }
 import ./label { Label }
 import ./lettering { one_line }
 import ./limits { pieces_of }
-import ./naming { Naming, name_patches }
-import ./options { Options, Style }
+import ./naming { name_patches }
+import ./options { Options }
 import ./patch { first_pieces, join_pieces }
 import ./record { Record }
 import ./room { Fit }
-import ./rows { RowNumbering, collapsed_run, line_height }
+import ./rows { lay_out_lines, line_height, room_on_left }
 import ./ruler { count_numbers, has_the_edges, lay_out_ruler, ruler_overhang }
 import ./shapes { lay_out_shapes }
 import ./thin { lay_out_thin_list, lists_the_thin }
@@ -26,8 +24,7 @@ import ./views { View }
 
 // Returns the room that a record's numbers need to the left of its rows.
 pub fn left_margin(record: Record) -> F64 {
-  numbers = RowNumbering(record.span, record.options).room_on_left()
-  record.options.style.padding + max(numbers, ruler_overhang(record.options))
+  record.options.style.padding + max(room_on_left(record), ruler_overhang(record.options))
 }
 
 // `origin` has the left edge of the panel's rows, and the top of its first line of text.
@@ -56,7 +53,6 @@ pub fn lay_out_panel(view: View, record: Record, markers: [Text], origin: Point)
   options = record.options
   grid = Grid(view.span, view.fields, options.row_length, options.longest_run, record.coverage)
   prove grid.pieces.size == pieces_of(view, record.coverage, options)
-  numbering = RowNumbering(record.span, options)
   lines = first_pieces(grid)
   patches = join_pieces(grid, options.direction)
   naming = name_patches(patches, record, markers)
@@ -64,13 +60,13 @@ pub fn lay_out_panel(view: View, record: Record, markers: [Text], origin: Point)
   // From the top down.
   var cursor = Cursor(origin)
   heading = lay_out_heading(record, edit cursor)
-  captions = lay_out_captions(view, record, numbering, edit cursor)
+  captions = lay_out_captions(view, record, edit cursor)
   ruler = lay_out_ruler(view.fields, options, edit cursor)
   frame = lay_out_frame(lines, naming.fits, options, edit cursor)
-  (rows, collapsed_runs) = lay_out_lines(grid, lines, frame, numbering, naming, options.style)
+  (rows, collapsed_runs) = lay_out_lines(grid, lines, frame, naming, record)
   shapes = lay_out_shapes(patches, naming.fits, record, frame)
-  key = lay_out_key(naming.keyed, record, markers, numbering, edit cursor)
-  thin_list = lay_out_thin_list(shapes, record, numbering, edit cursor)
+  key = lay_out_key(naming.keyed, record, markers, edit cursor)
+  thin_list = lay_out_thin_list(shapes, record, edit cursor)
 
   // A field whose tag isn't in its shape was keyed, so it has an entry.
   prove every index in naming.keyed {
@@ -101,16 +97,11 @@ fn lay_out_heading(record: Record, edit cursor: Cursor) -> Label? {
   cursor.write_line(one_line("Detail {id.index + 1}: {id.title}"), record.options.style)
 }
 
-fn lay_out_captions(
-  view: View,
-  record: Record,
-  numbering: RowNumbering,
-  edit cursor: Cursor,
-) -> List<Label> {
+fn lay_out_captions(view: View, record: Record, edit cursor: Cursor) -> List<Label> {
   var captions = List<Label>()
   for own, members in view.alternatives(record.fields) {
     title = one_line("{own.group}: {own.name}")
-    ranges = Coverage(members).spans.map(span => numbering.range_text(span)).join(", ")
+    ranges = Coverage(members).spans.map(span => record.notation().range_text(span)).join(", ")
     captions.push(cursor.write_line("{title} ({ranges})", record.options.style))
   }
 
@@ -128,36 +119,6 @@ fn lay_out_frame(lines: [Piece], fits: [Fit?], options: Options, edit cursor: Cu
   frame = Frame(corner, options.style.row_width, options.row_length, heights)
   cursor.move_down(frame.bounds().height)
   frame
-}
-
-// `lines` has the first piece of each row that's drawn, and each collapsed run.
-fn lay_out_lines(
-  grid: Grid,
-  lines: [Piece],
-  frame: Frame,
-  numbering: RowNumbering,
-  naming: Naming,
-  style: Style,
-) -> (List<Row>, List<CollapsedRun>) {
-  proved require every piece in lines { grid.pieces.has(piece) }
-  proved require every piece in grid.pieces { piece.hidden_rows == 0 or lines.has(piece) }
-  claim has_the_runs(result.1, grid)
-
-  var rows = List<Row>(), collapsed_runs = List<CollapsedRun>()
-  for line, piece in lines {
-    invariant every other in lines[..line] {
-      other.hidden_rows == 0 or any run in collapsed_runs { stands_for(run, other) }
-    }
-
-    if piece.is_collapsed() {
-      collapsed_runs.push(collapsed_run(piece, frame.line_box(line), style))
-    } else {
-      start = row_start(piece.span.start, grid.row_length)
-      rows.push(numbering.row(start, frame.line_box(line), naming.crowded_out.get(line) else []))
-    }
-  }
-
-  (rows, collapsed_runs)
 }
 
 // Each shape and key entry of a field points where that field does.

@@ -3,6 +3,7 @@
 import ./check { Placed, id_of, is_placement, place_fields }
 import ./coverage { Coverage }
 import ./field { Field, is_drawable, is_used, lies_in, none_clash }
+import ./notation { Notation }
 import ./options { Options, are_valid }
 import ./problem { DetailId, Problem, blames_fairly, is_id }
 import ./span { Position, Span }
@@ -76,6 +77,8 @@ pub fn Record.new(
   span = Span { start: bounds.start, end }
   Record { detail, fields, options, span, placed, coverage, targets }
 }
+
+pub fn Record.notation(self) -> Notation { Notation(@span, @options.radix) }
 
 fn find_target(index: Size, field: Field, detail: DetailId?, titles: Titles) -> Size?
     fails Problem {

@@ -1,11 +1,14 @@
-// Says where each row starts, and how many rows each collapsed run hides.
+// Lays out the rows with their numbers and margin notes, and the collapsed runs with their counts.
 
-import ./diagram { CollapsedRun, Row }
+import ./diagram { CollapsedRun, Row, has_the_runs, stands_for }
+import ./frame { Frame }
 import ./geometry { Box }
-import ./grid { Piece }
-import ./label { Label, position_text, small_label }
-import ./options { Options, Style }
-import ./span { Position, Span }
+import ./grid { Grid, Piece, row_start }
+import ./label { Label, small_label }
+import ./naming { Naming }
+import ./options { Style }
+import ./record { Record }
+import ./span { Position }
 
 // A collapsed run has twice the padding, to stand out.
 pub fn line_height(first_piece: Piece, style: Style) -> F64 {
@@ -16,60 +19,79 @@ pub fn line_height(first_piece: Piece, style: Style) -> F64 {
   }
 }
 
-// Writes all of a record's positions alike, so that its panels line up.
-pub type RowNumbering { largest: Position, options: Options }
+// `lines` has the first piece of each row that's drawn, and each collapsed run.
+pub fn lay_out_lines(
+  grid: Grid,
+  lines: [Piece],
+  frame: Frame,
+  naming: Naming,
+  record: Record,
+) -> (List<Row>, List<CollapsedRun>) {
+  proved require every piece in lines { grid.pieces.has(piece) }
+  proved require every piece in grid.pieces { piece.hidden_rows == 0 or lines.has(piece) }
+  claim has_the_runs(result.1, grid)
 
-pub fn RowNumbering.new(record: Span, options: Options) -> RowNumbering {
-  RowNumbering { largest: max(record.end - 1, 0), options }
+  var rows = List<Row>(), collapsed_runs = List<CollapsedRun>()
+  for line, piece in lines {
+    invariant every other in lines[..line] {
+      other.hidden_rows == 0 or any run in collapsed_runs { stands_for(run, other) }
+    }
+
+    if piece.is_collapsed() {
+      collapsed_runs.push(collapsed_run(piece, frame.line_box(line), record.options.style))
+    } else {
+      start = row_start(piece.span.start, grid.row_length)
+      rows.push(
+        lay_out_row(start, frame.line_box(line), naming.crowded_out.get(line) else [], record)
+      )
+    }
+  }
+
+  (rows, collapsed_runs)
 }
 
-fn RowNumbering.text(self, position: Position) -> Text {
-  position_text(position, @largest, @options.radix)
-}
-
-// Gives a span's first and last position, or just the one if they're the same.
-pub fn RowNumbering.range_text(self, span: Span) -> Text {
-  first = @text(span.start)
-  if span.size() == 1 { first } else { "{first}–{@text(span.end - 1)}" }
-}
-
-// Returns the room that the numbers need to the left of the rows.
-pub fn RowNumbering.room_on_left(self) -> F64 {
-  if @options.direction is :left_to_right { @room() } else { 0.0 }
-}
-
-pub fn RowNumbering.row(self, start: Position, box: Box, crowded_out: [Text]) -> Row {
-  number = @label(start)
-  x = match @options.direction {
-    :left_to_right => box.x - @options.style.padded(number.box.width)
-    :right_to_left => box.right() + @options.style.padded(0.0)
+fn lay_out_row(start: Position, box: Box, crowded_out: [Text], record: Record) -> Row {
+  style = record.options.style
+  number = row_number(start, record)
+  x = match record.options.direction {
+    :left_to_right => box.x - style.padded(number.box.width)
+    :right_to_left => box.right() + style.padded(0.0)
   }
 
   Row {
     start,
     box,
     label: number.starting_at(x, box.center().y),
-    margin_note: @margin_note(crowded_out, box),
+    margin_note: margin_note(crowded_out, box, record),
   }
 }
 
-// Points out the markers, from first to last, that had no room in a row.
-fn RowNumbering.margin_note(self, markers: [Text], box: Box) -> Label? {
+// Points out the markers, from first to last, that had no room in a row. It's past any numbers that
+// are on the right.
+fn margin_note(markers: [Text], box: Box, record: Record) -> Label? {
   first = try markers.first()
   last = try markers.last()
   text = if first == last { "← {first}" } else { "← {first}–{last}" }
-  x = box.right() + @room() - @room_on_left() + @options.style.padded(0.0)
-  small_label(text, @options.style).starting_at(x, box.center().y)
+  style = record.options.style
+  x = box.right() + room_for_numbers(record) - room_on_left(record) + style.padded(0.0)
+  small_label(text, style).starting_at(x, box.center().y)
 }
 
-fn RowNumbering.room(self) -> F64 { @options.style.padded(@label(@largest).box.width) }
+// Returns the room that the rows' numbers need to the left of the rows.
+pub fn room_on_left(record: Record) -> F64 {
+  if record.options.direction is :left_to_right { room_for_numbers(record) } else { 0.0 }
+}
 
-fn RowNumbering.label(self, position: Position) -> Label {
-  small_label(@text(position), @options.style)
+fn room_for_numbers(record: Record) -> F64 {
+  record.options.style.padded(row_number(record.notation().largest, record).box.width)
+}
+
+fn row_number(start: Position, record: Record) -> Label {
+  small_label(record.notation().position_text(start), record.options.style)
 }
 
 // The count goes beside the band if it's too long to go inside.
-pub fn collapsed_run(piece: Piece, box: Box, style: Style) -> CollapsedRun {
+fn collapsed_run(piece: Piece, box: Box, style: Style) -> CollapsedRun {
   noun = if piece.hidden_rows == 1 { "row" } else { "rows" }
   count = small_label("{piece.hidden_rows} {noun} hidden", style)
   label = if style.padded(count.box.width) <= box.width {

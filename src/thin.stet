@@ -7,7 +7,6 @@ import ./grid { Owner }
 import ./naming { held_text }
 import ./options { Options }
 import ./record { Record }
-import ./rows { RowNumbering }
 import ./span { Span }
 
 // Says whether the shape with this span is narrower than half a character. Pieces are only joined
@@ -17,12 +16,7 @@ pub fn is_thin(shape: Span, options: Options) -> Bool {
   options.column_width() * F64(columns) < options.style.char_width / 2.0
 }
 
-pub fn lay_out_thin_list(
-  shapes: [Shape],
-  record: Record,
-  numbering: RowNumbering,
-  edit cursor: Cursor,
-) -> List<ThinEntry> {
+pub fn lay_out_thin_list(shapes: [Shape], record: Record, edit cursor: Cursor) -> List<ThinEntry> {
   proved require every i in 0..shapes.size {
     every j in 0..i { shapes[j].span.end <= shapes[i].span.start }
   }
@@ -54,7 +48,7 @@ pub fn lay_out_thin_list(
     if not whole.any(each => is_thin(each.span, record.options)) { continue }
 
     span = Span { start: whole[0].span.start, end: shape.span.end }
-    label = cursor.write_line("{what} {numbering.range_text(span)}", record.options.style)
+    label = cursor.write_line("{what} {record.notation().range_text(span)}", record.options.style)
     entries.push(ThinEntry { owner, span, label })
   }
 
