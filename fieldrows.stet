@@ -190,7 +190,7 @@ pub fn layout(fields: [Field], options: Options, details: [Detail] = []) -> Diag
   }
 
   records = check_records(fields, options, details)
-  plans = Limits {}.split(records)
+  plans = Limits {}.plan(records)
   markers = choose_markers(records)
 
   // All of the panels' rows begin here.

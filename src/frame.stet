@@ -2,35 +2,52 @@
 
 import ./geometry { Box, Point }
 import ./grid { RowLength }
+import ./options { Options }
 import ./patch { Room, Strip }
 
-// `tops` has the top of each line, and then the bottom of the last.
-pub type Frame { left: F64, width: F64, row_length: RowLength, tops: List<F64> }
+// Where the columns are across the page, for the rows and for the ruler above them.
+pub type Columns { left: F64, width: F64, count: RowLength }
 
-pub fn Frame.new(corner: Point, width: F64, row_length: RowLength, line_heights: [F64]) -> Frame {
-  var tops: List<F64> = [corner.y]
+pub fn Columns.new(left: F64, options: Options) -> Columns {
+  Columns { left, width: options.style.row_width, count: options.row_length }
+}
+
+// Returns the x that has this many columns to its left.
+pub fn Columns.x(self, columns: Int) -> F64 { @left + @width * (F64(columns) / F64(@count)) }
+
+pub fn Columns.middle(self, left: Int, right: Int) -> F64 { midway(@x(left), @x(right)) }
+
+// Each is halved first, since their sum may overflow in a huge diagram that can still be drawn.
+fn midway(a: F64, b: F64) -> F64 { a / 2.0 + b / 2.0 }
+
+// `tops` has the top of each line, and then the bottom of the last.
+pub type Frame { columns: Columns, tops: List<F64> }
+
+pub fn Frame.new(columns: Columns, top: F64, line_heights: [F64]) -> Frame {
+  var tops: List<F64> = [top]
   for line, height in line_heights { tops.push(tops[line] + height) }
-  Frame { left: corner.x, width, row_length, tops }
+  Frame { columns, tops }
 }
 
 // Returns the point that has this many columns to its left, and this many lines above it.
 pub fn Frame.point(self, columns: Int, lines: Int) -> Point {
-  Point { x: @left + @width * (F64(columns) / F64(@row_length)), y: @tops[lines] }
+  Point { x: @columns.x(columns), y: @tops[lines] }
 }
 
 // Returns the box around all of the rows.
-pub fn Frame.bounds(self) -> Box {
-  Box { x: @left, y: @tops[0], width: @width, height: @tops[@tops.size - 1] - @tops[0] }
-}
+pub fn Frame.bounds(self) -> Box { @box_between(@tops[0], @tops[@tops.size - 1]) }
 
-pub fn Frame.line_box(self, line: Size) -> Box {
-  Box { x: @left, y: @tops[line], width: @width, height: @tops[line + 1] - @tops[line] }
+pub fn Frame.line_box(self, line: Size) -> Box { @box_between(@tops[line], @tops[line + 1]) }
+
+fn Frame.box_between(self, top: F64, bottom: F64) -> Box {
+  Box { x: @columns.left, y: top, width: @columns.width, height: bottom - top }
 }
 
 pub fn Frame.center(self, room: Room) -> Point {
-  from = @point(room.left, room.top)
-  to = @point(room.right, room.top + room.lines)
-  Point { x: from.x / 2.0 + to.x / 2.0, y: from.y / 2.0 + to.y / 2.0 }
+  Point {
+    x: @columns.middle(room.left, room.right),
+    y: midway(@tops[room.top], @tops[room.top + room.lines]),
+  }
 }
 
 // Returns the corners of the outline around some strips that touch, clockwise from the top left.

@@ -16,7 +16,7 @@ pub data Limits { pieces: Size = 1_000_000, ruler_numbers: Size = 1_000_000 }
 pub data Plan { views: List<View>, pieces: Size, ruler_numbers: Size }
 
 // Returns a plan for each record, if the limits allow for all of them together.
-pub fn Limits.split(self, records: [Record]) -> List<Plan> fails Problem {
+pub fn Limits.plan(self, records: [Record]) -> List<Plan> fails Problem {
   claim succeeds or fails Problem(:too_large)
   claim if succeeds {
     result.sum(plan => plan.pieces) <= @pieces

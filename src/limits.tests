@@ -10,9 +10,9 @@ test "a diagram is refused just when it's over a limit" (sample: Sample) {
 
   records = check_records(parts[0].fields, parts[0].options, details_of(parts))
   exact = Limits { pieces, ruler_numbers }
-  expect exact.split(records) succeeds
-  expect Limits { ..exact, ruler_numbers: ruler_numbers - 1 }.split(records) fails :too_large
+  expect exact.plan(records) succeeds
+  expect Limits { ..exact, ruler_numbers: ruler_numbers - 1 }.plan(records) fails :too_large
   if pieces > 0 {
-    expect Limits { ..exact, pieces: pieces - 1 }.split(records) fails :too_large
+    expect Limits { ..exact, pieces: pieces - 1 }.plan(records) fails :too_large
   }
 }

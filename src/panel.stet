@@ -4,7 +4,7 @@ import ./check { are_apart }
 import ./coverage { Coverage }
 import ./cursor { Cursor }
 import ./diagram { Panel, has_the_pieces, has_the_runs, has_the_tags }
-import ./frame { Frame }
+import ./frame { Columns, Frame }
 import ./geometry { Point }
 import ./grid { Grid, Piece, is_true_gap }
 import ./key { lay_out_key }
@@ -101,6 +101,8 @@ fn lay_out_captions(view: View, record: Record, edit cursor: Cursor) -> List<Lab
   var captions = List<Label>()
   for own, members in view.alternatives(record.fields) {
     title = one_line("{own.group}: {own.name}")
+
+    // A Coverage joins the fields that touch, so that consecutive positions are one range.
     ranges = Coverage(members).spans.map(span => record.notation().range_text(span)).join(", ")
     captions.push(cursor.write_line("{title} ({ranges})", record.options.style))
   }
@@ -115,8 +117,7 @@ fn lay_out_frame(lines: [Piece], fits: [Fit?], options: Options, edit cursor: Cu
     if found is some(fit) { fit.grow(edit heights) }
   }
 
-  corner = Point { x: cursor.left, y: cursor.y }
-  frame = Frame(corner, options.style.row_width, options.row_length, heights)
+  frame = Frame(Columns(cursor.left, options), cursor.y, heights)
   cursor.move_down(frame.bounds().height)
   frame
 }

@@ -3,7 +3,7 @@
 import ./check { Placed }
 import ./cursor { Cursor }
 import ./diagram { Ruler, RulerNumber }
-import ./frame { Frame }
+import ./frame { Columns }
 import ./geometry { Edge, Point }
 import ./grid { RowLength }
 import ./label { Label, small_label }
@@ -19,11 +19,11 @@ pub fn lay_out_ruler(fields: [Placed], options: Options, edit cursor: Cursor) ->
   claim if options.ruler is :edges { has_the_edges(result, fields, options.row_length) }
 
   style = options.style
-  frame = Frame(Point { x: cursor.left, y: cursor.y }, style.row_width, options.row_length, [])
+  columns = Columns(cursor.left, options)
   var numbers = List<RulerNumber>(), sides = List<Int>()
   for column in numbered_columns(fields, options) {
     (left, right) = options.direction.from_left(column, column + 1, options.row_length)
-    x = frame.point(left, 0).x / 2.0 + frame.point(right, 0).x / 2.0
+    x = columns.middle(left, right)
     label = number(column, options).centered_on(Point { x, y: cursor.y })
     numbers.push(RulerNumber { column, label })
     sides.extend([left, right])
@@ -41,7 +41,7 @@ pub fn lay_out_ruler(fields: [Placed], options: Options, edit cursor: Cursor) ->
   sides.sort()
   sides.dedup()
   ticks = sides.map(side => {
-    x = frame.point(side, 0).x
+    x = columns.x(side)
     Edge { from: Point { x, y: bottom - style.padding }, to: Point { x, y: bottom } }
   })
 
