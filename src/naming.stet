@@ -4,7 +4,8 @@ import ./block { Block, name_block }
 import ./diagram { is_tag }
 import ./grid { Owner }
 import ./label { small_label }
-import ./patch { Patch }
+import ./options { Options }
+import ./patch { Patch, Patchwork }
 import ./record { Record }
 import ./room { Fit, find_fit }
 
@@ -22,52 +23,67 @@ pub data Naming {
   crowded_out: Map<Size, List<Text>> = Map(),
 }
 
-pub fn name_patches(patches: [Patch], record: Record, markers: [Text]) -> Naming {
-  claim result.fits.size == patches.size and every at, patch in patches {
+pub fn name_patches(patchwork: Patchwork, record: Record, markers: [Text]) -> Naming {
+  claim result.fits.size == patchwork.patches.size and every at, patch in patchwork.patches {
     is_tagged(patch.owner, result.fits[at], result.keyed, record)
   }
 
-  options = record.options
   var naming = Naming {}
-  for at, patch in patches {
-    invariant naming.fits.size == at
+  for done, stretch in patchwork.stretches {
+    invariant naming.fits.size == (patchwork.stretches[..done].last()?.end else 0)
 
-    fit = match patch.owner {
-      :field(index) => naming.name(patch, index, record, markers)
+    patches = patchwork.patches[stretch.first..stretch.end]
+    match stretch.owner {
+      :field(index) => naming.name_field(index, patches, record, markers)
       :held => {
-        block = Block { label: small_label(held_text, options.style) }
-        find_fit(block, options.style.padding, patch, options)
+        for patch in patches { naming.fits.push(fit_held_text(patch, record.options)) }
       }
-      :gap => none
+      :gap => naming.fits.grow_by(patches.size, none)
     }
-
-    naming.fits.push(fit)
   }
 
   naming
 }
 
-fn Naming.name(edit self, patch: Patch, index: Size, record: Record, markers: [Text]) -> Fit? {
-  claim is_tagged(:field(index), result, @keyed, record)
-  claim identical(@fits, old @fits) and every earlier in old @keyed { @keyed.has(earlier) }
+// Each of a field's patches gets its name if that fits, and otherwise its marker. They share one
+// entry in the key.
+fn Naming.name_field(edit self, index: Size, patches: [Patch], record: Record, markers: [Text]) {
+  spec before = old @fits
+  claim @fits.size == before.size + patches.size
+  claim every at in 0..before.size { identical(@fits[at], before[at]) }
+  claim every at in before.size..@fits.size { is_tagged(:field(index), @fits[at], @keyed, record) }
+  claim every earlier in old @keyed { @keyed.has(earlier) }
 
   options = record.options
-  style = options.style
-  block = name_block(index, record)
-  if block.label is none and block.tag is none { return none }
-  if find_fit(block, style.padding, patch, options) is some(fit) { return fit }
+  var is_keyed = false
+  for patch in patches {
+    block = name_block(index, record)
+    if block.label is none and block.tag is none {
+      @fits.push(none)
+    } else if find_fit(block, options.style.padding, patch, options) is some(fit) {
+      @fits.push(fit)
+    } else {
+      if not is_keyed { @keyed.push(index) }
+      is_keyed = true
+      @mark(patch, markers[@keyed.size - 1], options)
+    }
+  }
+}
 
-  // A field's two patches share one entry.
-  if @keyed.last() != index { @keyed.push(index) }
-  text = markers[@keyed.size - 1]
-
+fn Naming.mark(edit self, patch: Patch, marker: Str, options: Options) {
   // A marker is the last thing that can go in the patch, so it makes do with less padding.
-  fit = find_fit(Block { label: small_label(text, style) }, style.padding / 2.0, patch, options)
+  style = options.style
+  fit = find_fit(Block { label: small_label(marker, style) }, style.padding / 2.0, patch, options)
   if fit is none {
-    @crowded_out.get_or_insert(patch.strips[0].line, []).push(text)
+    @crowded_out.get_or_insert(patch.strips[0].line, []).push(marker)
   }
 
-  fit
+  @fits.push(fit)
+}
+
+fn fit_held_text(patch: Patch, options: Options) -> Fit? {
+  block = Block { label: small_label(held_text, options.style) }
+  find_fit(block, options.style.padding, patch, options)
 }
 
 // A field's tag is in its patch, or else the field is in the key. A gap has none.

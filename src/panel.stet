@@ -54,8 +54,8 @@ pub fn lay_out_panel(view: View, record: Record, markers: [Text], origin: Point)
   grid = Grid(view.span, view.fields, options.row_length, options.longest_run, record.coverage)
   prove grid.pieces.size == pieces_of(view, record.coverage, options)
   lines = first_pieces(grid)
-  patches = join_pieces(grid, options.direction)
-  naming = name_patches(patches, record, markers)
+  patchwork = join_pieces(grid, options.direction)
+  naming = name_patches(patchwork, record, markers)
 
   // From the top down.
   var cursor = Cursor(origin)
@@ -64,9 +64,9 @@ pub fn lay_out_panel(view: View, record: Record, markers: [Text], origin: Point)
   ruler = lay_out_ruler(view.fields, options, edit cursor)
   frame = lay_out_frame(lines, naming.fits, options, edit cursor)
   (rows, collapsed_runs) = lay_out_lines(grid, lines, frame, naming, record)
-  shapes = lay_out_shapes(patches, naming.fits, record, frame)
+  shapes = lay_out_shapes(patchwork, naming.fits, record, frame)
   key = lay_out_key(naming.keyed, record, markers, edit cursor)
-  thin_list = lay_out_thin_list(shapes, record, edit cursor)
+  thin_list = lay_out_thin_list(shapes, patchwork, record, edit cursor)
 
   // A field whose tag isn't in its shape was keyed, so it has an entry.
   prove every index in naming.keyed {

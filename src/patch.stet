@@ -8,9 +8,21 @@ import ./span { Span }
 // Where a piece is. `left` and `right` count columns from the left, whatever the numbering.
 pub data Strip { line: Size, left: Int, right: Int, is_collapsed: Bool }
 
-// The pieces of a field or a gap that touch, one to a line. A field has two patches if it wraps
-// once and its two pieces have no column in common. Otherwise it has one.
+// The pieces of a field or a gap that touch, one to a line.
 pub data Patch { owner: Owner, span: Span, strips: List<Strip> }
+
+// A whole field or gap, whose patches are those from `first` up to `end`. It has two if it wraps
+// once and its two pieces have no column in common. Otherwise it has one.
+pub data Stretch { owner: Owner, first: Size, end: Size } where first < end
+
+pub fn Stretch.is_split(self) -> Bool { @end - @first > 1 }
+
+// A panel's patches in order of position, and which of them make up each field or gap.
+pub type Patchwork { pub readonly patches: List<Patch>, pub readonly stretches: List<Stretch> }
+  claim are_stretches_of(@stretches, @patches)
+  claim every i in 0..@patches.size {
+    every j in 0..i { @patches[j].span.end <= @patches[i].span.start }
+  }
 
 // Returns the first piece of each line.
 pub fn first_pieces(grid: Grid) -> List<Piece> {
@@ -21,20 +33,17 @@ fn begins_line(piece: Piece, grid: Grid) -> Bool {
   piece.span.start == grid.span.start or piece.span.start % grid.row_length == 0
 }
 
-pub fn join_pieces(grid: Grid, direction: Direction) -> List<Patch> {
-  claim every patch in result { grid.span.contains(patch.span) }
-  claim every i in 0..result.size {
-    every j in 0..i { result[j].span.end <= result[i].span.start }
-  }
-
+pub fn join_pieces(grid: Grid, direction: Direction) -> Patchwork {
+  claim every patch in result.patches { grid.span.contains(patch.span) }
   claim every piece in grid.pieces {
-    any patch in result {
+    any patch in result.patches {
       patch.owner == piece.owner and patch.span.contains(piece.span)
     }
   }
 
-  var patches = List<Patch>(), line = 0
+  var patches = List<Patch>(), stretches = List<Stretch>(), line = 0
   for at, piece in grid.pieces {
+    invariant are_stretches_of(stretches, patches)
     invariant every patch in patches {
       grid.span.start <= patch.span.start and patch.span.end <= grid.pieces[at - 1].span.end
     }
@@ -49,15 +58,23 @@ pub fn join_pieces(grid: Grid, direction: Direction) -> List<Patch> {
     if at > 0 and begins_line(piece, grid) { line += 1 }
     strip = strip_of(piece, line, grid.row_length, direction)
 
-    if edit patches.last() is some(patch) and patch.owner == piece.owner and patch.touches(strip) {
-      patch.span.end = piece.span.end
-      patch.strips.push(strip)
+    if edit stretches.last() is some(stretch) and stretch.owner == piece.owner {
+      edit patch = patches[stretch.end - 1]
+      if patch.touches(strip) {
+        patch.span.end = piece.span.end
+        patch.strips.push(strip)
+        continue
+      }
+
+      stretch.end += 1
     } else {
-      patches.push(Patch { owner: piece.owner, span: piece.span, strips: [strip] })
+      stretches.push(Stretch { owner: piece.owner, first: patches.size, end: patches.size + 1 })
     }
+
+    patches.push(Patch { owner: piece.owner, span: piece.span, strips: [strip] })
   }
 
-  patches
+  Patchwork { patches, stretches }
 }
 
 fn strip_of(piece: Piece, line: Size, row_length: RowLength, direction: Direction) -> Strip {
@@ -98,4 +115,17 @@ pub fn Patch.rooms(self) -> List<Room> {
   }
 
   rooms
+}
+
+// The stretches share out the patches in order, and a new one begins just where the owner changes.
+pub spec fn are_stretches_of(stretches: [Stretch], patches: [Patch]) -> Bool {
+  (stretches.first()?.first else 0) == 0
+    and (stretches.last()?.end else 0) == patches.size
+    and (every i in 1..stretches.size {
+      stretches[i - 1].end == stretches[i].first and stretches[i - 1].owner != stretches[i].owner
+    })
+    and every stretch in stretches {
+      stretch.end <= patches.size
+        and every at in stretch.first..stretch.end { patches[at].owner == stretch.owner }
+    }
 }

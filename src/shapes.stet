@@ -5,41 +5,63 @@ import ./diagram { Shape }
 import ./frame { Frame }
 import ./geometry { Edge }
 import ./options { Options }
-import ./patch { Patch }
+import ./patch { Patch, Patchwork }
 import ./record { Record }
 import ./room { Fit }
 import ./thin { is_thin }
 
 // `fits` has what's written in each patch.
-pub fn lay_out_shapes(patches: [Patch], fits: [Fit?], record: Record, frame: Frame) -> List<Shape> {
-  List.filled_by(patches.size, at => {
-    Block { label, tag } = if fits[at] is some(fit) {
-      fit.block.centered_on(frame.center(fit.room), fit.is_upright)
-    } else {
-      Block { label: none }
-    }
+pub fn lay_out_shapes(
+  patchwork: Patchwork,
+  fits: [Fit?],
+  record: Record,
+  frame: Frame,
+) -> List<Shape> {
+  claim are_shapes_of(result, patchwork.patches)
 
-    Shape {
-      owner: patches[at].owner,
-      span: patches[at].span,
-      outline: frame.outline(patches[at].strips),
-      open_edge: open_edge(patches, at, record.options, frame),
-      label,
-      opens_into: if patches[at].owner is :field(index) { record.targets[index] } else { none },
-      tag,
+  var shapes = List<Shape>()
+  shapes.reserve(patchwork.patches.size)
+  for stretch in patchwork.stretches {
+    for at in stretch.first..stretch.end {
+      patch = patchwork.patches[at]
+      Block { label, tag } = if fits[at] is some(fit) {
+        fit.block.centered_on(frame.center(fit.room), fit.is_upright)
+      } else {
+        Block { label: none }
+      }
+
+      shapes.push(Shape {
+        owner: patch.owner,
+        span: patch.span,
+        outline: frame.outline(patch.strips),
+        open_edge: if stretch.is_split() {
+          open_edge(patch, at == stretch.first, record.options, frame)
+        } else {
+          none
+        },
+        label,
+        opens_into: if patch.owner is :field(index) { record.targets[index] } else { none },
+        tag,
+      })
     }
-  })
+  }
+
+  shapes
 }
 
 // Of a field's two patches, the first is open at the end of its row, and the second at the start.
 // A thin one is left closed, since its dashes would seem to be its neighbor's.
-fn open_edge(patches: [Patch], at: Size, options: Options, frame: Frame) -> Edge? {
-  is_first = patches.get(at + 1)?.owner == patches[at].owner
-  is_second = patches.get(at - 1)?.owner == patches[at].owner
-  if not is_first and not is_second { return none }
-  if is_thin(patches[at].span, options) { return none }
+fn open_edge(patch: Patch, is_first: Bool, options: Options, frame: Frame) -> Edge? {
+  if is_thin(patch.span, options) { return none }
 
-  strip = patches[at].strips[0]
+  strip = patch.strips[0]
   side = if is_first == (options.direction is :left_to_right) { strip.right } else { strip.left }
   Edge { from: frame.point(side, strip.line), to: frame.point(side, strip.line + 1) }
+}
+
+// There's a shape for each patch, with its owner and its span.
+pub spec fn are_shapes_of(shapes: [Shape], patches: [Patch]) -> Bool {
+  shapes.size == patches.size and every at, shape in shapes {
+    shape.owner == patches[at].owner and shape.span == patches[at].span
+  }
 }

@@ -6,7 +6,9 @@ import ./field { Field }
 import ./grid { Owner }
 import ./naming { held_text }
 import ./options { Options }
+import ./patch { Patchwork }
 import ./record { Record }
+import ./shapes { are_shapes_of }
 import ./span { Span }
 
 // Says whether the shape with this span is narrower than half a character. Pieces are only joined
@@ -16,40 +18,25 @@ pub fn is_thin(shape: Span, options: Options) -> Bool {
   options.column_width() * F64(columns) < options.style.char_width / 2.0
 }
 
-pub fn lay_out_thin_list(shapes: [Shape], record: Record, edit cursor: Cursor) -> List<ThinEntry> {
-  proved require every i in 0..shapes.size {
-    every j in 0..i { shapes[j].span.end <= shapes[i].span.start }
-  }
-
+// There's a shape for each of the patches.
+pub fn lay_out_thin_list(
+  shapes: [Shape],
+  patchwork: Patchwork,
+  record: Record,
+  edit cursor: Cursor,
+) -> List<ThinEntry> {
+  proved require are_shapes_of(shapes, patchwork.patches)
   claim lists_the_thin(result, shapes, record.fields, record.options)
 
-  var entries = List<ThinEntry>(), first = 0
-  for last, shape in shapes {
-    invariant 0 <= first <= last
-    invariant every at in first..min(last + 1, shapes.size) {
-      shapes[at].owner == shapes[first].owner
-    }
+  var entries = List<ThinEntry>()
+  for stretch in patchwork.stretches {
+    what = description(stretch.owner, record.fields) else continue
+    own = shapes[stretch.first..stretch.end]
+    if not own.any(shape => is_thin(shape.span, record.options)) { continue }
 
-    invariant first == 0 or first == shapes.size or shapes[first - 1].owner != shapes[first].owner
-    invariant last < shapes.size or first == last
-    invariant every at in 0..first {
-      is_listed_if_unseen(shapes[at], entries, record.fields, record.options)
-    }
-
-    invariant every entry in entries { first > 0 and entry.span.end <= shapes[first - 1].span.end }
-    invariant every entry in entries { is_true_entry(entry, shapes, record.fields, record.options) }
-
-    owner = shape.owner
-    if shapes.get(last + 1)?.owner == owner { continue }
-    whole = shapes[first..last + 1]
-    first = last + 1
-
-    what = description(owner, record.fields) else continue
-    if not whole.any(each => is_thin(each.span, record.options)) { continue }
-
-    span = Span { start: whole[0].span.start, end: shape.span.end }
+    span = Span { start: own[0].span.start, end: own[own.size - 1].span.end }
     label = cursor.write_line("{what} {record.notation().range_text(span)}", record.options.style)
-    entries.push(ThinEntry { owner, span, label })
+    entries.push(ThinEntry { owner: stretch.owner, span, label })
   }
 
   entries
