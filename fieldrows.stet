@@ -8,18 +8,18 @@ import ./src/detail
 import ./src/diagram as output
 import ./src/field as input
 import ./src/geometry
+import ./src/given {
+  fields_of, is_fair, is_filled, is_target, is_well_formed, number_of, options_of,
+}
 import ./src/grid as grids
 import ./src/label
 import ./src/limits { Limits, Plan, is_plan_of, pieces_of }
 import ./src/markers { choose_markers }
-import ./src/nesting { check_records }
+import ./src/nesting { check_parts }
 import ./src/options as choices
 import ./src/panel { has_the_targets, lay_out_panel, left_margin }
-import ./src/parts {
-  fields_of, is_fair, is_filled, is_target, is_well_formed, number_of, options_of,
-}
+import ./src/part { Part, is_whole_part }
 import ./src/problem
-import ./src/record { Record, is_whole_record }
 import ./src/ruler { count_numbers, has_the_edges }
 import ./src/shown
 import ./src/span as spans
@@ -134,15 +134,15 @@ pub fn layout(fields: [Field], options: Options, details: [Detail] = []) -> Diag
 
   // No field is lost, even if it's in an alternative.
   claim if succeeds {
-    every part in 0..details.size + 1 {
-      has_every_field(result.panels, part, fields_of(part, fields, details))
+    every number in 0..details.size + 1 {
+      has_every_field(result.panels, number, fields_of(number, fields, details))
     }
   }
 
   // A field that opens is exactly filled by its detail.
   claim if succeeds {
-    every part in 0..details.size + 1 {
-      every field in fields_of(part, fields, details) { is_filled(field, details) }
+    every number in 0..details.size + 1 {
+      every field in fields_of(number, fields, details) { is_filled(field, details) }
     }
   }
 
@@ -158,8 +158,8 @@ pub fn layout(fields: [Field], options: Options, details: [Detail] = []) -> Diag
   claim if succeeds {
     every panel in result.panels {
       every entry in panel.key {
-        every part in 0..details.size + 1 {
-          not input.is_a_name(entry.marker.text, fields_of(part, fields, details))
+        every number in 0..details.size + 1 {
+          not input.is_a_name(entry.marker.text, fields_of(number, fields, details))
         }
       }
     }
@@ -169,8 +169,8 @@ pub fn layout(fields: [Field], options: Options, details: [Detail] = []) -> Diag
   claim if succeeds {
     every panel in result.panels {
       every entry in panel.key {
-        every part in 0..details.size + 1 {
-          not choices.is_a_number(entry.marker.text, options_of(part, options, details).radix)
+        every number in 0..details.size + 1 {
+          not choices.is_a_number(entry.marker.text, options_of(number, options, details).radix)
         }
       }
     }
@@ -189,26 +189,29 @@ pub fn layout(fields: [Field], options: Options, details: [Detail] = []) -> Diag
       and result.panels.sum(panel => panel.ruler.numbers.size) <= 1_000_000
   }
 
-  records = check_records(fields, options, details)
-  plans = Limits {}.plan(records)
-  markers = choose_markers(records)
+  parts = check_parts(fields, options, details)
+  plans = Limits {}.plan(parts)
+  markers = choose_markers(parts)
 
   // All of the panels' rows begin here.
-  left = records.map(record => left_margin(record)).max() else panic("there's a record")
+  left = parts.map(part => left_margin(part)).max() else panic("the record is a part")
   var diagram = Diagram { width: 0.0, height: 0.0, panels: [] }
-  for at, record in records {
+  for at, part in parts {
     invariant output.are_in_order(diagram.panels, at)
     invariant every panel in diagram.panels {
-      panel.part() < at and is_panel_of(panel, records[panel.part()], markers)
+      panel.part() < at and is_panel_of(panel, parts[panel.part()], markers)
     }
 
-    invariant every part in 0..at { has_every_field(diagram.panels, part, records[part].fields) }
+    invariant every number in 0..at {
+      has_every_field(diagram.panels, number, parts[number].fields)
+    }
+
     invariant diagram.panels.sum(panel => panel.grid.pieces.size)
       == plans[..at].sum(plan => plan.pieces)
     invariant diagram.panels.sum(panel => panel.ruler.numbers.size)
       == plans[..at].sum(plan => plan.ruler_numbers)
 
-    add_panels(edit diagram, record, plans[at], markers, left)
+    add_panels(edit diagram, part, plans[at], markers, left)
   }
 
   if not diagram.width.is_finite() or not diagram.height.is_finite() { fail :too_large }
@@ -218,26 +221,26 @@ pub fn layout(fields: [Field], options: Options, details: [Detail] = []) -> Diag
 // Draws a diagram as an SVG picture. For another look or format, draw from the Diagram yourself.
 pub fn to_svg(diagram: Diagram, fonts: Fonts = Fonts {}) -> Text { svg.to_svg(diagram, fonts) }
 
-// Lays out a panel for each of a record's views, below those that the diagram has.
-fn add_panels(edit diagram: Diagram, record: Record, plan: Plan, markers: [Text], left: F64) {
+// Lays out a panel for each of a part's views, below those that the diagram has.
+fn add_panels(edit diagram: Diagram, part: Part, plan: Plan, markers: [Text], left: F64) {
   spec before = old diagram.panels
-  spec own = number_of(record.detail?.index)
-  proved require is_plan_of(plan, record)
-    and output.are_in_order(diagram.panels, number_of(record.detail?.index))
+  spec own = number_of(part.detail?.index)
+  proved require is_plan_of(plan, part)
+    and output.are_in_order(diagram.panels, number_of(part.detail?.index))
   claim diagram.panels.size > before.size
     and every i in 0..before.size { identical(diagram.panels[i], before[i]) }
   claim every i in before.size..diagram.panels.size {
-    diagram.panels[i].part() == own and is_panel_of(diagram.panels[i], record, markers)
+    diagram.panels[i].part() == own and is_panel_of(diagram.panels[i], part, markers)
   }
 
   claim output.are_in_order(diagram.panels, own + 1)
-    and has_every_field(diagram.panels, own, record.fields)
+    and has_every_field(diagram.panels, own, part.fields)
   claim diagram.panels.sum(panel => panel.grid.pieces.size)
     == before.sum(panel => panel.grid.pieces.size) + plan.pieces
   claim diagram.panels.sum(panel => panel.ruler.numbers.size)
     == before.sum(panel => panel.ruler.numbers.size) + plan.ruler_numbers
 
-  style = record.options.style
+  style = part.options.style
   margin = style.padding
   for at, view in plan.views {
     invariant diagram.panels.size == before.size + at
@@ -248,18 +251,18 @@ fn add_panels(edit diagram: Diagram, record: Record, plan: Plan, markers: [Text]
     invariant output.are_in_order(diagram.panels, if at == 0 { own } else { own + 1 })
     invariant diagram.panels.sum(panel => panel.grid.pieces.size)
       == before.sum(panel => panel.grid.pieces.size)
-        + plan.views[..at].sum(each => pieces_of(each, record.coverage, record.options))
+        + plan.views[..at].sum(each => pieces_of(each, part.coverage, part.options))
     invariant diagram.panels.sum(panel => panel.ruler.numbers.size)
       == before.sum(panel => panel.ruler.numbers.size)
-        + plan.views[..at].sum(each => count_numbers(each.fields, record.options))
+        + plan.views[..at].sum(each => count_numbers(each.fields, part.options))
 
     space_above = if diagram.panels.is_empty() { margin } else { style.padded(style.char_height) }
-    panel = lay_out_panel(view, record, markers, Point { x: left, y: diagram.height + space_above })
-    prove every piece in panel.grid.pieces { is_free_just_if_unused(piece, record.fields) } by {
-      gap_is_true(piece, panel.grid, record.coverage, record.fields)
+    panel = lay_out_panel(view, part, markers, Point { x: left, y: diagram.height + space_above })
+    prove every piece in panel.grid.pieces { is_free_just_if_unused(piece, part.fields) } by {
+      gap_is_true(piece, panel.grid, part.coverage, part.fields)
     }
 
-    prove is_panel_of(panel, record, markers)
+    prove is_panel_of(panel, part, markers)
     corner = panel.far_corner()
     diagram.width = max(diagram.width, corner.x + margin)
     diagram.height = corner.y + margin
@@ -267,25 +270,25 @@ fn add_panels(edit diagram: Diagram, record: Record, plan: Plan, markers: [Text]
   }
 }
 
-spec fn has_every_field(panels: [Panel], part: Int, fields: [Field]) -> Bool {
+spec fn has_every_field(panels: [Panel], number: Int, fields: [Field]) -> Bool {
   every index in 0..fields.size {
     any panel in panels {
-      panel.part() == part and check.has_field(panel.grid.fields, index)
+      panel.part() == number and check.has_field(panel.grid.fields, index)
     }
   }
 }
 
-spec fn is_panel_of(panel: Panel, record: Record, markers: [Text]) -> Bool {
+spec fn is_panel_of(panel: Panel, part: Part, markers: [Text]) -> Bool {
   opaque
 
-  is_true_to(panel, record.fields, record.options)
-    and has_its_span(panel, record.fields, record.options)
-    and has_its_edges(panel, record.options)
+  is_true_to(panel, part.fields, part.options)
+    and has_its_span(panel, part.fields, part.options)
+    and has_its_edges(panel, part.options)
     and is_drawn_from_its_grid(panel)
-    and lists_the_thin(panel.thin_list, panel.shapes, record.fields, record.options)
-    and output.has_the_tags(panel.shapes, panel.key, record.fields)
-    and has_the_targets(panel, record.targets)
-    and (every piece in panel.grid.pieces { is_free_just_if_unused(piece, record.fields) })
+    and lists_the_thin(panel.thin_list, panel.shapes, part.fields, part.options)
+    and output.has_the_tags(panel.shapes, panel.key, part.fields)
+    and has_the_targets(panel, part.targets)
+    and (every piece in panel.grid.pieces { is_free_just_if_unused(piece, part.fields) })
     and every entry in panel.key { markers.has(entry.marker.text) }
 }
 
@@ -301,7 +304,7 @@ spec fn points_to_its_details(panel: Panel, fields: [Field], details: [Detail]) 
 }
 
 spec fn has_its_span(panel: Panel, fields: [Field], options: Options) -> Bool {
-  own = panel.alternative else return is_whole_record(panel.grid.span, fields, options)
+  own = panel.alternative else return is_whole_part(panel.grid.span, fields, options)
   shown.is_span_of(panel.grid.span, own.group, fields)
 }
 

@@ -4,8 +4,8 @@
 import ./fieldrows { CollapsedRun, Detail, Field, Options, Panel, layout }
 import ./src/diagram { are_in_order, has_the_pieces, has_the_runs }
 import ./src/field { is_used }
+import ./src/given { fields_of, options_of }
 import ./src/grid { Grid, Owner, Piece, tiles }
-import ./src/parts { fields_of, options_of }
 import ./src/shown { is_shown, shows_exactly }
 import ./src/span { Position, Span }
 

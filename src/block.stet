@@ -3,27 +3,27 @@
 import ./diagram { is_tag }
 import ./geometry { Point }
 import ./label { Label, name_label, small_label }
-import ./record { Record }
+import ./part { Part }
 
 // A label with a tag centered directly under it. Either may be missing.
 pub data Block { label: Label?, tag: Label? = none }
 
 // Returns a field's name unless that's empty, and its tag if it opens into a detail.
-pub fn name_block(index: Size, record: Record) -> Block {
-  name = record.fields[index].name
+pub fn name_block(index: Size, part: Part) -> Block {
+  name = part.fields[index].name
   Block {
     label: if name.text.is_empty() { none } else { name_label(name) },
-    tag: tag_label(index, record),
+    tag: tag_label(index, part),
   }
 }
 
-pub fn tag_label(index: Size, record: Record) -> Label? {
-  claim index < record.fields.size and is_tag(result, record.fields[index], record.targets[index])
+pub fn tag_label(index: Size, part: Part) -> Label? {
+  claim index < part.fields.size and is_tag(result, part.fields[index], part.targets[index])
 
-  number = (try record.targets[index]) + 1
-  count = try record.fields[index].opens_into?.count
+  number = (try part.targets[index]) + 1
+  count = try part.fields[index].opens_into?.count
   text = if count > 1 { "{count} × detail {number}" } else { "detail {number}" }
-  small_label(text, record.options.style)
+  small_label(text, part.options.style)
 }
 
 pub fn Block.width(self) -> F64 { max(@label?.box.width else 0.0, @tag?.box.width else 0.0) }
@@ -41,8 +41,8 @@ pub fn Block.centered_on(self, center: Point, is_upright: Bool) -> Block {
 }
 
 // Centers a label this far under a point, as it's read.
-fn place(part: Label?, center: Point, under: F64, is_upright: Bool) -> Label? {
-  label = try part
+fn place(unplaced: Label?, center: Point, under: F64, is_upright: Bool) -> Label? {
+  label = try unplaced
   if is_upright {
     label.upright().centered_on(Point { ..center, x: center.x + under })
   } else {

@@ -37,7 +37,7 @@ test "a field may end where a 64-bit address space does, but no later" {
   ) fails :outside(_)
 }
 
-test "a field has to be inside the record" {
+test "a field has to be inside the part" {
   bounds = Span { start: 8, end: 16 }
   expect place_fields([compact_field("a", each(-1, 7, 15, 16), 2)], bounds) fails :outside(_)
 }

@@ -1,4 +1,4 @@
-// Finds the positions that a record's fields cover, whichever panels they're shown in.
+// Finds the positions that a part's fields cover, whichever panels they're shown in.
 
 import ./check { Placed }
 import ./span { Position, Span }
@@ -28,9 +28,9 @@ pub fn Coverage.new(placed: [Placed]) -> Coverage {
   Coverage { spans }
 }
 
-// Returns the part of a span that's from its start up to the next change between covered and not,
-// and whether that part is covered.
-internal fn Coverage.first_part(self, span: Span) -> (Span, Bool) {
+// Returns a span's positions from its start up to the next change between covered and not, and
+// whether they're covered.
+internal fn Coverage.leading_span(self, span: Span) -> (Span, Bool) {
   proved require span.start < span.end
   claim result.0.start == span.start and span.start < result.0.end <= span.end
   claim every position in result.0.start..result.0.end { @has(position) == result.1 }

@@ -3,7 +3,7 @@
 import ./field { Field }
 import ./options { Direction, Options, Radix, RulerKind, Style }
 
-// The parts of a field, as a record of their own. What follows `fields` is as in Options. There's
+// What's inside a field, as a record of its own. What follows `fields` is as in Options. There's
 // no style, since a detail has the record's. Its length is its end less its start.
 pub data Detail {
   title: Text,

@@ -2,9 +2,9 @@
 
 import ./field { Alternative, Field }
 import ./geometry { Box, Edge, Point }
+import ./given { number_of }
 import ./grid { Grid, Owner, Piece }
 import ./label { Label }
-import ./parts { number_of }
 import ./span { Position, Span }
 
 // The first panel shows the whole record, with the first alternative of each group. Below it, each

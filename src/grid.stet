@@ -128,9 +128,9 @@ fn add_gaps(edit pieces: List<Piece>, span: Span, coverage: Coverage) {
   while start < span.end {
     decreases span.end - start
 
-    (part, is_held) = coverage.first_part(Span { start, end: span.end })
-    pieces.push(Piece { owner: if is_held { :held } else { :gap }, span: part })
-    start = part.end
+    (gap, is_held) = coverage.leading_span(Span { start, end: span.end })
+    pieces.push(Piece { owner: if is_held { :held } else { :gap }, span: gap })
+    start = gap.end
   }
 }
 

@@ -10,12 +10,12 @@ test "a field is cut at the end of each row, and what's left over is a gap" {
   expect describe_pieces(grid) == "free 0–1, f0 2–3, f1 4–7, f1 8–15, f1 16–18, free 19–23"
 }
 
-test "rows begin at multiples of their length, wherever the record does" {
+test "rows begin at multiples of their length, wherever the part does" {
   expect describe_pieces(Grid(Span { start: 13, end: 22 }, [], 5, 4))
     == "free 13–14, free 15–19, free 20–21"
 }
 
-test "an empty record has no pieces" {
+test "an empty part has no pieces" {
   expect Grid(Span { start: 7, end: 7 }, [], 5, 4).pieces.is_empty()
 }
 

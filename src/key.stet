@@ -6,30 +6,30 @@ import ./diagram { KeyEntry, is_tag }
 import ./field { Field, Name }
 import ./label { name_label, small_label }
 import ./notation { Notation }
-import ./record { Record }
+import ./part { Part }
 import ./span { Span }
 
 // Lays the key out as a table, with a line for each field. The space above it is kept even if
 // it's empty, since that also sets the thin list off from the rows.
 pub fn lay_out_key(
   keyed: [Size],
-  record: Record,
+  part: Part,
   markers: [Text],
   edit cursor: Cursor,
 ) -> List<KeyEntry> {
   claim every entry in result { markers.has(entry.marker.text) }
   claim result.size == keyed.size
-    and every at, entry in result { entry.field == keyed[at] and has_its_tag(entry, record) }
+    and every at, entry in result { entry.field == keyed[at] and has_its_tag(entry, part) }
 
-  fields = record.fields
-  style = record.options.style
+  fields = part.fields
+  style = part.options.style
   var entries = List.filled_by(keyed.size, at => KeyEntry {
     field: keyed[at],
     marker: small_label(markers[at], style),
-    positions: small_label(positions_text(fields[keyed[at]], record.notation()), style),
+    positions: small_label(positions_text(fields[keyed[at]], part.notation()), style),
     name: name_label(as_written(fields[keyed[at]].name)),
-    opens_into: record.targets[keyed[at]],
-    tag: tag_label(keyed[at], record),
+    opens_into: part.targets[keyed[at]],
+    tag: tag_label(keyed[at], part),
   })
 
   gutter = style.padded(style.char_width)
@@ -64,8 +64,8 @@ fn positions_text(field: Field, notation: Notation) -> Text {
   notation.range_text(Span { start: field.offset, end: field.offset + field.size })
 }
 
-pub spec fn has_its_tag(entry: KeyEntry, record: Record) -> Bool {
-  entry.field < record.fields.size
-    and entry.opens_into == record.targets[entry.field]
-    and is_tag(entry.tag, record.fields[entry.field], entry.opens_into)
+pub spec fn has_its_tag(entry: KeyEntry, part: Part) -> Bool {
+  entry.field < part.fields.size
+    and entry.opens_into == part.targets[entry.field]
+    and is_tag(entry.tag, part.fields[entry.field], entry.opens_into)
 }

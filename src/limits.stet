@@ -4,19 +4,19 @@ import ./check { are_apart }
 import ./coverage { Coverage }
 import ./grid { count_pieces }
 import ./options { Options }
+import ./part { Part }
 import ./problem { Problem }
-import ./record { Record }
 import ./ruler { count_numbers }
 import ./views { View, are_views_of, split_into_views }
 
 // The most that a diagram may have, in all of its panels. Only tests choose other values.
 pub data Limits { pieces: Size = 1_000_000, ruler_numbers: Size = 1_000_000 }
 
-// A record's views, and how much of each limit they take.
+// A part's views, and how much of each limit they take.
 pub data Plan { views: List<View>, pieces: Size, ruler_numbers: Size }
 
-// Returns a plan for each record, if the limits allow for all of them together.
-pub fn Limits.plan(self, records: [Record]) -> List<Plan> fails Problem {
+// Returns a plan for each part, if the limits allow for all of them together.
+pub fn Limits.plan(self, parts: [Part]) -> List<Plan> fails Problem {
   claim succeeds or fails Problem(:too_large)
   claim if succeeds {
     result.sum(plan => plan.pieces) <= @pieces
@@ -24,17 +24,17 @@ pub fn Limits.plan(self, records: [Record]) -> List<Plan> fails Problem {
   }
 
   claim if succeeds {
-    result.size == records.size and every at, plan in result { is_plan_of(plan, records[at]) }
+    result.size == parts.size and every at, plan in result { is_plan_of(plan, parts[at]) }
   }
 
   var plans = List<Plan>(), left = self
-  for record in records {
+  for part in parts {
     // What's taken and what's left add up to each limit.
     invariant plans.sum(plan => plan.pieces) + left.pieces == @pieces
       and plans.sum(plan => plan.ruler_numbers) + left.ruler_numbers == @ruler_numbers
 
-    views = split_into_views(record.fields, record.placed, record.span, left.pieces)
-    (pieces, ruler_numbers) = left.count(views, record.coverage, record.options)
+    views = split_into_views(part.fields, part.placed, part.span, left.pieces)
+    (pieces, ruler_numbers) = left.count(views, part.coverage, part.options)
     left.pieces -= pieces
     left.ruler_numbers -= ruler_numbers
     plans.push(Plan { views, pieces, ruler_numbers })
@@ -85,11 +85,11 @@ pub fn pieces_of(view: View, coverage: Coverage, options: Options) -> i128 {
   count_pieces(view.span, view.fields, options.row_length, options.longest_run, coverage)
 }
 
-pub spec fn is_plan_of(plan: Plan, record: Record) -> Bool {
-  are_views_of(plan.views, record.fields, record.span)
-    and plan.pieces == plan.views.sum(view => pieces_of(view, record.coverage, record.options))
-    and (every view in plan.views { count_numbers(view.fields, record.options) returns _ })
-    and plan.ruler_numbers == plan.views.sum(view => count_numbers(view.fields, record.options))
+pub spec fn is_plan_of(plan: Plan, part: Part) -> Bool {
+  are_views_of(plan.views, part.fields, part.span)
+    and plan.pieces == plan.views.sum(view => pieces_of(view, part.coverage, part.options))
+    and (every view in plan.views { count_numbers(view.fields, part.options) returns _ })
+    and plan.ruler_numbers == plan.views.sum(view => count_numbers(view.fields, part.options))
 }
 
 spec fn is_in_order(view: View) -> Bool {

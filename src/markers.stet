@@ -2,42 +2,42 @@
 
 import ./field { is_a_name }
 import ./options { is_a_number }
-import ./record { Record }
+import ./part { Part }
 
 // A reader can't see these at the ends of a name. `trim` would also drop a form feed, which is
 // drawn.
 const blanks = ascii_set(" \t\r\n")
 
 // Returns the markers that each panel's key uses in turn. There's one for each field of the largest
-// record, so no key runs out. One that's a field's name is skipped, since it would seem to stand
-// for that field. So is one that would read as a number, if any record is in hexadecimal.
-pub fn choose_markers(records: [Record]) -> List<Text> {
-  claim every record in records { result.size >= record.fields.size }
+// part, so no key runs out. One that's a field's name is skipped, since it would seem to stand
+// for that field. So is one that would read as a number, if any part is in hexadecimal.
+pub fn choose_markers(parts: [Part]) -> List<Text> {
+  claim every part in parts { result.size >= part.fields.size }
   claim every marker in result {
-    every record in records { not is_a_name(marker, record.fields) }
+    every part in parts { not is_a_name(marker, part.fields) }
   }
 
   claim every marker in result {
-    every record in records { not is_a_number(marker, record.options.radix) }
+    every part in parts { not is_a_number(marker, part.options.radix) }
   }
 
-  needed = records.map(record => record.fields.size).max() else 0
-  has_hexadecimal = records.any(record => record.options.radix is :hexadecimal)
-  var markers = List<Text>(), tried = 0, size = 1, names = names_of_size(1, records)
+  needed = parts.map(part => part.fields.size).max() else 0
+  has_hexadecimal = parts.any(part => part.options.radix is :hexadecimal)
+  var markers = List<Text>(), tried = 0, size = 1, names = names_of_size(1, parts)
   while markers.size < needed {
-    invariant has_the_names(names, size, records)
+    invariant has_the_names(names, size, parts)
     invariant every marker in markers {
-      every record in records { not is_a_name(marker, record.fields) }
+      every part in parts { not is_a_name(marker, part.fields) }
     }
 
     invariant every marker in markers {
-      every record in records { not is_a_number(marker, record.options.radix) }
+      every part in parts { not is_a_number(marker, part.options.radix) }
     }
 
     marker = letters(tried)
     if marker.size != size {
       size = marker.size
-      names = names_of_size(size, records)
+      names = names_of_size(size, parts)
     }
 
     is_number = has_hexadecimal and marker.bytes.all(letter => letter is 'a'..='f')
@@ -50,12 +50,12 @@ pub fn choose_markers(records: [Record]) -> List<Text> {
 
 // Most names are longer than any marker, so it's much quicker to gather only those that could
 // match.
-fn names_of_size(size: Int, records: [Record]) -> Set<Text> {
-  claim has_the_names(result, size, records)
+fn names_of_size(size: Int, parts: [Part]) -> Set<Text> {
+  claim has_the_names(result, size, parts)
 
   var names = Set<Text>()
-  for record in records {
-    for field in record.fields {
+  for part in parts {
+    for field in part.fields {
       name = field.name.text.trim_chars(blanks)
       if name.size == size { names.add(name.lower_ascii()) }
     }
@@ -64,9 +64,9 @@ fn names_of_size(size: Int, records: [Record]) -> Set<Text> {
   names
 }
 
-spec fn has_the_names(names: Set<Text>, size: Int, records: [Record]) -> Bool {
-  every record in records {
-    every field in record.fields {
+spec fn has_the_names(names: Set<Text>, size: Int, parts: [Part]) -> Bool {
+  every part in parts {
+    every field in part.fields {
       name = field.name.text.trim_chars(blanks)
       name.size != size or names.has(name.lower_ascii())
     }

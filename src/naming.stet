@@ -5,8 +5,8 @@ import ./diagram { is_tag }
 import ./grid { Owner }
 import ./label { small_label }
 import ./options { Options }
+import ./part { Part }
 import ./patch { Patch, Patchwork }
-import ./record { Record }
 import ./room { Fit, find_fit }
 
 // A held gap says this if it has room. It never goes in the key.
@@ -23,9 +23,9 @@ pub data Naming {
   crowded_out: Map<Size, List<Text>> = Map(),
 }
 
-pub fn name_patches(patchwork: Patchwork, record: Record, markers: [Text]) -> Naming {
+pub fn name_patches(patchwork: Patchwork, part: Part, markers: [Text]) -> Naming {
   claim result.fits.size == patchwork.patches.size and every at, patch in patchwork.patches {
-    is_tagged(patch.owner, result.fits[at], result.keyed, record)
+    is_tagged(patch.owner, result.fits[at], result.keyed, part)
   }
 
   var naming = Naming {}
@@ -34,9 +34,9 @@ pub fn name_patches(patchwork: Patchwork, record: Record, markers: [Text]) -> Na
 
     patches = patchwork.patches[stretch.first..stretch.end]
     match stretch.owner {
-      :field(index) => naming.name_field(index, patches, record, markers)
+      :field(index) => naming.name_field(index, patches, part, markers)
       :held => {
-        for patch in patches { naming.fits.push(fit_held_text(patch, record.options)) }
+        for patch in patches { naming.fits.push(fit_held_text(patch, part.options)) }
       }
       :gap => naming.fits.grow_by(patches.size, none)
     }
@@ -47,17 +47,17 @@ pub fn name_patches(patchwork: Patchwork, record: Record, markers: [Text]) -> Na
 
 // Each of a field's patches gets its name if that fits, and otherwise its marker. They share one
 // entry in the key.
-fn Naming.name_field(edit self, index: Size, patches: [Patch], record: Record, markers: [Text]) {
+fn Naming.name_field(edit self, index: Size, patches: [Patch], part: Part, markers: [Text]) {
   spec before = old @fits
   claim @fits.size == before.size + patches.size
   claim every at in 0..before.size { identical(@fits[at], before[at]) }
-  claim every at in before.size..@fits.size { is_tagged(:field(index), @fits[at], @keyed, record) }
+  claim every at in before.size..@fits.size { is_tagged(:field(index), @fits[at], @keyed, part) }
   claim every earlier in old @keyed { @keyed.has(earlier) }
 
-  options = record.options
+  options = part.options
   var is_keyed = false
   for patch in patches {
-    block = name_block(index, record)
+    block = name_block(index, part)
     if block.label is none and block.tag is none {
       @fits.push(none)
     } else if find_fit(block, options.style.padding, patch, options) is some(fit) {
@@ -87,10 +87,9 @@ fn fit_held_text(patch: Patch, options: Options) -> Fit? {
 }
 
 // A field's tag is in its patch, or else the field is in the key. A gap has none.
-pub spec fn is_tagged(owner: Owner, fit: Fit?, keyed: [Size], record: Record) -> Bool {
+pub spec fn is_tagged(owner: Owner, fit: Fit?, keyed: [Size], part: Part) -> Bool {
   tag = fit?.block.tag
   :field(index) = owner else return tag is none
-  index < record.fields.size
-    and (is_tag(tag, record.fields[index], record.targets[index])
-      or (tag is none and keyed.has(index)))
+  index < part.fields.size
+    and (is_tag(tag, part.fields[index], part.targets[index]) or (tag is none and keyed.has(index)))
 }

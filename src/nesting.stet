@@ -5,16 +5,16 @@ import graph { Graph }
 import ./check { id_of }
 import ./detail { Detail }
 import ./field { Field }
-import ./options { Options, are_valid }
-import ./parts {
+import ./given {
   fields_of, is_fair, is_filled, is_misfit, is_opened, is_part, is_target, is_well_formed,
   length_of, number_of, options_of, titles_differ,
 }
+import ./options { Options, are_valid }
+import ./part { Part, Titles }
 import ./problem { DetailId, Misfit, Problem, is_id }
-import ./record { Record, Titles }
 
 // Returns the record and then its details, so that each detail's place is its number.
-pub fn check_records(fields: [Field], options: Options, details: [Detail]) -> List<Record>
+pub fn check_parts(fields: [Field], options: Options, details: [Detail]) -> List<Part>
     fails Problem {
   claim (succeeds or fails Problem(:opens_into_itself(_)))
     == is_well_formed(fields, options, details)
@@ -25,29 +25,29 @@ pub fn check_records(fields: [Field], options: Options, details: [Detail]) -> Li
   claim (fails Problem(:bad_option(_, _))) == not are_valid(options)
   claim if succeeds { are_parts(result, fields, options, details) }
 
-  records = check_each(fields, options, details)
-  for number, record in records {
+  parts = check_each(fields, options, details)
+  for number, part in parts {
     invariant every done in 0..number {
       every field in fields_of(done, fields, details) { is_filled(field, details) }
     }
 
-    check_filled(record, records, details)
+    check_filled(part, parts, details)
   }
 
   prove every index, detail in details {
-    is_a_target(index, records) == is_opened(detail.title, fields, details)
+    is_a_target(index, parts) == is_opened(detail.title, fields, details)
   } by {
-    opened_by_title(index, records, fields, options, details)
+    opened_by_title(index, parts, fields, options, details)
   }
 
   // With no loop, going back from a detail to one that opens into it has to end at the record. So
   // between them, these two find any detail that can't be reached.
-  if find_unopened(records) is some(index) { fail :unreachable(detail_id(index, details)) }
-  if find_loop(records) is some(index) { fail :opens_into_itself(detail_id(index, details)) }
-  records
+  if find_unopened(parts) is some(index) { fail :unreachable(detail_id(index, details)) }
+  if find_loop(parts) is some(index) { fail :opens_into_itself(detail_id(index, details)) }
+  parts
 }
 
-fn check_each(fields: [Field], options: Options, details: [Detail]) -> List<Record> fails Problem {
+fn check_each(fields: [Field], options: Options, details: [Detail]) -> List<Part> fails Problem {
   claim if succeeds {
     are_parts(result, fields, options, details) and titles_differ(details)
   }
@@ -62,13 +62,11 @@ fn check_each(fields: [Field], options: Options, details: [Detail]) -> List<Reco
   prove identical(fields_of(0, fields, details), fields)
     and identical(options_of(0, options, details), options)
   titles = index_titles(details)
-  var records: List<Record> = [Record(fields, options, none, titles)]
+  var parts: List<Part> = [Part(fields, options, none, titles)]
   for index, detail in details {
-    invariant records.size == index + 1
+    invariant parts.size == index + 1
     invariant every done in 0..index { titles.get(details[done].title) == done }
-    invariant every number, record in records {
-      is_part_number(record, number, fields, options, details)
-    }
+    invariant every number, part in parts { is_part_number(part, number, fields, options, details) }
 
     id = detail_id(index, details)
     if titles.get(detail.title) is some(first) and first != index {
@@ -77,10 +75,10 @@ fn check_each(fields: [Field], options: Options, details: [Detail]) -> List<Reco
 
     prove identical(fields_of(index + 1, fields, details), detail.fields)
     prove identical(options_of(index + 1, options, details), detail.options(options.style))
-    records.push(Record(detail.fields, detail.options(options.style), id, titles))
+    parts.push(Part(detail.fields, detail.options(options.style), id, titles))
   }
 
-  records
+  parts
 }
 
 // If details share a title, this keeps the first.
@@ -93,24 +91,24 @@ fn index_titles(details: [Detail]) -> Titles {
   titles
 }
 
-// Refuses a field of this record that its detail doesn't fill exactly.
-fn check_filled(record: Record, records: [Record], details: [Detail]) fails Problem {
-  proved require have_their_lengths(records, details) and has_its_targets(record, details)
+// Refuses a field of this part that its detail doesn't fill exactly.
+fn check_filled(part: Part, parts: [Part], details: [Detail]) fails Problem {
+  proved require have_their_lengths(parts, details) and has_its_targets(part, details)
   proved require titles_differ(details)
-  claim succeeds == every field in record.fields { is_filled(field, details) }
+  claim succeeds == every field in part.fields { is_filled(field, details) }
   claim if fails Problem(problem) {
     problem is :misfit(misfit)
-      and is_id(misfit.field, record.detail, record.fields)
-      and is_misfit(misfit, record.fields[misfit.field.index], details)
+      and is_id(misfit.field, part.detail, part.fields)
+      and is_misfit(misfit, part.fields[misfit.field.index], details)
   }
 
-  for index, field in record.fields {
+  for index, field in part.fields {
     opening = field.opens_into else continue
-    target = record.targets[index] else panic("a field that opens has a target")
-    length = records[target + 1].span.size()
+    target = part.targets[index] else panic("a field that opens has a target")
+    length = parts[target + 1].span.size()
     if product(field.size, opening.scale).compare(product(opening.count, length)) != 0 {
       fail :misfit(Misfit {
-        field: id_of(index, field, record.detail),
+        field: id_of(index, field, part.detail),
         detail: detail_id(target, details),
         size: field.size,
         scale: opening.scale,
@@ -125,19 +123,19 @@ fn check_filled(record: Record, records: [Record], details: [Detail]) fails Prob
 fn product(a: i128, b: i128) -> Integer { Integer.from_i128(a).mul(Integer.from_i128(b)) }
 
 // Returns the index of a detail that no field opens into.
-fn find_unopened(records: [Record]) -> Size? {
-  claim if result is some(index) { index < records.size - 1 and not is_a_target(index, records) }
+fn find_unopened(parts: [Part]) -> Size? {
+  claim if result is some(index) { index < parts.size - 1 and not is_a_target(index, parts) }
   claim if result is none {
-    every index in 0..records.size - 1 { is_a_target(index, records) }
+    every index in 0..parts.size - 1 { is_a_target(index, parts) }
   }
 
-  var has_opener = List.filled(records.size - 1, false)
-  for at, record in records {
-    for done, target in record.targets {
+  var has_opener = List.filled(parts.size - 1, false)
+  for at, part in parts {
+    for done, target in part.targets {
       invariant every index in 0..has_opener.size {
         has_opener[index]
-          == (is_a_target(index, records[..at])
-            or any i in 0..done { record.targets[i] is some(own) and own == index })
+          == (is_a_target(index, parts[..at])
+            or any i in 0..done { part.targets[i] is some(own) and own == index })
       }
 
       if target is some(index) { has_opener[index] = true }
@@ -148,9 +146,9 @@ fn find_unopened(records: [Record]) -> Size? {
 }
 
 // Returns the index of a detail that opens into itself, directly or through others.
-fn find_loop(records: [Record]) -> Size? {
-  openings = Graph.of(records[1..], (edges, record) => {
-    for target in record.targets {
+fn find_loop(parts: [Part]) -> Size? {
+  openings = Graph.of(parts[1..], (edges, part) => {
+    for target in part.targets {
       if target is some(index) { edges.add(index) }
     }
   })
@@ -164,58 +162,53 @@ fn detail_id(index: Size, details: [Detail]) -> DetailId {
 }
 
 // These are the caller's record and details, each in the place of its number.
-pub spec fn are_parts(
-  records: [Record],
-  fields: [Field],
-  options: Options,
-  details: [Detail],
-) -> Bool {
-  records.size == details.size + 1
-    and every number, record in records { is_part_number(record, number, fields, options, details) }
+pub spec fn are_parts(parts: [Part], fields: [Field], options: Options, details: [Detail]) -> Bool {
+  parts.size == details.size + 1
+    and every number, part in parts { is_part_number(part, number, fields, options, details) }
 }
 
 pub spec fn is_part_number(
-  record: Record,
+  part: Part,
   number: Int,
   fields: [Field],
   options: Options,
   details: [Detail],
 ) -> Bool {
-  number_of(record.detail?.index) == number
-    and is_part(record.detail, details)
-    and identical(record.fields, fields_of(number, fields, details))
-    and identical(record.options, options_of(number, options, details))
-    and has_its_targets(record, details)
+  number_of(part.detail?.index) == number
+    and is_part(part.detail, details)
+    and identical(part.fields, fields_of(number, fields, details))
+    and identical(part.options, options_of(number, options, details))
+    and has_its_targets(part, details)
 }
 
-spec fn has_its_targets(record: Record, details: [Detail]) -> Bool {
-  every index, field in record.fields {
-    is_target(record.targets[index], field, details)
+spec fn has_its_targets(part: Part, details: [Detail]) -> Bool {
+  every index, field in part.fields {
+    is_target(part.targets[index], field, details)
       and if field.opens_into is some(opening) { opening.scale >= 1 and opening.count >= 1 }
   }
 }
 
-spec fn have_their_lengths(records: [Record], details: [Detail]) -> Bool {
-  records.size == details.size + 1 and every index, detail in details {
-    records[index + 1].span.end - records[index + 1].span.start == length_of(detail)
+spec fn have_their_lengths(parts: [Part], details: [Detail]) -> Bool {
+  parts.size == details.size + 1 and every index, detail in details {
+    parts[index + 1].span.end - parts[index + 1].span.start == length_of(detail)
   }
 }
 
-spec fn is_a_target(index: Int, records: [Record]) -> Bool {
-  any record in records {
-    any target in record.targets { target is some(own) and own == index }
+spec fn is_a_target(index: Int, parts: [Part]) -> Bool {
+  any part in parts {
+    any target in part.targets { target is some(own) and own == index }
   }
 }
 
 proof fn opened_by_title(
   index: Size,
-  records: [Record],
+  parts: [Part],
   fields: [Field],
   options: Options,
   details: [Detail],
 ) {
-  require are_parts(records, fields, options, details)
+  require are_parts(parts, fields, options, details)
     and titles_differ(details)
     and index < details.size
-  claim is_a_target(index, records) == is_opened(details[index].title, fields, details)
+  claim is_a_target(index, parts) == is_opened(details[index].title, fields, details)
 }

@@ -3,7 +3,7 @@
 import ./options { Radix }
 import ./span { Position, Span }
 
-// Writes all of a record's positions alike, so that its panels line up. In hexadecimal, each gets
+// Writes all of a part's positions alike, so that its panels line up. In hexadecimal, each gets
 // as many digits as the largest has.
 pub type Notation { pub readonly largest: Position, radix: Radix }
 

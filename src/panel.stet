@@ -13,8 +13,8 @@ import ./lettering { one_line }
 import ./limits { pieces_of }
 import ./naming { name_patches }
 import ./options { Options }
+import ./part { Part }
 import ./patch { first_pieces, join_pieces }
-import ./record { Record }
 import ./room { Fit }
 import ./rows { lay_out_lines, line_height, room_on_left }
 import ./ruler { count_numbers, has_the_edges, lay_out_ruler, ruler_overhang }
@@ -22,61 +22,60 @@ import ./shapes { lay_out_shapes }
 import ./thin { lay_out_thin_list, lists_the_thin }
 import ./views { View }
 
-// Returns the room that a record's numbers need to the left of its rows.
-pub fn left_margin(record: Record) -> F64 {
-  record.options.style.padding + max(room_on_left(record), ruler_overhang(record.options))
+// Returns the room that a part's numbers need to the left of its rows.
+pub fn left_margin(part: Part) -> F64 {
+  part.options.style.padding + max(room_on_left(part), ruler_overhang(part.options))
 }
 
 // `origin` has the left edge of the panel's rows, and the top of its first line of text.
-pub fn lay_out_panel(view: View, record: Record, markers: [Text], origin: Point) -> Panel {
+pub fn lay_out_panel(view: View, part: Part, markers: [Text], origin: Point) -> Panel {
   // So a Grid's own test of its fields never fails here.
   proved require are_apart(view.fields)
   proved require every each in view.fields { view.span.contains(each.span) }
 
-  claim result.detail == record.detail?.index
-  claim has_the_tags(result.shapes, result.key, record.fields)
-    and has_the_targets(result, record.targets)
+  claim result.detail == part.detail?.index
+  claim has_the_tags(result.shapes, result.key, part.fields)
+    and has_the_targets(result, part.targets)
   claim result.grid.fields == view.fields and result.grid.span == view.span
-  claim result.grid.row_length == record.options.row_length
-    and result.alternative == view.alternative
+  claim result.grid.row_length == part.options.row_length and result.alternative == view.alternative
   claim has_the_runs(result.collapsed_runs, result.grid)
     and has_the_pieces(result.shapes, result.grid)
-  claim every piece in result.grid.pieces { is_true_gap(piece, record.coverage) }
+  claim every piece in result.grid.pieces { is_true_gap(piece, part.coverage) }
   claim every entry in result.key { markers.has(entry.marker.text) }
-  claim lists_the_thin(result.thin_list, result.shapes, record.fields, record.options)
-  claim result.grid.pieces.size == pieces_of(view, record.coverage, record.options)
-  claim result.ruler.numbers.size == count_numbers(view.fields, record.options)
-  claim if record.options.ruler is :edges {
-    has_the_edges(result.ruler, view.fields, record.options.row_length)
+  claim lists_the_thin(result.thin_list, result.shapes, part.fields, part.options)
+  claim result.grid.pieces.size == pieces_of(view, part.coverage, part.options)
+  claim result.ruler.numbers.size == count_numbers(view.fields, part.options)
+  claim if part.options.ruler is :edges {
+    has_the_edges(result.ruler, view.fields, part.options.row_length)
   }
 
-  options = record.options
-  grid = Grid(view.span, view.fields, options.row_length, options.longest_run, record.coverage)
-  prove grid.pieces.size == pieces_of(view, record.coverage, options)
+  options = part.options
+  grid = Grid(view.span, view.fields, options.row_length, options.longest_run, part.coverage)
+  prove grid.pieces.size == pieces_of(view, part.coverage, options)
   lines = first_pieces(grid)
   patchwork = join_pieces(grid, options.direction)
-  naming = name_patches(patchwork, record, markers)
+  naming = name_patches(patchwork, part, markers)
 
   // From the top down.
   var cursor = Cursor(origin)
-  heading = lay_out_heading(record, edit cursor)
-  captions = lay_out_captions(view, record, edit cursor)
+  heading = lay_out_heading(part, edit cursor)
+  captions = lay_out_captions(view, part, edit cursor)
   ruler = lay_out_ruler(view.fields, options, edit cursor)
   frame = lay_out_frame(lines, naming.fits, options, edit cursor)
-  (rows, collapsed_runs) = lay_out_lines(grid, lines, frame, naming, record)
-  shapes = lay_out_shapes(patchwork, naming.fits, record, frame)
-  key = lay_out_key(naming.keyed, record, markers, edit cursor)
-  thin_list = lay_out_thin_list(shapes, patchwork, record, edit cursor)
+  (rows, collapsed_runs) = lay_out_lines(grid, lines, frame, naming, part)
+  shapes = lay_out_shapes(patchwork, naming.fits, part, frame)
+  key = lay_out_key(naming.keyed, part, markers, edit cursor)
+  thin_list = lay_out_thin_list(shapes, patchwork, part, edit cursor)
 
   // A field whose tag isn't in its shape was keyed, so it has an entry.
   prove every index in naming.keyed {
     any entry in key { entry.field == index }
   }
 
-  prove has_the_tags(shapes, key, record.fields)
+  prove has_the_tags(shapes, key, part.fields)
 
   Panel {
-    detail: record.detail?.index,
+    detail: part.detail?.index,
     alternative: view.alternative,
     heading,
     captions,
@@ -92,19 +91,19 @@ pub fn lay_out_panel(view: View, record: Record, markers: [Text], origin: Point)
 }
 
 // Only a detail has one.
-fn lay_out_heading(record: Record, edit cursor: Cursor) -> Label? {
-  id = try record.detail
-  cursor.write_line(one_line("Detail {id.index + 1}: {id.title}"), record.options.style)
+fn lay_out_heading(part: Part, edit cursor: Cursor) -> Label? {
+  id = try part.detail
+  cursor.write_line(one_line("Detail {id.index + 1}: {id.title}"), part.options.style)
 }
 
-fn lay_out_captions(view: View, record: Record, edit cursor: Cursor) -> List<Label> {
+fn lay_out_captions(view: View, part: Part, edit cursor: Cursor) -> List<Label> {
   var captions = List<Label>()
-  for own, members in view.alternatives(record.fields) {
+  for own, members in view.alternatives(part.fields) {
     title = one_line("{own.group}: {own.name}")
 
     // A Coverage joins the fields that touch, so that consecutive positions are one range.
-    ranges = Coverage(members).spans.map(span => record.notation().range_text(span)).join(", ")
-    captions.push(cursor.write_line("{title} ({ranges})", record.options.style))
+    ranges = Coverage(members).spans.map(span => part.notation().range_text(span)).join(", ")
+    captions.push(cursor.write_line("{title} ({ranges})", part.options.style))
   }
 
   captions

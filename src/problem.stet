@@ -35,8 +35,8 @@ pub data Misfit {
 Misfit is Shown {
   fn text(self) -> Text {
     room = "size {@size} × scale {@scale}"
-    parts = "count {@count} × the detail's length {@length}"
-    "{@field} isn't exactly filled by {@detail}: {room} isn't {parts}"
+    filling = "count {@count} × the detail's length {@length}"
+    "{@field} isn't exactly filled by {@detail}: {room} isn't {filling}"
   }
 }
 

@@ -7,7 +7,7 @@ import ./grid { Grid, Piece, row_start }
 import ./label { Label, small_label }
 import ./naming { Naming }
 import ./options { Style }
-import ./record { Record }
+import ./part { Part }
 import ./span { Position }
 
 // A collapsed run has twice the padding, to stand out.
@@ -25,7 +25,7 @@ pub fn lay_out_lines(
   lines: [Piece],
   frame: Frame,
   naming: Naming,
-  record: Record,
+  part: Part,
 ) -> (List<Row>, List<CollapsedRun>) {
   proved require every piece in lines { grid.pieces.has(piece) }
   proved require every piece in grid.pieces { piece.hidden_rows == 0 or lines.has(piece) }
@@ -38,11 +38,11 @@ pub fn lay_out_lines(
     }
 
     if piece.is_collapsed() {
-      collapsed_runs.push(collapsed_run(piece, frame.line_box(line), record.options.style))
+      collapsed_runs.push(collapsed_run(piece, frame.line_box(line), part.options.style))
     } else {
       start = row_start(piece.span.start, grid.row_length)
       rows.push(
-        lay_out_row(start, frame.line_box(line), naming.crowded_out.get(line) else [], record)
+        lay_out_row(start, frame.line_box(line), naming.crowded_out.get(line) else [], part)
       )
     }
   }
@@ -50,10 +50,10 @@ pub fn lay_out_lines(
   (rows, collapsed_runs)
 }
 
-fn lay_out_row(start: Position, box: Box, crowded_out: [Text], record: Record) -> Row {
-  style = record.options.style
-  number = row_number(start, record)
-  x = match record.options.direction {
+fn lay_out_row(start: Position, box: Box, crowded_out: [Text], part: Part) -> Row {
+  style = part.options.style
+  number = row_number(start, part)
+  x = match part.options.direction {
     :left_to_right => box.x - style.padded(number.box.width)
     :right_to_left => box.right() + style.padded(0.0)
   }
@@ -62,32 +62,32 @@ fn lay_out_row(start: Position, box: Box, crowded_out: [Text], record: Record) -
     start,
     box,
     label: number.starting_at(x, box.center().y),
-    margin_note: margin_note(crowded_out, box, record),
+    margin_note: margin_note(crowded_out, box, part),
   }
 }
 
 // Points out the markers, from first to last, that had no room in a row. It's past any numbers that
 // are on the right.
-fn margin_note(markers: [Text], box: Box, record: Record) -> Label? {
+fn margin_note(markers: [Text], box: Box, part: Part) -> Label? {
   first = try markers.first()
   last = try markers.last()
   text = if first == last { "← {first}" } else { "← {first}–{last}" }
-  style = record.options.style
-  x = box.right() + room_for_numbers(record) - room_on_left(record) + style.padded(0.0)
+  style = part.options.style
+  x = box.right() + room_for_numbers(part) - room_on_left(part) + style.padded(0.0)
   small_label(text, style).starting_at(x, box.center().y)
 }
 
 // Returns the room that the rows' numbers need to the left of the rows.
-pub fn room_on_left(record: Record) -> F64 {
-  if record.options.direction is :left_to_right { room_for_numbers(record) } else { 0.0 }
+pub fn room_on_left(part: Part) -> F64 {
+  if part.options.direction is :left_to_right { room_for_numbers(part) } else { 0.0 }
 }
 
-fn room_for_numbers(record: Record) -> F64 {
-  record.options.style.padded(row_number(record.notation().largest, record).box.width)
+fn room_for_numbers(part: Part) -> F64 {
+  part.options.style.padded(row_number(part.notation().largest, part).box.width)
 }
 
-fn row_number(start: Position, record: Record) -> Label {
-  small_label(record.notation().position_text(start), record.options.style)
+fn row_number(start: Position, part: Part) -> Label {
+  small_label(part.notation().position_text(start), part.options.style)
 }
 
 // The count goes beside the band if it's too long to go inside.

@@ -5,18 +5,13 @@ import ./diagram { Shape }
 import ./frame { Frame }
 import ./geometry { Edge }
 import ./options { Options }
+import ./part { Part }
 import ./patch { Patch, Patchwork }
-import ./record { Record }
 import ./room { Fit }
 import ./thin { is_thin }
 
 // `fits` has what's written in each patch.
-pub fn lay_out_shapes(
-  patchwork: Patchwork,
-  fits: [Fit?],
-  record: Record,
-  frame: Frame,
-) -> List<Shape> {
+pub fn lay_out_shapes(patchwork: Patchwork, fits: [Fit?], part: Part, frame: Frame) -> List<Shape> {
   claim are_shapes_of(result, patchwork.patches)
 
   var shapes = List<Shape>()
@@ -35,12 +30,12 @@ pub fn lay_out_shapes(
         span: patch.span,
         outline: frame.outline(patch.strips),
         open_edge: if stretch.is_split() {
-          open_edge(patch, at == stretch.first, record.options, frame)
+          open_edge(patch, at == stretch.first, part.options, frame)
         } else {
           none
         },
         label,
-        opens_into: if patch.owner is :field(index) { record.targets[index] } else { none },
+        opens_into: if patch.owner is :field(index) { part.targets[index] } else { none },
         tag,
       })
     }

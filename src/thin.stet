@@ -6,8 +6,8 @@ import ./field { Field }
 import ./grid { Owner }
 import ./naming { held_text }
 import ./options { Options }
+import ./part { Part }
 import ./patch { Patchwork }
-import ./record { Record }
 import ./shapes { are_shapes_of }
 import ./span { Span }
 
@@ -22,20 +22,20 @@ pub fn is_thin(shape: Span, options: Options) -> Bool {
 pub fn lay_out_thin_list(
   shapes: [Shape],
   patchwork: Patchwork,
-  record: Record,
+  part: Part,
   edit cursor: Cursor,
 ) -> List<ThinEntry> {
   proved require are_shapes_of(shapes, patchwork.patches)
-  claim lists_the_thin(result, shapes, record.fields, record.options)
+  claim lists_the_thin(result, shapes, part.fields, part.options)
 
   var entries = List<ThinEntry>()
   for stretch in patchwork.stretches {
-    what = description(stretch.owner, record.fields) else continue
+    what = description(stretch.owner, part.fields) else continue
     own = shapes[stretch.first..stretch.end]
-    if not own.any(shape => is_thin(shape.span, record.options)) { continue }
+    if not own.any(shape => is_thin(shape.span, part.options)) { continue }
 
     span = Span { start: own[0].span.start, end: own[own.size - 1].span.end }
-    label = cursor.write_line("{what} {record.notation().range_text(span)}", record.options.style)
+    label = cursor.write_line("{what} {part.notation().range_text(span)}", part.options.style)
     entries.push(ThinEntry { owner: stretch.owner, span, label })
   }
 

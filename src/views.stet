@@ -1,4 +1,4 @@
-// Shares a record's fields out among panels, so that no panel has two that overlap.
+// Shares a part's fields out among panels, so that no panel has two that overlap.
 
 import ./check { Placed, are_apart, has_field, is_from, is_placement }
 import ./field { Alternative, Field, none_clash }
@@ -12,7 +12,7 @@ pub data View { alternative: Alternative?, span: Span, fields: List<Placed> }
 // Each alternative's fields, by the alternative's name.
 type Group = Map<Text, List<Placed>>
 
-// The first view is the whole record, with the first alternative of each group. Each of the other
+// The first view is the whole part, with the first alternative of each group. Each of the other
 // alternatives gets a view of its group's span, in which it takes the first one's place.
 //
 // The views could fill memory before their pieces were counted, since each repeats the fields that
@@ -20,14 +20,14 @@ type Group = Map<Text, List<Placed>>
 pub fn split_into_views(
   fields: [Field],
   placed: [Placed],
-  record: Span,
+  whole: Span,
   most_pieces: Size,
 ) -> List<View> fails Problem {
   proved require is_placement(placed, fields) and none_clash(fields)
-  proved require every each in placed { record.contains(each.span) }
+  proved require every each in placed { whole.contains(each.span) }
   claim succeeds or fails Problem(:too_large)
   claim if succeeds {
-    result.size > 0 and result[0].span == record and result[0].alternative is none
+    result.size > 0 and result[0].span == whole and result[0].alternative is none
   }
 
   claim if succeeds {
@@ -48,12 +48,12 @@ pub fn split_into_views(
 
   firsts = first_names(fields)
   main = fields_in_place(fields, placed, firsts)
-  var views: List<View> = [View { alternative: none, span: record, fields: main }]
+  var views: List<View> = [View { alternative: none, span: whole, fields: main }]
   var repeats_left: Size = most_pieces
   groups = group_fields(fields, placed)
   for name, group in groups {
     invariant views.size > 0
-      and views[0].span == record
+      and views[0].span == whole
       and views[0].alternative is none
       and views[0].fields == main
     invariant every view in views { is_sound(view, fields) }
@@ -257,9 +257,9 @@ pub fn View.alternatives(self, fields: [Field]) -> Map<Alternative, List<Placed>
 }
 
 // What `split_into_views` claims, for a caller that keeps its result.
-pub spec fn are_views_of(views: [View], fields: [Field], record: Span) -> Bool {
+pub spec fn are_views_of(views: [View], fields: [Field], whole: Span) -> Bool {
   views.size > 0
-    and views[0].span == record
+    and views[0].span == whole
     and views[0].alternative is none
     and (every view in views { is_sound(view, fields) })
     and (every view in views[1..] {

@@ -1,4 +1,5 @@
-// Checks a record, and keeps what all of its panels are drawn from.
+// Checks a part, which is the record or one of its details, and keeps what all of its panels are
+// drawn from.
 
 import ./check { Placed, id_of, is_placement, place_fields }
 import ./coverage { Coverage }
@@ -11,9 +12,9 @@ import ./span { Position, Span }
 // The index of the detail that has each title.
 pub type Titles = Map<Text, Size>
 
-// The caller's record or one of its details, once it has been checked by itself. `placed` has its
+// A part that has been checked by itself. `placed` has its
 // fields in order of their offsets.
-pub type Record {
+pub type Part {
   pub readonly detail: DetailId?,
   pub readonly fields: [Field],
   pub readonly options: Options,
@@ -24,18 +25,14 @@ pub type Record {
   // For each field, the index of the detail that it opens into.
   pub readonly targets: List<Size?>,
 }
-  claim is_valid(@fields, @options) and is_whole_record(@span, @fields, @options)
+  claim is_valid(@fields, @options) and is_whole_part(@span, @fields, @options)
   claim is_placement(@placed, @fields)
   claim @targets.size == @fields.size
   claim every index, field in @fields { (@targets[index] is none) == (field.opens_into is none) }
   claim every position: Position { @coverage.has(position) == is_used(position, @fields) }
 
-pub fn Record.new(
-  fields: [Field],
-  options: Options,
-  take detail: DetailId?,
-  titles: Titles,
-) -> Record fails Problem {
+pub fn Part.new(fields: [Field], options: Options, take detail: DetailId?, titles: Titles) -> Part
+    fails Problem {
   from fields
   claim succeeds
     == (is_valid(fields, options) and every field in fields { can_open(field, titles) })
@@ -75,10 +72,10 @@ pub fn Record.new(
   coverage = Coverage(placed)
   targets = List.filled_by(fields.size, index => find_target(index, fields[index], detail, titles))
   span = Span { start: bounds.start, end }
-  Record { detail, fields, options, span, placed, coverage, targets }
+  Part { detail, fields, options, span, placed, coverage, targets }
 }
 
-pub fn Record.notation(self) -> Notation { Notation(@span, @options.radix) }
+pub fn Part.notation(self) -> Notation { Notation(@span, @options.radix) }
 
 fn find_target(index: Size, field: Field, detail: DetailId?, titles: Titles) -> Size?
     fails Problem {
@@ -102,7 +99,7 @@ pub spec fn is_valid(fields: [Field], options: Options) -> Bool {
 }
 
 // The span holds every field. It ends where the caller said, or else with the last field.
-pub spec fn is_whole_record(span: Span, fields: [Field], options: Options) -> Bool {
+pub spec fn is_whole_part(span: Span, fields: [Field], options: Options) -> Bool {
   span.start == options.start
     and (every field in fields { lies_in(field, span.start, span.end) })
     and if options.end is some(end) {

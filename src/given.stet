@@ -1,11 +1,11 @@
-// Says what the record and its details are, in terms of what the caller gave. Only claims use this.
+// Says what the parts are, in terms of what the caller gave. Only claims use this.
 // A part is the record, whose number is 0, or a detail.
 
 import ./detail { Detail }
 import ./field { Field }
 import ./options { Options, are_valid }
+import ./part { is_valid }
 import ./problem { DetailId, FieldId, Misfit, Problem, blames_fairly, is_id }
-import ./record { is_valid }
 
 pub spec fn number_of(detail: Size?) -> Int {
   if detail is some(index) { index + 1 } else { 0 }
