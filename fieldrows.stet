@@ -9,7 +9,7 @@ import ./src/diagram as output
 import ./src/field as input
 import ./src/geometry
 import ./src/given {
-  fields_of, is_fair, is_filled, is_target, is_well_formed, number_of, options_of,
+  count_parts, fields_of, is_fair, is_filled, is_target, is_well_formed, options_of,
 }
 import ./src/grid as grids
 import ./src/label
@@ -119,7 +119,7 @@ pub fn layout(fields: [Field], options: Options, details: [Detail] = []) -> Diag
   // The record and then each detail is drawn once. Its first panel is the whole of it, and each of
   // the others is a group's part of it.
   claim if succeeds {
-    output.are_in_order(result.panels, details.size + 1) and result.panels.size > 0
+    output.are_in_order(result.panels, count_parts(details)) and result.panels.size > 0
   }
 
   claim if succeeds {
@@ -134,14 +134,14 @@ pub fn layout(fields: [Field], options: Options, details: [Detail] = []) -> Diag
 
   // No field is lost, even if it's in an alternative.
   claim if succeeds {
-    every number in 0..details.size + 1 {
+    every number in 0..count_parts(details) {
       has_every_field(result.panels, number, fields_of(number, fields, details))
     }
   }
 
   // A field that opens is exactly filled by its detail.
   claim if succeeds {
-    every number in 0..details.size + 1 {
+    every number in 0..count_parts(details) {
       every field in fields_of(number, fields, details) { is_filled(field, details) }
     }
   }
@@ -158,7 +158,7 @@ pub fn layout(fields: [Field], options: Options, details: [Detail] = []) -> Diag
   claim if succeeds {
     every panel in result.panels {
       every entry in panel.key {
-        every number in 0..details.size + 1 {
+        every number in 0..count_parts(details) {
           not input.is_a_name(entry.marker.text, fields_of(number, fields, details))
         }
       }
@@ -169,7 +169,7 @@ pub fn layout(fields: [Field], options: Options, details: [Detail] = []) -> Diag
   claim if succeeds {
     every panel in result.panels {
       every entry in panel.key {
-        every number in 0..details.size + 1 {
+        every number in 0..count_parts(details) {
           not choices.is_a_number(entry.marker.text, options_of(number, options, details).radix)
         }
       }
@@ -224,9 +224,8 @@ pub fn to_svg(diagram: Diagram, fonts: Fonts = Fonts {}) -> Text { svg.to_svg(di
 // Lays out a panel for each of a part's views, below those that the diagram has.
 fn add_panels(edit diagram: Diagram, part: Part, plan: Plan, markers: [Text], left: F64) {
   spec before = old diagram.panels
-  spec own = number_of(part.detail?.index)
-  proved require is_plan_of(plan, part)
-    and output.are_in_order(diagram.panels, number_of(part.detail?.index))
+  spec own = part.number
+  proved require is_plan_of(plan, part) and output.are_in_order(diagram.panels, part.number)
   claim diagram.panels.size > before.size
     and every i in 0..before.size { identical(diagram.panels[i], before[i]) }
   claim every i in before.size..diagram.panels.size {
@@ -287,7 +286,7 @@ spec fn is_panel_of(panel: Panel, part: Part, markers: [Text]) -> Bool {
     and is_drawn_from_its_grid(panel)
     and lists_the_thin(panel.thin_list, panel.shapes, part.fields, part.options)
     and output.has_the_tags(panel.shapes, panel.key, part.fields)
-    and has_the_targets(panel, part.targets)
+    and has_the_targets(panel, part)
     and (every piece in panel.grid.pieces { is_free_just_if_unused(piece, part.fields) })
     and every entry in panel.key { markers.has(entry.marker.text) }
 }

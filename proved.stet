@@ -4,7 +4,7 @@
 import ./fieldrows { CollapsedRun, Detail, Field, Options, Panel, layout }
 import ./src/diagram { are_in_order, has_the_pieces, has_the_runs }
 import ./src/field { is_used }
-import ./src/given { fields_of, options_of }
+import ./src/given { count_parts, fields_of, number_of, options_of }
 import ./src/grid { Grid, Owner, Piece, tiles }
 import ./src/shown { is_shown, shows_exactly }
 import ./src/span { Position, Span }
@@ -230,12 +230,12 @@ pub proof fn each_detail_is_drawn_once(
   index: Size,
 ) {
   claim if layout(fields, options, details) returns diagram {
-    diagram.panels.count(panel => panel.part() == index + 1 and panel.alternative is none)
+    diagram.panels.count(panel => panel.part() == number_of(index) and panel.alternative is none)
       == if index < details.size { 1 } else { 0 }
   }
 
   if layout(fields, options, details) returns diagram {
-    count_first_panels(diagram.panels, details.size + 1, index + 1)
+    count_first_panels(diagram.panels, count_parts(details), number_of(index))
   }
 }
 

@@ -18,9 +18,9 @@ pub fn name_block(index: Size, part: Part) -> Block {
 }
 
 pub fn tag_label(index: Size, part: Part) -> Label? {
-  claim index < part.fields.size and is_tag(result, part.fields[index], part.targets[index])
+  claim index < part.fields.size and is_tag(result, part.fields[index], part.opens_into(index))
 
-  number = (try part.targets[index]) + 1
+  number = try part.targets[index]
   count = try part.fields[index].opens_into?.count
   text = if count > 1 { "{count} × detail {number}" } else { "detail {number}" }
   small_label(text, part.options.style)

@@ -2,22 +2,20 @@
 
 import ./field { Alternative, Field, clash, is_drawable, none_clash }
 import ./geometry { is_length }
-import ./problem { DetailId, FieldId, Problem, blames_fairly }
+import ./problem { FieldId, Problem, blames_fairly }
 import ./span { Span }
 
 // A field that has been checked. `field` is its index in the caller's list.
 pub data Placed { field: Size, span: Span } where span.start < span.end
 
-// Returns where each field is, in order of their offsets. They all have to lie within `bounds`. A
-// refusal says that they're in `detail`.
-pub fn place_fields(fields: [Field], bounds: Span, detail: DetailId? = none) -> List<Placed>
-    fails Problem {
+// Returns where each field is, in order of their offsets. They all have to lie within `bounds`.
+pub fn place_fields(fields: [Field], bounds: Span) -> List<Placed> fails Problem {
   claim succeeds
     == (none_clash(fields)
       and every field in fields { is_drawable(field, bounds.start, bounds.end) })
   claim if fails Problem(problem) {
     problem is not :bad_scale_or_count(_)
-      and blames_fairly(problem, detail, fields, bounds.start, bounds.end)
+      and blames_fairly(problem, none, fields, bounds.start, bounds.end)
   }
 
   claim if succeeds { is_placement(result, fields) }
@@ -26,13 +24,13 @@ pub fn place_fields(fields: [Field], bounds: Span, detail: DetailId? = none) -> 
   for index, field in fields {
     invariant placed.size == index
 
-    placed.push(place(index, field, bounds, detail))
+    placed.push(place(index, field, bounds))
   }
 
   placed.sort_by(each => each.span.start)
 
   if find_clash(fields, placed) is some((earlier, later)) {
-    fail :overlap(id_of(earlier, fields[earlier], detail), id_of(later, fields[later], detail))
+    fail :overlap(id_of(earlier, fields[earlier]), id_of(later, fields[later]))
   }
 
   placed
@@ -102,22 +100,20 @@ fn may_overlap(first: Alternative?, second: Alternative?) -> Bool {
   first is some(a) and second is some(b) and a.group == b.group and a.name != b.name
 }
 
-fn place(index: Size, field: Field, bounds: Span, detail: DetailId?) -> Placed fails Problem {
-  if field.size < 1 { fail :no_size(id_of(index, field, detail)) }
+fn place(index: Size, field: Field, bounds: Span) -> Placed fails Problem {
+  if field.size < 1 { fail :no_size(id_of(index, field)) }
   if not bounds.has(field.offset) or field.size > bounds.end - field.offset {
-    fail :outside(id_of(index, field, detail))
+    fail :outside(id_of(index, field))
   }
 
   if not is_length(field.name.width) or not is_length(field.name.height) {
-    fail :bad_name(id_of(index, field, detail))
+    fail :bad_name(id_of(index, field))
   }
 
   Placed { field: index, span: Span { start: field.offset, end: field.offset + field.size } }
 }
 
-pub fn id_of(index: Size, field: Field, detail: DetailId?) -> FieldId {
-  FieldId { index, name: field.name.text, detail }
-}
+pub fn id_of(index: Size, field: Field) -> FieldId { FieldId { index, name: field.name.text } }
 
 // Every field is there once, in order of their offsets.
 pub spec fn is_placement(placed: [Placed], fields: [Field]) -> Bool {

@@ -219,11 +219,11 @@ pub spec fn has_the_tags(shapes: [Shape], key: [KeyEntry], fields: [Field]) -> B
 pub spec fn is_tag(tag: Label?, field: Field, target: Size?) -> Bool {
   opening = field.opens_into else return tag is none
   tag is some(label)
-    and target is some(index)
+    and target is not none
     and label.text
       == if opening.count > 1 {
-        "{opening.count} × detail {index + 1}"
+        "{opening.count} × detail {number_of(target)}"
       } else {
-        "detail {index + 1}"
+        "detail {number_of(target)}"
       }
 }

@@ -1,5 +1,6 @@
 // Says what the parts are, in terms of what the caller gave. Only claims use this.
-// A part is the record, whose number is 0, or a detail.
+// It has its own way to convert between numbers and indexes, so that a slip in the code's would
+// show.
 
 import ./detail { Detail }
 import ./field { Field }
@@ -11,12 +12,17 @@ pub spec fn number_of(detail: Size?) -> Int {
   if detail is some(index) { index + 1 } else { 0 }
 }
 
+// The inverse of `number_of`. It's none for the record, and for a number that no part has.
+pub spec fn detail_numbered(number: Int, details: [Detail]) -> Detail? { details.get(number - 1) }
+
+pub spec fn count_parts(details: [Detail]) -> Int { details.size + 1 }
+
 pub spec fn fields_of(number: Int, fields: [Field], details: [Detail]) -> [Field] {
-  if 1 <= number <= details.size { details[number - 1].fields } else { fields }
+  if detail_numbered(number, details) is some(detail) { detail.fields } else { fields }
 }
 
 pub spec fn options_of(number: Int, options: Options, details: [Detail]) -> Options {
-  detail = details.get(number - 1) else return options
+  detail = detail_numbered(number, details) else return options
   Options {
     row_length: detail.row_length,
     direction: detail.direction,
@@ -32,10 +38,10 @@ pub spec fn options_of(number: Int, options: Options, details: [Detail]) -> Opti
 // Nothing is wrong with the parts, unless some open into each other in a loop.
 pub spec fn is_well_formed(fields: [Field], options: Options, details: [Detail]) -> Bool {
   titles_differ(details)
-    and (every number in 0..details.size + 1 {
+    and (every number in 0..count_parts(details) {
       is_valid(fields_of(number, fields, details), options_of(number, options, details))
     })
-    and (every number in 0..details.size + 1 {
+    and (every number in 0..count_parts(details) {
       every field in fields_of(number, fields, details) { is_filled(field, details) }
     })
     and every detail in details { is_opened(detail.title, fields, details) }
@@ -71,7 +77,7 @@ pub spec fn last_end(fields: [Field], start: Int) -> Int {
 
 // A field of some part opens into this title.
 pub spec fn is_opened(title: Str, fields: [Field], details: [Detail]) -> Bool {
-  any number in 0..details.size + 1 {
+  any number in 0..count_parts(details) {
     any field in fields_of(number, fields, details) {
       field.opens_into is some(opening) and opening.title == title
     }
@@ -107,7 +113,7 @@ pub spec fn is_fair(
     }
     :bad_option(_, _) => not are_valid(options)
     :bad_detail_option(id, _, _) =>
-      is_part(id, details) and not are_valid(options_of(id.index + 1, options, details))
+      is_part(id, details) and not are_valid(options_of(number_of(id.index), options, details))
     :same_title(a, b) =>
       is_part(a, details) and is_part(b, details) and a.index != b.index and a.title == b.title
     :unknown_title(id, title) => field_at(id, fields, details) is some(field)

@@ -28,7 +28,7 @@ pub fn lay_out_key(
     marker: small_label(markers[at], style),
     positions: small_label(positions_text(fields[keyed[at]], part.notation()), style),
     name: name_label(as_written(fields[keyed[at]].name)),
-    opens_into: part.targets[keyed[at]],
+    opens_into: part.opens_into(keyed[at]),
     tag: tag_label(keyed[at], part),
   })
 
@@ -66,6 +66,6 @@ fn positions_text(field: Field, notation: Notation) -> Text {
 
 pub spec fn has_its_tag(entry: KeyEntry, part: Part) -> Bool {
   entry.field < part.fields.size
-    and entry.opens_into == part.targets[entry.field]
+    and entry.opens_into == part.opens_into(entry.field)
     and is_tag(entry.tag, part.fields[entry.field], entry.opens_into)
 }

@@ -91,5 +91,6 @@ pub spec fn is_tagged(owner: Owner, fit: Fit?, keyed: [Size], part: Part) -> Boo
   tag = fit?.block.tag
   :field(index) = owner else return tag is none
   index < part.fields.size
-    and (is_tag(tag, part.fields[index], part.targets[index]) or (tag is none and keyed.has(index)))
+    and (is_tag(tag, part.fields[index], part.opens_into(index))
+      or (tag is none and keyed.has(index)))
 }

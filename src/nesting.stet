@@ -6,11 +6,12 @@ import ./check { id_of }
 import ./detail { Detail }
 import ./field { Field }
 import ./given {
-  fields_of, is_fair, is_filled, is_misfit, is_opened, is_part, is_target, is_well_formed,
-  length_of, number_of, options_of, titles_differ,
+  count_parts, detail_numbered, fields_of, is_fair, is_filled, is_misfit, is_opened, is_part,
+  is_target, is_well_formed, length_of, number_of, options_of, titles_differ,
 }
 import ./options { Options, are_valid }
 import ./part { Part, Titles }
+import ./part_number { DetailNumber, detail_index, detail_number, record_number }
 import ./problem { DetailId, Misfit, Problem, is_id }
 
 // Returns the record and then its details, so that each detail's place is its number.
@@ -34,16 +35,17 @@ pub fn check_parts(fields: [Field], options: Options, details: [Detail]) -> List
     check_filled(part, parts, details)
   }
 
-  prove every index, detail in details {
-    is_a_target(index, parts) == is_opened(detail.title, fields, details)
+  prove every number in 1..parts.size {
+    detail_numbered(number, details) is some(detail)
+      and is_a_target(number, parts) == is_opened(detail.title, fields, details)
   } by {
-    opened_by_title(index, parts, fields, options, details)
+    opened_by_title(number, parts, fields, options, details)
   }
 
   // With no loop, going back from a detail to one that opens into it has to end at the record. So
   // between them, these two find any detail that can't be reached.
-  if find_unopened(parts) is some(index) { fail :unreachable(detail_id(index, details)) }
-  if find_loop(parts) is some(index) { fail :opens_into_itself(detail_id(index, details)) }
+  if find_unopened(parts) is some(number) { fail :unreachable(detail_id(number, details)) }
+  if find_loop(parts) is some(number) { fail :opens_into_itself(detail_id(number, details)) }
   parts
 }
 
@@ -61,33 +63,38 @@ fn check_each(fields: [Field], options: Options, details: [Detail]) -> List<Part
 
   prove identical(fields_of(0, fields, details), fields)
     and identical(options_of(0, options, details), options)
-  titles = index_titles(details)
-  var parts: List<Part> = [Part(fields, options, none, titles)]
+  titles = number_titles(details)
+  var parts: List<Part> = [Part(record_number, none, fields, options, titles)]
   for index, detail in details {
-    invariant parts.size == index + 1
-    invariant every done in 0..index { titles.get(details[done].title) == done }
-    invariant every number, part in parts { is_part_number(part, number, fields, options, details) }
+    invariant parts.size == number_of(index)
+    invariant every done in 0..index { titles.get(details[done].title) == number_of(done) }
+    invariant every at, part in parts { is_part_number(part, at, fields, options, details) }
 
-    id = detail_id(index, details)
-    if titles.get(detail.title) is some(first) and first != index {
-      fail :same_title(detail_id(first, details), id)
+    number = detail_number(index)
+    if titles.get(detail.title) is some(first) and first != number {
+      fail :same_title(detail_id(first, details), detail_id(number, details))
     }
 
-    prove identical(fields_of(index + 1, fields, details), detail.fields)
-    prove identical(options_of(index + 1, options, details), detail.options(options.style))
-    parts.push(Part(detail.fields, detail.options(options.style), id, titles))
+    own = detail.options(options.style)
+    prove identical(fields_of(number, fields, details), detail.fields)
+    prove identical(options_of(number, options, details), own)
+    part = Part(number, detail.title, detail.fields, own, titles) catch problem {
+      fail problem.in_detail(detail_id(number, details))
+    }
+
+    parts.push(part)
   }
 
   parts
 }
 
 // If details share a title, this keeps the first.
-fn index_titles(details: [Detail]) -> Titles {
-  claim every title, index in result { index < details.size and details[index].title == title }
+fn number_titles(details: [Detail]) -> Titles {
+  claim every title, number in result { detail_numbered(number, details)?.title == title }
   claim every detail in details { result.has(detail.title) }
 
   var titles = Titles()
-  for index, detail in details { _ = titles.get_or_insert(detail.title, index) }
+  for index, detail in details { _ = titles.get_or_insert(detail.title, detail_number(index)) }
   titles
 }
 
@@ -98,17 +105,21 @@ fn check_filled(part: Part, parts: [Part], details: [Detail]) fails Problem {
   claim succeeds == every field in part.fields { is_filled(field, details) }
   claim if fails Problem(problem) {
     problem is :misfit(misfit)
-      and is_id(misfit.field, part.detail, part.fields)
+      and number_of(misfit.field.detail?.index) == part.number
+      and is_part(misfit.field.detail, details)
+      and is_id(misfit.field, misfit.field.detail, part.fields)
       and is_misfit(misfit, part.fields[misfit.field.index], details)
   }
 
   for index, field in part.fields {
     opening = field.opens_into else continue
     target = part.targets[index] else panic("a field that opens has a target")
-    length = parts[target + 1].span.size()
+    length = parts[target].span.size()
     if product(field.size, opening.scale).compare(product(opening.count, length)) != 0 {
+      var id = id_of(index, field)
+      if part.number != record_number { id.detail = detail_id(part.number, details) }
       fail :misfit(Misfit {
-        field: id_of(index, field, part.detail),
+        field: id,
         detail: detail_id(target, details),
         size: field.size,
         scale: opening.scale,
@@ -122,48 +133,55 @@ fn check_filled(part: Part, parts: [Part], details: [Detail]) fails Problem {
 // A size may be 2^64, so this needn't fit in an i128.
 fn product(a: i128, b: i128) -> Integer { Integer.from_i128(a).mul(Integer.from_i128(b)) }
 
-// Returns the index of a detail that no field opens into.
-fn find_unopened(parts: [Part]) -> Size? {
-  claim if result is some(index) { index < parts.size - 1 and not is_a_target(index, parts) }
+// Finds a detail that no field opens into.
+fn find_unopened(parts: [Part]) -> DetailNumber? {
+  claim if result is some(number) { number < parts.size and not is_a_target(number, parts) }
   claim if result is none {
-    every index in 0..parts.size - 1 { is_a_target(index, parts) }
+    every number in 1..parts.size { is_a_target(number, parts) }
   }
 
-  var has_opener = List.filled(parts.size - 1, false)
+  var has_opener = List.filled(parts.size, false)
   for at, part in parts {
     for done, target in part.targets {
-      invariant every index in 0..has_opener.size {
-        has_opener[index]
-          == (is_a_target(index, parts[..at])
-            or any i in 0..done { part.targets[i] is some(own) and own == index })
+      invariant every number in 0..has_opener.size {
+        has_opener[number]
+          == (is_a_target(number, parts[..at])
+            or any i in 0..done { part.targets[i] is some(own) and own == number })
       }
 
-      if target is some(index) { has_opener[index] = true }
+      if target is some(number) { has_opener[number] = true }
     }
   }
 
-  has_opener.find(false)
-}
+  for number in 1..parts.size {
+    if not has_opener[number] { return number }
+  }
 
-// Returns the index of a detail that opens into itself, directly or through others.
-fn find_loop(parts: [Part]) -> Size? {
-  openings = Graph.of(parts[1..], (edges, part) => {
-    for target in part.targets {
-      if target is some(index) { edges.add(index) }
-    }
-  })
-
-  _ = openings.reverse_toposort() catch cycle { return cycle.nodes[0] }
   none
 }
 
-fn detail_id(index: Size, details: [Detail]) -> DetailId {
+// Finds a detail that opens into itself, directly or through others.
+fn find_loop(parts: [Part]) -> DetailNumber? {
+  // Its nodes are just the details, by their indexes.
+  openings = Graph.of(parts[1..], (edges, part) => {
+    for target in part.targets {
+      if target is some(number) { edges.add(detail_index(number)) }
+    }
+  })
+
+  _ = openings.reverse_toposort() catch cycle { return detail_number(cycle.nodes[0]) }
+  none
+}
+
+// Returns what a refusal calls a detail.
+fn detail_id(number: DetailNumber, details: [Detail]) -> DetailId {
+  index = detail_index(number)
   DetailId { index, title: details[index].title }
 }
 
 // These are the caller's record and details, each in the place of its number.
 pub spec fn are_parts(parts: [Part], fields: [Field], options: Options, details: [Detail]) -> Bool {
-  parts.size == details.size + 1
+  parts.size == count_parts(details)
     and every number, part in parts { is_part_number(part, number, fields, options, details) }
 }
 
@@ -174,8 +192,7 @@ pub spec fn is_part_number(
   options: Options,
   details: [Detail],
 ) -> Bool {
-  number_of(part.detail?.index) == number
-    and is_part(part.detail, details)
+  part.number == number
     and identical(part.fields, fields_of(number, fields, details))
     and identical(part.options, options_of(number, options, details))
     and has_its_targets(part, details)
@@ -183,32 +200,32 @@ pub spec fn is_part_number(
 
 spec fn has_its_targets(part: Part, details: [Detail]) -> Bool {
   every index, field in part.fields {
-    is_target(part.targets[index], field, details)
+    is_target(part.opens_into(index), field, details)
       and if field.opens_into is some(opening) { opening.scale >= 1 and opening.count >= 1 }
   }
 }
 
 spec fn have_their_lengths(parts: [Part], details: [Detail]) -> Bool {
-  parts.size == details.size + 1 and every index, detail in details {
-    parts[index + 1].span.end - parts[index + 1].span.start == length_of(detail)
+  parts.size == count_parts(details) and every index, detail in details {
+    parts[number_of(index)].span.end - parts[number_of(index)].span.start == length_of(detail)
   }
 }
 
-spec fn is_a_target(index: Int, parts: [Part]) -> Bool {
+spec fn is_a_target(number: Int, parts: [Part]) -> Bool {
   any part in parts {
-    any target in part.targets { target is some(own) and own == index }
+    any target in part.targets { target is some(own) and own == number }
   }
 }
 
 proof fn opened_by_title(
-  index: Size,
+  number: Int,
   parts: [Part],
   fields: [Field],
   options: Options,
   details: [Detail],
 ) {
-  require are_parts(parts, fields, options, details)
-    and titles_differ(details)
-    and index < details.size
-  claim is_a_target(index, parts) == is_opened(details[index].title, fields, details)
+  require are_parts(parts, fields, options, details) and titles_differ(details)
+  claim if detail_numbered(number, details) is some(detail) {
+    is_a_target(number, parts) == is_opened(detail.title, fields, details)
+  }
 }

@@ -33,9 +33,8 @@ pub fn lay_out_panel(view: View, part: Part, markers: [Text], origin: Point) -> 
   proved require are_apart(view.fields)
   proved require every each in view.fields { view.span.contains(each.span) }
 
-  claim result.detail == part.detail?.index
-  claim has_the_tags(result.shapes, result.key, part.fields)
-    and has_the_targets(result, part.targets)
+  claim result.part() == part.number
+  claim has_the_tags(result.shapes, result.key, part.fields) and has_the_targets(result, part)
   claim result.grid.fields == view.fields and result.grid.span == view.span
   claim result.grid.row_length == part.options.row_length and result.alternative == view.alternative
   claim has_the_runs(result.collapsed_runs, result.grid)
@@ -75,7 +74,7 @@ pub fn lay_out_panel(view: View, part: Part, markers: [Text], origin: Point) -> 
   prove has_the_tags(shapes, key, part.fields)
 
   Panel {
-    detail: part.detail?.index,
+    detail: part.detail(),
     alternative: view.alternative,
     heading,
     captions,
@@ -92,8 +91,8 @@ pub fn lay_out_panel(view: View, part: Part, markers: [Text], origin: Point) -> 
 
 // Only a detail has one.
 fn lay_out_heading(part: Part, edit cursor: Cursor) -> Label? {
-  id = try part.detail
-  cursor.write_line(one_line("Detail {id.index + 1}: {id.title}"), part.options.style)
+  title = try part.title
+  cursor.write_line(one_line("Detail {part.number}: {title}"), part.options.style)
 }
 
 fn lay_out_captions(view: View, part: Part, edit cursor: Cursor) -> List<Label> {
@@ -122,11 +121,13 @@ fn lay_out_frame(lines: [Piece], fits: [Fit?], options: Options, edit cursor: Cu
 }
 
 // Each shape and key entry of a field points where that field does.
-pub spec fn has_the_targets(panel: Panel, targets: [Size?]) -> Bool {
+pub spec fn has_the_targets(panel: Panel, part: Part) -> Bool {
   (every shape in panel.shapes {
-    if shape.owner is :field(index) { index < targets.size and shape.opens_into == targets[index] }
+    if shape.owner is :field(index) {
+      index < part.fields.size and shape.opens_into == part.opens_into(index)
+    }
   })
     and every entry in panel.key {
-      entry.field < targets.size and entry.opens_into == targets[entry.field]
+      entry.field < part.fields.size and entry.opens_into == part.opens_into(entry.field)
     }
 }

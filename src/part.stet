@@ -6,24 +6,28 @@ import ./coverage { Coverage }
 import ./field { Field, is_drawable, is_used, lies_in, none_clash }
 import ./notation { Notation }
 import ./options { Options, are_valid }
-import ./problem { DetailId, Problem, blames_fairly, is_id }
+import ./part_number { DetailNumber, PartNumber, detail_index, record_number }
+import ./problem { Problem, blames_fairly, is_id }
 import ./span { Position, Span }
 
-// The index of the detail that has each title.
-pub type Titles = Map<Text, Size>
+// The number of the detail that has each title.
+pub type Titles = Map<Text, DetailNumber>
 
 // A part that has been checked by itself. `placed` has its
 // fields in order of their offsets.
 pub type Part {
-  pub readonly detail: DetailId?,
+  pub readonly number: PartNumber,
+
+  // The record has none.
+  pub readonly title: Text?,
   pub readonly fields: [Field],
   pub readonly options: Options,
   pub readonly span: Span,
   pub readonly placed: List<Placed>,
   pub readonly coverage: Coverage,
 
-  // For each field, the index of the detail that it opens into.
-  pub readonly targets: List<Size?>,
+  // For each field, the number of the detail that it opens into.
+  pub readonly targets: List<DetailNumber?>,
 }
   claim is_valid(@fields, @options) and is_whole_part(@span, @fields, @options)
   claim is_placement(@placed, @fields)
@@ -31,15 +35,21 @@ pub type Part {
   claim every index, field in @fields { (@targets[index] is none) == (field.opens_into is none) }
   claim every position: Position { @coverage.has(position) == is_used(position, @fields) }
 
-pub fn Part.new(fields: [Field], options: Options, take detail: DetailId?, titles: Titles) -> Part
-    fails Problem {
+// A refusal is worded as if this part were the record.
+pub fn Part.new(
+  number: PartNumber,
+  take title: Text?,
+  fields: [Field],
+  options: Options,
+  titles: Titles,
+) -> Part fails Problem {
   from fields
   claim succeeds
     == (is_valid(fields, options) and every field in fields { can_open(field, titles) })
   claim if succeeds {
     identical(result.fields, fields)
       and identical(result.options, options)
-      and result.detail == old detail
+      and result.number == number
   }
 
   claim if succeeds {
@@ -50,41 +60,41 @@ pub fn Part.new(fields: [Field], options: Options, take detail: DetailId?, title
 
   claim if fails Problem(problem) {
     match problem {
-      :bad_option(_, _) => old detail is none and not are_valid(options)
-      :bad_detail_option(id, _, _) => old detail == id and not are_valid(options)
-      :unknown_title(id, title) => is_id(id, old detail, fields)
+      :bad_option(_, _) => not are_valid(options)
+      :unknown_title(id, wanted) => is_id(id, none, fields)
         and fields[id.index].opens_into is some(opening)
-        and opening.title == title
-        and not titles.has(title)
-      else => blames_fairly(problem, old detail, fields, options.start, options.end else (1 << 64))
+        and opening.title == wanted
+        and not titles.has(wanted)
+      else => blames_fairly(problem, none, fields, options.start, options.end else (1 << 64))
     }
   }
 
-  claim if old detail is none and not are_valid(options) { fails Problem(:bad_option(_, _)) }
+  claim if not are_valid(options) { fails Problem(:bad_option(_, _)) }
 
-  bounds = options.check() catch :bad_option(name, expected) {
-    if detail is some(id) { fail :bad_detail_option(id, name, expected) }
-    fail :bad_option(name, expected)
-  }
-
-  placed = place_fields(fields, bounds, detail)
+  bounds = options.check()
+  placed = place_fields(fields, bounds)
   end = options.end else placed.map(each => each.span.end).max() else bounds.start
   coverage = Coverage(placed)
-  targets = List.filled_by(fields.size, index => find_target(index, fields[index], detail, titles))
+  targets = List.filled_by(fields.size, index => find_target(index, fields[index], titles))
   span = Span { start: bounds.start, end }
-  Part { detail, fields, options, span, placed, coverage, targets }
+  Part { number, title, fields, options, span, placed, coverage, targets }
 }
+
+// Returns the caller's index for this part, if it's a detail.
+pub fn Part.detail(self) -> Size? {
+  if @number == record_number { none } else { detail_index(@number) }
+}
+
+// Returns the caller's index for the detail that a field opens into.
+pub fn Part.opens_into(self, field: Size) -> Size? { detail_index(try @targets[field]) }
 
 pub fn Part.notation(self) -> Notation { Notation(@span, @options.radix) }
 
-fn find_target(index: Size, field: Field, detail: DetailId?, titles: Titles) -> Size?
-    fails Problem {
+fn find_target(index: Size, field: Field, titles: Titles) -> DetailNumber? fails Problem {
   opening = try field.opens_into
-  if opening.scale < 1 or opening.count < 1 {
-    fail :bad_scale_or_count(id_of(index, field, detail))
-  }
+  if opening.scale < 1 or opening.count < 1 { fail :bad_scale_or_count(id_of(index, field)) }
 
-  titles.get(opening.title) else fail :unknown_title(id_of(index, field, detail), opening.title)
+  titles.get(opening.title) else fail :unknown_title(id_of(index, field), opening.title)
 }
 
 pub spec fn can_open(field: Field, titles: Titles) -> Bool {

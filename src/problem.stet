@@ -2,13 +2,14 @@
 
 import ./field { Field, clash, is_measured, lies_in }
 import ./limits { Limits }
+import ./part_number { detail_number }
 
 // Says which detail a problem is about. The index is its place in the caller's list, and it prints
 // with its number, which is one more.
 pub data DetailId { index: Size, title: Text }
 
 DetailId is Shown {
-  fn text(self) -> Text { "detail {@index + 1} ({@title})" }
+  fn text(self) -> Text { "detail {detail_number(@index)} ({@title})" }
 }
 
 // Says which field a problem is about. The index is its place among the fields of its detail, or of
@@ -80,6 +81,25 @@ Problem is Shown {
         "the diagram would have {pieces}, {numbers}, or a width or height too large for an F64"
       }
     }
+  }
+}
+
+// A part is checked by itself as if it were the record. This says that its problem is in a detail.
+internal fn Problem.in_detail(take self, detail: DetailId) -> Problem {
+  match self {
+    :no_size(id) => :no_size(FieldId { ..id, detail })
+    :outside(id) => :outside(FieldId { ..id, detail })
+    :bad_name(id) => :bad_name(FieldId { ..id, detail })
+    :overlap(a, b) => :overlap(FieldId { ..a, detail }, FieldId { ..b, detail })
+    :bad_option(name, expected) => :bad_detail_option(detail, name, expected)
+    :unknown_title(id, title) => :unknown_title(FieldId { ..id, detail }, title)
+    :bad_scale_or_count(id) => :bad_scale_or_count(FieldId { ..id, detail })
+    :bad_detail_option(_, _, _)
+      | :same_title(_, _)
+      | :misfit(_)
+      | :opens_into_itself(_)
+      | :unreachable(_)
+      | :too_large => self
   }
 }
 

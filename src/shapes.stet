@@ -35,7 +35,7 @@ pub fn lay_out_shapes(patchwork: Patchwork, fits: [Fit?], part: Part, frame: Fra
           none
         },
         label,
-        opens_into: if patch.owner is :field(index) { part.targets[index] } else { none },
+        opens_into: if patch.owner is :field(index) { part.opens_into(index) } else { none },
         tag,
       })
     }
