@@ -9,7 +9,7 @@ import ./src/diagram as output
 import ./src/field as input
 import ./src/geometry
 import ./src/given {
-  count_parts, fields_of, is_fair, is_filled, is_target, is_well_formed, options_of,
+  count_parts, fields_of, is_fair, is_filled, field_opens_into, is_well_formed, options_of,
 }
 import ./src/grid as grids
 import ./src/label
@@ -17,7 +17,7 @@ import ./src/limits { Limits, Plan, is_plan_of, pieces_of }
 import ./src/markers { choose_markers }
 import ./src/nesting { check_parts }
 import ./src/options as choices
-import ./src/panel { has_the_targets, lay_out_panel, left_margin }
+import ./src/panel { links_match_targets, lay_out_panel, left_margin }
 import ./src/part { Part, is_whole_part }
 import ./src/problem
 import ./src/ruler { count_numbers, has_the_edges }
@@ -149,8 +149,11 @@ pub fn layout(fields: [Field], options: Options, details: [Detail] = []) -> Diag
   // It has a tag, in its shape or in the key, which points to that detail.
   claim if succeeds {
     every panel in result.panels {
-      output.has_the_tags(panel.shapes, panel.key, fields_of(panel.part(), fields, details))
-        and points_to_its_details(panel, fields_of(panel.part(), fields, details), details)
+      output.shapes_or_key_show_tags(
+        panel.shapes,
+        panel.key,
+        fields_of(panel.part(), fields, details),
+      ) and links_match_titles(panel, fields_of(panel.part(), fields, details), details)
     }
   }
 
@@ -285,20 +288,21 @@ spec fn is_panel_of(panel: Panel, part: Part, markers: [Text]) -> Bool {
     and has_its_edges(panel, part.options)
     and is_drawn_from_its_grid(panel)
     and lists_the_thin(panel.thin_list, panel.shapes, part.fields, part.options)
-    and output.has_the_tags(panel.shapes, panel.key, part.fields)
-    and has_the_targets(panel, part)
+    and output.shapes_or_key_show_tags(panel.shapes, panel.key, part.fields)
+    and links_match_targets(panel, part)
     and (every piece in panel.grid.pieces { is_free_just_if_unused(piece, part.fields) })
     and every entry in panel.key { markers.has(entry.marker.text) }
 }
 
-spec fn points_to_its_details(panel: Panel, fields: [Field], details: [Detail]) -> Bool {
+// Each shape and key entry of a field points to the detail whose title that field gives.
+spec fn links_match_titles(panel: Panel, fields: [Field], details: [Detail]) -> Bool {
   (every shape in panel.shapes {
     if shape.owner is :field(index) {
-      index < fields.size and is_target(shape.opens_into, fields[index], details)
+      index < fields.size and field_opens_into(fields[index], shape.opens_into, details)
     }
   })
     and every entry in panel.key {
-      entry.field < fields.size and is_target(entry.opens_into, fields[entry.field], details)
+      entry.field < fields.size and field_opens_into(fields[entry.field], entry.opens_into, details)
     }
 }
 

@@ -1,6 +1,6 @@
 // The text that's placed in a shape as one piece.
 
-import ./diagram { is_tag }
+import ./diagram { tag_reads_correctly }
 import ./geometry { Point }
 import ./label { Label, name_label, small_label }
 import ./part { Part }
@@ -18,7 +18,8 @@ pub fn name_block(index: Size, part: Part) -> Block {
 }
 
 pub fn tag_label(index: Size, part: Part) -> Label? {
-  claim index < part.fields.size and is_tag(result, part.fields[index], part.opens_into(index))
+  claim index < part.fields.size
+    and tag_reads_correctly(result, part.fields[index], part.opens_into(index))
 
   number = try part.targets[index]
   count = try part.fields[index].opens_into?.count

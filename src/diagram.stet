@@ -199,31 +199,32 @@ pub spec fn are_in_order(panels: [Panel], parts: Int) -> Bool {
 
 // Each shape of a field that opens has its tag, or else the field is in the key, where it has it.
 // No other shape or entry has one.
-pub spec fn has_the_tags(shapes: [Shape], key: [KeyEntry], fields: [Field]) -> Bool {
+pub spec fn shapes_or_key_show_tags(shapes: [Shape], key: [KeyEntry], fields: [Field]) -> Bool {
   (every shape in shapes {
     if shape.owner is :field(index) {
       index < fields.size
-        and (is_tag(shape.tag, fields[index], shape.opens_into)
+        and (tag_reads_correctly(shape.tag, fields[index], shape.opens_into)
           or (shape.tag is none and any entry in key { entry.field == index }))
     } else {
       shape.tag is none and shape.opens_into is none
     }
   })
     and every entry in key {
-      entry.field < fields.size and is_tag(entry.tag, fields[entry.field], entry.opens_into)
+      entry.field < fields.size
+        and tag_reads_correctly(entry.tag, fields[entry.field], entry.opens_into)
     }
 }
 
-// The tag gives the field's count and the number of the detail at `target`, or there's none of
+// The tag gives the field's count and the number of the detail at `link`, or there's none of
 // each.
-pub spec fn is_tag(tag: Label?, field: Field, target: Size?) -> Bool {
+pub spec fn tag_reads_correctly(tag: Label?, field: Field, link: Size?) -> Bool {
   opening = field.opens_into else return tag is none
   tag is some(label)
-    and target is not none
+    and link is not none
     and label.text
       == if opening.count > 1 {
-        "{opening.count} × detail {number_of(target)}"
+        "{opening.count} × detail {number_of(link)}"
       } else {
-        "detail {number_of(target)}"
+        "detail {number_of(link)}"
       }
 }

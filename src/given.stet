@@ -84,10 +84,11 @@ pub spec fn is_opened(title: Str, fields: [Field], details: [Detail]) -> Bool {
   }
 }
 
-// `target` is the index of the detail that the field opens into, or none if it doesn't open.
-pub spec fn is_target(target: Size?, field: Field, details: [Detail]) -> Bool {
-  opening = field.opens_into else return target is none
-  target is some(index) and index < details.size and details[index].title == opening.title
+// A link is the `opens_into` of a shape or a key entry. This one is the index of the detail that
+// the field opens into, or none if it doesn't open.
+pub spec fn field_opens_into(field: Field, link: Size?, details: [Detail]) -> Bool {
+  opening = field.opens_into else return link is none
+  link is some(index) and index < details.size and details[index].title == opening.title
 }
 
 // What the problem names is one of the caller's fields or details, and really has that fault. Of a
@@ -102,7 +103,7 @@ pub spec fn is_fair(
     :no_size(id) | :outside(id) | :bad_name(id) | :overlap(id, _) | :bad_scale_or_count(id) => {
       number = number_of(id.detail?.index)
       own = options_of(number, options, details)
-      is_part(id.detail, details)
+      detail_id_is_real(id.detail, details)
         and blames_fairly(
           problem,
           id.detail,
@@ -112,18 +113,20 @@ pub spec fn is_fair(
         )
     }
     :bad_option(_, _) => not are_valid(options)
-    :bad_detail_option(id, _, _) =>
-      is_part(id, details) and not are_valid(options_of(number_of(id.index), options, details))
-    :same_title(a, b) =>
-      is_part(a, details) and is_part(b, details) and a.index != b.index and a.title == b.title
+    :bad_detail_option(id, _, _) => detail_id_is_real(id, details)
+      and not are_valid(options_of(number_of(id.index), options, details))
+    :same_title(a, b) => detail_id_is_real(a, details)
+      and detail_id_is_real(b, details)
+      and a.index != b.index
+      and a.title == b.title
     :unknown_title(id, title) => field_at(id, fields, details) is some(field)
       and field.opens_into is some(opening)
       and opening.title == title
       and every detail in details { detail.title != title }
     :misfit(misfit) =>
       field_at(misfit.field, fields, details) is some(field) and is_misfit(misfit, field, details)
-    :opens_into_itself(id) => is_part(id, details)
-    :unreachable(id) => is_part(id, details) and not is_opened(id.title, fields, details)
+    :opens_into_itself(id) => detail_id_is_real(id, details)
+    :unreachable(id) => detail_id_is_real(id, details) and not is_opened(id.title, fields, details)
     :too_large => true
   }
 }
@@ -131,19 +134,24 @@ pub spec fn is_fair(
 // The four numbers are those of the field and its detail, and they don't agree.
 pub spec fn is_misfit(misfit: Misfit, field: Field, details: [Detail]) -> Bool {
   field.opens_into is some(opening)
-    and is_part(misfit.detail, details)
+    and detail_id_is_real(misfit.detail, details)
     and opening.title == misfit.detail.title
     and (misfit.size, misfit.scale, misfit.count) == (field.size, opening.scale, opening.count)
     and misfit.length == length_of(details[misfit.detail.index])
     and misfit.size * misfit.scale != misfit.count * misfit.length
 }
 
-pub spec fn is_part(id: DetailId?, details: [Detail]) -> Bool {
+// The id has the index and the title of one of the details, or it's none for the record.
+pub spec fn detail_id_is_real(id: DetailId?, details: [Detail]) -> Bool {
   detail = id else return true
   detail.index < details.size and details[detail.index].title == detail.title
 }
 
 spec fn field_at(id: FieldId, fields: [Field], details: [Detail]) -> Field? {
   own = fields_of(number_of(id.detail?.index), fields, details)
-  if is_part(id.detail, details) and is_id(id, id.detail, own) { own[id.index] } else { none }
+  if detail_id_is_real(id.detail, details) and is_id(id, id.detail, own) {
+    own[id.index]
+  } else {
+    none
+  }
 }

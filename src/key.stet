@@ -2,7 +2,7 @@
 
 import ./block { tag_label }
 import ./cursor { Cursor }
-import ./diagram { KeyEntry, is_tag }
+import ./diagram { KeyEntry, tag_reads_correctly }
 import ./field { Field, Name }
 import ./label { name_label, small_label }
 import ./notation { Notation }
@@ -18,8 +18,9 @@ pub fn lay_out_key(
   edit cursor: Cursor,
 ) -> List<KeyEntry> {
   claim every entry in result { markers.has(entry.marker.text) }
-  claim result.size == keyed.size
-    and every at, entry in result { entry.field == keyed[at] and has_its_tag(entry, part) }
+  claim result.size == keyed.size and every at, entry in result {
+    entry.field == keyed[at] and entry_has_link_and_tag(entry, part)
+  }
 
   fields = part.fields
   style = part.options.style
@@ -64,8 +65,8 @@ fn positions_text(field: Field, notation: Notation) -> Text {
   notation.range_text(Span { start: field.offset, end: field.offset + field.size })
 }
 
-pub spec fn has_its_tag(entry: KeyEntry, part: Part) -> Bool {
+pub spec fn entry_has_link_and_tag(entry: KeyEntry, part: Part) -> Bool {
   entry.field < part.fields.size
     and entry.opens_into == part.opens_into(entry.field)
-    and is_tag(entry.tag, part.fields[entry.field], entry.opens_into)
+    and tag_reads_correctly(entry.tag, part.fields[entry.field], entry.opens_into)
 }

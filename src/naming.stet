@@ -1,7 +1,7 @@
 // Decides where each field's name goes: in its shape if there's room, and otherwise in the key.
 
 import ./block { Block, name_block }
-import ./diagram { is_tag }
+import ./diagram { tag_reads_correctly }
 import ./grid { Owner }
 import ./label { small_label }
 import ./options { Options }
@@ -25,7 +25,7 @@ pub data Naming {
 
 pub fn name_patches(patchwork: Patchwork, part: Part, markers: [Text]) -> Naming {
   claim result.fits.size == patchwork.patches.size and every at, patch in patchwork.patches {
-    is_tagged(patch.owner, result.fits[at], result.keyed, part)
+    tag_is_in_fit_or_keyed(patch.owner, result.fits[at], result.keyed, part)
   }
 
   var naming = Naming {}
@@ -51,7 +51,10 @@ fn Naming.name_field(edit self, index: Size, patches: [Patch], part: Part, marke
   spec before = old @fits
   claim @fits.size == before.size + patches.size
   claim every at in 0..before.size { identical(@fits[at], before[at]) }
-  claim every at in before.size..@fits.size { is_tagged(:field(index), @fits[at], @keyed, part) }
+  claim every at in before.size..@fits.size {
+    tag_is_in_fit_or_keyed(:field(index), @fits[at], @keyed, part)
+  }
+
   claim every earlier in old @keyed { @keyed.has(earlier) }
 
   options = part.options
@@ -87,10 +90,10 @@ fn fit_held_text(patch: Patch, options: Options) -> Fit? {
 }
 
 // A field's tag is in its patch, or else the field is in the key. A gap has none.
-pub spec fn is_tagged(owner: Owner, fit: Fit?, keyed: [Size], part: Part) -> Bool {
+pub spec fn tag_is_in_fit_or_keyed(owner: Owner, fit: Fit?, keyed: [Size], part: Part) -> Bool {
   tag = fit?.block.tag
   :field(index) = owner else return tag is none
   index < part.fields.size
-    and (is_tag(tag, part.fields[index], part.opens_into(index))
+    and (tag_reads_correctly(tag, part.fields[index], part.opens_into(index))
       or (tag is none and keyed.has(index)))
 }

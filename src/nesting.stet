@@ -6,8 +6,9 @@ import ./check { id_of }
 import ./detail { Detail }
 import ./field { Field }
 import ./given {
-  count_parts, detail_numbered, fields_of, is_fair, is_filled, is_misfit, is_opened, is_part,
-  is_target, is_well_formed, length_of, number_of, options_of, titles_differ,
+  count_parts, detail_numbered, fields_of, is_fair, is_filled, is_misfit, is_opened,
+  detail_id_is_real, field_opens_into, is_well_formed, length_of, number_of, options_of,
+  titles_differ,
 }
 import ./options { Options, are_valid }
 import ./part { Part, Titles }
@@ -24,7 +25,7 @@ pub fn check_parts(fields: [Field], options: Options, details: [Detail]) -> List
   }
 
   claim (fails Problem(:bad_option(_, _))) == not are_valid(options)
-  claim if succeeds { are_parts(result, fields, options, details) }
+  claim if succeeds { has_every_part_in_order(result, fields, options, details) }
 
   parts = check_each(fields, options, details)
   for number, part in parts {
@@ -37,7 +38,7 @@ pub fn check_parts(fields: [Field], options: Options, details: [Detail]) -> List
 
   prove every number in 1..parts.size {
     detail_numbered(number, details) is some(detail)
-      and is_a_target(number, parts) == is_opened(detail.title, fields, details)
+      and some_field_targets(number, parts) == is_opened(detail.title, fields, details)
   } by {
     opened_by_title(number, parts, fields, options, details)
   }
@@ -51,7 +52,7 @@ pub fn check_parts(fields: [Field], options: Options, details: [Detail]) -> List
 
 fn check_each(fields: [Field], options: Options, details: [Detail]) -> List<Part> fails Problem {
   claim if succeeds {
-    are_parts(result, fields, options, details) and titles_differ(details)
+    has_every_part_in_order(result, fields, options, details) and titles_differ(details)
   }
 
   claim if fails Problem(problem) {
@@ -68,7 +69,7 @@ fn check_each(fields: [Field], options: Options, details: [Detail]) -> List<Part
   for index, detail in details {
     invariant parts.size == number_of(index)
     invariant every done in 0..index { titles.get(details[done].title) == number_of(done) }
-    invariant every at, part in parts { is_part_number(part, at, fields, options, details) }
+    invariant every at, part in parts { is_made_from_given(part, at, fields, options, details) }
 
     number = detail_number(index)
     if titles.get(detail.title) is some(first) and first != number {
@@ -100,13 +101,13 @@ fn number_titles(details: [Detail]) -> Titles {
 
 // Refuses a field of this part that its detail doesn't fill exactly.
 fn check_filled(part: Part, parts: [Part], details: [Detail]) fails Problem {
-  proved require have_their_lengths(parts, details) and has_its_targets(part, details)
+  proved require have_their_lengths(parts, details) and targets_match_titles(part, details)
   proved require titles_differ(details)
   claim succeeds == every field in part.fields { is_filled(field, details) }
   claim if fails Problem(problem) {
     problem is :misfit(misfit)
       and number_of(misfit.field.detail?.index) == part.number
-      and is_part(misfit.field.detail, details)
+      and detail_id_is_real(misfit.field.detail, details)
       and is_id(misfit.field, misfit.field.detail, part.fields)
       and is_misfit(misfit, part.fields[misfit.field.index], details)
   }
@@ -135,9 +136,12 @@ fn product(a: i128, b: i128) -> Integer { Integer.from_i128(a).mul(Integer.from_
 
 // Finds a detail that no field opens into.
 fn find_unopened(parts: [Part]) -> DetailNumber? {
-  claim if result is some(number) { number < parts.size and not is_a_target(number, parts) }
+  claim if result is some(number) {
+    number < parts.size and not some_field_targets(number, parts)
+  }
+
   claim if result is none {
-    every number in 1..parts.size { is_a_target(number, parts) }
+    every number in 1..parts.size { some_field_targets(number, parts) }
   }
 
   var has_opener = List.filled(parts.size, false)
@@ -145,7 +149,7 @@ fn find_unopened(parts: [Part]) -> DetailNumber? {
     for done, target in part.targets {
       invariant every number in 0..has_opener.size {
         has_opener[number]
-          == (is_a_target(number, parts[..at])
+          == (some_field_targets(number, parts[..at])
             or any i in 0..done { part.targets[i] is some(own) and own == number })
       }
 
@@ -180,12 +184,18 @@ fn detail_id(number: DetailNumber, details: [Detail]) -> DetailId {
 }
 
 // These are the caller's record and details, each in the place of its number.
-pub spec fn are_parts(parts: [Part], fields: [Field], options: Options, details: [Detail]) -> Bool {
+pub spec fn has_every_part_in_order(
+  parts: [Part],
+  fields: [Field],
+  options: Options,
+  details: [Detail],
+) -> Bool {
   parts.size == count_parts(details)
-    and every number, part in parts { is_part_number(part, number, fields, options, details) }
+    and every number, part in parts { is_made_from_given(part, number, fields, options, details) }
 }
 
-pub spec fn is_part_number(
+// The part has this number, and the fields and options that the caller gave for it.
+pub spec fn is_made_from_given(
   part: Part,
   number: Int,
   fields: [Field],
@@ -195,12 +205,13 @@ pub spec fn is_part_number(
   part.number == number
     and identical(part.fields, fields_of(number, fields, details))
     and identical(part.options, options_of(number, options, details))
-    and has_its_targets(part, details)
+    and targets_match_titles(part, details)
 }
 
-spec fn has_its_targets(part: Part, details: [Detail]) -> Bool {
+// Each field's target is the detail whose title it gives, and its scale and count are at least 1.
+spec fn targets_match_titles(part: Part, details: [Detail]) -> Bool {
   every index, field in part.fields {
-    is_target(part.opens_into(index), field, details)
+    field_opens_into(field, part.opens_into(index), details)
       and if field.opens_into is some(opening) { opening.scale >= 1 and opening.count >= 1 }
   }
 }
@@ -211,7 +222,7 @@ spec fn have_their_lengths(parts: [Part], details: [Detail]) -> Bool {
   }
 }
 
-spec fn is_a_target(number: Int, parts: [Part]) -> Bool {
+spec fn some_field_targets(number: Int, parts: [Part]) -> Bool {
   any part in parts {
     any target in part.targets { target is some(own) and own == number }
   }
@@ -224,8 +235,8 @@ proof fn opened_by_title(
   options: Options,
   details: [Detail],
 ) {
-  require are_parts(parts, fields, options, details) and titles_differ(details)
+  require has_every_part_in_order(parts, fields, options, details) and titles_differ(details)
   claim if detail_numbered(number, details) is some(detail) {
-    is_a_target(number, parts) == is_opened(detail.title, fields, details)
+    some_field_targets(number, parts) == is_opened(detail.title, fields, details)
   }
 }

@@ -3,7 +3,7 @@
 import ./check { are_apart }
 import ./coverage { Coverage }
 import ./cursor { Cursor }
-import ./diagram { Panel, has_the_pieces, has_the_runs, has_the_tags }
+import ./diagram { Panel, has_the_pieces, has_the_runs, shapes_or_key_show_tags }
 import ./frame { Columns, Frame }
 import ./geometry { Point }
 import ./grid { Grid, Piece, is_true_gap }
@@ -34,7 +34,8 @@ pub fn lay_out_panel(view: View, part: Part, markers: [Text], origin: Point) -> 
   proved require every each in view.fields { view.span.contains(each.span) }
 
   claim result.part() == part.number
-  claim has_the_tags(result.shapes, result.key, part.fields) and has_the_targets(result, part)
+  claim shapes_or_key_show_tags(result.shapes, result.key, part.fields)
+    and links_match_targets(result, part)
   claim result.grid.fields == view.fields and result.grid.span == view.span
   claim result.grid.row_length == part.options.row_length and result.alternative == view.alternative
   claim has_the_runs(result.collapsed_runs, result.grid)
@@ -71,7 +72,7 @@ pub fn lay_out_panel(view: View, part: Part, markers: [Text], origin: Point) -> 
     any entry in key { entry.field == index }
   }
 
-  prove has_the_tags(shapes, key, part.fields)
+  prove shapes_or_key_show_tags(shapes, key, part.fields)
 
   Panel {
     detail: part.detail(),
@@ -121,7 +122,7 @@ fn lay_out_frame(lines: [Piece], fits: [Fit?], options: Options, edit cursor: Cu
 }
 
 // Each shape and key entry of a field points where that field does.
-pub spec fn has_the_targets(panel: Panel, part: Part) -> Bool {
+pub spec fn links_match_targets(panel: Panel, part: Part) -> Bool {
   (every shape in panel.shapes {
     if shape.owner is :field(index) {
       index < part.fields.size and shape.opens_into == part.opens_into(index)
