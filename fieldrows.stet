@@ -75,7 +75,6 @@ pub fn layout(fields: [Field], options: Options, details: [Detail] = []) -> Diag
   // others are always refused.
   claim (succeeds or fails Problem(:too_large | :opens_into_itself(_)))
     == is_well_formed(fields, options, details)
-  claim if succeeds { input.none_clash(fields) }
   claim if fails Problem(refusal) { is_fair(refusal, fields, options, details) }
   claim (fails Problem(:bad_option(_, _))) == not choices.are_valid(options)
 
@@ -157,23 +156,16 @@ pub fn layout(fields: [Field], options: Options, details: [Detail] = []) -> Diag
     }
   }
 
-  // No marker is the name of a field, in any panel.
+  // No marker reads as a field's name or as a number, in the record or in any detail.
   claim if succeeds {
     every panel in result.panels {
       every entry in panel.key {
         every number in 0..count_parts(details) {
           not input.is_a_name(entry.marker.text, fields_of(number, fields, details))
-        }
-      }
-    }
-  }
-
-  // Nor is it a number, in the radix of the record or of any detail.
-  claim if succeeds {
-    every panel in result.panels {
-      every entry in panel.key {
-        every number in 0..count_parts(details) {
-          not choices.is_a_number(entry.marker.text, options_of(number, options, details).radix)
+            and not choices.is_a_number(
+              entry.marker.text,
+              options_of(number, options, details).radix,
+            )
         }
       }
     }

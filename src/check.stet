@@ -137,6 +137,11 @@ pub spec fn are_apart(placed: [Placed]) -> Bool {
   }
 }
 
+// The fields are apart and within the span, so a Grid can be made of them.
+pub spec fn are_apart_within(placed: [Placed], span: Span) -> Bool {
+  are_apart(placed) and every each in placed { span.contains(each.span) }
+}
+
 // The field is just where the caller said that it is.
 pub spec fn is_from(placed: Placed, fields: [Field]) -> Bool {
   placed.field < fields.size

@@ -1,6 +1,6 @@
 // Cuts a record into the pieces that are drawn. This is all exact, and knows nothing of lengths.
 
-import ./check { Placed, are_apart }
+import ./check { Placed, are_apart_within }
 import ./coverage { Coverage }
 import ./span { Position, Span }
 
@@ -27,7 +27,7 @@ pub type Grid {
   pub readonly fields: List<Placed>,
   pub readonly pieces: List<Piece>,
 }
-  claim are_apart(@fields) and every field in @fields { @span.contains(field.span) }
+  claim are_apart_within(@fields, @span)
   claim tiles(@pieces, @span)
   claim every piece in @pieces { fills_its_rows(piece, @row_length) }
   claim every piece in @pieces {
@@ -84,7 +84,7 @@ pub fn count_pieces(
   longest_run: LongestRun,
   coverage: Coverage,
 ) -> i128 {
-  proved require are_apart(fields) and every field in fields { span.contains(field.span) }
+  proved require are_apart_within(fields, span)
   claim result >= 0
 
   uncut_pieces(span, fields, coverage).sum(whole => count_cut(whole.span, row_length, longest_run))
@@ -92,7 +92,7 @@ pub fn count_pieces(
 
 // Returns each field and each gap as one piece, however many rows it's in.
 fn uncut_pieces(span: Span, fields: [Placed], coverage: Coverage) -> List<Piece> {
-  proved require are_apart(fields) and every field in fields { span.contains(field.span) }
+  proved require are_apart_within(fields, span)
   claim tiles(result, span)
   claim every piece in result { piece.hidden_rows == 0 and is_true_gap(piece, coverage) }
   claim every piece in result { suits(piece, fields) }

@@ -1,6 +1,6 @@
 // Refuses a diagram that's too large, before any of it is laid out.
 
-import ./check { are_apart }
+import ./check { are_apart_within }
 import ./coverage { Coverage }
 import ./grid { count_pieces }
 import ./options { Options }
@@ -46,7 +46,7 @@ pub fn Limits.plan(self, parts: [Part]) -> List<Plan> fails Problem {
 // Returns how many pieces and ruler numbers the views have, if that's within the limits.
 fn Limits.count(self, views: [View], coverage: Coverage, options: Options) -> (Size, Size)
     fails Problem {
-  proved require every view in views { is_in_order(view) }
+  proved require every view in views { are_apart_within(view.fields, view.span) }
   claim succeeds or fails Problem(:too_large)
   claim if succeeds {
     result.0 == views.sum(view => pieces_of(view, coverage, options))
@@ -80,7 +80,7 @@ fn Limits.count(self, views: [View], coverage: Coverage, options: Options) -> (S
 }
 
 pub fn pieces_of(view: View, coverage: Coverage, options: Options) -> i128 {
-  proved require is_in_order(view)
+  proved require are_apart_within(view.fields, view.span)
 
   count_pieces(view.span, view.fields, options.row_length, options.longest_run, coverage)
 }
@@ -90,8 +90,4 @@ pub spec fn is_plan_of(plan: Plan, part: Part) -> Bool {
     and plan.pieces == plan.views.sum(view => pieces_of(view, part.coverage, part.options))
     and (every view in plan.views { count_numbers(view.fields, part.options) returns _ })
     and plan.ruler_numbers == plan.views.sum(view => count_numbers(view.fields, part.options))
-}
-
-spec fn is_in_order(view: View) -> Bool {
-  are_apart(view.fields) and every each in view.fields { view.span.contains(each.span) }
 }

@@ -1,6 +1,6 @@
 // Lays out one panel.
 
-import ./check { are_apart }
+import ./check { are_apart_within }
 import ./coverage { Coverage }
 import ./cursor { Cursor }
 import ./diagram { Panel, has_the_pieces, has_the_runs, shapes_or_key_show_tags }
@@ -30,8 +30,7 @@ pub fn left_margin(part: Part) -> F64 {
 // `origin` has the left edge of the panel's rows, and the top of its first line of text.
 pub fn lay_out_panel(view: View, part: Part, markers: [Text], origin: Point) -> Panel {
   // So a Grid's own test of its fields never fails here.
-  proved require are_apart(view.fields)
-  proved require every each in view.fields { view.span.contains(each.span) }
+  proved require are_apart_within(view.fields, view.span)
 
   claim result.part() == part.number
   claim shapes_or_key_show_tags(result.shapes, result.key, part.fields)

@@ -1,6 +1,6 @@
 // Shares a part's fields out among panels, so that no panel has two that overlap.
 
-import ./check { Placed, are_apart, has_field, is_from, is_placement }
+import ./check { Placed, are_apart, are_apart_within, has_field, is_from, is_placement }
 import ./field { Alternative, Field, none_clash }
 import ./problem { Problem }
 import ./shown { is_first, is_in, is_shown, is_span_of, reaches, shows_exactly }
@@ -26,25 +26,7 @@ pub fn split_into_views(
   proved require is_placement(placed, fields) and none_clash(fields)
   proved require every each in placed { whole.contains(each.span) }
   claim succeeds or fails Problem(:too_large)
-  claim if succeeds {
-    result.size > 0 and result[0].span == whole and result[0].alternative is none
-  }
-
-  claim if succeeds {
-    every view in result { is_sound(view, fields) }
-  }
-
-  claim if succeeds {
-    every view in result[1..] {
-      view.alternative is some(own) and is_span_of(view.span, own.group, fields)
-    }
-  }
-
-  claim if succeeds {
-    every index in 0..fields.size {
-      any view in result { has_field(view.fields, index) }
-    }
-  }
+  claim if succeeds { are_views_of(result, fields, whole) }
 
   firsts = first_names(fields)
   main = fields_in_place(fields, placed, firsts)
@@ -256,7 +238,8 @@ pub fn View.alternatives(self, fields: [Field]) -> Map<Alternative, List<Placed>
   shown
 }
 
-// What `split_into_views` claims, for a caller that keeps its result.
+// The first view is of the whole part, and each other is of an alternative, across its group. All
+// are sound, and every field is in one of them.
 pub spec fn are_views_of(views: [View], fields: [Field], whole: Span) -> Bool {
   views.size > 0
     and views[0].span == whole
@@ -272,8 +255,7 @@ pub spec fn are_views_of(views: [View], fields: [Field], whole: Span) -> Bool {
 
 // The view has just the fields that it should, and a Grid can be made of them.
 pub spec fn is_sound(view: View, fields: [Field]) -> Bool {
-  are_apart(view.fields)
-    and (every each in view.fields { view.span.contains(each.span) })
+  are_apart_within(view.fields, view.span)
     and shows_exactly(view.fields, view.span, view.alternative, fields)
 }
 
