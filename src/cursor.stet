@@ -26,7 +26,7 @@ pub fn Cursor.move_down(edit self, height: F64) {
 }
 
 // Lays out a line of small text, and moves to the bottom of its box.
-pub fn Cursor.write_line(edit self, text: Str, style: Style) -> Label {
+pub fn Cursor.write_line(edit self, take text: Text, style: Style) -> Label {
   middle = @lines_top + (F64(@lines) + 0.5) * (style.char_height + style.padding)
   label = small_label(text, style).starting_at(@left, middle)
   @y = label.box.bottom()

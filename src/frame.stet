@@ -56,7 +56,9 @@ pub fn Frame.outline(self, strips: [Strip]) -> List<Point> {
 
   top = strips[0]
   bottom = strips[strips.size - 1]
-  var corners: List<Point> = [@point(top.left, top.line), @point(top.right, top.line)]
+  var corners = List<Point>()
+  corners.reserve(4)
+  corners.extend([@point(top.left, top.line), @point(top.right, top.line)])
   for at in 1..strips.size {
     corners.append(@step(strips[at - 1].right, strips[at].right, strips[at].line))
   }

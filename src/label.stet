@@ -14,7 +14,7 @@ pub type Font = name | small
 pub data Label { text: Text, font: Font, box: Box, is_upright: Bool = false }
 
 // Returns a label in the small font, with its top left corner at the origin.
-pub fn small_label(text: Str, style: Style) -> Label {
+pub fn small_label(take text: Text, style: Style) -> Label {
   width = F64(unicode.display_width(text)) * style.char_width
   Label { text, font: :small, box: Box { x: 0.0, y: 0.0, width, height: style.char_height } }
 }

@@ -29,6 +29,7 @@ pub fn name_patches(patchwork: Patchwork, part: Part, markers: [Text]) -> Naming
   }
 
   var naming = Naming {}
+  naming.fits.reserve(patchwork.patches.size)
   for done, stretch in patchwork.stretches {
     invariant naming.fits.size == (patchwork.stretches[..done].last()?.end else 0)
 

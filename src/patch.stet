@@ -42,6 +42,8 @@ pub fn join_pieces(grid: Grid, direction: Direction) -> Patchwork {
   }
 
   var patches = List<Patch>(), stretches = List<Stretch>(), line = 0
+  patches.reserve(grid.pieces.size)
+  stretches.reserve(grid.pieces.size)
   for at, piece in grid.pieces {
     invariant are_stretches_of(stretches, patches)
     invariant every patch in patches {
