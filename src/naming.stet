@@ -31,14 +31,15 @@ pub fn name_patches(patchwork: Patchwork, part: Part, markers: [Text]) -> Naming
   var naming = Naming {}
   naming.fits.reserve(patchwork.patches.size)
   for done, stretch in patchwork.stretches {
-    invariant naming.fits.size == (patchwork.stretches[..done].last()?.end else 0)
+    invariant naming.fits.size == patchwork.patches_before(done)
+    invariant every at, fit in naming.fits {
+      tag_is_in_fit_or_keyed(patchwork.patches[at].owner, fit, naming.keyed, part)
+    }
 
     patches = patchwork.patches[stretch.first..stretch.end]
     match stretch.owner {
       :field(index) => naming.name_field(index, patches, part, markers)
-      :held => {
-        for patch in patches { naming.fits.push(fit_held_text(patch, part.options)) }
-      }
+      :held => naming.fits.append(patches.map(patch => fit_held_text(patch, part.options)))
       :gap => naming.fits.grow_by(patches.size, none)
     }
   }
@@ -60,7 +61,12 @@ fn Naming.name_field(edit self, index: Size, patches: [Patch], part: Part, marke
 
   options = part.options
   var is_keyed = false
-  for patch in patches {
+  for done, patch in patches {
+    invariant @fits.size == before.size + done and (not is_keyed or @keyed.has(index))
+    invariant every at in before.size..@fits.size {
+      tag_is_in_fit_or_keyed(:field(index), @fits[at], @keyed, part)
+    }
+
     block = name_block(index, part)
     if block.label is none and block.tag is none {
       @fits.push(none)
@@ -86,6 +92,8 @@ fn Naming.mark(edit self, patch: Patch, marker: Str, options: Options) {
 }
 
 fn fit_held_text(patch: Patch, options: Options) -> Fit? {
+  claim result?.block.tag is none
+
   block = Block { label: small_label(held_text, options.style) }
   find_fit(block, options.style.padding, patch, options)
 }

@@ -119,6 +119,11 @@ pub fn Patch.rooms(self) -> List<Room> {
   rooms
 }
 
+// Says how many patches are in the stretches before the one at this index.
+pub spec fn Patchwork.patches_before(self, stretch: Int) -> Int {
+  @stretches.get(stretch - 1)?.end else 0
+}
+
 // The stretches share out the patches in order, and a new one begins just where the owner changes.
 pub spec fn are_stretches_of(stretches: [Stretch], patches: [Patch]) -> Bool {
   (stretches.first()?.first else 0) == 0

@@ -29,7 +29,18 @@ pub fn lay_out_thin_list(
   claim lists_the_thin(result, shapes, part.fields, part.options)
 
   var entries = List<ThinEntry>()
-  for stretch in patchwork.stretches {
+  for done, stretch in patchwork.stretches {
+    invariant every at in 0..patchwork.patches_before(done) {
+      is_listed_if_unseen(shapes[at], entries, part.fields, part.options)
+    }
+
+    invariant every entry in entries {
+      patchwork.patches_before(done) > 0
+        and entry.span.end <= shapes[patchwork.patches_before(done) - 1].span.end
+    }
+
+    invariant every entry in entries { is_true_entry(entry, shapes, part.fields, part.options) }
+
     what = description(stretch.owner, part.fields) else continue
     own = shapes[stretch.first..stretch.end]
     if not own.any(shape => is_thin(shape.span, part.options)) { continue }
