@@ -9,7 +9,7 @@ import ./src/diagram as output
 import ./src/field as input
 import ./src/geometry
 import ./src/given {
-  count_parts, fields_of, is_fair, is_filled, field_opens_into, is_well_formed, options_of,
+  count_parts, field_opens_into, fields_of, is_fair, is_filled, is_well_formed, options_of,
 }
 import ./src/grid as grids
 import ./src/label
@@ -17,7 +17,7 @@ import ./src/limits { Limits, Plan, is_plan_of, pieces_of }
 import ./src/markers { choose_markers }
 import ./src/nesting { check_parts }
 import ./src/options as choices
-import ./src/panel { links_match_targets, lay_out_panel, left_margin }
+import ./src/panel { lay_out_panel, left_margin, links_match_targets }
 import ./src/part { Part, is_whole_part }
 import ./src/problem
 import ./src/ruler { count_numbers, has_the_edges }

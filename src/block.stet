@@ -2,6 +2,7 @@
 
 import ./diagram { tag_reads_correctly }
 import ./geometry { Point }
+import ./given { index_of }
 import ./label { Label, name_label, small_label }
 import ./part { Part }
 
@@ -19,7 +20,7 @@ pub fn name_block(index: Size, part: Part) -> Block {
 
 pub fn tag_label(index: Size, part: Part) -> Label? {
   claim index < part.fields.size
-    and tag_reads_correctly(result, part.fields[index], part.opens_into(index))
+    and tag_reads_correctly(result, part.fields[index], index_of(part.targets[index]))
 
   number = try part.targets[index]
   count = try part.fields[index].opens_into?.count

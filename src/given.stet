@@ -1,18 +1,20 @@
-// Says what the parts are, in terms of what the caller gave. Only claims use this.
-// It has its own way to convert between numbers and indexes, so that a slip in the code's would
-// show.
+// Says what the parts are, in terms of what the caller gave. Only claims use this. It converts
+// between numbers and indexes for itself, so that a slip in the code's conversions would show.
 
 import ./detail { Detail }
 import ./field { Field }
 import ./options { Options, are_valid }
 import ./part { is_valid }
+import ./part_number { DetailNumber }
 import ./problem { DetailId, FieldId, Misfit, Problem, blames_fairly, is_id }
 
 pub spec fn number_of(detail: Size?) -> Int {
   if detail is some(index) { index + 1 } else { 0 }
 }
 
-// The inverse of `number_of`. It's none for the record, and for a number that no part has.
+pub spec fn index_of(detail: DetailNumber?) -> Size? { (try detail) - 1 }
+
+// It's none for the record, and for a number that no part has.
 pub spec fn detail_numbered(number: Int, details: [Detail]) -> Detail? { details.get(number - 1) }
 
 pub spec fn count_parts(details: [Detail]) -> Int { details.size + 1 }

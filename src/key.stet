@@ -4,6 +4,7 @@ import ./block { tag_label }
 import ./cursor { Cursor }
 import ./diagram { KeyEntry, tag_reads_correctly }
 import ./field { Field, Name }
+import ./given { index_of }
 import ./label { name_label, small_label }
 import ./notation { Notation }
 import ./part { Part }
@@ -67,6 +68,6 @@ fn positions_text(field: Field, notation: Notation) -> Text {
 
 pub spec fn entry_has_link_and_tag(entry: KeyEntry, part: Part) -> Bool {
   entry.field < part.fields.size
-    and entry.opens_into == part.opens_into(entry.field)
+    and entry.opens_into == index_of(part.targets[entry.field])
     and tag_reads_correctly(entry.tag, part.fields[entry.field], entry.opens_into)
 }

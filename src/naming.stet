@@ -2,6 +2,7 @@
 
 import ./block { Block, name_block }
 import ./diagram { tag_reads_correctly }
+import ./given { index_of }
 import ./grid { Owner }
 import ./label { small_label }
 import ./options { Options }
@@ -103,6 +104,6 @@ pub spec fn tag_is_in_fit_or_keyed(owner: Owner, fit: Fit?, keyed: [Size], part:
   tag = fit?.block.tag
   :field(index) = owner else return tag is none
   index < part.fields.size
-    and (tag_reads_correctly(tag, part.fields[index], part.opens_into(index))
+    and (tag_reads_correctly(tag, part.fields[index], index_of(part.targets[index]))
       or (tag is none and keyed.has(index)))
 }

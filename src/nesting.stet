@@ -6,9 +6,8 @@ import ./check { id_of }
 import ./detail { Detail }
 import ./field { Field }
 import ./given {
-  count_parts, detail_numbered, fields_of, is_fair, is_filled, is_misfit, is_opened,
-  detail_id_is_real, field_opens_into, is_well_formed, length_of, number_of, options_of,
-  titles_differ,
+  count_parts, detail_id_is_real, detail_numbered, field_opens_into, fields_of, index_of, is_fair,
+  is_filled, is_misfit, is_opened, is_well_formed, length_of, number_of, options_of, titles_differ,
 }
 import ./options { Options, are_valid }
 import ./part { Part, Titles }
@@ -211,7 +210,7 @@ pub spec fn is_made_from_given(
 // Each field's target is the detail whose title it gives, and its scale and count are at least 1.
 spec fn targets_match_titles(part: Part, details: [Detail]) -> Bool {
   every index, field in part.fields {
-    field_opens_into(field, part.opens_into(index), details)
+    field_opens_into(field, index_of(part.targets[index]), details)
       and if field.opens_into is some(opening) { opening.scale >= 1 and opening.count >= 1 }
   }
 }

@@ -6,6 +6,7 @@ import ./cursor { Cursor }
 import ./diagram { Panel, has_the_pieces, has_the_runs, shapes_or_key_show_tags }
 import ./frame { Columns, Frame }
 import ./geometry { Point }
+import ./given { index_of }
 import ./grid { Grid, Piece, is_true_gap }
 import ./key { lay_out_key }
 import ./label { Label }
@@ -124,10 +125,10 @@ fn lay_out_frame(lines: [Piece], fits: [Fit?], options: Options, edit cursor: Cu
 pub spec fn links_match_targets(panel: Panel, part: Part) -> Bool {
   (every shape in panel.shapes {
     if shape.owner is :field(index) {
-      index < part.fields.size and shape.opens_into == part.opens_into(index)
+      index < part.fields.size and shape.opens_into == index_of(part.targets[index])
     }
   })
     and every entry in panel.key {
-      entry.field < part.fields.size and entry.opens_into == part.opens_into(entry.field)
+      entry.field < part.fields.size and entry.opens_into == index_of(part.targets[entry.field])
     }
 }

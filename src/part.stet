@@ -13,8 +13,7 @@ import ./span { Position, Span }
 // The number of the detail that has each title.
 pub type Titles = Map<Text, DetailNumber>
 
-// A part that has been checked by itself. `placed` has its
-// fields in order of their offsets.
+// A part that has been checked by itself. `placed` has its fields in order of their offsets.
 pub type Part {
   pub readonly number: PartNumber,
 

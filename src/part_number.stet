@@ -2,8 +2,8 @@
 // detail by its index in the list that it gave, and the code converts between the two only here.
 
 // The record is 0, and a detail has the number that's in its heading and its tags.
-pub type PartNumber = Int where it >= 0
-pub type DetailNumber = Int where it >= 1
+pub type PartNumber = Size
+pub type DetailNumber = Size where it >= 1
 
 pub const record_number: PartNumber = 0
 

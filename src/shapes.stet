@@ -4,6 +4,7 @@ import ./block { Block }
 import ./diagram { Shape }
 import ./frame { Frame }
 import ./geometry { Edge }
+import ./given { index_of }
 import ./options { Options }
 import ./part { Part }
 import ./patch { Patch, Patchwork }
@@ -82,7 +83,7 @@ pub spec fn are_shapes_of(shapes: [Shape], patches: [Patch]) -> Bool {
 pub spec fn carries_tag_and_link(shape: Shape, fit: Fit?, part: Part) -> Bool {
   shape.tag?.text == fit?.block.tag?.text
     and if shape.owner is :field(index) {
-      index < part.fields.size and shape.opens_into == part.opens_into(index)
+      index < part.fields.size and shape.opens_into == index_of(part.targets[index])
     } else {
       shape.opens_into is none
     }
