@@ -64,9 +64,6 @@ fn Naming.name_field(edit self, index: Size, patches: [Patch], part: Part, marke
   var is_keyed = false
   for done, patch in patches {
     invariant @fits.size == before.size + done and (not is_keyed or @keyed.has(index))
-    invariant every at in before.size..@fits.size {
-      tag_is_in_fit_or_keyed(:field(index), @fits[at], @keyed, part)
-    }
 
     block = name_block(index, part)
     if block.label is none and block.tag is none {

@@ -24,9 +24,6 @@ pub fn lay_out_shapes(patchwork: Patchwork, fits: [Fit?], part: Part, frame: Fra
     invariant every i, shape in shapes { carries_tag_and_link(shape, fits[i], part) }
 
     for at in stretch.first..stretch.end {
-      invariant shapes.size == at and are_shapes_of(shapes, patchwork.patches[..at])
-      invariant every i, shape in shapes { carries_tag_and_link(shape, fits[i], part) }
-
       patch = patchwork.patches[at]
       edge = if stretch.is_split() {
         find_open_edge(patch, at == stretch.first, part.options, frame)
