@@ -30,7 +30,6 @@ pub fn name_patches(patchwork: Patchwork, part: Part, markers: [Text]) -> Naming
   }
 
   var naming = Naming {}
-  naming.fits.reserve(patchwork.patches.size)
   for done, stretch in patchwork.stretches {
     invariant naming.fits.size == patchwork.patches_before(done)
     invariant every at, fit in naming.fits {
